@@ -1,0 +1,34 @@
+# Notes
+
+## Open questions
+- **Who is in the club?** Anyone who confirms an email address, since the server has to work with no settings. `anyone_may_join` in share/joining.stet makes it by invitation.
+- **How alike is "borrowed"?** Anyone can copy a plate by eye, so the server also credits a close match that wasn't declared. Close means that every tip is within 2% of the sheet's side. Two members can reach one arrangement by themselves, so the page says "matches", and never "copied".
+- **Should staff be able to take down a plate?** The brief says that nobody alters someone else's, so they can't. They can disable its maker's account.
+
+## Rules that must always hold
+Who may do what:
+- A visitor sees nothing of the club but the way in.
+- A member sees every challenge, plate and test fold. They may post a challenge, enter a plate, start from anyone's plate, and record a test fold of any plate.
+- Only staff see email addresses, invite and disable members, and load the starting challenges. Only admins give roles.
+
+Challenges:
+- Only the member who posted a challenge can change it. They or staff can delete it.
+- Once a challenge has a plate, its stick figure never changes and it can't be deleted.
+
+Plates:
+- Every score is the server's own working from the plate's positions: the smallest, over every pair of tips, of their distance on the paper divided by their distance along the stick figure.
+- A higher score stands ahead of a lower one, and a tie goes to the earlier entry.
+- Nobody can enter a plate in another's name, or alter someone else's. That goes for staff and admins too.
+- Once a plate is entered, its positions, score, number, date and credits never change, and it's never deleted.
+- A borrowed arrangement always credits its source, which is an earlier plate of the same challenge.
+
+Test folds:
+- A test fold is of a plate that exists, and only the member who folded it can record or remove it.
+
+## Other rules that a member would notice
+- A stick figure has 2 to 40 sticks, each with its own name and a length from 0.1 to 50. At least two meet at its center.
+- Every tip is on the square, and no two are on the same spot.
+- Plates are numbered in the order that the server receives them.
+- Scores are compared exactly, and not as they're rounded for the page.
+- A plate's maker can change its caption, withdraw it and put it back. A withdrawn plate leaves the standings, but can still be opened, borrowed and folded, and keeps the figure locked.
+- A member has one test fold of each plate at most.
