@@ -1,0 +1,56 @@
+// A stick figure is a tree of sticks that grows out from a center. A stick that nothing grows from
+// is a flap, and its free end is a tip. Any other stick is a river, as origami designers call it.
+import unicode
+
+pub const max_sticks = 40
+
+// The far end of each stick is a joint, which has that stick's index. The center is a joint too.
+pub const center = -1
+pub type Joint = Int where center <= it < max_sticks
+
+pub type StickName = Text
+  where not it.is_blank() and it.char_count() <= 30, "Give it a name of up to 30 characters."
+
+// Lengths have no unit, since only their proportions matter.
+pub type Hundredths = Decimal(2)
+pub type Length = Hundredths where 0.1 <= it <= 50, "A length is from 0.1 to 50."
+
+// In degrees clockwise from straight up. It's for drawing, and makes no difference to a score.
+pub type Heading = Int where 0 <= it < 360
+
+pub data Stick { name: StickName, length: Length, base: Joint = center, heading: Heading = 0 }
+
+pub type Sticks = List<Stick>
+  where it.size <= max_sticks, "A figure can have up to 40 sticks.",
+    grows_outward(it), "Each stick has to grow from the center or from an earlier stick.",
+    meets_at_center(it), "At least two sticks have to meet at the center.",
+    has_distinct_names(it), "Each stick needs a name of its own."
+
+pub data Figure { sticks: Sticks }
+
+// This is what rules out loops and loose pieces.
+fn grows_outward(sticks: [Stick]) -> Bool { sticks.size.all_below(i => sticks[i].base < i) }
+
+// Otherwise the center would be a tip that belongs to no flap.
+fn meets_at_center(sticks: [Stick]) -> Bool { sticks.count(stick => stick.base == center) >= 2 }
+
+fn has_distinct_names(sticks: [Stick]) -> Bool {
+  Set.of(sticks.map(stick => unicode.name_key(stick.name))).size == sticks.size
+}
+
+pub fn Figure.is_tip(self, joint: Int) -> Bool { not @sticks.any(stick => stick.base == joint) }
+
+// An arrangement has a position for each of these, in this order.
+pub fn Figure.tips(self) -> List<Int> {
+  claim every tip in result { 0 <= tip < @sticks.size }
+  claim every joint in 0..@sticks.size {
+    result.has(joint) == (every stick in @sticks { stick.base != joint })
+  }
+
+  var tips = List<Int>()
+  for joint in 0..@sticks.size {
+    if @is_tip(joint) { tips.push(joint) }
+  }
+
+  tips
+}
