@@ -54,3 +54,16 @@ pub fn Figure.tips(self) -> List<Int> {
 
   tips
 }
+
+// How far it is along the sticks from one joint to another, in hundredths.
+pub fn Figure.distance(self, a: Int, b: Int) -> Int {
+  require center <= a < @sticks.size and center <= b < @sticks.size
+  claim if a == b { result == 0 } else { result > 0 }
+  decreases a + b + 2
+
+  if a == b { return 0 }
+
+  // Of two joints, the later can't be on the other's way to the center, so the path has its stick.
+  (earlier, later) = (min(a, b), max(a, b))
+  @sticks[later].length.units + @distance(earlier, @sticks[later].base)
+}

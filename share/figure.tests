@@ -29,3 +29,42 @@ test "a figure can have 40 sticks, and no more" {
   expect Sticks.of(List.filled_by(40, i => Stick { name: "Leg {i}", length: 1 })) is not none
   expect Sticks.of(List.filled_by(41, i => Stick { name: "Leg {i}", length: 1 })) is none
 }
+
+test "a distance adds up the sticks between two joints" {
+  expect tadpole().distance(1, 2) == 300
+  expect tadpole().distance(4, 1) == 400 and tadpole().distance(1, 4) == 400
+  expect tadpole().distance(3, 4) == 50
+}
+
+// Makes a figure of any shape. Each number chooses the joint that a stick grows from.
+pub fn grown(growths: [(u8, Length)]) -> Figure {
+  var sticks: List<Stick> = [Stick { name: "A", length: 1 }, Stick { name: "B", length: 0.35 }]
+  for (choice, length) in growths[..min(growths.size, max_sticks - 2)] {
+    sticks.push(Stick { name: "{sticks.size}", length, base: Int(choice) % (sticks.size + 1) - 1 })
+  }
+
+  Figure { sticks }
+}
+
+test "distances agree with Floyd and Warshall's shortest paths" (growths: List<(u8, Length)>) {
+  figure = grown(growths)
+  count = figure.sticks.size + 1
+  var shortest =
+    List.filled_by(count, a => List.filled_by(count, b => if a == b { 0 } else { 1 << 30 }))
+  for i, stick in figure.sticks {
+    shortest[i + 1][stick.base + 1] = stick.length.units
+    shortest[stick.base + 1][i + 1] = stick.length.units
+  }
+
+  for via in 0..count {
+    for a in 0..count {
+      for b in 0..count {
+        shortest[a][b] = min(shortest[a][b], shortest[a][via] + shortest[via][b])
+      }
+    }
+  }
+
+  for a in 0..count {
+    for b in 0..count { expect figure.distance(a - 1, b - 1) == shortest[a][b] }
+  }
+}

@@ -1,0 +1,123 @@
+// How an arrangement of a figure's tips is scored. The server's answer is the one that counts, and
+// the page runs the same code to show it while a tip is being dragged.
+import ./figure { Figure }
+import ./paper { gap_squared, Point }
+
+// A distance on the paper divided by one along the figure. It's kept as a fraction, with its top
+// squared, so that rounding can neither make a tie nor break one.
+pub data Score { gap_squared: Int where it >= 0, path: Int where it > 0 }
+
+pub fn Score.is_below(self, other: Score) -> Bool {
+  i128(@gap_squared) * other.path * other.path < i128(other.gap_squared) * @path * @path
+}
+
+// In sides of the sheet.
+pub fn Score.on_paper(self) -> F64 { F64(@gap_squared).sqrt() / F64(paper.side) }
+
+pub fn Score.along_figure(self) -> F64 { F64(@path) / 100.0 }
+
+// This is for showing and drawing. Compare scores with `is_below`.
+pub fn Score.value(self) -> F64 { @on_paper() / @along_figure() }
+
+// Two tips, by their places in an arrangement, and the best score that they allow.
+pub data Pair { first: Int, second: Int, score: Score }
+
+pub fn fits(figure: Figure, positions: [Point]) -> Bool { positions.size == figure.tips().size }
+
+// The pair with the lowest score, which is the arrangement's.
+pub fn limiting_pair(figure: Figure, positions: [Point]) -> Pair {
+  require fits(figure, positions)
+  claim 0 <= result.first < result.second < positions.size
+  claim is_ratio_of(result.score, figure, positions, result.first, result.second)
+
+  // At that score, no two tips need more paper than lies between them.
+  claim every b in 0..positions.size {
+    every a in 0..b { has_room(result.score, figure, positions, a, b) }
+  }
+
+  tips = figure.tips()
+  var lowest = measure(figure, tips, positions, 0, 1)
+  for second in 0..positions.size {
+    invariant every b in 0..second {
+      every a in 0..b { has_room(lowest.score, figure, positions, a, b) }
+    }
+
+    for first in 0..second {
+      invariant every b in 0..second {
+        every a in 0..b { has_room(lowest.score, figure, positions, a, b) }
+      }
+
+      invariant every a in 0..first { has_room(lowest.score, figure, positions, a, second) }
+
+      pair = measure(figure, tips, positions, first, second)
+      if pair.score.is_below(lowest.score) {
+        proof lower_still_fits(pair.score, lowest.score)
+        lowest = pair
+      }
+    }
+  }
+
+  lowest
+}
+
+fn measure(figure: Figure, tips: [Int], positions: [Point], first: Int, second: Int) -> Pair {
+  score = Score {
+    gap_squared: gap_squared(positions[first], positions[second]),
+    path: figure.distance(tips[first], tips[second]),
+  }
+
+  Pair { first, second, score }
+}
+
+// ## What the claims mean
+
+spec fn apart_squared(a: Point, b: Point) -> Int {
+  (a.x - b.x) * (a.x - b.x) + (a.y - b.y) * (a.y - b.y)
+}
+
+spec fn is_ratio_of(score: Score, figure: Figure, positions: [Point], a: Int, b: Int) -> Bool {
+  score.gap_squared == apart_squared(positions[a], positions[b])
+    and score.path == figure.distance(figure.tips()[a], figure.tips()[b])
+}
+
+spec fn has_room(score: Score, figure: Figure, positions: [Point], a: Int, b: Int) -> Bool {
+  path = figure.distance(figure.tips()[a], figure.tips()[b])
+  is_within(score, path, apart_squared(positions[a], positions[b]))
+}
+
+// The score times the path is at most the gap. Both sides are squared.
+spec fn is_within(score: Score, path: Int, squared_gap: Int) -> Bool {
+  score.gap_squared * path * path <= squared_gap * score.path * score.path
+}
+
+proof fn lower_still_fits(lower: Score, higher: Score) {
+  require lower.is_below(higher)
+  claim every path: Int {
+    every gap: Int {
+      if is_within(higher, path, gap) { is_within(lower, path, gap) }
+    }
+  }
+
+  prove every path: Int {
+    every gap: Int {
+      if is_within(higher, path, gap) { is_within(lower, path, gap) }
+    }
+  } by {
+    fractions_chain(
+      (lower.gap_squared, lower.path * lower.path),
+      (higher.gap_squared, higher.path * higher.path),
+      (gap, path * path),
+    )
+  }
+}
+
+// Each fraction is its top and its bottom. If a ≤ b and b ≤ c, then a ≤ c.
+proof fn fractions_chain(a: (Int, Int), b: (Int, Int), c: (Int, Int)) {
+  require a.1 >= 0 and b.1 > 0 and c.1 >= 0
+  claim if a.0 * b.1 <= b.0 * a.1 and b.0 * c.1 <= c.0 * b.1 { a.0 * c.1 <= c.0 * a.1 }
+
+  if a.0 * b.1 <= b.0 * a.1 and b.0 * c.1 <= c.0 * b.1 {
+    prove a.0 * b.1 * c.1 <= b.0 * a.1 * c.1
+    prove b.0 * c.1 * a.1 <= c.0 * b.1 * a.1
+  }
+}

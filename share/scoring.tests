@@ -1,0 +1,36 @@
+import ./figure { grown, Length, tadpole }
+import ./paper { points }
+
+test "the limiting pair isn't always the closest one" {
+  // The head is 0.5 from an arm, over a path of 2.5. The tail is 0.6 from the head, over 3.5.
+  pair = limiting_pair(tadpole(), points([(50, 0), (0, 0), (100, 0), (50, 60)]))
+  expect (pair.first, pair.second) == (0, 3)
+  expect pair.score.value().to_fixed(6) == "0.171429"
+}
+
+test "two tips on one spot score nothing" {
+  expect limiting_pair(tadpole(), points([(0, 0), (9, 9), (9, 9), (100, 0)])).score.value() == 0.0
+}
+
+test "equal fractions tie, and the least difference counts" {
+  (third, same) = (Score { gap_squared: 2, path: 100 }, Score { gap_squared: 18, path: 300 })
+  expect not third.is_below(same) and not same.is_below(third)
+
+  longest = Score { gap_squared: 7_200_000_000, path: 200_000 }
+  expect Score { ..longest, gap_squared: 7_199_999_999 }.is_below(longest)
+}
+
+test "the score is the smallest quotient" (growths: List<(u8, Length)>, spots: [Point; 40]) {
+  shape = grown(growths)
+  tips = shape.tips()
+  var smallest = F64.infinity()
+  for a, from in tips {
+    for b, to in tips {
+      if a == b { continue }
+      on_paper = F64(spots[a].x - spots[b].x).hypot(F64(spots[a].y - spots[b].y)) / 60_000.0
+      smallest = min(smallest, on_paper / (F64(shape.distance(from, to)) / 100.0))
+    }
+  }
+
+  expect limiting_pair(shape, spots[..tips.size]).score.value().is_near(smallest, 1e-12)
+}
