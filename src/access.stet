@@ -1,9 +1,36 @@
 // Who may do what. Queries and mutations get their rows from these functions, and don't test the
-// user themselves.
+// user themselves. Every member may see every row, so to read one it's enough to have a `User`.
+import calls
 import server/backend { User }
+import ./roles { Role }
 import ./state { Challenge, State }
 
-// Every member may see every challenge. The newest is first.
+// ## Challenges
+
+// The newest is first.
 pub fn challenges(db: State, _member: User) -> List<(Text, Challenge)> {
   db.challenges.all().reversed().to_list()
+}
+
+pub fn challenge(db: State, _member: User, id: Str) -> Challenge {
+  db.challenges.get(id)
+    else fail calls.not_found("There's no such challenge. It may have been deleted.")
+}
+
+pub fn may_edit(user: User, saved: Challenge) -> Bool { saved.author_id == user.id }
+
+pub fn may_delete(user: User, saved: Challenge) -> Bool {
+  saved.author_id == user.id or user.role >= Role.staff.rank()
+}
+
+pub fn challenge_to_edit(db: State, user: User, id: Str) -> Challenge {
+  saved = challenge(db, user, id)
+  if may_edit(user, saved) { return saved }
+  fail calls.forbidden("Only the member who posted a challenge can change it.")
+}
+
+pub fn challenge_to_delete(db: State, user: User, id: Str) -> Challenge {
+  saved = challenge(db, user, id)
+  if may_delete(user, saved) { return saved }
+  fail calls.forbidden("Only staff, or the member who posted a challenge, can delete it.")
 }

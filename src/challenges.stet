@@ -1,9 +1,17 @@
 // The stick figures that members post for the club to arrange.
-import server/backend { User }
+import calls { Edit, Seen }
+import server/backend { Tx, User }
 import ../share/figure { Figure }
 import ./access
 import ./account
-import ./state { State }
+import ./state { Challenge, Notes, State, Title }
+
+// The part of a challenge that its author writes.
+pub data Design { title: Title, notes: Notes, figure: Figure }
+
+fn design_of(saved: Challenge) -> Design {
+  Design { title: saved.title, notes: saved.notes, figure: saved.figure }
+}
 
 pub data ListedChallenge { key id: Text, title: Text, author: Text, figure: Figure }
 
@@ -14,4 +22,53 @@ export query list(user: User, db: State) -> List<ListedChallenge> {
     author: account.name_of(db, saved.author_id),
     figure: saved.figure,
   })
+}
+
+pub data ShownChallenge {
+  key id: Text,
+  design: Design,
+  author: Text,
+  posted_at: Moment,
+  may_edit: Bool,
+  may_delete: Bool,
+}
+
+export query one(user: User, db: State, id: Text) -> ShownChallenge {
+  saved = access.challenge(db, user, id)
+  ShownChallenge {
+    id,
+    design: design_of(saved),
+    author: account.name_of(db, saved.author_id),
+    posted_at: saved.posted_at,
+    may_edit: access.may_edit(user, saved),
+    may_delete: access.may_delete(user, saved),
+  }
+}
+
+// Returns the new challenge's id.
+export mutation post(edit db: State, edit tx: Tx, design: Design) -> Text {
+  Design { title, notes, figure } = design
+  id = tx.new_id()
+  db.challenges.insert(id, Challenge {
+    author_id: tx.user_id,
+    title,
+    notes,
+    figure,
+    posted_at: tx.now,
+  })
+
+  id
+}
+
+export mutation change(user: User, edit db: State, id: Text, design: Edit<Design>) -> Design {
+  saved = access.challenge_to_edit(db, user, id)
+  Design { title, notes, figure } = design.over(design_of(saved))
+  db.challenges.put(id, Challenge { ..saved, title, notes, figure })
+  Design { title, notes, figure }
+}
+
+export mutation delete(user: User, edit db: State, id: Text, seen: Seen<Design>) {
+  saved = access.challenge_to_delete(db, user, id)
+  seen.check_unchanged(design_of(saved))
+  db.challenges.remove(id)
 }

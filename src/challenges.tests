@@ -1,9 +1,22 @@
 import test_tabs { open_tab }
-import server/scenarios { anonymous }
-import ./account { join_by_form }
+import server/scenarios { TestClient, anonymous }
+import ../share/figure { tadpole }
+import ./account { join_by_form, joined, signed_in }
 import ./main { play }
 
 with scenarios
+
+pub fn tadpole_design() -> Design { Design { title: "Tadpole", notes: "", figure: tadpole() } }
+
+pub fn post_tadpole(author: TestClient) -> Text {
+  author.send(Server.challenges.post(tadpole_design()))
+}
+
+pub fn longer_tail() -> Edit<Design> {
+  var changed = tadpole_design()
+  changed.figure.sticks[4].length = 3
+  Edit.of(tadpole_design(), changed)
+}
 
 test "a visitor has to join before they see the challenges" with test_tabs {
   play(() => {
@@ -13,5 +26,46 @@ test "a visitor has to join before they see the challenges" with test_tabs {
     expect tab.is_visible("No challenges yet")
     open_tab("/").click("Sign out")
     expect tab.is_visible("Sign in") and not tab.is_visible("No challenges yet")
+  })
+}
+
+test "only its author can change a challenge" {
+  play(() => {
+    ann = joined("ann")
+    id = post_tadpole(ann)
+    for other in [joined("bo"), signed_in("admin")] {
+      expect not other.send(Server.challenges.one(id)).may_edit
+      expect other.send(Server.challenges.change(id, longer_tail())) fails e
+        and e.kind is :forbidden
+    }
+
+    _ = ann.send(Server.challenges.change(id, longer_tail()))
+    expect ann.send(Server.challenges.one(id)).design.figure.sticks[4].length == 3
+  })
+}
+
+test "its author or staff can delete a challenge, and nobody else" {
+  play(() => {
+    (ann, bo) = (joined("ann"), joined("bo"))
+    for allowed in [copy ann, signed_in("admin")] {
+      id = post_tadpole(ann)
+      deleting = Server.challenges.delete(id, Seen.of(tadpole_design()))
+      expect bo.send(deleting) fails e and e.kind is :forbidden
+      allowed.send(deleting)
+      expect bo.send(Server.challenges.one(id)) fails e and e.kind is :not_found
+    }
+  })
+}
+
+test "a page that's behind can't overwrite or delete a newer design" {
+  play(() => {
+    ann = joined("ann")
+    id = post_tadpole(ann)
+    _ = ann.send(Server.challenges.change(id, longer_tail()))
+    renaming = Edit.of(tadpole_design(), Design { ..tadpole_design(), title: "Frog" })
+    expect ann.send(Server.challenges.change(id, renaming)) fails e
+      and e.code == "changed_elsewhere"
+    expect ann.send(Server.challenges.delete(id, Seen.of(tadpole_design()))) fails e
+      and e.code == "changed_elsewhere"
   })
 }

@@ -67,5 +67,15 @@ pub State is saved_state.Stored {
       challenges.all_new_values(before.challenges, it => it.author_id, id => id == tx.user_id),
     )
     proved require kept_authors
+
+    kept_own_challenges = tx.keeps_rule(
+      "only its author changes a challenge, though staff may delete it",
+      challenges.all_changes(before.challenges, (_, was, now) => {
+        was is none
+          or was?.author_id == tx.user_id
+          or (now is none and tx.role >= Role.staff.rank())
+      }),
+    )
+    proved require kept_own_challenges
   }
 }

@@ -31,3 +31,12 @@ test "nobody posts a challenge in another's name" {
   expect is_allowed("ann", db => db.challenges.put("new", challenge_by("ann")))
   expect not is_allowed("bo", db => db.challenges.put("new", challenge_by("ann")))
 }
+
+test "only its author changes a challenge, though staff may delete it" {
+  (renamed, staff) = (Challenge { ..challenge_by("ann"), title: "Frog" }, Role.staff.rank())
+  expect is_allowed("ann", db => db.challenges.put("open", renamed))
+  expect not is_allowed("bo", each(0, staff), db => db.challenges.put("open", renamed))
+  expect not is_allowed("bo", db => db.challenges.put("open", challenge_by("bo")))
+  expect not is_allowed("bo", db => db.challenges.remove("open"))
+  expect is_allowed("bo", staff, db => db.challenges.remove("open"))
+}
