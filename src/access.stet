@@ -3,7 +3,7 @@
 import calls
 import server/backend { User }
 import ./roles { Role }
-import ./state { Challenge, State }
+import ./state { Challenge, Plate, State }
 
 // ## Challenges
 
@@ -33,4 +33,18 @@ pub fn challenge_to_delete(db: State, user: User, id: Str) -> Challenge {
   saved = challenge(db, user, id)
   if may_delete(user, saved) { return saved }
   fail calls.forbidden("Only staff, or the member who posted a challenge, can delete it.")
+}
+
+// ## Plates
+
+pub fn plate(db: State, _member: User, challenge_id: Str, number: Int) -> Plate {
+  db.plates.get((challenge_id, number)) else fail calls.not_found("There's no such plate.")
+}
+
+pub fn is_maker(user: User, saved: Plate) -> Bool { saved.maker_id == user.id }
+
+pub fn own_plate(db: State, user: User, challenge_id: Str, number: Int) -> Plate {
+  saved = plate(db, user, challenge_id, number)
+  if is_maker(user, saved) { return saved }
+  fail calls.forbidden("That's someone else's plate. You can start a new one from it.")
 }

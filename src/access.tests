@@ -1,10 +1,12 @@
+import calls { Edit }
 import server/access_test { Customer }
-import server/scenarios { anonymous }
+import server/scenarios { TestClient, anonymous }
 import server/two_worlds
 import ./account { joined, signed_in }
 import ./challenges { post_tadpole }
 import ./main { play }
 import ./people { invited }
+import ./plates { corners, entering }
 
 // This fails if a user can see or change what's another's, or use what's only for staff. It finds
 // each export by itself. The list is of what the whole club is meant to share.
@@ -15,6 +17,8 @@ test "each route keeps users apart" with scenarios {
     :shared("/_calls/reset/*"),
     :shared("/_calls/challenges/list"),
     :shared("/_calls/challenges/one"),
+    :shared("/_calls/plates/one"),
+    :shared("/_calls/plates/enter"),
   ])
 }
 
@@ -30,6 +34,7 @@ test "only staff can tell what a member's email address is" with scenarios {
       () => admin.post_call(Server.people.invite("Ann", "ann@example.com", :member)),
       () => admin.post_call(Server.people.invite("Ann", "amy@example.com", :member)),
     )
+    take_part(bo)
   })
 }
 
@@ -46,7 +51,7 @@ fn set_up_users(name: Str) -> Customer {
   expect signed_out.post("/_calls/sign_out", "").status() == 204
   ((clerk, _), (leaver, leaver_id)) =
     (invited("clerk-{name}", :staff), invited("left-{name}", :staff))
-  _ = post_tadpole(user)
+  take_part(user)
   Customer {
     people: [user],
     staff: [copy admin, copy clerk],  // They may see every user's data.
@@ -54,4 +59,12 @@ fn set_up_users(name: Str) -> Customer {
     refused: [(signed_out, "/_calls/account/my_name"), (clerk, only_for_admins)],
     leavers: [(leaver, admin.new_call(Server.people.set_disabled(leaver_id, true)))],
   }
+}
+
+// Makes the calls whose arguments have to agree, which the tests can't make up by themselves.
+fn take_part(member: TestClient) {
+  (_, id) = (post_tadpole(member), post_tadpole(member))
+  number = member.send(entering(id, corners))
+  _ = member.send(Server.plates.set_caption(id, number, Edit.of("", "Four corners")))
+  member.send(Server.plates.set_withdrawn(id, number, false))
 }

@@ -29,6 +29,7 @@ pub data ShownChallenge {
   design: Design,
   author: Text,
   posted_at: Moment,
+  is_locked: Bool,
   may_edit: Bool,
   may_delete: Bool,
 }
@@ -40,8 +41,9 @@ export query one(user: User, db: State, id: Text) -> ShownChallenge {
     design: design_of(saved),
     author: account.name_of(db, saved.author_id),
     posted_at: saved.posted_at,
+    is_locked: db.is_locked(id),
     may_edit: access.may_edit(user, saved),
-    may_delete: access.may_delete(user, saved),
+    may_delete: access.may_delete(user, saved) and not db.is_locked(id),
   }
 }
 
@@ -63,12 +65,20 @@ export mutation post(edit db: State, edit tx: Tx, design: Design) -> Text {
 export mutation change(user: User, edit db: State, id: Text, design: Edit<Design>) -> Design {
   saved = access.challenge_to_edit(db, user, id)
   Design { title, notes, figure } = design.over(design_of(saved))
+  if db.is_locked(id) and figure != saved.figure {
+    fail calls.invalid("This stick figure is locked, because a plate has been entered for it.")
+  }
+
   db.challenges.put(id, Challenge { ..saved, title, notes, figure })
   Design { title, notes, figure }
 }
 
 export mutation delete(user: User, edit db: State, id: Text, seen: Seen<Design>) {
   saved = access.challenge_to_delete(db, user, id)
+  if db.is_locked(id) {
+    fail calls.invalid("This challenge can't be deleted, because a plate has been entered for it.")
+  }
+
   seen.check_unchanged(design_of(saved))
   db.challenges.remove(id)
 }

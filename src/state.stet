@@ -4,6 +4,8 @@ import server/members
 import server/saved_state
 import server/store
 import ../share/figure { Figure }
+import ../share/paper { Point }
+import ../share/scoring { Score }
 import ./roles { Role }
 
 // A form shows the message that follows each `where`.
@@ -23,14 +25,32 @@ pub data Challenge {
   posted_at: Moment,
 }
 
+pub type Remark = Text where it.char_count() <= 280, "Keep that to 280 characters."
+
+// The challenge's id, and the plate's number in it.
+pub type PlateKey = (Text, Int)
+
+// An entry in a challenge. The score is saved so that the standings needn't work it out again.
+pub data Plate {
+  maker_id: Text,
+  positions: List<Point>,
+  score: Score,
+  entered_at: Moment,
+  caption: Remark = "",
+  is_withdrawn: Bool = false,
+}
+
 // Every member may see all of these rows, so none is private.
 pub type State {
   // By user id. Show these to others, and not email addresses.
   pub names: store.Table<Text, UserName> = store.Table(),
   pub challenges: store.Table<Text, Challenge> = store.Table(),  // by id, so the oldest is first
+  pub plates: store.Table<PlateKey, Plate> = store.Table(),
 }
 
 pub State is store.Tables
+
+pub fn State.is_locked(self, challenge_id: Str) -> Bool { @plates.count_under(challenge_id) > 0 }
 
 pub const database = saved_state.Database<State>.new()
 
@@ -54,7 +74,7 @@ pub State is saved_state.Stored {
   // nothing is saved.
   fn rules(before: State, after: State, edit tx: saved_state.Tx) {
     // A new table won't compile until it's listed here. Give it a rule, or write `name: _`.
-    State { names, challenges } = after
+    State { names, challenges, plates } = after
 
     only_own_name = names.all_changes(before.names, (member_id, _, _) => member_id == tx.user_id)
     tx.guard_rule(
@@ -77,5 +97,54 @@ pub State is saved_state.Stored {
       }),
     )
     proved require kept_own_challenges
+
+    kept_locks = tx.keeps_rule(
+      "a challenge that has a plate keeps its figure, and isn't deleted",
+      challenges.all_changes(before.challenges, (id, was, now) => {
+        plates.count_under(id) == 0 or was is none or now?.figure == was?.figure
+      }),
+    )
+    proved require kept_locks
+
+    kept_own_plates = tx.keeps_rule(
+      "nobody enters or alters someone else's plate",
+      plates.all_old_rows(before.plates, plate => plate.maker_id == tx.user_id)
+        and plates.all_new_values(before.plates, plate => plate.maker_id, id => id == tx.user_id),
+    )
+    proved require kept_own_plates
+
+    kept_entries = tx.keeps_rule(
+      "a plate stays as it was entered, apart from its caption and its withdrawal",
+      plates.all_changes(before.plates, (_, was, now) => {
+        entered = was else return true
+        now is some(plate)
+          and plate == Plate { ..entered, caption: plate.caption, is_withdrawn: plate.is_withdrawn }
+      }),
+    )
+    proved require kept_entries
+
+    kept_order = tx.keeps_rule(
+      "plates are numbered and dated as they arrive",
+      plates.all_changes(before.plates, ((id, number), was, now) => {
+        was is not none
+          or (number == before.plates.count_under(id) + 1 and now?.entered_at == tx.now)
+      }),
+    )
+    proved require kept_order
+  }
+
+  // These are about all the rows, so a release also tests them on the data that it starts with.
+  fn invariants(before: State, after: State, edit checks: saved_state.Checks) {
+    kept_scores = checks.keeps_rule(
+      "a plate's score is worked out from its positions",
+      after.plates.all_changes(before.plates, ((id, _), was, now) => {
+        plate = now else return true
+        if was?.positions == plate.positions and was?.score == plate.score { return true }
+        after.challenges.get(id) is some(challenge)
+          and scoring.fits(challenge.figure, plate.positions)
+          and plate.score == scoring.limiting_pair(challenge.figure, plate.positions).score
+      }),
+    )
+    proved require kept_scores
   }
 }

@@ -1,15 +1,28 @@
 // These tests break each rule in `State.rules` on purpose. The mutations never do, so nothing else
 // would notice if a rule were weakened or removed.
 import ../share/figure { tadpole }
+import ../share/paper { points }
 
 fn challenge_by(author_id: Str) -> Challenge {
   Challenge { author_id, title: "Tadpole", notes: "", figure: tadpole(), posted_at: Moment.epoch() }
 }
 
-// Ann has posted a challenge.
+// The head is a side away from each arm, over a path of 2.5, but the tail is a side away over 4.
+fn plate_by(maker_id: Str) -> Plate {
+  Plate {
+    maker_id,
+    positions: points([(0, 0), (0, 100), (100, 0), (100, 100)]),
+    score: Score { gap_squared: 60_000 * 60_000, path: 400 },
+    entered_at: Moment.epoch(),
+  }
+}
+
+// Ann has posted two challenges, and Bo has entered a plate in one.
 fn club() -> State {
   var db = State {}
   db.challenges.insert("open", challenge_by("ann"))
+  db.challenges.insert("locked", challenge_by("ann"))
+  db.plates.insert(("locked", 1), plate_by("bo"))
   db
 }
 
@@ -39,4 +52,44 @@ test "only its author changes a challenge, though staff may delete it" {
   expect not is_allowed("bo", db => db.challenges.put("open", challenge_by("bo")))
   expect not is_allowed("bo", db => db.challenges.remove("open"))
   expect is_allowed("bo", staff, db => db.challenges.remove("open"))
+}
+
+test "a challenge that has a plate keeps its figure, and isn't deleted" {
+  var changed = challenge_by("ann")
+  changed.notes = "Try the diagonal."
+  expect is_allowed("ann", db => db.challenges.put("locked", changed))
+  changed.figure.sticks[0].length = 2
+  expect is_allowed("ann", db => db.challenges.put("open", changed))
+  expect not is_allowed("ann", db => db.challenges.put("locked", changed))
+  expect not is_allowed("ann", db => db.challenges.remove("locked"))
+}
+
+test "nobody enters or alters someone else's plate" {
+  rank = each(0, Role.admin.rank())
+  withdrawn = Plate { ..plate_by("bo"), is_withdrawn: true, caption: "Too small" }
+  expect is_allowed("bo", db => db.plates.put(("locked", 1), withdrawn))
+  expect not is_allowed("ann", rank, db => db.plates.put(("locked", 1), withdrawn))
+  expect is_allowed("bo", db => db.plates.put(("open", 1), plate_by("bo")))
+  expect not is_allowed("ann", rank, db => db.plates.put(("open", 1), plate_by("bo")))
+}
+
+test "even its maker can't move a plate's tips, or delete it" {
+  turned = Plate { ..plate_by("bo"), positions: plate_by("bo").positions.reversed() }
+  expect not is_allowed("bo", db => db.plates.put(("locked", 1), turned))
+  expect not is_allowed("bo", db => db.plates.remove(("locked", 1)))
+}
+
+test "plates are numbered and dated as they arrive" {
+  expect not is_allowed("bo", db => db.plates.put(("open", each(0, 2)), plate_by("bo")))
+  backdated = Plate { ..plate_by("bo"), entered_at: Moment.epoch() - 1h }
+  expect not is_allowed("bo", db => db.plates.put(("open", 1), backdated))
+}
+
+test "a plate's score is worked out from its positions" {
+  var inflated = plate_by("bo"), short = plate_by("bo")
+  inflated.score.path = 250
+  short.positions.truncate(3)
+  expect not is_allowed("bo", db => db.plates.put(("open", 1), inflated))
+  expect not is_allowed("bo", db => db.plates.put(("open", 1), short))
+  expect not is_allowed("bo", db => db.plates.put(("missing", 1), plate_by("bo")))
 }

@@ -1,0 +1,105 @@
+import calls { ExportCall }
+import tasks
+import server/scenarios { anonymous, kill, start }
+import ../share/figure { tadpole }
+import ../share/paper { points }
+import ./account { joined, signed_in }
+import ./challenges { Design, longer_tail, post_tadpole, tadpole_design }
+import ./main { play }
+
+with scenarios
+
+// These place the tadpole's head, left arm, right arm and tail.
+pub const corners: [(Int, Int)] = [(0, 0), (0, 100), (100, 0), (100, 100)]  // 1 ÷ 4
+pub const kite: [(Int, Int)] = [(50, 0), (0, 0), (100, 0), (50, 100)]       // 0.5 ÷ 2.5
+
+pub fn entering(id: Str, percentages: [(Int, Int)]) -> ExportCall<Int> {
+  Server.plates.enter(id, Seen.of(tadpole()), Entry { positions: points(percentages) })
+}
+
+test "the server numbers each plate, and works out its score" {
+  play(() => {
+    (ann, bo) = (joined("ann"), joined("bo"))
+    (id, other_id) = (post_tadpole(ann), post_tadpole(ann))
+    expect ann.send(entering(id, kite)) == 1 and bo.send(entering(id, corners)) == 2
+    expect bo.send(entering(other_id, corners)) == 1
+    expect bo.send(Server.plates.one(id, 1)).score.value() == 0.2
+    expect ann.send(Server.plates.one(id, 2)).score.value() == 0.25
+  })
+}
+
+test "a faulty entry is explained, and doesn't lock the figure" {
+  play(() => {
+    ann = joined("ann")
+    id = post_tadpole(ann)
+    for wrong_count in [entering(id, []), entering(id, kite[..3]), entering(id, kite + [(9, 9)])] {
+      expect ann.send(wrong_count) fails e and e.message == "Place each tip exactly once."
+    }
+
+    expect ann.send(entering(id, [(0, 0), (5, 5), (5, 5), (9, 9)])) fails e
+      and e.message.contains("same spot")
+    expect ann.send(entering("missing", kite)) fails e and e.kind is :not_found
+    expect anonymous().send(entering(id, kite)) fails e and e.kind is :signed_out
+    expect not ann.send(Server.challenges.one(id)).is_locked
+  })
+}
+
+test "an entry locks the figure for good, but not the title" {
+  play(() => {
+    (ann, bo) = (joined("ann"), joined("bo"))
+    id = post_tadpole(ann)
+    bo.send(Server.plates.set_withdrawn(id, bo.send(entering(id, kite)), true))
+    expect ann.send(Server.challenges.change(id, longer_tail())) fails e
+      and e.message.contains("locked")
+    for member in [copy ann, signed_in("admin")] {
+      expect member.send(Server.challenges.delete(id, Seen.of(tadpole_design()))) fails e
+        and e.message.contains("can't be deleted")
+    }
+
+    renaming = Edit.of(tadpole_design(), Design { ..tadpole_design(), title: "Frog" })
+    expect ann.send(Server.challenges.change(id, renaming)).title == "Frog"
+  })
+}
+
+test "of a change to the figure and a first entry that race, exactly one is saved" {
+  play(() => {
+    (ann, bo) = (joined("ann"), joined("bo"))
+    id = post_tadpole(ann)
+    simulate(only: [], () => {
+      replies = tasks.map_index(2, i => {
+        if i == 0 { return bo.post_call(entering(id, kite)) }
+        ann.post_call(Server.challenges.change(id, longer_tail()))
+      })
+
+      expect replies.count(reply => reply.status() == 200) == 1
+    })
+  })
+}
+
+test "nobody can caption or withdraw someone else's plate, even an admin" {
+  play(() => {
+    (ann, bo) = (joined("ann"), joined("bo"))
+    id = post_tadpole(ann)
+    _ = bo.send(entering(id, kite))
+    captioning = Server.plates.set_caption(id, 1, Edit.of("", "Mine"))
+    for other in [ann, signed_in("admin")] {
+      expect other.send(captioning) fails e and e.kind is :forbidden
+      expect other.send(Server.plates.set_withdrawn(id, 1, true)) fails e and e.kind is :forbidden
+    }
+
+    expect bo.send(captioning) == "Mine"
+  })
+}
+
+test "a plate is entered once, through a crash, a retry and a restart" {
+  play(() => {
+    ann = joined("ann")
+    id = post_tadpole(ann)
+    same_call = ann.with_header("idempotency-key", "first-entry")
+    _ = simulate(() => same_call.post_call(entering(id, kite)))
+    expect same_call.send(entering(id, kite)) == 1
+    kill()
+    start([])
+    expect ann.send(entering(id, corners)) == 2
+  })
+}
