@@ -17,7 +17,7 @@ test "each route keeps users apart" with scenarios {
     :shared("/_calls/reset/*"),
     :shared("/_calls/challenges/list"),
     :shared("/_calls/challenges/one"),
-    :shared("/_calls/plates/one"),
+    :shared("/_calls/standings/*"),
     :shared("/_calls/plates/enter"),
   ])
 }

@@ -5,13 +5,12 @@ import ../share/figure { Figure }
 import ../share/paper { Point }
 import ../share/scoring { Score }
 import ./access
-import ./account
 import ./state { Plate, State }
 
 pub type Remark = state.Remark
 
 // There's no score here, so nobody can send one.
-pub data Entry { positions: List<Point>, caption: Remark = "" }
+pub data Entry { positions: List<Point>, started_from: Int? = none, caption: Remark = "" }
 
 // Returns the new plate's number. Until a challenge's first entry its figure can still change, so
 // this takes the one that the member was arranging.
@@ -28,11 +27,17 @@ export mutation enter(
     figure,
     "The stick figure has changed. Check your arrangement, and enter it again.",
   )
+  if entry.started_from is some(source) and not db.plates.has((id, source)) {
+    fail calls.invalid("The plate that this started from isn't in this challenge.")
+  }
+
   plate = Plate {
     maker_id: tx.user_id,
     positions: entry.positions,
     score: score_of(figure, entry.positions),
     entered_at: tx.now,
+    started_from: entry.started_from,
+    matches: db.plates_like(id, entry.positions),
     caption: entry.caption,
   }
 
@@ -74,29 +79,4 @@ export mutation set_withdrawn(
 ) {
   plate = access.own_plate(db, user, id, number)
   db.plates.put((id, number), Plate { ..plate, is_withdrawn })
-}
-
-pub data ShownPlate {
-  key number: Int,
-  maker: Text,
-  is_mine: Bool,
-  positions: List<Point>,
-  score: Score,
-  entered_at: Moment,
-  caption: Remark,
-  is_withdrawn: Bool,
-}
-
-export query one(user: User, db: State, id: Text, number: Int) -> ShownPlate {
-  saved = access.plate(db, user, id, number)
-  ShownPlate {
-    number,
-    maker: account.name_of(db, saved.maker_id),
-    is_mine: access.is_maker(user, saved),
-    positions: saved.positions,
-    score: saved.score,
-    entered_at: saved.entered_at,
-    caption: saved.caption,
-    is_withdrawn: saved.is_withdrawn,
-  }
 }

@@ -6,6 +6,7 @@ import ../share/paper { points }
 import ./account { joined, signed_in }
 import ./challenges { Design, longer_tail, post_tadpole, tadpole_design }
 import ./main { play }
+import ./standings { Credit }
 
 with scenarios
 
@@ -13,8 +14,11 @@ with scenarios
 pub const corners: [(Int, Int)] = [(0, 0), (0, 100), (100, 0), (100, 100)]  // 1 ÷ 4
 pub const kite: [(Int, Int)] = [(50, 0), (0, 0), (100, 0), (50, 100)]       // 0.5 ÷ 2.5
 
-pub fn entering(id: Str, percentages: [(Int, Int)]) -> ExportCall<Int> {
-  Server.plates.enter(id, Seen.of(tadpole()), Entry { positions: points(percentages) })
+pub fn entering(id: Str, percentages: [(Int, Int)], from: Int? = none) -> ExportCall<Int> {
+  Server.plates.enter(id, Seen.of(tadpole()), Entry {
+    positions: points(percentages),
+    started_from: from,
+  })
 }
 
 test "the server numbers each plate, and works out its score" {
@@ -23,8 +27,8 @@ test "the server numbers each plate, and works out its score" {
     (id, other_id) = (post_tadpole(ann), post_tadpole(ann))
     expect ann.send(entering(id, kite)) == 1 and bo.send(entering(id, corners)) == 2
     expect bo.send(entering(other_id, corners)) == 1
-    expect bo.send(Server.plates.one(id, 1)).score.value() == 0.2
-    expect ann.send(Server.plates.one(id, 2)).score.value() == 0.25
+    expect bo.send(Server.standings.plate(id, 1)).score.value() == 0.2
+    expect ann.send(Server.standings.plate(id, 2)).score.value() == 0.25
   })
 }
 
@@ -101,5 +105,29 @@ test "a plate is entered once, through a crash, a retry and a restart" {
     kill()
     start([])
     expect ann.send(entering(id, corners)) == 2
+  })
+}
+
+test "a plate credits the one that it started from, however far it has moved" {
+  play(() => {
+    (ann, bo) = (joined("ann"), joined("bo"))
+    (id, other_id) = (post_tadpole(ann), post_tadpole(ann))
+    _ = ann.send(entering(id, kite))
+    plate = bo.send(Server.standings.plate(id, bo.send(entering(id, corners, from: 1))))
+    expect plate.credits == [Credit { number: 1, maker: "ann", kind: :started_from }]
+    expect bo.send(entering(other_id, corners, from: 1)) fails e
+      and e.message.contains("isn't in this challenge")
+  })
+}
+
+test "a copy is credited even if its maker names another source, or the original is withdrawn" {
+  play(() => {
+    (ann, bo) = (joined("ann"), joined("bo"))
+    id = post_tadpole(ann)
+    ann.send(Server.plates.set_withdrawn(id, ann.send(entering(id, corners)), true))
+    _ = bo.send(entering(id, kite))
+    plate =
+      bo.send(Server.standings.plate(id, bo.send(entering(id, corners, from: each(none, some(2))))))
+    expect plate.credits.has(Credit { number: 1, maker: "ann", kind: :matches })
   })
 }

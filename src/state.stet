@@ -6,6 +6,7 @@ import server/store
 import ../share/figure { Figure }
 import ../share/paper { Point }
 import ../share/scoring { Score }
+import ./likeness
 import ./roles { Role }
 
 // A form shows the message that follows each `where`.
@@ -36,8 +37,16 @@ pub data Plate {
   positions: List<Point>,
   score: Score,
   entered_at: Moment,
+  started_from: Int? = none,  // the plate that its maker says they borrowed
+  matches: List<Int> = [],    // those that the server found it to be like
   caption: Remark = "",
   is_withdrawn: Bool = false,
+}
+
+// The number of each plate that this one credits.
+pub fn Plate.sources(self) -> List<Int> {
+  source = @started_from else return @matches
+  [source] + @matches.filter(number => number != source)
 }
 
 // Every member may see all of these rows, so none is private.
@@ -51,6 +60,15 @@ pub type State {
 pub State is store.Tables
 
 pub fn State.is_locked(self, challenge_id: Str) -> Bool { @plates.count_under(challenge_id) > 0 }
+
+pub fn State.plates_like(self, challenge_id: Str, positions: [Point]) -> List<Int> {
+  challenge = @challenges.get(challenge_id) else return []
+  earlier = @plates.all().under(challenge_id).to_list().map(((key, plate)) => {
+    likeness.Earlier { number: key.1, positions: plate.positions }
+  })
+
+  likeness.matches(challenge.figure, earlier, positions)
+}
 
 pub const database = saved_state.Database<State>.new()
 
@@ -131,6 +149,20 @@ pub State is saved_state.Stored {
       }),
     )
     proved require kept_order
+
+    kept_credits = tx.keeps_rule(
+      "a new plate credits the earlier ones that it's like, and none that don't exist",
+      plates.all_changes(before.plates, ((id, _), was, now) => {
+        (none, some(plate)) = (was, now) else return true
+        plate.matches == before.plates_like(id, plate.positions)
+          and (if plate.started_from is some(source) {
+            before.plates.has((id, source))
+          } else {
+            true
+          })
+      }),
+    )
+    proved require kept_credits
   }
 
   // These are about all the rows, so a release also tests them on the data that it starts with.

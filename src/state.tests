@@ -93,3 +93,13 @@ test "a plate's score is worked out from its positions" {
   expect not is_allowed("bo", db => db.plates.put(("open", 1), short))
   expect not is_allowed("bo", db => db.plates.put(("missing", 1), plate_by("bo")))
 }
+
+test "a new plate credits the earlier ones that it's like, and none that don't exist" {
+  credited = Plate { ..plate_by("cy"), matches: [1] }
+  expect is_allowed("cy", db => db.plates.put(("locked", 2), credited))
+  expect not is_allowed("cy", db => db.plates.put(("locked", 2), plate_by("cy")))
+  expect not is_allowed("cy", db => db.plates.put(("locked", 2), Plate {
+    ..credited,
+    started_from: 2,
+  }))
+}

@@ -1,0 +1,51 @@
+import ../share/figure { grown, tadpole }
+import ../share/paper { points }
+
+// It has no symmetry, so each turn or flip of it is different.
+const lopsided: [(Int, Int)] = [(10, 0), (0, 70), (90, 20), (60, 100)]
+
+fn credits(earlier: [[(Int, Int)]], entered: [(Int, Int)]) -> List<Int> {
+  plates =
+    List.filled_by(earlier.size, i => Earlier { number: i + 1, positions: points(earlier[i]) })
+  matches(tadpole(), plates, points(entered))
+}
+
+test "the first plate has nothing to credit" { expect credits([], lopsided).is_empty() }
+
+test "a copy is recognized however the sheet is turned or flipped" (
+  growths: List<(u8, Length)>,
+  spots: [Point; 40],
+  swaps: Bool,
+  flips_x: Bool,
+  flips_y: Bool,
+) {
+  shape = grown(growths)
+  original = spots[..shape.tips().size]
+  disguised = original.map(point => {
+    (x, y) = if swaps { (point.y, point.x) } else { (point.x, point.y) }
+    Point { x: if flips_x { side - x } else { x }, y: if flips_y { side - y } else { y } }
+  })
+
+  expect matches(shape, [Earlier { number: 7, positions: original }], disguised) == [7]
+}
+
+test "swapping equal flaps is still a copy, but swapping unequal ones isn't" {
+  expect credits([lopsided], [(10, 0), (90, 20), (0, 70), (60, 100)]) == [1]
+  expect credits([lopsided], [(60, 100), (0, 70), (90, 20), (10, 0)]).is_empty()
+}
+
+test "a tip has to move by more than 2% of the side" {
+  expect credits([lopsided], [(12, 0), (0, 70), (90, 20), (60, 100)]) == [1]
+  expect credits([lopsided], [(12, 1), (0, 70), (90, 20), (60, 100)]).is_empty()
+}
+
+test "two arms that are side by side don't match two that are apart" {
+  together: [(Int, Int)] = [(10, 0), (0, 70), (0, 71), (60, 100)]
+  expect credits([lopsided], together).is_empty() and credits([together], lopsided).is_empty()
+}
+
+test "the first plate and the closest are credited, and not their later copies" {
+  refined: [(Int, Int)] = [(11, 0), (0, 70), (90, 20), (60, 100)]
+  expect credits([lopsided, lopsided, refined, refined], refined) == [1, 3]
+  expect credits([lopsided, lopsided, refined], lopsided) == [1]
+}
