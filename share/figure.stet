@@ -15,6 +15,9 @@ pub type StickName = Text
 pub type Hundredths = Decimal(2)
 pub type Length = Hundredths where 0.1 <= it <= 50, "A length is from 0.1 to 50."
 
+// In hundredths, with every stick as long as it can be.
+pub const longest_path = max_sticks * 5_000
+
 // In degrees clockwise from straight up. It's for drawing, and makes no difference to a score.
 pub type Heading = Int where 0 <= it < 360
 

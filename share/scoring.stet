@@ -1,15 +1,20 @@
 // How an arrangement of a figure's tips is scored. The server's answer is the one that counts, and
 // the page runs the same code to show it while a tip is being dragged.
-import ./figure { Figure }
+import ./figure { Figure, longest_path }
 import ./paper { gap_squared, Point }
 
 // A distance on the paper divided by one along the figure. It's kept as a fraction, with its top
 // squared, so that rounding can neither make a tie nor break one.
-pub data Score { gap_squared: Int where it >= 0, path: Int where it > 0 }
+pub data Score {
+  gap_squared: Int where 0 <= it <= 2 * paper.side * paper.side,
+  path: Int where 0 < it <= longest_path,
+}
 
 pub fn Score.is_below(self, other: Score) -> Bool {
   i128(@gap_squared) * other.path * other.path < i128(other.gap_squared) * @path * @path
 }
+
+pub fn Score.ties(self, other: Score) -> Bool { not @is_below(other) and not other.is_below(self) }
 
 // In sides of the sheet.
 pub fn Score.on_paper(self) -> F64 { F64(@gap_squared).sqrt() / F64(paper.side) }
@@ -103,13 +108,32 @@ proof fn lower_still_fits(lower: Score, higher: Score) {
       if is_within(higher, path, gap) { is_within(lower, path, gap) }
     }
   } by {
-    fractions_chain(
-      (lower.gap_squared, lower.path * lower.path),
-      (higher.gap_squared, higher.path * higher.path),
-      (gap, path * path),
-    )
+    fractions_chain(squared(lower), squared(higher), (gap, path * path))
   }
 }
+
+// Sorting by score relies on this.
+pub proof fn scores_are_in_one_order() {
+  claim every a: Score {
+    every b: Score {
+      every c: Score {
+        if a.is_below(c) { a.is_below(b) or b.is_below(c) }
+      }
+    }
+  }
+
+  prove every a: Score {
+    every b: Score {
+      every c: Score {
+        if a.is_below(c) { a.is_below(b) or b.is_below(c) }
+      }
+    }
+  } by {
+    fractions_chain(squared(c), squared(b), squared(a))
+  }
+}
+
+spec fn squared(score: Score) -> (Int, Int) { (score.gap_squared, score.path * score.path) }
 
 // Each fraction is its top and its bottom. If a ≤ b and b ≤ c, then a ≤ c.
 proof fn fractions_chain(a: (Int, Int), b: (Int, Int), c: (Int, Int)) {

@@ -2,6 +2,7 @@
 // user themselves. Every member may see every row, so to read one it's enough to have a `User`.
 import calls
 import server/backend { User }
+import ./ranking { Numbered }
 import ./roles { Role }
 import ./state { Challenge, Plate, State }
 
@@ -36,6 +37,13 @@ pub fn challenge_to_delete(db: State, user: User, id: Str) -> Challenge {
 }
 
 // ## Plates
+
+// A challenge's plates, in the order of entry.
+pub fn plates(db: State, _member: User, challenge_id: Str) -> List<Numbered> {
+  db.plates.all()
+    .under(challenge_id)
+    .map(row => Numbered { number: row.key().1, plate: row.value() })
+}
 
 pub fn plate(db: State, _member: User, challenge_id: Str, number: Int) -> Plate {
   db.plates.get((challenge_id, number)) else fail calls.not_found("There's no such plate.")

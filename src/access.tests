@@ -7,6 +7,7 @@ import ./challenges { post_tadpole }
 import ./main { play }
 import ./people { invited }
 import ./plates { corners, entering }
+import ./standings { Showing }
 
 // This fails if a user can see or change what's another's, or use what's only for staff. It finds
 // each export by itself. The list is of what the whole club is meant to share.
@@ -67,4 +68,5 @@ fn take_part(member: TestClient) {
   number = member.send(entering(id, corners))
   _ = member.send(Server.plates.set_caption(id, number, Edit.of("", "Four corners")))
   member.send(Server.plates.set_withdrawn(id, number, false))
+  for showing in Showing.all { _ = member.send(Server.standings.page(id, showing, 1)) }
 }

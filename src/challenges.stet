@@ -4,6 +4,7 @@ import server/backend { Tx, User }
 import ../share/figure { Figure }
 import ./access
 import ./account
+import ./standings { Contest }
 import ./state { Challenge, Notes, State, Title }
 
 // The part of a challenge that its author writes.
@@ -13,7 +14,13 @@ fn design_of(saved: Challenge) -> Design {
   Design { title: saved.title, notes: saved.notes, figure: saved.figure }
 }
 
-pub data ListedChallenge { key id: Text, title: Text, author: Text, figure: Figure }
+pub data ListedChallenge {
+  key id: Text,
+  title: Text,
+  author: Text,
+  figure: Figure,
+  contest: Contest,
+}
 
 export query list(user: User, db: State) -> List<ListedChallenge> {
   access.challenges(db, user).map(((id, saved)) => ListedChallenge {
@@ -21,6 +28,7 @@ export query list(user: User, db: State) -> List<ListedChallenge> {
     title: saved.title,
     author: account.name_of(db, saved.author_id),
     figure: saved.figure,
+    contest: standings.contest(db, user, id),
   })
 }
 
@@ -29,6 +37,7 @@ pub data ShownChallenge {
   design: Design,
   author: Text,
   posted_at: Moment,
+  contest: Contest,
   is_locked: Bool,
   may_edit: Bool,
   may_delete: Bool,
@@ -41,6 +50,7 @@ export query one(user: User, db: State, id: Text) -> ShownChallenge {
     design: design_of(saved),
     author: account.name_of(db, saved.author_id),
     posted_at: saved.posted_at,
+    contest: standings.contest(db, user, id),
     is_locked: db.is_locked(id),
     may_edit: access.may_edit(user, saved),
     may_delete: access.may_delete(user, saved) and not db.is_locked(id),

@@ -1,0 +1,75 @@
+import tasks
+import server/scenarios { TestClient }
+import ./account { joined }
+import ./challenges { post_tadpole }
+import ./main { play }
+import ./plates { corners, entering, kite }
+
+with scenarios
+
+// This ties with the kite, though by another pair: the tail is 0.8 from an arm, over a path of 4.
+pub const equal_to_kite: [(Int, Int)] = [(0, 0), (0, 100), (100, 0), (100, 80)]
+
+// Each plate's number and place.
+fn places(
+  member: TestClient,
+  id: Str,
+  showing: Showing = :every_plate,
+  wanted: Int = 1,
+) -> List<(Int, Int?)> {
+  member.send(Server.standings.page(id, showing, wanted)).plates
+    .map(it => (it.number, it.standing?.place))
+}
+
+test "a higher score stands ahead, and a tie goes to the earlier entry" {
+  play(() => {
+    (ann, bo) = (joined("ann"), joined("bo"))
+    id = post_tadpole(ann)
+    _ = bo.send(entering(id, kite))
+    _ = ann.send(entering(id, equal_to_kite))
+    _ = bo.send(entering(id, corners))
+    _ = ann.send(entering(id, kite))
+    expect places(ann, id) == [(3, 1), (1, 2), (2, 3), (4, 4)]
+    expect places(ann, id, :best_of_each) == [(3, 1), (2, 3)]
+  })
+}
+
+test "a withdrawn plate leaves the standings, until its maker puts it back" {
+  play(() => {
+    (ann, bo) = (joined("ann"), joined("bo"))
+    id = post_tadpole(ann)
+    ann.send(Server.plates.set_withdrawn(id, ann.send(entering(id, corners)), true))
+    _ = bo.send(entering(id, corners))
+    expect places(bo, id) == [(2, 1)] and places(ann, id, :mine) == [(1, none)]
+    listed = bo.send(Server.challenges.list())
+    expect listed[0].contest.plate_count == 1 and listed[0].contest.leader?.maker == "bo"
+
+    ann.send(Server.plates.set_withdrawn(id, 1, false))
+    expect places(bo, id) == [(1, 1), (2, 2)]
+  })
+}
+
+test "of members who enter one arrangement at once, the first wins and the rest credit them" {
+  play(() => {
+    members = ["ann", "bo", "cy"].map(name => joined(name))
+    id = post_tadpole(members[0])
+    simulate(only: [], () => {
+      expect tasks.map_index(3, i => members[i].send(entering(id, corners))).sorted() == [1, 2, 3]
+    })
+
+    shown = members[0].send(Server.standings.page(id, :every_plate, 1)).plates
+    expect shown.map(it => (it.number, it.credits.first()?.number)) == [(1, none), (2, 1), (3, 1)]
+  })
+}
+
+test "each page goes on from the one before, and any page number gets a page" {
+  play(() => {
+    ann = joined("ann")
+    id = post_tadpole(ann)
+    expect places(ann, id).is_empty()
+    for _ in 0..13 { _ = ann.send(entering(id, kite)) }
+    expect places(ann, id, wanted: -4).map(it => it.0) == List.filled_by(12, i => i + 1)
+    expect places(ann, id, wanted: 2) == [(13, 13)]
+    expect places(ann, id, wanted: 99) == [(13, 13)]
+  })
+}
