@@ -7,7 +7,18 @@
   --radius: 4px;
   --font-heading: "Iowan Old Style", "Palatino Linotype", Palatino, Georgia, "Liberation Serif", serif;
   --background: light-dark(#faf7f0, #181614);
+  --limit: #d6341c;  /* Vermilion is kept for the limiting pair, and for what's selected. */
 }
+
+h1 { font-size: 2.1rem }
+h2 { font-size: 1.3rem }
+
+.tone-0 { --tone: #35609f }
+.tone-1 { --tone: #2f7d62 }
+.tone-2 { --tone: #a06f12 }
+.tone-3 { --tone: #7d55a5 }
+.tone-4 { --tone: #1f7c8c }
+.tone-5 { --tone: #6b7527 }
 
 .account-link { display: flex; align-items: center; gap: .5rem; color: inherit; text-decoration: none }
 

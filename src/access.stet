@@ -6,11 +6,13 @@ import ./ranking { Numbered }
 import ./roles { Role }
 import ./state { Challenge, Plate, State }
 
+pub fn is_staff(user: User) -> Bool { user.role >= Role.staff.rank() }
+
 // ## Challenges
 
-// The newest is first.
+// The newest is first, and any that were posted together go by their ids.
 pub fn challenges(db: State, _member: User) -> List<(Text, Challenge)> {
-  db.challenges.all().reversed().to_list()
+  db.challenges.all().reversed().to_list().sorted_by(((_, saved)) => saved.posted_at).reversed()
 }
 
 pub fn challenge(db: State, _member: User, id: Str) -> Challenge {
@@ -21,7 +23,7 @@ pub fn challenge(db: State, _member: User, id: Str) -> Challenge {
 pub fn may_edit(user: User, saved: Challenge) -> Bool { saved.author_id == user.id }
 
 pub fn may_delete(user: User, saved: Challenge) -> Bool {
-  saved.author_id == user.id or user.role >= Role.staff.rank()
+  saved.author_id == user.id or is_staff(user)
 }
 
 pub fn challenge_to_edit(db: State, user: User, id: Str) -> Challenge {

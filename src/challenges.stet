@@ -1,7 +1,8 @@
 // The stick figures that members post for the club to arrange.
 import calls { Edit, Seen }
-import server/backend { Tx, User }
+import server/backend { Staff, Tx, User }
 import ../share/figure { Figure }
+import ../share/starters { Starter }
 import ./access
 import ./account
 import ./standings { Contest }
@@ -91,4 +92,24 @@ export mutation delete(user: User, edit db: State, id: Text, seen: Seen<Design>)
 
   seen.check_unchanged(design_of(saved))
   db.challenges.remove(id)
+}
+
+// ## The starting challenges
+
+export query may_load_starters(user: User, db: State) -> Bool {
+  access.is_staff(user) and Starter.all.any(starter => not db.challenges.has(starter.name))
+}
+
+// Each has its name for an id, so loading them again only adds those that are missing.
+export mutation load_starters(_: Staff, edit db: State, edit tx: Tx) {
+  for starter in Starter.all {
+    if db.challenges.has(starter.name) { continue }
+    db.challenges.insert(starter.name, Challenge {
+      author_id: tx.user_id,
+      title: starter.title,
+      notes: starter.notes,
+      figure: starter.figure(),
+      posted_at: tx.now,
+    })
+  }
 }

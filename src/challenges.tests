@@ -1,5 +1,5 @@
-import test_tabs { open_tab }
-import server/scenarios { TestClient, anonymous }
+import test_tabs { css, open_tab }
+import server/scenarios { TestClient, anonymous, wait }
 import ../share/figure { tadpole }
 import ./account { join_by_form, joined, signed_in }
 import ./main { play }
@@ -67,5 +67,24 @@ test "a page that's behind can't overwrite or delete a newer design" {
       and e.code == "changed_elsewhere"
     expect ann.send(Server.challenges.delete(id, Seen.of(tadpole_design()))) fails e
       and e.code == "changed_elsewhere"
+  })
+}
+
+test "only staff load the starting challenges, and never twice" with test_tabs {
+  play(() => {
+    (ann, admin) = (joined("ann"), signed_in("admin"))
+    expect not ann.open_tab("/").is_visible("Load the starting challenges")
+    expect ann.send(Server.challenges.load_starters()) fails e and e.kind is :forbidden
+
+    tab = admin.open_tab("/")
+    tab.click("Load the starting challenges")
+    expect not tab.is_visible("Load the starting challenges")
+    wait(1s)
+    _ = post_tadpole(ann)
+    admin.send(Server.challenges.load_starters())
+    tab.reload()
+    expect tab.texts(css("li h2"))
+      == ["Tadpole", "Crane", "Dragonfly", "Lizard", "Scorpion", "Stag beetle", "Starfish"]
+    expect tab.is_visible("4 flaps · posted by ann")
   })
 }

@@ -53,7 +53,7 @@ pub fn Plate.sources(self) -> List<Int> {
 pub type State {
   // By user id. Show these to others, and not email addresses.
   pub names: store.Table<Text, UserName> = store.Table(),
-  pub challenges: store.Table<Text, Challenge> = store.Table(),  // by id, so the oldest is first
+  pub challenges: store.Table<Text, Challenge> = store.Table(),  // by id
   pub plates: store.Table<PlateKey, Plate> = store.Table(),
 }
 

@@ -1,15 +1,37 @@
 // The club's challenges, newest first.
-import ../../src/challenges
+import ../../src/challenges { ListedChallenge }
+import ./figure_drawing { FigureDrawing }
 import ./layout { ClubLayout }
 
 view HomeScreen() at "/" in ClubLayout {
   live listed = await Server.challenges.list()
+  live may_load_starters = await Server.challenges.may_load_starters()
 
   <main class="flow">
-    <h1>"Challenges"</h1>
+    <header>
+      <hgroup>
+        <h1>"Challenges"</h1>
+        <p>"The same flaps, and the same square. Whose model comes out biggest?"</p>
+      </hgroup>
+      if @may_load_starters {
+        <button on.click={await Server.challenges.load_starters()}>
+          "Load the starting challenges"
+        </button>
+      }
+    </header>
     if @listed.is_empty() { <p class="empty">"No challenges yet"</p> }
-    <ul>
-      for challenge in @listed { <li>{challenge.title}</li> }
+    <ul class="challenges">
+      for challenge in @listed { <ChallengeCard challenge={challenge}/> }
     </ul>
   </main>
+}
+
+view ChallengeCard(challenge: ListedChallenge) {
+  <li class="card">
+    <div class="pictures">
+      <FigureDrawing figure={challenge.figure} has_labels={false}/>
+    </div>
+    <h2><a href="/challenges/{challenge.id}">{challenge.title}</a></h2>
+    <p class="muted">"{challenge.figure.tips().size} flaps · posted by {challenge.author}"</p>
+  </li>
 }

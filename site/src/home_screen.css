@@ -1,0 +1,17 @@
+.challenges {
+  display: grid;
+  grid-template-columns: repeat(auto-fill, minmax(min(19rem, 100%), 1fr));
+  gap: 1.5rem;
+  padding: 0;
+  list-style: none;
+}
+
+.card { position: relative; display: flex; flex-direction: column; gap: .25rem; overflow-wrap: anywhere }
+.card:hover { border-color: var(--primary) }
+.card h2 { font-size: 1.35rem }
+.card h2 a { color: inherit; text-decoration: none }
+
+/* This makes the whole card the link. */
+.card h2 a::after { content: ""; position: absolute; inset: 0 }
+
+.pictures { --stick-width: 2.2; display: grid; grid-template-columns: 1fr 1fr; gap: 1rem; margin-bottom: .75rem }
