@@ -70,3 +70,10 @@ pub fn Figure.distance(self, a: Int, b: Int) -> Int {
   (earlier, later) = (min(a, b), max(a, b))
   @sticks[later].length.units + @distance(earlier, @sticks[later].base)
 }
+
+// The sticks that lie between two joints.
+pub fn Figure.path(self, a: Int, b: Int) -> List<Int> {
+  if a == b { return [] }
+  later = max(a, b)
+  @path(min(a, b), @sticks[later].base) + [later]
+}

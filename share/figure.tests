@@ -36,6 +36,10 @@ test "a distance adds up the sticks between two joints" {
   expect tadpole().distance(3, 4) == 50
 }
 
+test "a path leaves out the sticks that both joints lie beyond" {
+  expect tadpole().path(4, 1).sorted() == [1, 3, 4] and tadpole().path(3, 4) == [4]
+}
+
 // Makes a figure of any shape. Each number chooses the joint that a stick grows from.
 pub fn grown(growths: [(u8, Length)]) -> Figure {
   var sticks: List<Stick> = [Stick { name: "A", length: 1 }, Stick { name: "B", length: 0.35 }]

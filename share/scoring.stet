@@ -65,6 +65,24 @@ pub fn limiting_pair(figure: Figure, positions: [Point]) -> Pair {
   lowest
 }
 
+// The limiting pair, and any that tie with it. They all have to part for the score to rise.
+pub fn limiting_pairs(figure: Figure, positions: [Point]) -> List<Pair> {
+  lowest = limiting_pair(figure, positions).score
+  pairs(figure, positions).filter(pair => pair.score.ties(lowest))
+}
+
+pub fn pairs(figure: Figure, positions: [Point]) -> List<Pair> {
+  tips = figure.tips()
+  var found = List<Pair>()
+  for first in 0..tips.size {
+    for second in first + 1..tips.size {
+      found.push(measure(figure, tips, positions, first, second))
+    }
+  }
+
+  found
+}
+
 fn measure(figure: Figure, tips: [Int], positions: [Point], first: Int, second: Int) -> Pair {
   score = Score {
     gap_squared: gap_squared(positions[first], positions[second]),

@@ -8,6 +8,11 @@ test "the limiting pair isn't always the closest one" {
   expect pair.score.value().to_fixed(6) == "0.171429"
 }
 
+test "every pair that ties for the lowest is limiting" {
+  tied = limiting_pairs(tadpole(), points([(0, 0), (0, 100), (100, 0), (100, 100)]))
+  expect tied.map(pair => (pair.first, pair.second)) == [(1, 3), (2, 3)]
+}
+
 test "two tips on one spot score nothing" {
   expect limiting_pair(tadpole(), points([(0, 0), (9, 9), (9, 9), (100, 0)])).score.value() == 0.0
 }

@@ -7,11 +7,14 @@
   --radius: 4px;
   --font-heading: "Iowan Old Style", "Palatino Linotype", Palatino, Georgia, "Liberation Serif", serif;
   --background: light-dark(#faf7f0, #181614);
+  --paper: light-dark(#fffdf8, #2b2824);
   --limit: #d6341c;  /* Vermilion is kept for the limiting pair, and for what's selected. */
 }
 
 h1 { font-size: 2.1rem }
-h2 { font-size: 1.3rem }
+h2 { font-size: 1.4rem }
+h2, h3 { font-family: var(--font-heading) }
+.score { font-weight: 700; font-variant-numeric: tabular-nums }
 
 .tone-0 { --tone: #35609f }
 .tone-1 { --tone: #2f7d62 }

@@ -1,5 +1,6 @@
 import tasks
-import server/scenarios { TestClient }
+import test_tabs { css }
+import server/scenarios { TestClient, becomes_true }
 import ./account { joined }
 import ./challenges { post_tadpole }
 import ./main { play }
@@ -71,5 +72,21 @@ test "each page goes on from the one before, and any page number gets a page" {
     expect places(ann, id, wanted: -4).map(it => it.0) == List.filled_by(12, i => i + 1)
     expect places(ann, id, wanted: 2) == [(13, 13)]
     expect places(ann, id, wanted: 99) == [(13, 13)]
+  })
+}
+
+// ## Through the page
+
+test "the first screen follows who leads each challenge" with test_tabs {
+  play(() => {
+    (ann, bo) = (joined("ann"), joined("bo"))
+    id = post_tadpole(ann)
+    tab = ann.open_tab("/")
+    expect tab.is_visible("Open for its first plate")
+    _ = bo.send(entering(id, corners))
+    _ = ann.send(entering(id, kite))
+    expect becomes_true(2s, () => tab.is_visible("2 plates"))
+    expect tab.is_visible("bo leads with 0.25000")
+    expect tab.attribute(css("circle.river"), "r") == "62.5" and tab.count(css("circle.flap")) == 4
   })
 }

@@ -15,3 +15,16 @@
 .card h2 a::after { content: ""; position: absolute; inset: 0 }
 
 .pictures { --stick-width: 2.2; display: grid; grid-template-columns: 1fr 1fr; gap: 1rem; margin-bottom: .75rem }
+
+.card > h2, .card > p { margin: 0 }
+.card > .muted { margin-bottom: .5rem }
+
+.card > .lead {
+  display: flex;
+  align-items: center;
+  justify-content: space-between;
+  gap: .5rem;
+  margin-top: auto;
+  padding-top: .75rem;
+  border-top: 1px dashed var(--border);
+}

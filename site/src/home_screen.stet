@@ -2,6 +2,8 @@
 import ../../src/challenges { ListedChallenge }
 import ./figure_drawing { FigureDrawing }
 import ./layout { ClubLayout }
+import ./plate_drawing { BlankSquare, PlateDrawing }
+import ./wording
 
 view HomeScreen() at "/" in ClubLayout {
   live listed = await Server.challenges.list()
@@ -30,8 +32,27 @@ view ChallengeCard(challenge: ListedChallenge) {
   <li class="card">
     <div class="pictures">
       <FigureDrawing figure={challenge.figure} has_labels={false}/>
+      if challenge.contest.leader is some(leader) {
+        <PlateDrawing
+          figure={challenge.figure}
+          positions={leader.positions}
+          label="The leading plate"
+        />
+      } else {
+        <BlankSquare/>
+      }
     </div>
     <h2><a href="/challenges/{challenge.id}">{challenge.title}</a></h2>
     <p class="muted">"{challenge.figure.tips().size} flaps · posted by {challenge.author}"</p>
+    <p class="lead">
+      if challenge.contest.leader is some(leader) {
+        <span>
+          "{leader.maker} leads with " <span class="score">{wording.score(leader.score)}</span>
+        </span>
+        <span class="badge">{challenge.contest.plate_count.with_noun("plate")}</span>
+      } else {
+        "Open for its first plate"
+      }
+    </p>
   </li>
 }
