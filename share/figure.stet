@@ -77,3 +77,9 @@ pub fn Figure.path(self, a: Int, b: Int) -> List<Int> {
   later = max(a, b)
   @path(min(a, b), @sticks[later].base) + [later]
 }
+
+// The longest distance from tip to tip, in hundredths. It's what a finished model is measured by.
+pub fn Figure.span(self) -> Int {
+  tips = @tips()
+  tips.flat_map(a => tips.map(b => @distance(a, b))).max() else panic("a figure has tips")
+}

@@ -34,6 +34,7 @@ test "a distance adds up the sticks between two joints" {
   expect tadpole().distance(1, 2) == 300
   expect tadpole().distance(4, 1) == 400 and tadpole().distance(1, 4) == 400
   expect tadpole().distance(3, 4) == 50
+  expect tadpole().span() == 400
 }
 
 test "a path leaves out the sticks that both joints lie beyond" {

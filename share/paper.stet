@@ -10,3 +10,7 @@ pub data Point { x: Coordinate, y: Coordinate }
 pub fn gap_squared(a: Point, b: Point) -> Int {
   (a.x - b.x) * (a.x - b.x) + (a.y - b.y) * (a.y - b.y)
 }
+
+// The side of a real sheet.
+pub type Centimeters = Decimal(1)
+pub type SheetSize = Centimeters where 1 <= it <= 500, "A sheet's side is from 1 to 500 cm."

@@ -14,6 +14,8 @@
 h1 { font-size: 2.1rem }
 h2 { font-size: 1.4rem }
 h2, h3 { font-family: var(--font-heading) }
+h1, hgroup { overflow-wrap: anywhere }
+.caption { font: italic 1.05rem/1.35 var(--font-heading); white-space: pre-line; overflow-wrap: anywhere }
 .score { font-weight: 700; font-variant-numeric: tabular-nums }
 
 .tone-0 { --tone: #35609f }

@@ -90,3 +90,47 @@ test "the first screen follows who leads each challenge" with test_tabs {
     expect tab.attribute(css("circle.river"), "r") == "62.5" and tab.count(css("circle.flap")) == 4
   })
 }
+
+test "the standings show each plate's place, score, margin and credit" with test_tabs {
+  play(() => {
+    (ann, bo) = (joined("ann"), joined("bo"))
+    id = post_tadpole(ann)
+    _ = ann.send(entering(id, kite))
+    _ = bo.send(entering(id, equal_to_kite))
+    _ = bo.send(entering(id, corners, from: 1))
+    _ = ann.send(entering(id, corners))
+
+    tab = ann.open_tab("/challenges/{id}")
+    expect tab.texts(css(".plate header"))
+      == ["1st Plate 3 bo", "2nd Plate 4 ann Yours", "3rd Plate 1 ann Yours", "4th Plate 2 bo"]
+    expect tab.texts(css(".plate .score")) == ["0.25000", "0.25000", "0.20000", "0.20000"]
+    expect tab.texts(css(".margin")) == [
+      "The one to beat",
+      "Ties with 1st, but came later",
+      "20.0% smaller than the leader",
+      "Ties with 3rd, but came later",
+    ]
+    expect tab.texts(css(".credit")) == ["Started from plate 1 by ann", "Matches plate 3 by bo"]
+
+    tab.click("Mine")
+    expect tab.texts(css(".plate h3")) == ["Plate 4", "Plate 1"]
+  })
+}
+
+test "finished sizes follow the chosen sheet, which is remembered" with test_tabs {
+  play(() => {
+    ann = joined("ann")
+    id = post_tadpole(ann)
+    for positions in [corners, kite] { _ = ann.send(entering(id, positions)) }
+
+    // The tadpole is 4 long from an arm to its tail.
+    tab = ann.open_tab("/challenges/{id}")
+    expect tab.texts(css(".size")) == ["24.0 cm", "19.2 cm"]
+    tab.click("15 cm sheet")
+    expect tab.texts(css(".size")) == ["15.0 cm", "12.0 cm"]
+    tab.type("The sheet's side in centimeters", "42.5")
+    tab.press("enter")
+    tab.reload()
+    expect tab.texts(css(".size")) == ["42.5 cm", "34.0 cm"]
+  })
+}

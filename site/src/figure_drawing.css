@@ -14,3 +14,20 @@ text { text-anchor: middle; dominant-baseline: central; pointer-events: none; us
   stroke-linejoin: round;
   paint-order: stroke;
 }
+
+.tip-name { display: inline-flex; align-items: center; gap: .4em; overflow-wrap: anywhere }
+
+.disc {
+  display: inline-grid;
+  flex: none;
+  place-items: center;
+  width: 1.25rem;
+  height: 1.25rem;
+  border-radius: 50%;
+  background: var(--tone);
+  color: white;
+  font-size: .72rem;
+  font-weight: 700;
+  line-height: 1;
+  print-color-adjust: exact;
+}

@@ -48,3 +48,13 @@ pub view FigureParts(figure: Figure, frame: Frame, marked: [Int], has_labels: Bo
     </text>
   }
 }
+
+// A tip's letter as it's drawn, and then its name.
+pub view TipName(figure: Figure, place: Int) {
+  live stick = figure.tips()[place]
+
+  <span class="tip-name">
+    <span class="disc tone-{sketch.tone(figure, @stick)}">{sketch.letter(place)}</span>
+    " {figure.sticks[@stick].name}"
+  </span>
+}

@@ -1,0 +1,86 @@
+// A challenge: its stick figure, and its standings.
+import icons { Icon }
+import locale
+import extra/data_table/pagination { Pagination }
+import widgets/tabs
+import ../../src/challenges { ShownChallenge }
+import ../../src/standings { Showing }
+import ./figure_drawing { FigureDrawing, TipName }
+import ./layout { ClubLayout }
+import ./plate_card { PlateCard }
+import ./sheet { SheetPicker }
+
+table tab_words(showing: Showing) -> (Str, Str) {
+  :every_plate  => ("All plates", "No plates are standing yet. The first one takes the lead.")
+  :best_of_each => ("Members' best", "No plates are standing yet. The first one takes the lead.")
+  :mine         => ("Mine", "You haven't entered a plate here yet.")
+}
+
+view ChallengeScreen(
+  id: Text,
+  edit show: Showing = :every_plate,
+  edit page: Int = 1,
+) at "/challenges/{id}" in ClubLayout {
+  live challenge = await Server.challenges.one(id)
+  live listed = await Server.standings.page(id, @show, @page)
+  live design = @challenge.design
+
+  <title>{@design.title}</title>
+  <main class="flow">
+    <header>
+      <hgroup>
+        <h1>{@design.title}</h1>
+        <p>"Posted by {@challenge.author} on {locale.moment_date(@challenge.posted_at)}"</p>
+      </hgroup>
+    </header>
+    <div class="spread">
+      <Brief challenge={@challenge}/>
+      <div class="stack standings">
+        <div class="row heading"><h2>"Standings"</h2><SheetPicker/></div>
+        <tabs.Tabs
+          id="standings"
+          aria-label="Plates to show"
+          items={Showing.all}
+          selected={@show}
+          on.select={(@show, @page) = (value, 1)}
+        >
+          view label(showing) { {tab_words(showing).0} }
+        </tabs.Tabs>
+        <tabs.Panel id="standings">
+          if @listed.plates.is_empty() { <p class="empty">{tab_words(@show).1}</p> }
+          <ol class="plates">
+            for plate in @listed.plates {
+              <PlateCard challenge_id={id} figure={@design.figure} plate={plate}/>
+            }
+          </ol>
+        </tabs.Panel>
+        if @listed.page_count > 1 {
+          <Pagination
+            page={@listed.number}
+            page_count={@listed.page_count}
+            on.change={@page = value}
+          />
+        }
+      </div>
+    </div>
+  </main>
+}
+
+view Brief(challenge: ShownChallenge) {
+  live shape = challenge.design.figure
+
+  <aside class="stack">
+    <div class="card"><FigureDrawing figure={@shape}/></div>
+    if not challenge.design.notes.is_blank() { <p class="caption">{challenge.design.notes}</p> }
+    <ul class="key">
+      for place in 0..@shape.tips().size { <li><TipName figure={@shape} place={place}/></li> }
+    </ul>
+    <p class="muted">
+      if challenge.is_locked {
+        <Icon name={icons.lock}/> " The figure was locked by its first plate."
+      } else {
+        <Icon name={icons.lock_open}/> " The figure can change until it has a plate."
+      }
+    </p>
+  </aside>
+}
