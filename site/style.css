@@ -25,6 +25,17 @@ h1, hgroup { overflow-wrap: anywhere }
 .tone-4 { --tone: #1f7c8c }
 .tone-5 { --tone: #6b7527 }
 
+/* A large drawing, then a heading, then the details. The heading goes first on a phone. */
+.desk { display: grid; grid-template-columns: minmax(0, 1fr); gap: 1rem 2.5rem; align-items: start }
+.desk > hgroup { order: -1 }
+.desk h1 a { color: inherit; text-decoration: none }
+.desk h1 a:hover { text-decoration: underline }
+
+@media screen and (min-width: 56rem) {
+  .desk { grid-template: auto 1fr / minmax(0, 6fr) minmax(0, 5fr) }
+  .desk > :first-child { grid-area: 1 / 1 / 3 }
+}
+
 .account-link { display: flex; align-items: center; gap: .5rem; color: inherit; text-decoration: none }
 
 .sign-in { width: 100%; max-width: 24rem; margin-inline: auto }

@@ -32,6 +32,7 @@ view ChallengeScreen(
         <h1>{@design.title}</h1>
         <p>"Posted by {@challenge.author} on {locale.moment_date(@challenge.posted_at)}"</p>
       </hgroup>
+      <a class="button primary" href="/challenges/{id}/arrange">"Arrange the tips"</a>
     </header>
     <div class="spread">
       <Brief challenge={@challenge}/>

@@ -2,6 +2,7 @@
 import avatar { Avatar }
 import icons { Icon }
 import router
+import widgets/toasts
 import ../../src/account
 import ./sign_in { SignInAgain }
 
@@ -53,6 +54,7 @@ pub view ClubLayout(children: view()) in Layout {
       </div>
     </header>
     children()
+    <toasts.ToastList/>
   </div>
 }
 

@@ -1,5 +1,6 @@
 // The sheet that a member has chosen, and the sizes that come out of it.
 import storage
+import ../../share/figure { Figure }
 import ../../share/paper { SheetSize }
 import ../../share/scoring { Score }
 
@@ -12,6 +13,15 @@ pub live size: SheetSize = @choice.value
 // How long a path of the figure comes out, from the chosen sheet.
 pub fn finished(score: Score, hundredths: Int) -> Text {
   "{(score.value() * F64(hundredths) * F64(@size) / 100.0).to_fixed(1)} cm"
+}
+
+// This goes in a list of stats.
+pub view FinishedSize(figure: Figure, score: Score) {
+  <div>
+    <dt>"Tip to tip"</dt>
+    <dd>{finished(score, figure.span())}</dd>
+    <dd>"from a {F64(@size)} cm sheet"</dd>
+  </div>
 }
 
 pub view SheetPicker() {

@@ -1,0 +1,97 @@
+// Where a member arranges a figure's tips, and enters the result as a plate.
+import calls
+import router
+import widgets/toasts
+import ../../share/scoring { Score }
+import ../../src/challenges { ShownChallenge }
+import ../../src/plates { Entry, Remark }
+import ../../src/standings { ShownPlate }
+import ./arranging
+import ./bench { bench }
+import ./board { Board }
+import ./layout { ClubLayout, Field }
+import ./sheet
+import ./wording
+import ./working { Working }
+
+view ArrangeScreen(id: Text) at "/challenges/{id}/arrange" in ClubLayout {
+  live challenge = await Server.challenges.one(id)
+
+  // The work starts over if the author adds or removes a tip meanwhile.
+  <Workbench challenge={@challenge} source={none} key={@challenge.design.figure.tips().size}/>
+}
+
+// The source is in the path, so borrowed positions never get to a screen that wouldn't credit it.
+view BorrowScreen(
+  id: Text,
+  number: Int,
+) at "/challenges/{id}/plates/{number}/arrange" in ClubLayout {
+  live challenge = await Server.challenges.one(id)
+  live source = await Server.standings.plate(id, number)
+
+  <Workbench challenge={@challenge} source={@source} key={number}/>
+}
+
+view Workbench(challenge: ShownChallenge, source: ShownPlate?) {
+  live figure = challenge.design.figure
+  live work = bench(@figure, source?.positions else arranging.opening(@figure))
+  live decision = calls.deciding_on(@figure)
+
+  action enter(caption: Remark) {
+    skip if running
+
+    entry = Entry { positions: @work.positions, started_from: source?.number, caption }
+    number = await Server.plates.enter(challenge.id, @decision.seen, entry)
+    toasts.show("You've entered plate {number}.", kind: :success)
+    router.push("/challenges/{challenge.id}")
+  }
+
+  <title>"Arranging {challenge.design.title}"</title>
+  <main class="flow">
+    <div class="desk">
+      <div class="stack"><Board figure={@figure} work={@work}/></div>
+      <hgroup>
+        <h1><a href="/challenges/{challenge.id}">{challenge.design.title}</a></h1>
+        <p>
+          "Drag the tips. The score rises when you part the two on the red line."
+          if source is some(plate) {
+            " Your plate will credit plate {plate.number} by {plate.maker}."
+          }
+        </p>
+      </hgroup>
+      <div class="stack">
+        <Readout
+          challenge={challenge}
+          score={scoring.limiting_pair(@figure, @work.positions).score}
+        />
+        <Working figure={@figure} positions={@work.positions}/>
+        <form class="row entry" on.submit={enter(form)}>
+          <Field
+            label="Caption"
+            name="caption"
+            placeholder="What did you try? (optional)"
+            autocomplete="off"
+          />
+          <button class="primary">"Enter this plate"</button>
+        </form>
+      </div>
+    </div>
+  </main>
+}
+
+view Readout(challenge: ShownChallenge, score: Score) {
+  <dl class="stats">
+    <div>
+      <dt>"Your score"</dt>
+      <dd class="score">{wording.score(score)}</dd>
+      if challenge.contest.leader is some(leader) {
+        <dd class="verdict" class.success={leader.score.is_below(score)}>
+          {wording.against_leader(score, leader.score)}
+        </dd>
+      } else {
+        <dd class="verdict">"There's no plate to beat yet"</dd>
+      }
+    </div>
+    <sheet.FinishedSize figure={challenge.design.figure} score={score}/>
+  </dl>
+}

@@ -1,0 +1,7 @@
+.board { --limit-width: 4px; display: block; width: 100%; touch-action: none; user-select: none; outline: none }
+.board :global(.flap), .handle { cursor: grab }
+.board:active :global(.flap), .board:active .handle { cursor: grabbing }
+.handle { outline: none }
+.ring { fill: transparent; stroke-width: .6 }
+.limiting .ring { fill: var(--paper); stroke: var(--limit) }
+[aria-pressed=true] .ring { fill: var(--foreground) }

@@ -1,0 +1,59 @@
+// The square on which tips are dragged, or moved with the arrow keys.
+import ../../share/figure { Figure }
+import ../../share/scoring
+import ./bench { bench }
+import ./packing
+import ./plate_drawing { Packing, TipMark }
+import ./sketch { Spot }
+
+pub view Board(figure: Figure, work: bench) {
+  live limiting = scoring.limiting_pairs(figure, work.positions)
+
+  fn press(key: KeyEvent) {
+    step = if key.shift { 0.05 } else { 0.5 }
+    match key.key {
+      "ArrowLeft" => work.nudge(-step, 0.0)
+      "ArrowRight" => work.nudge(step, 0.0)
+      "ArrowUp" => work.nudge(0.0, -step)
+      "ArrowDown" => work.nudge(0.0, step)
+      else => return
+    }
+
+    key.prevent_default()
+  }
+
+  <svg
+    class="board"
+    viewBox="-5 -5 110 110"
+    role="group"
+    aria-label="The square"
+    tabindex="-1"
+    on.pointerdown={if event.button == 0 { work.pick_up(spot_of(event)) }}
+    on.pointermove={work.drag_to(spot_of(event))}
+    on.pointerup={work.put_down()}
+    on.pointercancel={work.put_down()}
+    on.keydown={press(event)}
+  >
+    <Packing figure={figure} positions={work.positions}/>
+    for place, stick in figure.tips() key place {
+      spot = packing.spot(work.positions[place])
+      <g
+        class="handle"
+        class.limiting={@limiting.any(pair => place == pair.first or place == pair.second)}
+        role="button"
+        tabindex="0"
+        aria-label="Move {figure.sticks[stick].name}"
+        aria-pressed={work.selected == place}
+        on.focus={work.select(place)}
+      >
+        <circle class="ring" cx={spot.x} cy={spot.y} r="3.9"/>
+        <TipMark figure={figure} place={place} point={work.positions[place]}/>
+      </g>
+    }
+  </svg>
+}
+
+// This undoes the viewBox's scale and margin.
+fn spot_of(pointer: PointerEvent) -> Spot {
+  Spot { x: pointer.x * 110.0 / pointer.width - 5.0, y: pointer.y * 110.0 / pointer.height - 5.0 }
+}
