@@ -93,3 +93,54 @@ test "a member is told if the figure changed while they were arranging it" {
     expect tab.is_visible("You've entered plate 1.")
   })
 }
+
+fn left_arm(tab: BrowserTab) -> (Text, Text) {
+  tab.focus("Move Left arm")
+  (tab.value("Across"), tab.value("Down"))
+}
+
+test "a whole drag is one step to undo, and so is starting over" {
+  play(() => {
+    (_, _, tab) = borrowing()
+    drag(tab, (0.0, 0.0), (10.0, 40.0))
+    tab.click("Start over")
+    expect left_arm(tab) == ("0", "0")
+    tab.press("ctrl+z")
+    expect left_arm(tab) == ("10", "40")
+    tab.click("Undo")
+    expect left_arm(tab) == ("0", "0") and tab.is_disabled("Undo")
+    tab.click("Redo")
+    expect left_arm(tab) == ("10", "40")
+  })
+}
+
+test "the grid and the mirror guide a move" {
+  play(() => {
+    (_, _, tab) = borrowing()
+    tab.type("Grid", "8 × 8 grid")
+    tab.type("Mirror", "Book mirror")
+    tab.press_in("Move Right arm", "left")
+    expect left_arm(tab) == ("12.5", "0")
+
+    tab.type("Mirror", "Diagonal mirror")
+    for _ in 0..2 { tab.press_in("Move Tail", "up") }
+    expect (tab.value("Across"), tab.value("Down")) == ("50", "50")
+  })
+}
+
+test "unfinished work outlasts a reload, and stays with the plate that it's borrowed from" {
+  play(() => {
+    (_, id, tab) = borrowing()
+    tab.focus("Move Left arm")
+    tab.type("Down", "33.25")
+    tab.press("enter")
+    tab.visit("/challenges/{id}/arrange")
+    expect tab.is_disabled("Start over")
+    tab.visit("/challenges/{id}/plates/1/arrange")
+    expect left_arm(tab) == ("0", "33.25")
+
+    tab.click("Enter this plate")
+    tab.visit("/challenges/{id}/plates/1/arrange")
+    expect left_arm(tab) == ("0", "0")
+  })
+}

@@ -1,6 +1,7 @@
 // Where a member arranges a figure's tips, and enters the result as a plate.
 import calls
 import router
+import widgets/shortcuts
 import widgets/toasts
 import ../../share/scoring { Score }
 import ../../src/challenges { ShownChallenge }
@@ -8,9 +9,11 @@ import ../../src/plates { Entry, Remark }
 import ../../src/standings { ShownPlate }
 import ./arranging
 import ./bench { bench }
+import ./bench_tools { BenchToolbar, SelectedTip }
 import ./board { Board }
-import ./layout { ClubLayout, Field }
+import ./layout { ClubLayout }
 import ./sheet
+import ./undo_controls
 import ./wording
 import ./working { Working }
 
@@ -34,22 +37,31 @@ view BorrowScreen(
 
 view Workbench(challenge: ShownChallenge, source: ShownPlate?) {
   live figure = challenge.design.figure
-  live work = bench(@figure, source?.positions else arranging.opening(@figure))
+  live start = source?.positions else arranging.opening(@figure)
+  live work = bench("{challenge.id}/{source?.number else 0}", @figure, @start)
   live decision = calls.deciding_on(@figure)
+  var keys = shortcuts.Listener()
 
   action enter(caption: Remark) {
     skip if running
 
     entry = Entry { positions: @work.positions, started_from: source?.number, caption }
     number = await Server.plates.enter(challenge.id, @decision.seen, entry)
+    @work.forget()
     toasts.show("You've entered plate {number}.", kind: :success)
     router.push("/challenges/{challenge.id}")
   }
 
   <title>"Arranging {challenge.design.title}"</title>
-  <main class="flow">
+  <main
+    class="flow"
+    on.keydown={if @keys.press(event, undo_controls.commands) is some(way) { @work.retrace(way) }}
+  >
     <div class="desk">
-      <div class="stack"><Board figure={@figure} work={@work}/></div>
+      <div class="stack">
+        <Board figure={@figure} work={@work}/>
+        <BenchToolbar figure={@figure} work={@work}/>
+      </div>
       <hgroup>
         <h1><a href="/challenges/{challenge.id}">{challenge.design.title}</a></h1>
         <p>
@@ -65,13 +77,16 @@ view Workbench(challenge: ShownChallenge, source: ShownPlate?) {
           score={scoring.limiting_pair(@figure, @work.positions).score}
         />
         <Working figure={@figure} positions={@work.positions}/>
-        <form class="row entry" on.submit={enter(form)}>
-          <Field
-            label="Caption"
-            name="caption"
-            placeholder="What did you try? (optional)"
-            autocomplete="off"
-          />
+        <SelectedTip figure={@figure} work={@work}/>
+        <form class="row" on.submit={enter(form)}>
+          <div>
+            <input
+              aria-label="Caption"
+              name="caption"
+              placeholder="Add a caption, if you like"
+              autocomplete="off"
+            />
+          </div>
           <button class="primary">"Enter this plate"</button>
         </form>
       </div>

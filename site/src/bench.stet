@@ -1,41 +1,79 @@
-// The state of an arrangement that's being worked on.
+// The state of an arrangement that's being worked on. That can take weeks, so each move is kept on
+// the device, under `name`, until the plate is entered.
+import storage
+import extra/undo { History }
 import ../../share/figure { Figure }
 import ../../share/paper { Point }
 import ./arranging
+import ./guides { Guides }
 import ./packing
 import ./sketch { Spot }
+import ./undo_controls { Direction }
 
-pub helper bench(figure: Figure, start: List<Point>) {
-  pub var positions: List<Point> = start
+// `offset` is how far the tip is from the pointer, so that it doesn't jump as it's picked up.
+data Drag { offset: Spot, before: List<Point> }
+
+pub helper bench(name: Str, figure: Figure, start: List<Point>) {
+  live kept = storage.slot("arrangement/{name}", List<Point>(), area: :unsent)
+
+  pub var positions: List<Point> = if @kept.value.size == start.size { @kept.value } else { start }
   pub var selected: Int? = none
+  pub var aids = Guides {}
+  pub var history = History<List<Point>>.new()
+  var drag: Drag? = none
 
-  // While a tip is held, this is how far it is from the pointer, so that it doesn't jump.
-  var grip: Spot? = none
+  pub live has_moved = @positions != start
 
   pub fn select(place: Int) { @selected = place }
+  pub fn set_aids(chosen: Guides) { @aids = chosen }
 
   pub fn pick_up(pointer: Spot) {
+    put_down()
     @selected = arranging.tip_at(figure, @positions, pointer)
     tip = packing.spot(@positions[@selected else return])
-    @grip = Spot { x: tip.x - pointer.x, y: tip.y - pointer.y }
+    @drag = Drag { offset: Spot { x: tip.x - pointer.x, y: tip.y - pointer.y }, before: @positions }
   }
 
   pub fn drag_to(pointer: Spot) {
-    (some(place), some(offset)) = (@selected, @grip) else return
-    @positions[place] =
-      arranging.nearest_point(Spot { x: pointer.x + offset.x, y: pointer.y + offset.y })
+    offset = @drag?.offset else return
+    place_selected(Spot { x: pointer.x + offset.x, y: pointer.y + offset.y })
   }
 
-  pub fn put_down() { @grip = none }
+  pub fn put_down() {
+    if @drag.take() is some(ended) { finish_step(ended.before) }
+  }
 
-  // The distances are percentages of the side.
-  pub fn nudge(right: F64, down: F64) {
-    tip = packing.spot(@positions[@selected else return])
-    move_to(Spot { x: tip.x + right, y: tip.y + down })
+  pub fn nudge(right: F64, down: F64, is_fine: Bool) {
+    place = @selected else return
+    tip = packing.spot(@positions[place])
+    step = @aids.step(figure, place, Spot { x: right, y: down }, is_fine)
+    move_to(Spot { x: tip.x + step.x, y: tip.y + step.y })
   }
 
   pub fn move_to(spot: Spot) {
+    before = copy @positions
+    place_selected(spot)
+    finish_step(before)
+  }
+
+  pub fn start_over() { finish_step(replace(edit @positions, start)) }
+
+  pub fn retrace(direction: Direction) {
+    put_down()
+    if direction is :undo { @history.undo(edit @positions) } else { @history.redo(edit @positions) }
+    @kept.set(@positions)
+  }
+
+  pub fn forget() { @kept.set([]) }
+
+  fn place_selected(spot: Spot) {
     place = @selected else return
-    @positions[place] = arranging.nearest_point(spot)
+    @aids.move(figure, edit @positions, place, arranging.nearest_point(spot))
+  }
+
+  fn finish_step(before: List<Point>) {
+    if before == @positions { return }
+    @history.record(before)
+    @kept.set(@positions)
   }
 }

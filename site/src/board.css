@@ -5,3 +5,6 @@
 .ring { fill: transparent; stroke-width: .6 }
 .limiting .ring { fill: var(--paper); stroke: var(--limit) }
 [aria-pressed=true] .ring { fill: var(--foreground) }
+.grid, .mirror { fill: none; stroke: var(--foreground); pointer-events: none }
+.grid { stroke-width: .1; opacity: .35 }
+.mirror { stroke-width: .2; stroke-dasharray: 2.5 .8 .4 .8 }

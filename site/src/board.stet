@@ -2,6 +2,7 @@
 import ../../share/figure { Figure }
 import ../../share/scoring
 import ./bench { bench }
+import ./guides { Guides }
 import ./packing
 import ./plate_drawing { Packing, TipMark }
 import ./sketch { Spot }
@@ -10,12 +11,11 @@ pub view Board(figure: Figure, work: bench) {
   live limiting = scoring.limiting_pairs(figure, work.positions)
 
   fn press(key: KeyEvent) {
-    step = if key.shift { 0.05 } else { 0.5 }
     match key.key {
-      "ArrowLeft" => work.nudge(-step, 0.0)
-      "ArrowRight" => work.nudge(step, 0.0)
-      "ArrowUp" => work.nudge(0.0, -step)
-      "ArrowDown" => work.nudge(0.0, step)
+      "ArrowLeft" => work.nudge(-1.0, 0.0, is_fine: key.shift)
+      "ArrowRight" => work.nudge(1.0, 0.0, is_fine: key.shift)
+      "ArrowUp" => work.nudge(0.0, -1.0, is_fine: key.shift)
+      "ArrowDown" => work.nudge(0.0, 1.0, is_fine: key.shift)
       else => return
     }
 
@@ -35,6 +35,7 @@ pub view Board(figure: Figure, work: bench) {
     on.keydown={press(event)}
   >
     <Packing figure={figure} positions={work.positions}/>
+    <GuideLines aids={work.aids}/>
     for place, stick in figure.tips() key place {
       spot = packing.spot(work.positions[place])
       <g
@@ -51,6 +52,17 @@ pub view Board(figure: Figure, work: bench) {
       </g>
     }
   </svg>
+}
+
+view GuideLines(aids: Guides) {
+  if aids.grid is some(size) {
+    for i in 1..size {
+      at = F64(i) * 100.0 / F64(size)
+      <path class="grid" d="M{at} 0V100M0 {at}H100"/>
+    }
+  }
+  if aids.mirror is :book { <path class="mirror" d="M50 -4V104"/> }
+  if aids.mirror is :diagonal { <path class="mirror" d="M-3 -3 103 103"/> }
 }
 
 // This undoes the viewBox's scale and margin.

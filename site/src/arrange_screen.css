@@ -1,2 +1,0 @@
-.entry { align-items: end }
-.entry > :global(div) { flex: 1 1 12rem }
