@@ -36,6 +36,10 @@ h1, hgroup { overflow-wrap: anywhere }
   .desk > :first-child { grid-area: 1 / 1 / 3 }
 }
 
+@media print {
+  .screen-only { display: none }
+}
+
 .account-link { display: flex; align-items: center; gap: .5rem; color: inherit; text-decoration: none }
 
 .sign-in { width: 100%; max-width: 24rem; margin-inline: auto }

@@ -1,5 +1,6 @@
 import calls { ExportCall }
 import tasks
+import test_tabs { css }
 import server/scenarios { anonymous, kill, start }
 import ../share/figure { tadpole }
 import ../share/paper { points }
@@ -129,5 +130,45 @@ test "a copy is credited even if its maker names another source, or the original
     plate =
       bo.send(Server.standings.plate(id, bo.send(entering(id, corners, from: each(none, some(2))))))
     expect plate.credits.has(Credit { number: 1, maker: "ann", kind: :matches })
+  })
+}
+
+// ## Through the page
+
+test "a plate's screen says where to mark each tip on the chosen sheet" with test_tabs {
+  play(() => {
+    ann = joined("ann")
+    id = post_tadpole(ann)
+    for positions in [kite, corners] { _ = ann.send(entering(id, positions)) }
+    tab = joined("bo").open_tab("/challenges/{id}")
+    tab.click("Plate 1")
+    tab.click("50 cm sheet")
+    expect tab.texts(css(".stats > div"))
+      == ["2nd of 2 0.20000 20.0% smaller than the leader", "Tip to tip 40.0 cm from a 50 cm sheet"]
+    expect tab.texts(css("tbody tr:has(.tip-name)")) == [
+      "A Head 25.0 cm 0.0 cm 10.0 cm",
+      "B Left arm 0.0 cm 0.0 cm 15.0 cm",
+      "C Right arm 50.0 cm 0.0 cm 15.0 cm",
+      "D Tail 25.0 cm 50.0 cm 5.0 cm",
+    ]
+    expect not tab.is_visible("Withdraw it") and not tab.is_visible("Edit the caption")
+    tab.click("Start from this plate")
+    expect tab.has_text(css("hgroup"), "Your plate will credit plate 1 by ann.")
+  })
+}
+
+test "its maker captions a plate, withdraws it and puts it back" with test_tabs {
+  play(() => {
+    ann = joined("ann")
+    id = post_tadpole(ann)
+    tab = ann.open_tab("/challenges/{id}/plates/{ann.send(entering(id, kite))}")
+    tab.click("Edit the caption")
+    tab.type("Caption", "A kite")
+    tab.click("Save")
+    expect tab.is_visible("A kite")
+    tab.click("Withdraw it")
+    expect tab.is_visible("Withdrawn")
+    tab.click("Put it back")
+    expect tab.is_visible("1st of 1")
   })
 }

@@ -8,6 +8,7 @@ import ./arrange_screen
 import ./challenge_screen
 import ./home_screen
 import ./people_screen
+import ./plate_screen
 import ./reset_screens
 import ./sign_in { SignInForm }
 

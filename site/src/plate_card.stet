@@ -31,7 +31,7 @@ pub view PlateCard(challenge_id: Str, figure: Figure, plate: ShownPlate) {
     <dl>
       <div><dt>"Score"</dt><dd class="score">{wording.score(plate.score)}</dd></div>
       <div>
-        <dt>"Tip to tip"</dt><dd class="size">{sheet.finished(plate.score, figure.span())}</dd>
+        <dt>"Tip to tip"</dt><dd class="size">{sheet.finished(plate.score, figure)}</dd>
       </div>
     </dl>
     <div class="legend">

@@ -10,16 +10,18 @@ const usual_sizes: [SheetSize] = [15, 24, 35, 50]
 live choice = storage.slot<SheetSize>("sheet", 24, area: :device)
 pub live size: SheetSize = @choice.value
 
-// How long a path of the figure comes out, from the chosen sheet.
-pub fn finished(score: Score, hundredths: Int) -> Text {
-  "{(score.value() * F64(hundredths) * F64(@size) / 100.0).to_fixed(1)} cm"
+// How long a share of the side is on the chosen sheet.
+pub fn measure(sides: F64) -> Text { "{(sides * F64(@size)).to_fixed(1)} cm" }
+
+pub fn finished(score: Score, figure: Figure) -> Text {
+  measure(score.value() * F64(figure.span()) / 100.0)
 }
 
 // This goes in a list of stats.
 pub view FinishedSize(figure: Figure, score: Score) {
   <div>
     <dt>"Tip to tip"</dt>
-    <dd>{finished(score, figure.span())}</dd>
+    <dd>{finished(score, figure)}</dd>
     <dd>"from a {F64(@size)} cm sheet"</dd>
   </div>
 }
