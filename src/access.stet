@@ -4,7 +4,7 @@ import calls
 import server/backend { User }
 import ./ranking { Numbered }
 import ./roles { Role }
-import ./state { Challenge, Plate, State }
+import ./state { Challenge, Fold, Plate, State }
 
 pub fn is_staff(user: User) -> Bool { user.role >= Role.staff.rank() }
 
@@ -58,3 +58,11 @@ pub fn own_plate(db: State, user: User, challenge_id: Str, number: Int) -> Plate
   if is_maker(user, saved) { return saved }
   fail calls.forbidden("That's someone else's plate. You can start a new one from it.")
 }
+
+// ## Test folds
+
+pub fn folds(db: State, _member: User, challenge_id: Str, number: Int) -> List<Fold> {
+  db.folds.all().under((challenge_id, number)).values()
+}
+
+pub fn is_folder(user: User, saved: Fold) -> Bool { saved.folder_id == user.id }

@@ -8,6 +8,7 @@ import ./main { play }
 import ./people { invited }
 import ./plates { corners, entering }
 import ./standings { Showing }
+import ./folds
 
 // This fails if a user can see or change what's another's, or use what's only for staff. It finds
 // each export by itself. The list is of what the whole club is meant to share.
@@ -20,6 +21,8 @@ test "each route keeps users apart" with scenarios {
     :shared("/_calls/challenges/one"),
     :shared("/_calls/standings/*"),
     :shared("/_calls/plates/enter"),
+    :shared("/_calls/folds/list"),
+    :shared("/_calls/folds/record"),
   ])
 }
 
@@ -68,5 +71,6 @@ fn take_part(member: TestClient) {
   number = member.send(entering(id, corners))
   _ = member.send(Server.plates.set_caption(id, number, Edit.of("", "Four corners")))
   member.send(Server.plates.set_withdrawn(id, number, false))
+  member.send(Server.folds.record(id, number, 24, "Kami"))
   for showing in Showing.all { _ = member.send(Server.standings.page(id, showing, 1)) }
 }

@@ -4,6 +4,7 @@ import server/http
 import ./account
 import ./account_mail
 import ./challenges
+import ./folds
 import ./people
 import ./plates
 import ./reset
@@ -21,6 +22,7 @@ pub fn config() -> http.Config {
 pub fn add(edit router: backend.Router) {
   account.add_routes(edit router)
   challenges.add_routes(edit router)
+  folds.add_routes(edit router)
   people.add_routes(edit router)
   plates.add_routes(edit router)
   reset.add_routes(edit router)

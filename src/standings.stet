@@ -22,6 +22,7 @@ pub data ShownPlate {
   entered_at: Moment,
   credits: List<Credit>,
   caption: Remark,
+  fold_count: Int,
   standing: Standing?,  // A withdrawn plate has none.
 }
 
@@ -85,6 +86,7 @@ fn shown(db: State, user: User, id: Str, entry: Numbered, ranked: [Numbered]) ->
     entered_at: saved.entered_at,
     credits: credits_of(db, user, id, saved),
     caption: saved.caption,
+    fold_count: access.folds(db, user, id, entry.number).size,
     standing: standing_of(entry.number, ranked),
   }
 }

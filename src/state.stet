@@ -4,7 +4,7 @@ import server/members
 import server/saved_state
 import server/store
 import ../share/figure { Figure }
-import ../share/paper { Point }
+import ../share/paper { Point, SheetSize }
 import ../share/scoring { Score }
 import ./likeness
 import ./roles { Role }
@@ -49,12 +49,19 @@ pub fn Plate.sources(self) -> List<Int> {
   [source] + @matches.filter(number => number != source)
 }
 
+// A successful test fold.
+pub data Fold { folder_id: Text, sheet: SheetSize, note: Remark, recorded_at: Moment }
+
+// The plate's key, and then the id of the member who folded it.
+pub type FoldKey = (Text, Int, Text)
+
 // Every member may see all of these rows, so none is private.
 pub type State {
   // By user id. Show these to others, and not email addresses.
   pub names: store.Table<Text, UserName> = store.Table(),
   pub challenges: store.Table<Text, Challenge> = store.Table(),  // by id
   pub plates: store.Table<PlateKey, Plate> = store.Table(),
+  pub folds: store.Table<FoldKey, Fold> = store.Table(),
 }
 
 pub State is store.Tables
@@ -92,7 +99,7 @@ pub State is saved_state.Stored {
   // nothing is saved.
   fn rules(before: State, after: State, edit tx: saved_state.Tx) {
     // A new table won't compile until it's listed here. Give it a rule, or write `name: _`.
-    State { names, challenges, plates } = after
+    State { names, challenges, plates, folds } = after
 
     only_own_name = names.all_changes(before.names, (member_id, _, _) => member_id == tx.user_id)
     tx.guard_rule(
@@ -163,6 +170,15 @@ pub State is saved_state.Stored {
       }),
     )
     proved require kept_credits
+
+    kept_folds = tx.keeps_rule(
+      "a test fold is of a plate that exists, and only its folder records or removes it",
+      folds.all_changes(before.folds, ((id, number, folder_id), _, now) => {
+        folder_id == tx.user_id
+          and (now is none or (now?.folder_id == folder_id and plates.has((id, number))))
+      }),
+    )
+    proved require kept_folds
   }
 
   // These are about all the rows, so a release also tests them on the data that it starts with.

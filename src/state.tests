@@ -17,12 +17,17 @@ fn plate_by(maker_id: Str) -> Plate {
   }
 }
 
-// Ann has posted two challenges, and Bo has entered a plate in one.
+fn fold_by(folder_id: Str) -> Fold {
+  Fold { folder_id, sheet: 24, note: "", recorded_at: Moment.epoch() }
+}
+
+// Ann has posted two challenges. Bo has entered a plate in one, and Cy has folded it.
 fn club() -> State {
   var db = State {}
   db.challenges.insert("open", challenge_by("ann"))
   db.challenges.insert("locked", challenge_by("ann"))
   db.plates.insert(("locked", 1), plate_by("bo"))
+  db.folds.insert(("locked", 1, "cy"), fold_by("cy"))
   db
 }
 
@@ -102,4 +107,12 @@ test "a new plate credits the earlier ones that it's like, and none that don't e
     ..credited,
     started_from: 2,
   }))
+}
+
+test "a test fold is of a plate that exists, and only its folder records or removes it" {
+  expect is_allowed("ann", db => db.folds.put(("locked", 1, "ann"), fold_by("ann")))
+  expect not is_allowed("ann", db => db.folds.put(("locked", 2, "ann"), fold_by("ann")))
+  expect not is_allowed("bo", db => db.folds.put(("locked", 1, each("ann", "bo")), fold_by("ann")))
+  expect is_allowed("cy", db => db.folds.remove(("locked", 1, "cy")))
+  expect not is_allowed("bo", db => db.folds.remove(("locked", 1, "cy")))
 }

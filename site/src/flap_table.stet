@@ -8,21 +8,22 @@ import ./packing
 import ./sheet
 
 // The measurements are in sides of the sheet.
-data Flap { place: Int, across: F64, down: F64, length: F64 }
+data Flap { place: Int, name: Text, across: F64, down: F64, length: F64 }
 Flap is fields.Fields
 
 fn flaps_of(figure: Figure, plate: ShownPlate) -> List<Flap> {
   tips = figure.tips()
   List.filled_by(tips.size, place => {
     spot = packing.spot(plate.positions[place])
-    length = plate.score.value() * F64(figure.sticks[tips[place]].length)
-    Flap { place, across: spot.x / 100.0, down: spot.y / 100.0, length }
+    stick = figure.sticks[tips[place]]
+    length = plate.score.value() * F64(stick.length)
+    Flap { place, name: stick.name, across: spot.x / 100.0, down: spot.y / 100.0, length }
   })
 }
 
 pub view FlapTable(figure: Figure, plate: ShownPlate) {
   live columns = [
-    data_table.column("place", "Flap"),
+    data_table.column("name", "Flap"),
     data_table.column("across", "From the left"),
     data_table.column("down", "From the top"),
     data_table.column("length", "Finished length"),
@@ -33,7 +34,7 @@ pub view FlapTable(figure: Figure, plate: ShownPlate) {
   <data_table.Table table={@table} label="Flaps" cards={false}>
     view cell(flap, field) {
       match field {
-        "place" => <TipName figure={figure} place={flap.place}/>
+        "name" => <TipName figure={figure} place={flap.place}/>
         "across" => "{sheet.measure(flap.across)}"
         "down" => "{sheet.measure(flap.down)}"
         else => "{sheet.measure(flap.length)}"

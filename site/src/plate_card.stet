@@ -1,4 +1,5 @@
 // A plate in the standings, laid out like a step in a folding manual.
+import icons { Icon }
 import ../../share/figure { Figure }
 import ../../src/standings { Credit, ShownPlate }
 import ./plate_drawing { PlateDrawing }
@@ -38,6 +39,11 @@ pub view PlateCard(challenge_id: Str, figure: Figure, plate: ShownPlate) {
       <p class="margin muted">{wording.margin(plate.score, plate.standing)}</p>
       if not plate.caption.is_blank() { <p class="caption">{plate.caption}</p> }
       <Credits challenge_id={challenge_id} credits={plate.credits}/>
+      if plate.fold_count > 0 {
+        <p class="folded success">
+          <Icon name={icons.badge_check}/> " Folded by {plate.fold_count.with_noun("member")}"
+        </p>
+      }
     </div>
   </li>
 }

@@ -3,6 +3,7 @@ import editing { Draft }
 import icons { Icon }
 import locale
 import ../../src/challenges
+import ../../src/folds
 import ../../src/plates
 import ../../src/standings { ShownPlate }
 import ./flap_table { FlapTable }
@@ -10,12 +11,14 @@ import ./layout { ClubLayout }
 import ./plate_card { Credits }
 import ./plate_drawing { PlateDrawing }
 import ./sheet { FinishedSize, SheetPicker }
+import ./test_folds { TestFolds }
 import ./wording
 import ./working { Working }
 
 view PlateScreen(id: Text, number: Int) at "/challenges/{id}/plates/{number}" in ClubLayout {
   live challenge = await Server.challenges.one(id)
   live plate = await Server.standings.plate(id, number)
+  live recorded = await Server.folds.list(id, number)
   live figure = @challenge.design.figure
 
   <title>"{@challenge.design.title}, plate {number}"</title>
@@ -60,10 +63,13 @@ view PlateScreen(id: Text, number: Int) at "/challenges/{id}/plates/{number}" in
         if @plate.is_mine { <MakerTools challenge_id={id} plate={@plate}/> }
       </div>
     </div>
-    <section>
-      <header><h2>"Marking it out"</h2><SheetPicker/></header>
-      <FlapTable figure={@figure} plate={@plate}/>
-    </section>
+    <div class="columns">
+      <section>
+        <header><h2>"Marking it out"</h2><SheetPicker/></header>
+        <FlapTable figure={@figure} plate={@plate}/>
+      </section>
+      <section><TestFolds challenge_id={id} number={number} recorded={@recorded}/></section>
+    </div>
   </main>
 }
 
