@@ -2,6 +2,7 @@
 import ../../share/figure { Figure }
 import ../../share/paper { Coordinate, Point, side }
 import ./sketch { Spot }
+import ./twins
 
 pub table Mirror | label: Str {
   off            | "No mirror"
@@ -56,16 +57,10 @@ fn Mirror.reflect(self, point: Point) -> Point {
   }
 }
 
-// Twins go by their names, such as "Left wing" and "Right wing".
-pub fn twin_name(name: Str) -> Text? {
-  if name.strip_prefix("Left ") is some(part) { return "Right {part}" }
-  "Left {try name.strip_prefix("Right ")}"
-}
-
+// The place in an arrangement of a tip's twin.
 fn twin_of(figure: Figure, place: Int) -> Int? {
   tips = figure.tips()
-  name = try twin_name(figure.sticks[tips[place]].name)
-  tips.find_where(tip => figure.sticks[tip].name == name)
+  tips.find(try twins.twin_of(figure, tips[place]))
 }
 
 pub fn has_twins(figure: Figure) -> Bool {

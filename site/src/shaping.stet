@@ -1,0 +1,93 @@
+// The changes that the figure editor makes. One that would spoil the figure returns none.
+import unicode
+import ../../share/figure { center, Figure, Heading, Joint, Length, Stick, StickName, Sticks }
+import ./twins { twin_name, twin_of }
+
+// What a new challenge begins with.
+pub fn simplest() -> Figure {
+  Figure {
+    sticks: [Stick { name: "Head", length: 1 }, Stick { name: "Tail", length: 1, heading: 180 }],
+  }
+}
+
+pub fn with_flap(figure: Figure, base: Joint) -> Figure? {
+  heading = roomiest_heading(figure, base, from: 0, to: 355)
+  flap = Stick { name: "Flap {free_number(figure)}", length: 1, base, heading }
+  checked(figure.sticks + [flap])
+}
+
+// If the joint has a twin, as an elbow does, each of them gets one of the pair.
+pub fn with_pair(figure: Figure, base: Joint) -> Figure? {
+  other = twin_of(figure, base) else base
+  is_left = base != center and figure.sticks[base].name.starts_with("Left ")
+  (left, right) = if is_left { (base, other) } else { (other, base) }
+  heading = roomiest_heading(figure, right, from: 20, to: 160)
+  number = free_number(figure)
+  checked(
+    figure.sticks + [
+      Stick { name: "Left flap {number}", length: 1, base: left, heading: mirrored(heading) },
+      Stick { name: "Right flap {number}", length: 1, base: right, heading },
+    ]
+  )
+}
+
+// Everything that grows from the stick goes with it.
+pub fn without(figure: Figure, removed: Int) -> Figure? {
+  var kept = List<Int>()
+  for i in 0..figure.sticks.size {
+    if not figure.path(center, i).has(removed) { kept.push(i) }
+  }
+
+  checked(kept.map(i => Stick {
+    ..figure.sticks[i],
+    base: kept.find(figure.sticks[i].base) else center,
+  }))
+}
+
+// A twin is renamed to match, unless the new name has no side, which parts the two.
+pub fn renamed(figure: Figure, stick: Int, name: StickName) -> Figure? {
+  var sticks: List<Stick> = figure.sticks
+  sticks[stick].name = name
+  if twin_of(figure, stick) is some(twin)
+      and StickName.of(twin_name(name) else "") is some(matching) {
+    sticks[twin].name = matching
+  }
+
+  checked(sticks)
+}
+
+// A twin becomes the stick's mirror image.
+pub fn reshaped(figure: Figure, stick: Int, length: Length, heading: Heading) -> Figure {
+  var sticks: List<Stick> = figure.sticks
+  sticks[stick] = Stick { ..sticks[stick], length, heading }
+  if twin_of(figure, stick) is some(twin) {
+    sticks[twin] = Stick { ..sticks[twin], length, heading: mirrored(heading) }
+  }
+
+  Figure { sticks }
+}
+
+fn checked(take sticks: List<Stick>) -> Figure? { Figure { sticks: try Sticks.of(sticks) } }
+
+fn mirrored(heading: Heading) -> Heading { (360 - heading) % 360 }
+
+fn free_number(figure: Figure) -> Int {
+  var number = 1
+  while figure.sticks.any(
+    it => unicode.name_key(it.name).ends_with(unicode.name_key("flap {number}"))
+  ) {
+    number += 1
+  }
+
+  number
+}
+
+// The heading in a range that's furthest from every stick at a joint.
+fn roomiest_heading(figure: Figure, joint: Int, from: Heading, to: Heading) -> Heading {
+  var taken = figure.sticks.filter(it => it.base == joint).map(it => Int(it.heading))
+  if figure.sticks.get(joint) is some(way_in) { taken.push(way_in.heading + 180) }
+  choices = List.filled_by((to - from) / 5 + 1, i => from + i * 5)
+  choices.max_by(choice => taken.map(other => angle_between(choice, other)).min() else 0) else from
+}
+
+fn angle_between(a: Int, b: Int) -> Int { min((a - b).floor_mod(360), (b - a).floor_mod(360)) }
