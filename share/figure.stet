@@ -19,7 +19,7 @@ pub type Length = Hundredths where 0.1 <= it <= 50, "A length is from 0.1 to 50.
 pub const longest_path = max_sticks * 5_000
 
 // In degrees clockwise from straight up. It's for drawing, and makes no difference to a score.
-pub type Heading = Int where 0 <= it < 360
+pub type Heading = Int where 0 <= it < 360, "An angle is from 0 to 359."
 
 pub data Stick { name: StickName, length: Length, base: Joint = center, heading: Heading = 0 }
 

@@ -6,6 +6,7 @@ import ./layout { Layout }
 import ./account_screen
 import ./arrange_screen
 import ./challenge_screen
+import ./design_screens
 import ./home_screen
 import ./people_screen
 import ./plate_screen

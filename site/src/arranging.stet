@@ -26,7 +26,7 @@ pub fn tip_at(figure: Figure, positions: [Point], spot: Spot) -> Int? {
   score = scoring.limiting_pair(figure, positions).score
   var found: Int? = none, nearest = F64.infinity()
   for place, flap in packing.circles(figure, positions, score).filter(it => not it.is_river) {
-    away = (flap.middle.x - spot.x).hypot(flap.middle.y - spot.y)
+    away = flap.middle.distance_to(spot)
     if away <= max(flap.radius, least_reach) and away <= nearest {
       (found, nearest) = (place, away)
     }

@@ -20,6 +20,7 @@ view HomeScreen() at "/" in ClubLayout {
           "Load the starting challenges"
         </button>
       }
+      <a class="button primary" href="/challenges/new">"Post a challenge"</a>
     </header>
     if @listed.is_empty() { <p class="empty">"No challenges yet"</p> }
     <ul class="challenges">

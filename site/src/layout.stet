@@ -1,5 +1,6 @@
 // What the screens share.
 import avatar { Avatar }
+import drafts
 import icons { Icon }
 import router
 import widgets/dialog
@@ -56,6 +57,7 @@ pub view ClubLayout(children: view()) in Layout {
       </div>
     </header>
     children()
+    <drafts.UnsavedDrafts/>
     <dialog.ConfirmDialog/>
     <toasts.ToastList/>
     <tooltips.Tooltips/>

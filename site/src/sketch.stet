@@ -1,8 +1,16 @@
 // Where the parts of a stick figure go in a drawing that's 100 units square, and how they're
 // marked.
-import ../../share/figure { center, Figure }
+import ../../share/figure { center, Figure, Heading }
 
 pub data Spot { x: F64, y: F64 }
+
+pub fn Spot.distance_to(self, other: Spot) -> F64 { (other.x - @x).hypot(other.y - @y) }
+
+// This is to the nearest five degrees, so that it's easy to drag a stick straight.
+pub fn Spot.heading_to(self, other: Spot) -> Heading {
+  degrees = (other.x - @x).atan2(@y - other.y).to_degrees()
+  ((degrees / 5.0).round().to_int_clamped(-36, 36) * 5).floor_mod(360)
+}
 
 // Where the figure's center is drawn, and how long a stick of length 1 is.
 pub data Frame { origin: Spot, zoom: F64 }

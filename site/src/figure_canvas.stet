@@ -1,0 +1,76 @@
+// The figure editor's drawing, in which a stick is swung and stretched by its end.
+import ../../share/figure { center, Figure, Hundredths }
+import ./drafting { drafting }
+import ./figure_drawing { FigureParts }
+import ./shaping
+import ./sketch { Spot }
+
+const reach = 8.0  // how near a press has to be to pick a joint
+const slop = 1.5   // how far a press can slip and still be a click
+
+pub view FigureCanvas(figure: Figure, editor: drafting) {
+  var pressed_at: Spot? = none
+  var dragged: Figure? = none
+
+  // This leaves out the drag that's under way, or the drawing would slide from under the pointer.
+  live frame = sketch.fit(figure, 74.0)
+  live shown: Figure = @dragged else figure
+
+  fn press(pointer: Spot) {
+    joints = List.filled_by(figure.sticks.size + 1, i => i + center)
+    nearest = joints.min_by(joint => @frame.spot(figure, joint).distance_to(pointer)) else return
+    if @frame.spot(figure, nearest).distance_to(pointer) > reach { return }
+    editor.select(nearest)
+    if nearest != center { @pressed_at = pointer }
+  }
+
+  fn drag_to(pointer: Spot) {
+    start = @pressed_at else return
+    if @dragged is none and start.distance_to(pointer) < slop { return }
+    stick = figure.sticks.get(editor.selected) else return
+    base = @frame.spot(figure, stick.base)
+    tenths = (base.distance_to(pointer) * 10.0 / @frame.zoom).round().to_int_clamped(1, 500)
+    @dragged = shaping.reshaped(
+      figure,
+      editor.selected,
+      Hundredths.units(tenths * 10),
+      base.heading_to(pointer),
+    )
+  }
+
+  fn release() {
+    @pressed_at = none
+    if @dragged.take() is some(changed) { editor.change_to(changed) }
+  }
+
+  <svg
+    class="canvas"
+    viewBox="0 0 100 100"
+    role="group"
+    aria-label="The stick figure"
+    on.pointerdown={if event.button == 0 { press(spot_of(event)) }}
+    on.pointermove={drag_to(spot_of(event))}
+    on.pointerup={release()}
+    on.pointercancel={release()}
+  >
+    <FigureParts figure={@shown} frame={@frame} marked={[Int(editor.selected)]}/>
+    for joint in center..@shown.sticks.size {
+      spot = @frame.spot(@shown, joint)
+      <circle
+        class="handle"
+        role="button"
+        tabindex="0"
+        aria-label="Select {@shown.sticks.get(joint)?.name else "the center"}"
+        aria-pressed={editor.selected == joint}
+        cx={spot.x}
+        cy={spot.y}
+        r={if @shown.is_tip(joint) { 4.4 } else { 2.8 }}
+        on.focus={if @pressed_at is none { editor.select(joint) }}
+      />
+    }
+  </svg>
+}
+
+fn spot_of(pointer: PointerEvent) -> Spot {
+  Spot { x: pointer.x * 100.0 / pointer.width, y: pointer.y * 100.0 / pointer.height }
+}

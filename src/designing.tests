@@ -1,0 +1,75 @@
+// Scenes of a member in the figure editor.
+import test_tabs { BrowserTab, css }
+import server/scenarios { wait }
+import ../share/figure { Stick }
+import ./account { joined }
+import ./challenges
+import ./main { play }
+
+with scenarios, test_tabs
+
+fn set_field(tab: BrowserTab, field: Str, text: Str) {
+  tab.type(field, text)
+  tab.press("enter")
+}
+
+test "a member draws a figure and posts it" {
+  play(() => {
+    ann = joined("ann")
+    tab = ann.open_tab("/")
+    tab.click("Post a challenge")
+    tab.focus("Select Tail")
+    set_field(tab, "Name", "Body")
+    tab.click("Add a pair")
+    tab.focus("Select Right flap 1")
+    set_field(tab, "Name", "Right leg")
+    set_field(tab, "Length", "2.25")
+    set_field(tab, "Angle", "120")
+    tab.type("Title", "Frog")
+    tab.click("Post it to the club")
+
+    expect tab.texts(css(".key li")) == ["A Head", "B Left leg", "C Right leg"]
+    expect tab.texts(css(".length")) == ["1", "1", "2.25", "2.25"]
+    expect ann.send(Server.challenges.list())[0].figure.sticks[2]
+      == Stick { name: "Left leg", length: 2.25, base: 1, heading: 240 }
+  })
+}
+
+test "a drag swings and stretches a stick, and is undone in one step" {
+  play(() => {
+    tab = joined("ann").open_tab("/challenges/new")
+
+    // The center is in the middle, and a length of 1 is drawn 37 long.
+    tab.point_at(css(".canvas"), 50.0, 13.0)
+    tab.pointer_down()
+    tab.point_at(css(".canvas"), 70.0, 30.0)
+    tab.point_at(css(".canvas"), 94.0, 50.0)
+    tab.pointer_up()
+    expect (tab.value("Name"), tab.value("Length"), tab.value("Angle")) == ("Head", "1.20", "90")
+    tab.press("ctrl+z")
+    expect (tab.value("Length"), tab.value("Angle")) == ("1.00", "0")
+  })
+}
+
+test "a change that would spoil the figure is explained" {
+  play(() => {
+    tab = joined("ann").open_tab("/challenges/new")
+    tab.focus("Select Tail")
+    set_field(tab, "Name", "head")
+    expect tab.is_visible("Each stick needs a name of its own.")
+    tab.click("Remove")
+    expect tab.is_visible("At least two sticks have to meet at the center.")
+    expect tab.count(css(".tip")) == 2
+  })
+}
+
+test "a figure that hasn't been posted outlasts a reload" {
+  play(() => {
+    tab = joined("ann").open_tab("/challenges/new")
+    tab.click("Use a template")
+    tab.click("Lizard")
+    wait(2s)
+    tab.reload()
+    expect tab.count(css(".tip")) == 6
+  })
+}
