@@ -1,10 +1,11 @@
 // Scenes of a member in the figure editor.
 import test_tabs { BrowserTab, css }
-import server/scenarios { wait }
-import ../share/figure { Stick }
+import server/scenarios { becomes_true, wait }
+import ../share/figure { Stick, tadpole }
 import ./account { joined }
-import ./challenges
+import ./challenges { post_tadpole }
 import ./main { play }
+import ./plates { entering, kite }
 
 with scenarios, test_tabs
 
@@ -71,5 +72,56 @@ test "a figure that hasn't been posted outlasts a reload" {
     wait(2s)
     tab.reload()
     expect tab.count(css(".tip")) == 6
+  })
+}
+
+test "its author edits a challenge while another member arranges it, and then deletes it" {
+  play(() => {
+    ann = joined("ann")
+    id = post_tadpole(ann)
+    (tab, bo) = (ann.open_tab("/challenges/{id}"), joined("bo").open_tab("/challenges/{id}"))
+    expect not bo.is_visible("Edit") and not bo.is_visible("Delete")
+    bo.click("Arrange the tips")
+    bo.press_in("Move Tail", "up")
+
+    tab.click("Edit")
+    tab.focus("Select Head")
+    tab.click("Remove")
+    tab.click("Save")
+    expect tab.texts(css(".key li")) == ["A Left arm", "B Right arm", "C Tail"]
+    expect becomes_true(2s, () => bo.count(css(".handle")) == 3)
+
+    tab.click("Delete")
+    tab.click("Delete it")
+    expect tab.is_visible("No challenges yet")
+  })
+}
+
+test "an author whose figure is locked as they edit it can post their changes as a new one" {
+  play(() => {
+    (ann, bo) = (joined("ann"), joined("bo"))
+    id = post_tadpole(ann)
+    tab = ann.open_tab("/challenges/{id}/edit")
+    tab.click("Add a pair")
+    _ = bo.send(entering(id, kite))
+    expect becomes_true(2s, () => not tab.is_visible("Add a pair"))
+    wait(1s)
+    tab.click("Post them as a new challenge")
+    expect tab.count(css(".key li")) == 6
+    expect ann.send(Server.challenges.one(id)).design.figure == tadpole()
+  })
+}
+
+test "any member can post a variation, which leaves the original as it was" {
+  play(() => {
+    (ann, bo) = (joined("ann"), joined("bo"))
+    tab = bo.open_tab("/challenges/{post_tadpole(ann)}")
+    wait(1s)
+    tab.click("Post a variation")
+    tab.click("Add a flap")
+    tab.type("Title", "Newt")
+    tab.click("Post it to the club")
+    tab.click("Challenges")
+    expect tab.texts(css("li .muted")) == ["5 flaps · posted by bo", "4 flaps · posted by ann"]
   })
 }

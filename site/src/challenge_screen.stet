@@ -1,7 +1,10 @@
 // A challenge: its stick figure, and its standings.
+import calls
 import icons { Icon }
 import locale
+import router
 import extra/data_table/pagination { Pagination }
+import widgets/dialog
 import widgets/tabs
 import ../../src/challenges { ShownChallenge }
 import ../../src/standings { Showing }
@@ -32,7 +35,7 @@ view ChallengeScreen(
         <h1>{@design.title}</h1>
         <p>"Posted by {@challenge.author} on {locale.moment_date(@challenge.posted_at)}"</p>
       </hgroup>
-      <a class="button primary" href="/challenges/{id}/arrange">"Arrange the tips"</a>
+      <Actions challenge={@challenge}/>
     </header>
     <div class="spread">
       <Brief challenge={@challenge}/>
@@ -65,6 +68,40 @@ view ChallengeScreen(
       </div>
     </div>
   </main>
+}
+
+view Actions(challenge: ShownChallenge) {
+  live id = challenge.id
+  live decision = calls.deciding_on(challenge.design)
+
+  action delete() {
+    skip if running
+
+    if await dialog.confirm(
+      "Delete {challenge.design.title}?",
+      accept: "Delete it",
+      is_destructive: true,
+    ) {
+      await Server.challenges.delete(@id, @decision.seen)
+      router.replace("/")
+    }
+  }
+
+  <div class="row screen-only">
+    if challenge.may_delete {
+      <button class="ghost" on.click={delete()}>"Delete"</button>
+    }
+    if challenge.may_edit {
+      <a class="button ghost" href="/challenges/{@id}/edit">"Edit"</a>
+    }
+    <a class="button ghost" href="/challenges/{@id}/variation">"Post a variation"</a>
+    if challenge.contest.leader is some(leader) {
+      <a class="button" href="/challenges/{@id}/plates/{leader.number}/arrange">
+        "Start from the leader"
+      </a>
+    }
+    <a class="button primary" href="/challenges/{@id}/arrange">"Arrange the tips"</a>
+  </div>
 }
 
 view Brief(challenge: ShownChallenge) {

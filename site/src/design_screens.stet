@@ -1,19 +1,22 @@
 // Where a member draws a stick figure, and posts it or saves their changes to it.
+import calls
 import drafts
 import editing { Draft }
 import router
-import widgets/shortcuts
 import ../../share/figure { Figure }
-import ../../src/challenges { Design }
-import ./drafting { drafting }
-import ./figure_canvas { FigureCanvas }
-import ./figure_tools { FigureToolbar, SelectedJoint }
+import ../../src/challenges { Design, ShownChallenge }
+import ./design_desk { DesignDesk }
 import ./layout { ClubLayout, Field }
 import ./shaping
-import ./undo_controls
 
 view NewChallengeScreen() at "/challenges/new" in ClubLayout {
   <PostingDesk start={shaping.simplest()}/>
+}
+
+view VariationScreen(id: Text) at "/challenges/{id}/variation" in ClubLayout {
+  live original = await Server.challenges.one(id)
+
+  <PostingDesk start={@original.design.figure}/>
 }
 
 view PostingDesk(start: Figure) {
@@ -39,31 +42,62 @@ view PostingDesk(start: Figure) {
   </DesignDesk>
 }
 
-// The editor is outside the form, so that Enter in a stick's name doesn't post the challenge.
-view DesignDesk(heading: Str, figure: Figure, on.change: Figure, children: view()) {
-  live editor = drafting(figure, on.change: on.change(value))
-  var keys = shortcuts.Listener()
+view EditChallengeScreen(id: Text) at "/challenges/{id}/edit" in ClubLayout {
+  live challenge = await Server.challenges.one(id)
 
-  <title>{heading}</title>
-  <main
-    class="flow"
-    on.keydown={if @keys.press(event, undo_controls.commands) is some(way) { @editor.retrace(way) }}
+  if @challenge.may_edit {
+    <EditingDesk challenge={@challenge} key={id}/>
+  } else {
+    <main class="flow narrow">
+      <h1>"Only the member who posted a challenge can change it."</h1>
+    </main>
+  }
+}
+
+view EditingDesk(challenge: ShownChallenge) {
+  var draft = Draft.of(challenge.design)
+  live drawn = @draft.figure.value() else challenge.design.figure
+
+  <DesignDesk
+    heading="Edit your challenge"
+    figure={@drawn}
+    is_locked={challenge.is_locked}
+    on.change={@draft.figure.set(value)}
   >
-    <div class="desk">
-      <div class="stack">
-        <FigureCanvas figure={figure} editor={@editor}/>
-        <FigureToolbar editor={@editor}/>
-      </div>
-      <hgroup>
-        <h1>{heading}</h1>
-        <p>"Drag the end of a stick to swing and stretch it. Only lengths count toward a score."</p>
-      </hgroup>
-      <div class="stack">
-        <SelectedJoint figure={figure} editor={@editor}/>
-        children()
-      </div>
-    </div>
-  </main>
+    <form
+      edits={edit @draft}
+      key={challenge.id}
+      on.submit={
+        await Server.challenges.change(challenge.id, form)
+        router.push("/challenges/{challenge.id}")
+      }
+    >
+      <DesignFields design={edit @draft}/>
+      <drafts.Autosave name="challenge"/>
+      if challenge.is_locked and @drawn != challenge.design.figure {
+        <p class="alert warning">"A plate came in before your changes to the figure were saved."</p>
+        <footer>
+          <button
+            type="button"
+            on.click={
+              id = await Server.challenges.post(
+                @draft.value() else fail calls.invalid("Check the title and the notes first.")
+              )
+              @draft.set(challenge.design)
+              router.push("/challenges/{id}")
+            }
+          >
+            "Post them as a new challenge"
+          </button>
+          <button type="button" on.click={@draft.figure.set(challenge.design.figure)}>
+            "Discard them"
+          </button>
+        </footer>
+      } else {
+        <footer><button class="primary">"Save"</button></footer>
+      }
+    </form>
+  </DesignDesk>
 }
 
 view DesignFields(edit design: Draft<Design>) {
