@@ -23,6 +23,7 @@ test "each route keeps users apart" with scenarios {
     :shared("/_calls/plates/enter"),
     :shared("/_calls/folds/list"),
     :shared("/_calls/folds/record"),
+    :shared("/_calls/scoreboard/members"),
   ])
 }
 

@@ -8,6 +8,7 @@ import ./folds
 import ./people
 import ./plates
 import ./reset
+import ./scoreboard
 import ./standings
 import ./state { database }
 
@@ -26,6 +27,7 @@ pub fn add(edit router: backend.Router) {
   people.add_routes(edit router)
   plates.add_routes(edit router)
   reset.add_routes(edit router)
+  scoreboard.add_routes(edit router)
   standings.add_routes(edit router)
   backend.add_sign_out(edit router, database)
   router.background(() => account_mail.send_codes(database))

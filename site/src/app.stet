@@ -11,6 +11,7 @@ import ./home_screen
 import ./people_screen
 import ./plate_screen
 import ./reset_screens
+import ./scoreboard_screen
 import ./sign_in { SignInForm }
 
 // The page's settings, which an ordinary app leaves as they are.

@@ -42,6 +42,9 @@ pub view ClubLayout(children: view()) in Layout {
         <a href="/" aria-current={if @section == "challenges" { "page" }}>
           <Icon name={icons.book_open}/>"Challenges"
         </a>
+        <a href="/scoreboard" aria-current={if @section == "scoreboard" { "page" }}>
+          <Icon name={icons.trophy}/>"Scoreboard"
+        </a>
         if @is_staff {
           <a href="/people" aria-current={if @section == "people" { "page" }}>
             <Icon name={icons.users}/>"People"

@@ -1,0 +1,31 @@
+import test_tabs { css }
+import server/scenarios
+import ./account { joined }
+import ./challenges { post_tadpole }
+import ./folds
+import ./main { play }
+import ./plates { corners, entering, kite }
+import ./standings { equal_to_kite }
+
+test "the scoreboard adds up leads, credits, folds and plates" with scenarios, test_tabs {
+  play(() => {
+    (ann, bo, cy) = (joined("ann"), joined("bo"), joined("cy"))
+    tab = cy.open_tab("/scoreboard")
+    expect tab.is_visible("Nobody has entered a plate yet.")
+
+    // Ann borrows from herself, which doesn't count. Bo credits both of hers, which counts once.
+    (first, second) = (post_tadpole(ann), post_tadpole(ann))
+    _ = ann.send(entering(first, kite))
+    _ = ann.send(entering(first, equal_to_kite, from: 1))
+    _ = bo.send(entering(first, kite, from: 2))
+    _ = bo.send(entering(first, corners))
+
+    // Ann's withdrawn plate doesn't lead, but Cy's fold of it still counts.
+    ann.send(Server.plates.set_withdrawn(second, ann.send(entering(second, corners)), true))
+    _ = bo.send(entering(second, kite))
+    cy.send(Server.folds.record(second, 1, 15, ""))
+
+    tab.reload()
+    expect tab.texts(css("tbody tr")) == ["bo 2 0 0 3", "ann 0 1 0 2", "cy 0 0 1 0"]
+  })
+}
