@@ -22,6 +22,7 @@ test "a visitor has to join before they see the challenges" with test_tabs {
   play(() => {
     expect anonymous().send(Server.challenges.list()) fails e and e.kind is :signed_out
     tab = open_tab("/")
+    expect tab.is_visible("Post it as a stick figure.")
     join_by_form(tab, "ann")
     expect tab.is_visible("No challenges yet")
     open_tab("/").click("Sign out")
