@@ -145,7 +145,7 @@ test "a plate's screen says where to mark each tip on the chosen sheet" with tes
     tab.click("50 cm sheet")
     expect tab.texts(css(".stats > div"))
       == ["2nd of 2 0.20000 20.0% smaller than the leader", "Tip to tip 40.0 cm from a 50 cm sheet"]
-    expect tab.texts(css("tbody tr:has(.tip-name)")) == [
+    expect tab.texts(css("tbody tr")) == [
       "A Head 25.0 cm 0.0 cm 10.0 cm",
       "B Left arm 0.0 cm 0.0 cm 15.0 cm",
       "C Right arm 50.0 cm 0.0 cm 15.0 cm",

@@ -3,6 +3,7 @@
 .key { columns: 2; padding: 0; list-style: none; font-size: .85rem }
 .key li { padding-block: .15rem; break-inside: avoid }
 aside .card { padding: .75rem }
+.empty > :global(svg) { width: 11rem; height: auto }
 
 .plates {
   display: grid;
@@ -14,5 +15,6 @@ aside .card { padding: .75rem }
 
 @media screen and (max-width: 52rem) {
   .spread { grid-template-columns: minmax(0, 1fr) }
+  .actions > .ghost { order: 1 }
   aside .card { width: 16rem; margin-inline: auto }
 }

@@ -11,12 +11,13 @@ import ../../src/standings { Showing }
 import ./figure_drawing { FigureDrawing, TipName }
 import ./layout { ClubLayout }
 import ./plate_card { PlateCard }
+import ./plate_drawing { BlankSquare }
 import ./sheet { SheetPicker }
 
-table tab_words(showing: Showing) -> (Str, Str) {
-  :every_plate  => ("All plates", "No plates are standing yet. The first one takes the lead.")
-  :best_of_each => ("Members' best", "No plates are standing yet. The first one takes the lead.")
-  :mine         => ("Mine", "You haven't entered a plate here yet.")
+table tab_name(showing: Showing) -> Str {
+  :every_plate  => "All plates"
+  :best_of_each => "Members' best"
+  :mine         => "Mine"
 }
 
 view ChallengeScreen(
@@ -48,10 +49,21 @@ view ChallengeScreen(
           selected={@show}
           on.select={(@show, @page) = (value, 1)}
         >
-          view label(showing) { {tab_words(showing).0} }
+          view label(showing) { {tab_name(showing)} }
         </tabs.Tabs>
         <tabs.Panel id="standings">
-          if @listed.plates.is_empty() { <p class="empty">{tab_words(@show).1}</p> }
+          if @listed.plates.is_empty() {
+            <div class="empty">
+              <BlankSquare/>
+              <p>
+                if @show is :mine {
+                  "You haven't entered a plate here yet."
+                } else {
+                  "No plates are standing yet. The first one takes the lead."
+                }
+              </p>
+            </div>
+          }
           <ol class="plates">
             for plate in @listed.plates {
               <PlateCard challenge_id={id} figure={@design.figure} plate={plate}/>
@@ -87,7 +99,7 @@ view Actions(challenge: ShownChallenge) {
     }
   }
 
-  <div class="row screen-only">
+  <div class="row actions screen-only">
     if challenge.may_delete {
       <button class="ghost" on.click={delete()}>"Delete"</button>
     }

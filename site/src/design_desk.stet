@@ -37,9 +37,7 @@ pub view DesignDesk(
         if is_locked {
           <p>"The figure is locked, because it has a plate. You can still change the words."</p>
         } else {
-          <p>
-            "Drag the end of a stick to swing and stretch it. Only lengths count toward a score."
-          </p>
+          <p>"Drag the end of a stick to swing and stretch it. Angles don't affect a score."</p>
         }
       </hgroup>
       <div class="stack">

@@ -10,7 +10,7 @@ text { text-anchor: middle; dominant-baseline: central; pointer-events: none; us
   fill: var(--foreground);
   font-size: var(--length-size, 3.7px);
   stroke: var(--card);
-  stroke-width: .5em;
+  stroke-width: .75em;
   stroke-linejoin: round;
   paint-order: stroke;
 }

@@ -1,7 +1,7 @@
 // What a folder needs to mark a plate out on the chosen sheet.
 import fields
 import extra/data_table
-import ../../share/figure { Figure }
+import ../../share/figure { Figure, max_sticks }
 import ../../src/standings { ShownPlate }
 import ./figure_drawing { TipName }
 import ./packing
@@ -24,14 +24,20 @@ fn flaps_of(figure: Figure, plate: ShownPlate) -> List<Flap> {
 pub view FlapTable(figure: Figure, plate: ShownPlate) {
   live columns = [
     data_table.column("name", "Flap"),
-    data_table.column("across", "From the left"),
-    data_table.column("down", "From the top"),
-    data_table.column("length", "Finished length"),
+    data_table.column("across", "Across"),
+    data_table.column("down", "Down"),
+    data_table.column("length", "Length"),
   ]
-  live table =
-    data_table.table(flaps_of(figure, plate), it => "{it.place}", @columns, is_paged: false)
+  var query = data_table.Query { page_size: max_sticks }
+  live table = data_table.table(
+    flaps_of(figure, plate),
+    it => "{it.place}",
+    @columns,
+    @query,
+    on.query: @query = value,
+  )
 
-  <data_table.Table table={@table} label="Flaps" cards={false}>
+  <data_table.Table table={@table} label="Flaps">
     view cell(flap, field) {
       match field {
         "name" => <TipName figure={figure} place={flap.place}/>

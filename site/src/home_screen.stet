@@ -22,7 +22,14 @@ view HomeScreen() at "/" in ClubLayout {
       }
       <a class="button primary" href="/challenges/new">"Post a challenge"</a>
     </header>
-    if @listed.is_empty() { <p class="empty">"No challenges yet"</p> }
+    if @listed.is_empty() {
+      <div class="empty">
+        <h2>"No challenges yet"</h2>
+        <p>
+          "Post the first one. You can draw your own figure, or use a template such as the stag beetle."
+        </p>
+      </div>
+    }
     <ul class="challenges">
       for challenge in @listed { <ChallengeCard challenge={challenge}/> }
     </ul>

@@ -66,6 +66,9 @@ view PlateScreen(id: Text, number: Int) at "/challenges/{id}/plates/{number}" in
     <div class="columns">
       <section>
         <header><h2>"Marking it out"</h2><SheetPicker/></header>
+        <p class="muted">
+          "Where each tip is from the top left corner, and how long its flap comes out."
+        </p>
         <FlapTable figure={@figure} plate={@plate}/>
       </section>
       <section><TestFolds challenge_id={id} number={number} recorded={@recorded}/></section>

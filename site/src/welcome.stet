@@ -20,11 +20,17 @@ pub view Welcome() {
   <main class="welcome">
     <div>
       <h1>"Best Use of the Square"</h1>
-      <p class="caption">"Could your model come out bigger from the same sheet? Put it to the club."</p>
+      <p class="caption">
+        "Could your model come out bigger from the same sheet? Put it to the club."
+      </p>
       <ol>
         <li><FigureDrawing figure={@crane}/><p>"Post it as a stick figure."</p></li>
         <li>
-          <PlateDrawing figure={@crane} positions={arranging.opening(@crane)} label="Small circles"/>
+          <PlateDrawing
+            figure={@crane}
+            positions={arranging.opening(@crane)}
+            label="Small circles"
+          />
           <p>"Members drag its tips around a square."</p>
         </li>
         <li>

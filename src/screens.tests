@@ -1,0 +1,50 @@
+// What has to be true of every screen.
+import calls { Seen }
+import test_tabs { css }
+import server/scenarios { TestClient }
+import ../share/paper { Point }
+import ../share/starters { Starter }
+import ./account { signed_in }
+import ./challenges
+import ./main { play }
+import ./plates { Entry }
+
+with scenarios, test_tabs
+
+// Loads the starting challenges, and enters a plate for the beetle.
+fn busy_admin() -> TestClient {
+  admin = signed_in("admin")
+  admin.send(Server.challenges.load_starters())
+  positions = List.filled_by(11, i => Point { x: i % 4 * 20_000, y: i / 4 * 30_000 })
+  entry = Entry { positions, caption: "w".repeat(280) }
+  _ = admin.send(Server.plates.enter("stag_beetle", Seen.of(Starter.stag_beetle.figure()), entry))
+  admin
+}
+
+test "every screen fits a phone" {
+  set_time_limit(2m)
+  play(() => {
+    tab = busy_admin().open_tab("/")
+    tab.resize(390, 800)
+    expect not tab.overflows_horizontally(css("html"))
+    for link in [
+      "Scoreboard",
+      "Challenges",
+      "Stag beetle",
+      "Plate 1",
+      "Start from this plate",
+      "Stag beetle",
+      "Post a variation",
+    ] {
+      tab.click(link)
+      expect not tab.overflows_horizontally(css("html, div:has(> table)"))
+    }
+  })
+}
+
+test "the square and the figure editor stand up to random use" {
+  set_time_limit(2m)
+  play(() => {
+    busy_admin().open_tab("/challenges/lizard/{each("arrange", "edit")}").run_random_steps(60)
+  })
+}
