@@ -1,0 +1,109 @@
+#!/usr/bin/env python3
+"""Sends the built server the largest figure and many plates, as raw JSON that no page has checked.
+
+It compares the standings with its own, which it works out in exact fractions.
+"""
+import http.cookiejar
+import itertools
+import json
+import os
+import random
+import subprocess
+import tempfile
+import time
+import urllib.error
+import urllib.request
+from fractions import Fraction
+
+URL = os.environ["URL"].rstrip("/")
+SIDE = 60_000
+PLATE_COUNT = 300
+LENGTHS = [50 - i % 3 for i in range(40)]
+LOGIN = {"email": "admin@example.com", "password": "a-long-test-password"}
+
+browser = urllib.request.build_opener(
+    urllib.request.ProxyHandler({}), urllib.request.HTTPCookieProcessor(http.cookiejar.CookieJar())
+)
+
+
+def call(export, **arguments):
+    request = urllib.request.Request(
+        f"{URL}/_calls/{export}",
+        json.dumps(arguments).encode(),
+        {"content-type": "application/json", "origin": URL},
+    )
+    with browser.open(request, timeout=30) as reply:
+        return json.loads(reply.read() or "null")
+
+
+def expect_refusal(reason, export, **arguments):
+    try:
+        call(export, **arguments)
+    except urllib.error.HTTPError as refusal:
+        body = refusal.read().decode()
+        assert refusal.code < 500 and reason in body, body
+    else:
+        raise AssertionError(f"{export} should have said: {reason}")
+
+
+def wait_for_server():
+    for _ in range(300):
+        try:
+            return browser.open(f"{URL}/healthz").close()
+        except OSError:
+            time.sleep(0.1)
+    raise AssertionError("the server didn't start")
+
+
+def score_squared(positions):
+    return min(
+        Fraction((a["x"] - b["x"]) ** 2 + (a["y"] - b["y"]) ** 2, (length_a + length_b) ** 2)
+        for (a, length_a), (b, length_b) in itertools.combinations(zip(positions, LENGTHS), 2)
+    )
+
+
+def random_positions():
+    return [{"x": random.randint(0, SIDE), "y": random.randint(0, SIDE)} for _ in LENGTHS]
+
+
+def check_refusals(challenge, design):
+    off_the_square = [{"x": SIDE + 1, "y": 0}] + random_positions()[1:]
+    expect_refusal("on the square", "plates/enter", **challenge, entry={"positions": off_the_square})
+
+    looped = design["figure"]["sticks"][:2] + [{"name": "Loop", "length": 1, "base": 2}]
+    expect_refusal("earlier stick", "challenges/post", design={**design, "figure": {"sticks": looped}})
+
+
+def check_standings(challenge):
+    scores = {}
+    for _ in range(PLATE_COUNT):
+        positions = random_positions()
+        number = call("plates/enter", **challenge, entry={"positions": positions})
+        scores[number] = score_squared(positions)
+
+    standing = []
+    for wanted in range(1, PLATE_COUNT // 12 + 1):
+        page = call("standings/page", id=challenge["id"], showing="every_plate", wanted=wanted)
+        standing += [plate["number"] for plate in page["plates"]]
+    assert standing == sorted(scores, key=lambda number: (-scores[number], number))
+
+
+def main():
+    random.seed(1)
+    wait_for_server()
+    call("account/sign_in", **LOGIN)
+    sticks = [{"name": f"Leg {i}", "length": length} for i, length in enumerate(LENGTHS)]
+    design = {"title": "Sea urchin", "notes": "", "figure": {"sticks": sticks}}
+    challenge = {"id": call("challenges/post", design=design), "seen": design["figure"]}
+    check_refusals(challenge, design)
+    check_standings(challenge)
+
+
+settings = {"ADMIN_EMAIL": LOGIN["email"], "ADMIN_PASSWORD": LOGIN["password"]}
+with tempfile.TemporaryDirectory() as data:
+    server = subprocess.Popen([os.environ["PROGRAM"]], env={**os.environ, **settings, "DATA": data})
+    try:
+        main()
+    finally:
+        server.terminate()
+        server.wait()
