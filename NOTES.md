@@ -32,3 +32,4 @@ Test folds:
 - Scores are compared exactly, and not as they're rounded for the page.
 - A plate's maker can change its caption, withdraw it and put it back. A withdrawn plate leaves the standings, but can still be opened, borrowed and folded, and keeps the figure locked.
 - A member has one test fold of each plate at most.
+- A plate credits the one that it started from, and the earliest and the closest that it matches, with the sheet turned or flipped any way and equal flaps swapped. If one of those is its maker's own, it shows that one's credits to other members too.

@@ -6,8 +6,9 @@ import ../share/figure { tadpole }
 import ../share/paper { points }
 import ./account { joined, signed_in }
 import ./challenges { Design, longer_tail, post_tadpole, tadpole_design }
+import ./credits { Credit }
 import ./main { play }
-import ./standings { Credit }
+import ./standings
 
 with scenarios
 

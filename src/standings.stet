@@ -4,11 +4,9 @@ import ../share/paper { Point }
 import ../share/scoring { Score }
 import ./access
 import ./account
+import ./credits { Credit }
 import ./ranking { Numbered }
-import ./state { Plate, Remark, State }
-
-pub type CreditKind = started_from | matches
-pub data Credit { key number: Int, maker: Text, kind: CreditKind }
+import ./state { Remark, State }
 
 // `next_ahead` is the score that's one place higher, if there is one.
 pub data Standing { place: Int, best: Score, next_ahead: Score? }
@@ -84,7 +82,7 @@ fn shown(db: State, user: User, id: Str, entry: Numbered, ranked: [Numbered]) ->
     positions: saved.positions,
     score: saved.score,
     entered_at: saved.entered_at,
-    credits: credits_of(db, user, id, saved),
+    credits: credits.of(db, user, id, saved),
     caption: saved.caption,
     fold_count: access.folds(db, user, id, entry.number).size,
     standing: standing_of(entry.number, ranked),
@@ -98,12 +96,4 @@ fn standing_of(number: Int, ranked: [Numbered]) -> Standing? {
     best: ranked[0].plate.score,
     next_ahead: ranked.get(index - 1)?.plate.score,
   }
-}
-
-fn credits_of(db: State, user: User, id: Str, saved: Plate) -> List<Credit> {
-  saved.sources().map(number => Credit {
-    number,
-    maker: account.name_of(db, access.plate(db, user, id, number).maker_id),
-    kind: if saved.started_from == number { :started_from } else { :matches },
-  })
 }

@@ -134,3 +134,16 @@ test "finished sizes follow the chosen sheet, which is remembered" with test_tab
     expect tab.texts(css(".size")) == ["42.5 cm", "34.0 cm"]
   })
 }
+
+test "reworking a borrowed plate again doesn't lose its credit" with test_tabs {
+  play(() => {
+    (ann, bo) = (joined("ann"), joined("bo"))
+    id = post_tadpole(ann)
+    _ = ann.send(entering(id, kite))
+    _ = bo.send(entering(id, equal_to_kite, from: 1))
+    _ = bo.send(entering(id, [(0, 0), (0, 100), (100, 0), (100, 90)], from: 2))
+    tab = ann.open_tab("/challenges/{id}/plates/{bo.send(entering(id, corners, from: 3))}")
+    expect tab.texts(css(".credit"))
+      == ["Started from plate 3 by bo", "Goes back to plate 1 by ann"]
+  })
+}

@@ -1,7 +1,8 @@
 // A plate in the standings, laid out like a step in a folding manual.
 import icons { Icon }
 import ../../share/figure { Figure }
-import ../../src/standings { Credit, ShownPlate }
+import ../../src/credits { Credit }
+import ../../src/standings { ShownPlate }
 import ./plate_drawing { PlateDrawing }
 import ./sheet
 import ./wording
@@ -38,7 +39,7 @@ pub view PlateCard(challenge_id: Str, figure: Figure, plate: ShownPlate) {
     <div class="legend">
       <p class="margin muted">{wording.margin(plate.score, plate.standing)}</p>
       if not plate.caption.is_blank() { <p class="caption">{plate.caption}</p> }
-      <Credits challenge_id={challenge_id} credits={plate.credits}/>
+      <Credits challenge_id={challenge_id} given={plate.credits}/>
       if plate.fold_count > 0 {
         <p class="folded success">
           <Icon name={icons.badge_check}/> " Folded by {plate.fold_count.with_noun("member")}"
@@ -48,10 +49,14 @@ pub view PlateCard(challenge_id: Str, figure: Figure, plate: ShownPlate) {
   </li>
 }
 
-pub view Credits(challenge_id: Str, credits: [Credit]) {
-  for credit in credits {
+pub view Credits(challenge_id: Str, given: [Credit]) {
+  for credit in given {
     <p class="credit">
-      if credit.kind is :started_from { "Started from " } else { "Matches " }
+      match credit.kind {
+        :started_from => "Started from "
+        :matches => "Matches "
+        :inherited => "Goes back to "
+      }
       <a href="/challenges/{challenge_id}/plates/{credit.number}">"plate {credit.number}"</a>
       " by {credit.maker}"
     </p>

@@ -32,7 +32,7 @@ view PlateScreen(id: Text, number: Int) at "/challenges/{id}/plates/{number}" in
       <hgroup>
         <h1><a href="/challenges/{id}">{@challenge.design.title}</a> ", plate {number}"</h1>
         <p>"Entered by {@plate.maker} on {locale.date_time(@plate.entered_at)}"</p>
-        <Credits challenge_id={id} credits={@plate.credits}/>
+        <Credits challenge_id={id} given={@plate.credits}/>
       </hgroup>
       <div class="stack">
         if not @plate.caption.is_blank() { <p class="caption">{@plate.caption}</p> }
