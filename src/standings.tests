@@ -147,3 +147,15 @@ test "reworking a borrowed plate again doesn't lose its credit" with test_tabs {
       == ["Started from plate 3 by bo", "Goes back to plate 1 by ann"]
   })
 }
+
+test "a member's plates follow their name" with test_tabs {
+  play(() => {
+    ann = joined("ann")
+    _ = ann.send(entering(post_tadpole(ann), kite))
+    tab = ann.open_tab("/account")
+    tab.type("The name on your plates", "Ann Lee")
+    tab.click("Change name")
+    tab.click("Challenges")
+    expect tab.is_visible("Ann Lee leads with 0.20000")
+  })
+}

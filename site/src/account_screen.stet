@@ -1,13 +1,31 @@
 // A user's own account.
+import widgets/toasts
 import ../../src/account
 import ./layout { Field, ClubLayout }
 
 view AccountScreen() at "/account" in ClubLayout {
+  live name = await Server.account.my_name()
   var is_changed = false
 
   <title>"Your account"</title>
   <main class="flow narrow">
     <h1>"Your account"</h1>
+    <form
+      class="card"
+      on.submit={
+        await Server.account.rename(form)
+        toasts.show("Your name has been changed.", kind: :success)
+      }
+    >
+      <Field
+        label="The name on your plates"
+        name="name"
+        value={@name}
+        required
+        autocomplete="name"
+      />
+      <button>"Change name"</button>
+    </form>
     <form
       class="card"
       on.submit={
