@@ -46,7 +46,9 @@ test "the score and its limiting pair follow a drag, and the server agrees" {
     expect tab.texts(css(".stats dd"))
       == ["0.19526", "2.4% smaller than the leader", "18.7 cm", "from a 24 cm sheet"]
 
+    tab.type("Caption", "Arms lowered")
     tab.click("Enter this plate")
+    expect tab.is_visible("Arms lowered")
     expect tab.is_visible("Started from plate 1 by ann") and tab.is_visible("0.19526")
     expect bo.send(Server.standings.plate(id, 2)).positions
       == points([(50, 0), (0, 20), (100, 40), (50, 100)])

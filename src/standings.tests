@@ -159,3 +159,36 @@ test "a member's plates follow their name" with test_tabs {
     expect tab.is_visible("Ann Lee leads with 0.20000")
   })
 }
+
+test "the drawings put each circle and stick where it belongs" with test_tabs {
+  play(() => {
+    ann = joined("ann")
+    id = post_tadpole(ann)
+    _ = ann.send(entering(id, kite))
+    tab = ann.open_tab("/challenges/{id}")
+    for (x, y, radius) in [(50, 0, 20), (0, 0, 30), (100, 0, 30), (50, 100, 10)] {
+      expect tab.count(css(".flap[cx='{x}'][cy='{y}'][r='{radius}']")) == 1
+    }
+
+    // The figure's height of 3.5 is drawn 86 long, from 7 down. The left arm is its second stick.
+    left_arm = ["x1", "y1", "x2", "y2"].filter_map(end => {
+      tab.attribute(css(".stick:nth-of-type(2)"), end)?.to_float()?.to_fixed(1)
+    })
+
+    expect left_arm == ["50.0", "31.6", "13.1", "31.6"]
+  })
+}
+
+test "a long manual has a second page, and the leader can be borrowed from either" with test_tabs {
+  play(() => {
+    ann = joined("ann")
+    id = post_tadpole(ann)
+    for _ in 0..12 { _ = ann.send(entering(id, kite)) }
+    _ = ann.send(entering(id, corners))
+    tab = ann.open_tab("/challenges/{id}")
+    tab.click(css("nav button", text: "2"))
+    expect tab.texts(css(".plate header")) == ["13th Plate 12 ann Yours"]
+    tab.click("Start from the leader")
+    expect tab.has_text(css("hgroup"), "Your plate will credit plate 13 by ann.")
+  })
+}
