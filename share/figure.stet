@@ -73,6 +73,9 @@ pub fn Figure.distance(self, a: Int, b: Int) -> Int {
 
 // The sticks that lie between two joints.
 pub fn Figure.path(self, a: Int, b: Int) -> List<Int> {
+  require center <= a < @sticks.size and center <= b < @sticks.size
+  decreases a + b + 2
+
   if a == b { return [] }
   later = max(a, b)
   @path(min(a, b), @sticks[later].base) + [later]

@@ -1,5 +1,5 @@
 // Joining, signing in, and a user's own account.
-import calls
+import calls { Edit }
 import server/backend { Password, Session, Tx, User }
 import ../share/joining { anyone_may_join }
 import ./account_mail
@@ -13,8 +13,10 @@ pub fn name_of(db: State, user_id: Str) -> Text { db.names.get(user_id) else "" 
 export query my_name(user: User, db: State) -> Text { name_of(db, user.id) }
 
 // The first admin begins as "Admin", which is no name to sign a plate with.
-export mutation rename(edit db: State, edit tx: Tx, name: UserName) {
+export mutation rename(edit db: State, edit tx: Tx, change: Edit<UserName>) -> UserName {
+  name = change.over(db.names.get(tx.user_id) else panic("joining saves a name"))
   db.names.put(tx.user_id, name)
+  name
 }
 
 export query is_staff(user: User) -> Bool { user.role >= Role.staff.rank() }

@@ -1,4 +1,5 @@
 // A user's own account.
+import editing { Draft }
 import widgets/toasts
 import ../../src/account
 import ./layout { Field, ClubLayout }
@@ -10,22 +11,7 @@ view AccountScreen() at "/account" in ClubLayout {
   <title>"Your account"</title>
   <main class="flow narrow">
     <h1>"Your account"</h1>
-    <form
-      class="card"
-      on.submit={
-        await Server.account.rename(form)
-        toasts.show("Your name has been changed.", kind: :success)
-      }
-    >
-      <Field
-        label="The name on your plates"
-        name="name"
-        value={@name}
-        required
-        autocomplete="name"
-      />
-      <button>"Change name"</button>
-    </form>
+    <NameForm name={@name}/>
     <form
       class="card"
       on.submit={
@@ -55,4 +41,21 @@ view AccountScreen() at "/account" in ClubLayout {
       </p>
     </form>
   </main>
+}
+
+view NameForm(name: account.UserName) {
+  var draft = Draft.of(name)
+
+  <form
+    class="card"
+    edits={edit @draft}
+    key={1}
+    on.submit={
+      await Server.account.rename(form)
+      toasts.show("Your name has been changed.", kind: :success)
+    }
+  >
+    <Field label="The name on your plates" value={edit @draft} required autocomplete="name"/>
+    <button>"Change name"</button>
+  </form>
 }

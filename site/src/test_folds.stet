@@ -17,6 +17,7 @@ pub view TestFolds(challenge_id: Str, number: Int, recorded: [ShownFold]) {
     }
   </ul>
   if not recorded.any(fold => fold.is_mine) {
+    // allow(unchecked-edit): This only suggests the chosen sheet, and replaces nothing.
     <form
       class="card screen-only"
       on.submit={await Server.folds.record(challenge_id, number, form)}
