@@ -157,19 +157,23 @@ pub State is saved_state.Stored {
     )
     proved require kept_order
 
-    kept_credits = tx.keeps_rule(
-      "a new plate credits the earlier ones that it's like, and none that don't exist",
+    kept_matches = tx.keeps_rule(
+      "a new plate credits the earlier ones that it's like",
       plates.all_changes(before.plates, ((id, _), was, now) => {
         (none, some(plate)) = (was, now) else return true
         plate.matches == before.plates_like(id, plate.positions)
-          and (if plate.started_from is some(source) {
-            before.plates.has((id, source))
-          } else {
-            true
-          })
       }),
     )
-    proved require kept_credits
+    proved require kept_matches
+
+    kept_sources = tx.keeps_rule(
+      "a new plate can only start from an earlier one of its challenge",
+      plates.all_changes(before.plates, ((id, _), was, now) => {
+        (none, some(source)) = (was, now?.started_from) else return true
+        before.plates.has((id, source))
+      }),
+    )
+    proved require kept_sources
 
     kept_folds = tx.keeps_rule(
       "a test fold is of a plate that exists, and only its folder records or removes it",
