@@ -70,9 +70,10 @@ pub fn State.is_locked(self, challenge_id: Str) -> Bool { @plates.count_under(ch
 
 pub fn State.plates_like(self, challenge_id: Str, positions: [Point]) -> List<Int> {
   challenge = @challenges.get(challenge_id) else return []
-  earlier = @plates.all().under(challenge_id).to_list().map(((key, plate)) => {
-    likeness.Earlier { number: key.1, positions: plate.positions }
-  })
+  var earlier = List<likeness.Earlier>()
+  for row in @plates.all().under(challenge_id) {
+    earlier.push(likeness.Earlier { number: row.key().1, positions: row.value().positions })
+  }
 
   likeness.matches(challenge.figure, earlier, positions)
 }
