@@ -43,6 +43,7 @@ pub fn limiting_pair(figure: Figure, positions: [Point]) -> Pair {
   tips = figure.tips()
   var lowest = measure(figure, tips, positions, 0, 1)
   for second in 0..positions.size {
+    // Every pair so far has room at the lowest score so far.
     invariant every b in 0..second {
       every a in 0..b { has_room(lowest.score, figure, positions, a, b) }
     }
@@ -157,9 +158,4 @@ spec fn squared(score: Score) -> (Int, Int) { (score.gap_squared, score.path * s
 proof fn fractions_chain(a: (Int, Int), b: (Int, Int), c: (Int, Int)) {
   require a.1 >= 0 and b.1 > 0 and c.1 >= 0
   claim if a.0 * b.1 <= b.0 * a.1 and b.0 * c.1 <= c.0 * b.1 { a.0 * c.1 <= c.0 * a.1 }
-
-  if a.0 * b.1 <= b.0 * a.1 and b.0 * c.1 <= c.0 * b.1 {
-    prove a.0 * b.1 * c.1 <= b.0 * a.1 * c.1
-    prove b.0 * c.1 * a.1 <= c.0 * b.1 * a.1
-  }
 }
