@@ -50,6 +50,10 @@ pub fn Figure.tips(self) -> List<Int> {
     result.has(joint) == (every stick in @sticks { stick.base != joint })
   }
 
+  claim every later in 0..result.size {
+    every earlier in 0..later { result[earlier] < result[later] }
+  }
+
   var tips = List<Int>()
   for joint in 0..@sticks.size {
     if @is_tip(joint) { tips.push(joint) }
@@ -61,19 +65,30 @@ pub fn Figure.tips(self) -> List<Int> {
 // How far it is along the sticks from one joint to another, in hundredths.
 pub fn Figure.distance(self, a: Int, b: Int) -> Int {
   require center <= a < @sticks.size and center <= b < @sticks.size
+  claim result == @length_between(a, b)
   claim if a == b { result == 0 } else { result > 0 }
+  claim result <= (max(a, b) + 1) * 5_000  // so it's never over `longest_path`
+  claim terminates
+  claim never panics except ["deep recursion"]
   decreases a + b + 2
 
   if a == b { return 0 }
 
   // Of two joints, the later can't be on the other's way to the center, so the path has its stick.
   (earlier, later) = (min(a, b), max(a, b))
+  proof sum_differs_at(
+    range_list(0, @sticks.size),
+    later,
+    stick => @share_of(stick, a, b),
+    stick => @share_of(stick, earlier, @sticks[later].base),
+  )
   @sticks[later].length.units + @distance(earlier, @sticks[later].base)
 }
 
 // The sticks that lie between two joints.
 pub fn Figure.path(self, a: Int, b: Int) -> List<Int> {
   require center <= a < @sticks.size and center <= b < @sticks.size
+  claim every stick: Int { result.has(stick) == @separates(stick, a, b) }
   decreases a + b + 2
 
   if a == b { return [] }
@@ -83,6 +98,39 @@ pub fn Figure.path(self, a: Int, b: Int) -> List<Int> {
 
 // The longest distance from tip to tip, in hundredths. It's what a finished model is measured by.
 pub fn Figure.span(self) -> Int {
+  claim every a in @tips() {
+    every b in @tips() { @length_between(a, b) <= result }
+  }
+
+  claim any a in @tips() {
+    any b in @tips() { @length_between(a, b) == result }
+  }
+
   tips = @tips()
   tips.flat_map(a => tips.map(b => @distance(a, b))).max() else panic("a figure has tips")
+}
+
+// ## What the claims mean
+
+// The total length of the sticks that lie between two joints.
+pub spec fn Figure.length_between(self, a: Int, b: Int) -> Int {
+  opaque
+
+  range_list(0, @sticks.size).sum(stick => @share_of(stick, a, b))
+}
+
+spec fn Figure.share_of(self, stick: Int, a: Int, b: Int) -> Int {
+  if @sticks.get(stick) is some(it) and @separates(stick, a, b) { it.length.units } else { 0 }
+}
+
+// A stick lies between two joints if cutting it would part just one of them from the center.
+spec fn Figure.separates(self, stick: Int, a: Int, b: Int) -> Bool {
+  @hangs_from(a, stick) != @hangs_from(b, stick)
+}
+
+spec fn Figure.hangs_from(self, joint: Int, stick: Int) -> Bool {
+  claim if result { 0 <= stick <= joint }
+  decreases joint + 1
+
+  0 <= joint < @sticks.size and (joint == stick or @hangs_from(@sticks[joint].base, stick))
 }

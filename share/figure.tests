@@ -73,3 +73,8 @@ test "distances agree with Floyd and Warshall's shortest paths" (growths: List<(
     for b in 0..count { expect figure.distance(a - 1, b - 1) == shortest[a][b] }
   }
 }
+
+test "the span can lie between two tips that are both beyond one river" {
+  forked = grown([(2, 3), (2, 4), (2, 0.5)])
+  expect forked.tips() == [0, 2, 3, 4] and forked.span() == 700
+}
