@@ -32,13 +32,8 @@ pub fn fits(figure: Figure, positions: [Point]) -> Bool { positions.size == figu
 // The pair with the lowest score, which is the arrangement's.
 pub fn limiting_pair(figure: Figure, positions: [Point]) -> Pair {
   require fits(figure, positions)
-  claim 0 <= result.first < result.second < positions.size
-  claim is_ratio_of(result.score, figure, positions, result.first, result.second)
-
-  // At that score, no two tips need more paper than lies between them.
-  claim every b in 0..positions.size {
-    every a in 0..b { has_room(result.score, figure, positions, a, b) }
-  }
+  claim is_measured(result, figure, positions)
+  claim all_have_room(result.score, figure, positions)
 
   tips = figure.tips()
   var lowest = measure(figure, tips, positions, 0, 1)
@@ -57,7 +52,7 @@ pub fn limiting_pair(figure: Figure, positions: [Point]) -> Pair {
 
       pair = measure(figure, tips, positions, first, second)
       if pair.score.is_below(lowest.score) {
-        proof lower_still_fits(pair.score, lowest.score)
+        proof lower_still_fits(pair.score, lowest.score, figure, positions)
         lowest = pair
       }
     }
@@ -68,15 +63,51 @@ pub fn limiting_pair(figure: Figure, positions: [Point]) -> Pair {
 
 // The limiting pair, and any that tie with it. They all have to part for the score to rise.
 pub fn limiting_pairs(figure: Figure, positions: [Point]) -> List<Pair> {
-  lowest = limiting_pair(figure, positions).score
-  pairs(figure, positions).filter(pair => pair.score.ties(lowest))
+  require fits(figure, positions)
+  claim not result.is_empty()
+  claim every pair in result {
+    is_measured(pair, figure, positions) and all_have_room(pair.score, figure, positions)
+  }
+
+  // None is left out, and none is counted twice.
+  claim every pair: Pair {
+    if is_measured(pair, figure, positions) and all_have_room(pair.score, figure, positions) {
+      result.has(pair)
+    }
+  }
+
+  claim is_in_order(result)
+
+  lowest = limiting_pair(figure, positions)
+  prove every pair: Pair {
+    if is_measured(pair, figure, positions) {
+      pair.score.ties(lowest.score) == all_have_room(pair.score, figure, positions)
+    }
+  } by {
+    only_ties_are_lowest(pair, lowest, figure, positions)
+  }
+
+  pairs(figure, positions).filter(pair => pair.score.ties(lowest.score))
 }
 
 pub fn pairs(figure: Figure, positions: [Point]) -> List<Pair> {
+  require fits(figure, positions)
+  claim every pair: Pair { result.has(pair) == is_measured(pair, figure, positions) }
+  claim is_in_order(result)
+
   tips = figure.tips()
   var found = List<Pair>()
   for first in 0..tips.size {
+    invariant every pair: Pair {
+      found.has(pair) == (is_measured(pair, figure, positions) and pair.first < first)
+    }
+
     for second in first + 1..tips.size {
+      invariant every pair: Pair {
+        found.has(pair)
+          == (is_measured(pair, figure, positions) and (pair.first, pair.second) < (first, second))
+      }
+
       found.push(measure(figure, tips, positions, first, second))
     }
   }
@@ -85,6 +116,10 @@ pub fn pairs(figure: Figure, positions: [Point]) -> List<Pair> {
 }
 
 fn measure(figure: Figure, tips: [Int], positions: [Point], first: Int, second: Int) -> Pair {
+  proved require tips == figure.tips() and fits(figure, positions) and first < second
+  claim result.first == first and result.second == second
+  claim is_measured(result, figure, positions)
+
   score = Score {
     gap_squared: gap_squared(positions[first], positions[second]),
     path: figure.distance(tips[first], tips[second]),
@@ -101,11 +136,32 @@ spec fn apart_squared(a: Point, b: Point) -> Int {
 
 spec fn is_ratio_of(score: Score, figure: Figure, positions: [Point], a: Int, b: Int) -> Bool {
   score.gap_squared == apart_squared(positions[a], positions[b])
-    and score.path == figure.distance(figure.tips()[a], figure.tips()[b])
+    and score.path == figure.length_between(figure.tips()[a], figure.tips()[b])
+}
+
+// It's two different tips, with their own quotient.
+spec fn is_measured(pair: Pair, figure: Figure, positions: [Point]) -> Bool {
+  0 <= pair.first < pair.second < positions.size
+    and is_ratio_of(pair.score, figure, positions, pair.first, pair.second)
+}
+
+spec fn is_in_order(listed: [Pair]) -> Bool {
+  every b in 0..listed.size {
+    every a in 0..b {
+      (listed[a].first, listed[a].second) < (listed[b].first, listed[b].second)
+    }
+  }
+}
+
+// At this score, no two tips need more paper than lies between them.
+spec fn all_have_room(score: Score, figure: Figure, positions: [Point]) -> Bool {
+  every b in 0..positions.size {
+    every a in 0..b { has_room(score, figure, positions, a, b) }
+  }
 }
 
 spec fn has_room(score: Score, figure: Figure, positions: [Point], a: Int, b: Int) -> Bool {
-  path = figure.distance(figure.tips()[a], figure.tips()[b])
+  path = figure.length_between(figure.tips()[a], figure.tips()[b])
   is_within(score, path, apart_squared(positions[a], positions[b]))
 }
 
@@ -114,19 +170,30 @@ spec fn is_within(score: Score, path: Int, squared_gap: Int) -> Bool {
   score.gap_squared * path * path <= squared_gap * score.path * score.path
 }
 
-proof fn lower_still_fits(lower: Score, higher: Score) {
-  require lower.is_below(higher)
-  claim every path: Int {
-    every gap: Int {
-      if is_within(higher, path, gap) { is_within(lower, path, gap) }
-    }
-  }
+proof fn only_ties_are_lowest(pair: Pair, lowest: Pair, figure: Figure, positions: [Point]) {
+  require fits(figure, positions) and is_measured(pair, figure, positions)
+  require is_measured(lowest, figure, positions) and all_have_room(lowest.score, figure, positions)
+  claim pair.score.ties(lowest.score) == all_have_room(pair.score, figure, positions)
 
-  prove every path: Int {
-    every gap: Int {
-      if is_within(higher, path, gap) { is_within(lower, path, gap) }
+  prove has_room(lowest.score, figure, positions, pair.first, pair.second)
+  prove not pair.score.is_below(lowest.score)
+
+  if lowest.score.is_below(pair.score) {
+    prove not has_room(pair.score, figure, positions, lowest.first, lowest.second)
+  } else {
+    lower_still_fits(pair.score, lowest.score, figure, positions)
+  }
+}
+
+proof fn lower_still_fits(lower: Score, higher: Score, figure: Figure, positions: [Point]) {
+  require fits(figure, positions) and not higher.is_below(lower)
+  claim every b in 0..positions.size {
+    every a in 0..b {
+      if has_room(higher, figure, positions, a, b) { has_room(lower, figure, positions, a, b) }
     }
   } by {
+    path = figure.length_between(figure.tips()[a], figure.tips()[b])
+    gap = apart_squared(positions[a], positions[b])
     fractions_chain(squared(lower), squared(higher), (gap, path * path))
   }
 }

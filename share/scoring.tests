@@ -39,3 +39,26 @@ test "the score is the smallest quotient" (growths: List<(u8, Length)>, spots: [
 
   expect limiting_pair(shape, spots[..tips.size]).score.value().is_near(smallest, 1e-12)
 }
+
+type Quarter = Int where 0 <= it <= 4
+
+// Tips that are anywhere seldom tie, so these have sticks of one length, and are on a coarse grid.
+test "the limiting pairs are those with the smallest quotient" (
+  bases: List<u8>,
+  spots: [(Quarter, Quarter); 8],
+) {
+  shape = grown(bases[..min(bases.size, 6)].map(base => (base, Length(1))))
+  tips = shape.tips()
+  var quotients = List<(Int, Int, F64)>()
+  for a in 0..tips.size {
+    for b in a + 1..tips.size {
+      on_paper = F64(spots[a].0 - spots[b].0).hypot(F64(spots[a].1 - spots[b].1))
+      quotients.push((a, b, on_paper / F64(shape.distance(tips[a], tips[b]))))
+    }
+  }
+
+  smallest = quotients.filter(it => quotients.all(other => it.2 <= other.2 + 1e-12))
+  positions = points(spots[..tips.size].map(((x, y)) => (x * 25, y * 25)))
+  expect limiting_pairs(shape, positions).map(pair => (pair.first, pair.second))
+    == smallest.map(it => (it.0, it.1))
+}
