@@ -130,7 +130,7 @@ fn measure(figure: Figure, tips: [Int], positions: [Point], first: Int, second: 
 
 // ## What the claims mean
 
-spec fn apart_squared(a: Point, b: Point) -> Int {
+pub spec fn apart_squared(a: Point, b: Point) -> Int {
   (a.x - b.x) * (a.x - b.x) + (a.y - b.y) * (a.y - b.y)
 }
 

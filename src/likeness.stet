@@ -3,35 +3,47 @@
 // too.
 import ../share/figure { Figure, Length }
 import ../share/paper { gap_squared, Point, side }
+import ../share/scoring { apart_squared }
 
 // How far a tip can be moved and still count as being in the same place.
 const tolerance = side * 2 / 100
 
 pub data Earlier { number: Int, positions: List<Point> }
-data Match { number: Int, difference: Int }
 
 // The numbers of the plates to credit: the first that looks like this arrangement, which had the
 // idea, and the closest, which may have refined it. `earlier` is in the order of entry.
 pub fn matches(figure: Figure, earlier: [Earlier], positions: [Point]) -> List<Int> {
-  lengths = figure.tips().map(tip => figure.sticks[tip].length)
-  found = earlier.filter_map(plate => {
-    some(Match {
-      number: plate.number,
-      difference: try difference(lengths, plate.positions, positions),
-    })
-  })
+  claim are_due(result, figure, earlier, positions)
 
-  closest = found.min_by(it => it.difference) else return []
-  if closest.number == found[0].number {
-    [closest.number]
+  lengths = figure.tips().map(tip => figure.sticks[tip].length)
+  prove lengths == flap_lengths(figure)
+  differences = earlier.map(plate => difference(lengths, plate.positions, positions))
+  prove every i, plate in earlier {
+    is_difference(differences[i], lengths, plate.positions, positions)
+  }
+
+  prove every i, plate in earlier {
+    (differences[i] is not none) == is_like(figure, plate.positions, positions)
+  }
+
+  first = differences.find_where(it => it is not none) else return []
+  closest = differences.find_min_by(it => it else Int.max_value()) else panic("there's a first")
+  prove is_first(first, figure, earlier, positions)
+  prove differences[closest] is some(stray)
+    and is_within(stray, lengths, earlier[closest].positions, positions)
+  prove is_closest(closest, figure, earlier, positions)
+  if closest == first {
+    [earlier[first].number]
   } else {
-    [found[0].number, closest.number]
+    [earlier[first].number, earlier[closest].number]
   }
 }
 
 // How far the furthest tip has moved, squared, with the sheet turned or flipped to fit best. It's
 // none if that's beyond the tolerance.
 fn difference(lengths: [Length], original: [Point], positions: [Point]) -> Int? {
+  claim is_difference(result, lengths, original, positions)
+
   each_way_round(original)
     .filter_map(turned => {
       there = try furthest_stray(lengths, turned, positions)
@@ -43,8 +55,17 @@ fn difference(lengths: [Length], original: [Point], positions: [Point]) -> Int? 
 
 // The eight ways to lay a square sheet on the table.
 fn each_way_round(positions: [Point]) -> List<List<Point>> {
+  claim every turned in result {
+    any way: Way { turned == laid(positions, way) }
+  }
+
+  claim every way: Way { result.has(laid(positions, way)) }
+
   var ways = List<List<Point>>()
-  for _ in 0..4 {
+  for turns in 0..4 {
+    invariant ways.size == 2 * turns
+    invariant every i in 0..ways.size { ways[i] == laid(positions, way_number(i)) }
+
     turned = (ways.last() else positions).map(point => Point { x: side - point.y, y: point.x })
     ways.push(turned.map(point => Point { x: side - point.x, y: point.y }))
     ways.push(turned)
@@ -56,10 +77,23 @@ fn each_way_round(positions: [Point]) -> List<List<Point>> {
 // Each tip is compared with the nearest one of its length, since swapping two legs doesn't make an
 // arrangement new.
 fn furthest_stray(lengths: [Length], tips: [Point], others: [Point]) -> Int? {
+  claim if result is some(stray) { 0 <= stray <= furthest_allowed }
+  claim every limit: Stray {
+    (result is some(stray) and stray <= limit) == all_are_near(limit, lengths, tips, others)
+  }
+
   var furthest = 0
   for i, tip in tips {
+    invariant every limit: Stray {
+      (furthest <= limit) == every k in 0..i { is_near(limit, lengths, k, tips[k], others) }
+    }
+
     var nearest = Int.max_value()
     for j, other in others {
+      invariant every limit: Stray {
+        (nearest <= limit) == is_near(limit, lengths, i, tip, others[..j])
+      }
+
       if lengths[j] == lengths[i] { nearest = min(nearest, gap_squared(tip, other)) }
     }
 
@@ -68,4 +102,142 @@ fn furthest_stray(lengths: [Length], tips: [Point], others: [Point]) -> Int? {
   }
 
   furthest
+}
+
+// The harm is a copy that goes uncredited. This is one in any disguise: the sheet is laid down some
+// way, each tip i takes the place of an equal flap's, `taken_from[i]`, and each is then nudged.
+pub proof fn no_disguise_hides_a_copy(
+  figure: Figure,
+  original: [Point],
+  disguised: [Point],
+  way: Way,
+  taken_from: [Int],
+) {
+  require disguised.size == original.size == taken_from.size == figure.tips().size
+  require every place in 0..original.size { taken_from.has(place) }
+  require every i, place in taken_from {
+    0 <= place < original.size
+      and flap_lengths(figure)[i] == flap_lengths(figure)[place]
+      and apart_squared(disguised[i], reflected(original[place], way)) * 50 * 50 <= side * side
+  }
+
+  claim is_like(figure, original, disguised)
+
+  lengths = flap_lengths(figure)
+  prove every i, place in taken_from {
+    apart_squared(disguised[i], laid(original, way)[place]) <= furthest_allowed
+      and apart_squared(laid(original, way)[place], disguised[i]) <= furthest_allowed
+  }
+
+  prove all_are_near(furthest_allowed, lengths, disguised, laid(original, way))
+  prove all_are_near(furthest_allowed, lengths, laid(original, way), disguised)
+}
+
+// ## What the claims mean
+
+// The square of a distance that's at most a fiftieth of the side.
+const furthest_allowed = (side / 50) * (side / 50)
+pub type Stray = Int where 0 <= it <= furthest_allowed
+
+// They're the first plate that the arrangement is like, and the closest. It's only if it's like no
+// plate at all that there are none.
+pub spec fn are_due(
+  numbers: [Int],
+  figure: Figure,
+  earlier: [Earlier],
+  positions: [Point],
+) -> Bool {
+  if numbers.is_empty() {
+    return every plate in earlier { not is_like(figure, plate.positions, positions) }
+  }
+
+  any first in 0..earlier.size {
+    any closest in 0..earlier.size {
+      is_first(first, figure, earlier, positions)
+        and is_closest(closest, figure, earlier, positions)
+        and numbers.size == (if first == closest { 1 } else { 2 })
+        and numbers[0] == earlier[first].number
+        and numbers[numbers.size - 1] == earlier[closest].number
+    }
+  }
+}
+
+spec fn is_first(index: Int, figure: Figure, earlier: [Earlier], positions: [Point]) -> Bool {
+  is_like(figure, earlier[index].positions, positions)
+    and every i in 0..index { not is_like(figure, earlier[i].positions, positions) }
+}
+
+// None is closer, and none before it is as close.
+spec fn is_closest(index: Int, figure: Figure, earlier: [Earlier], positions: [Point]) -> Bool {
+  any stray: Stray {
+    is_within(stray, flap_lengths(figure), earlier[index].positions, positions)
+      and every i, plate in earlier {
+        every limit: Stray {
+          if is_within(limit, flap_lengths(figure), plate.positions, positions) {
+            (stray, index) <= (limit, i)
+          }
+        }
+      }
+  }
+}
+
+spec fn is_difference(
+  stray: Int?,
+  lengths: [Length],
+  original: [Point],
+  positions: [Point],
+) -> Bool {
+  (if stray is some(it) { 0 <= it <= furthest_allowed }) and every limit: Stray {
+    (stray is some(it) and it <= limit) == is_within(limit, lengths, original, positions)
+  }
+}
+
+pub spec fn is_like(figure: Figure, original: [Point], positions: [Point]) -> Bool {
+  is_within(furthest_allowed, flap_lengths(figure), original, positions)
+}
+
+pub spec fn flap_lengths(figure: Figure) -> [Length] {
+  figure.tips().map(tip => figure.sticks[tip].length)
+}
+
+// The original can be laid down so that each tip of either is near an equal flap's in the other.
+pub spec fn is_within(
+  limit: Stray,
+  lengths: [Length],
+  original: [Point],
+  positions: [Point],
+) -> Bool {
+  opaque
+
+  any way: Way {
+    all_are_near(limit, lengths, laid(original, way), positions)
+      and all_are_near(limit, lengths, positions, laid(original, way))
+  }
+}
+
+spec fn all_are_near(limit: Stray, lengths: [Length], tips: [Point], others: [Point]) -> Bool {
+  every i, tip in tips { is_near(limit, lengths, i, tip, others) }
+}
+
+spec fn is_near(limit: Stray, lengths: [Length], i: Int, tip: Point, others: [Point]) -> Bool {
+  any j, other in others {
+    lengths.get(j) == lengths.get(i) and apart_squared(tip, other) <= limit
+  }
+}
+
+// Every turn and flip of a square is made up of these three reflections.
+data Way { on_diagonal: Bool, across: Bool, down: Bool }
+
+spec fn laid(positions: [Point], way: Way) -> [Point] {
+  positions.map(point => reflected(point, way))
+}
+
+spec fn reflected(point: Point, way: Way) -> Point {
+  (x, y) = if way.on_diagonal { (point.y, point.x) } else { (point.x, point.y) }
+  Point { x: if way.across { side - x } else { x }, y: if way.down { side - y } else { y } }
+}
+
+// The order in which `each_way_round` comes to them.
+spec fn way_number(i: Int) -> Way {
+  Way { on_diagonal: i is 0 | 1 | 4 | 5, across: i is 1 | 3 | 4 | 6, down: i is 2..=5 }
 }

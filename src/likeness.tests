@@ -49,3 +49,9 @@ test "the first plate and the closest are credited, and not their later copies" 
   expect credits([lopsided, lopsided, refined, refined], refined) == [1, 3]
   expect credits([lopsided, lopsided, refined], lopsided) == [1]
 }
+
+test "plates that are unlike it are passed over, wherever they come" {
+  unlike: [(Int, Int)] = [(50, 0), (0, 0), (100, 0), (50, 100)]
+  refined: [(Int, Int)] = [(11, 0), (0, 70), (90, 20), (60, 100)]
+  expect credits([unlike, lopsided, unlike, refined, unlike], refined) == [2, 4]
+}
