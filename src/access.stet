@@ -2,9 +2,8 @@
 // user themselves. Every member may see every row, so to read one it's enough to have a `User`.
 import calls
 import server/backend { User }
-import ./ranking { Numbered }
 import ./roles { Role }
-import ./state { Challenge, Fold, Plate, State }
+import ./state { Challenge, Fold, Numbered, Plate, State }
 
 pub fn is_staff(user: User) -> Bool { user.role >= Role.staff.rank() }
 
@@ -42,9 +41,7 @@ pub fn challenge_to_delete(db: State, user: User, id: Str) -> Challenge {
 
 // A challenge's plates, in the order of entry.
 pub fn plates(db: State, _member: User, challenge_id: Str) -> List<Numbered> {
-  db.plates.all()
-    .under(challenge_id)
-    .map(row => Numbered { number: row.key().1, plate: row.value() })
+  db.plates_of(challenge_id)
 }
 
 pub fn plate(db: State, _member: User, challenge_id: Str, number: Int) -> Plate {

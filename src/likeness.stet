@@ -104,6 +104,11 @@ fn furthest_stray(lengths: [Length], tips: [Point], others: [Point]) -> Int? {
   furthest
 }
 
+pub proof fn what_is_close_is_like(limit: Stray, lengths: [Length], original: [Point], positions: [Point]) {
+  about is_within(limit, lengths, original, positions)
+  claim if is_within(limit, lengths, original, positions) { is_within(furthest_allowed, lengths, original, positions) }
+}
+
 // The harm is a copy that goes uncredited. This is one in any disguise: the sheet is laid down some
 // way, each tip i takes the place of an equal flap's, `taken_from[i]`, and each is then nudged.
 pub proof fn no_disguise_hides_a_copy(
@@ -136,7 +141,7 @@ pub proof fn no_disguise_hides_a_copy(
 // ## What the claims mean
 
 // The square of a distance that's at most a fiftieth of the side.
-const furthest_allowed = (side / 50) * (side / 50)
+pub const furthest_allowed = (side / 50) * (side / 50)
 pub type Stray = Int where 0 <= it <= furthest_allowed
 
 // They're the first plate that the arrangement is like, and the closest. It's only if it's like no

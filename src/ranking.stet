@@ -1,8 +1,6 @@
 // The order of a challenge's standings.
 import ../share/scoring { Score }
-import ./state { Plate }
-
-pub data Numbered { number: Int, plate: Plate }
+import ./state { Numbered }
 
 // The plates that haven't been withdrawn, with the best first.
 pub fn rank(plates: [Numbered]) -> List<Numbered> {

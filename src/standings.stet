@@ -5,8 +5,8 @@ import ../share/scoring { Score }
 import ./access
 import ./account
 import ./credits { Credit }
-import ./ranking { Numbered }
-import ./state { Remark, State }
+import ./ranking
+import ./state { Numbered, Remark, State }
 
 // `next_ahead` is the score that's one place higher, if there is one.
 pub data Standing { place: Int, best: Score, next_ahead: Score? }

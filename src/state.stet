@@ -45,9 +45,15 @@ pub data Plate {
 
 // The number of each plate that this one credits.
 pub fn Plate.sources(self) -> List<Int> {
+  claim every number: Int {
+    result.has(number) == (@started_from == number or @matches.has(number))
+  }
+
   source = @started_from else return @matches
   [source] + @matches.filter(number => number != source)
 }
+
+pub data Numbered { number: Int, plate: Plate }
 
 // A successful test fold.
 pub data Fold { folder_id: Text, sheet: SheetSize, note: Remark, recorded_at: Moment }
@@ -68,11 +74,38 @@ pub State is store.Tables
 
 pub fn State.is_locked(self, challenge_id: Str) -> Bool { @plates.count_under(challenge_id) > 0 }
 
+// A challenge's plates, in the order of entry.
+pub fn State.plates_of(self, challenge_id: Str) -> List<Numbered> {
+  claim @are_saved(challenge_id, result)
+  claim every number: Int {
+    if @plates.row((challenge_id, number)) is not none {
+      any it in result { it.number == number }
+    }
+  }
+
+  claim every later in 0..result.size {
+    every earlier in 0..later { result[earlier].number < result[later].number }
+  }
+
+  @plates.all().under(challenge_id).keys().map(key => Numbered {
+    number: key.1,
+    plate: @plates.get(key) else panic("its key has just been listed"),
+  })
+}
+
 pub fn State.plates_like(self, challenge_id: Str, positions: [Point]) -> List<Int> {
+  claim @are_matches(result, challenge_id, positions)
+
   challenge = @challenges.get(challenge_id) else return []
   var earlier = List<likeness.Earlier>()
-  for row in @plates.all().under(challenge_id) {
-    earlier.push(likeness.Earlier { number: row.key().1, positions: row.value().positions })
+  entered = @plates_of(challenge_id)
+  for done, it in entered {
+    invariant earlier.size == done
+    invariant every i in 0..done {
+      earlier[i].number == entered[i].number and earlier[i].positions == entered[i].plate.positions
+    }
+
+    earlier.push(likeness.Earlier { number: it.number, positions: it.plate.positions })
   }
 
   likeness.matches(challenge.figure, earlier, positions)
@@ -167,11 +200,20 @@ pub State is saved_state.Stored {
     )
     proved require kept_matches
 
+    // That rule and `plates.enter` both call `plates_like`, so this says the same without it.
+    if not tx.skips_proof {
+      proved require every key: PlateKey {
+        if before.plates.row(key) is none and plates.row(key) is some(plate) {
+          before.are_matches(plate.matches, key.0, plate.positions)
+        }
+      }
+    }
+
     kept_sources = tx.keeps_rule(
-      "a new plate can only start from an earlier one of its challenge",
+      "a new plate can only credit earlier ones of its challenge",
       plates.all_changes(before.plates, ((id, _), was, now) => {
-        (none, some(source)) = (was, now?.started_from) else return true
-        before.plates.has((id, source))
+        (none, some(plate)) = (was, now) else return true
+        plate.sources().all(source => before.plates.has((id, source)))
       }),
     )
     proved require kept_sources
@@ -200,4 +242,46 @@ pub State is saved_state.Stored {
     )
     proved require kept_scores
   }
+}
+
+// ## What the claims mean
+
+pub spec fn State.are_saved(self, challenge_id: Str, listed: [Numbered]) -> Bool {
+  every it in listed {
+    identical(@plates.row((challenge_id, it.number)), some(it.plate))
+  }
+}
+
+// Each of these is a plate that the arrangement is like. And whichever plate it's like, even a
+// withdrawn one, they include one that came no later, and one that's at least as close.
+pub spec fn State.are_matches(self, numbers: [Int], id: Str, positions: [Point]) -> Bool {
+  opaque
+
+  (every number in numbers { @is_within(likeness.furthest_allowed, id, number, positions) })
+    and every number: Int {
+      every limit: likeness.Stray {
+        if @is_within(limit, id, number, positions) {
+          numbers.size > 0
+            and numbers[0] <= number
+            and @is_within(limit, id, numbers[numbers.size - 1], positions)
+        }
+      }
+    }
+}
+
+spec fn State.is_within(
+  self,
+  limit: likeness.Stray,
+  id: Str,
+  number: Int,
+  positions: [Point],
+) -> Bool {
+  @challenges.row(id) is some(challenge)
+    and @plates.row((id, number)) is some(plate)
+    and likeness.is_within(
+      limit,
+      likeness.flap_lengths(challenge.figure),
+      plate.positions,
+      positions,
+    )
 }
