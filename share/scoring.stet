@@ -134,6 +134,10 @@ pub spec fn apart_squared(a: Point, b: Point) -> Int {
   (a.x - b.x) * (a.x - b.x) + (a.y - b.y) * (a.y - b.y)
 }
 
+pub spec fn are_all_apart(positions: [Point]) -> Bool {
+  every b in 0..positions.size { every a in 0..b { positions[a] != positions[b] } }
+}
+
 spec fn is_ratio_of(score: Score, figure: Figure, positions: [Point], a: Int, b: Int) -> Bool {
   score.gap_squared == apart_squared(positions[a], positions[b])
     and score.path == figure.length_between(figure.tips()[a], figure.tips()[b])
@@ -195,6 +199,23 @@ proof fn lower_still_fits(lower: Score, higher: Score, figure: Figure, positions
     path = figure.length_between(figure.tips()[a], figure.tips()[b])
     gap = apart_squared(positions[a], positions[b])
     fractions_chain(squared(lower), squared(higher), (gap, path * path))
+  }
+}
+
+// A score is nothing just when two tips are on the same spot.
+pub proof fn only_a_shared_spot_scores_nothing(lowest: Pair, figure: Figure, positions: [Point]) {
+  require fits(figure, positions)
+  require is_measured(lowest, figure, positions) and all_have_room(lowest.score, figure, positions)
+  claim (lowest.score.gap_squared > 0) == are_all_apart(positions)
+
+  if lowest.score.gap_squared == 0 {
+    prove positions[lowest.first] == positions[lowest.second]
+  } else {
+    prove every b in 0..positions.size { every a in 0..b { positions[a] != positions[b] } } by {
+      prove figure.distance(figure.tips()[a], figure.tips()[b]) > 0
+      prove has_room(lowest.score, figure, positions, a, b)
+      prove apart_squared(positions[a], positions[b]) > 0
+    }
   }
 }
 

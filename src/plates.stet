@@ -22,6 +22,18 @@ export mutation enter(
   seen: Seen<Figure>,
   entry: Entry,
 ) -> Int {
+  claim succeeds == is_valid(old db, id, seen.value, entry)
+
+  // It's saved as it was sent, with the source that the member named.
+  claim if succeeds {
+    (old db).plates.row((id, result)) is none
+      and db.plates.row((id, result)) is some(saved)
+      and saved.started_from == entry.started_from
+      and saved.positions == entry.positions
+      and saved.caption == entry.caption
+      and not saved.is_withdrawn
+  }
+
   figure = access.challenge(db, user, id).figure
   seen.check_unchanged(
     figure,
@@ -47,13 +59,16 @@ export mutation enter(
 }
 
 fn score_of(figure: Figure, positions: [Point]) -> Score {
+  claim succeeds == places_each_tip(figure, positions)
+
   if not scoring.fits(figure, positions) { fail calls.invalid("Place each tip exactly once.") }
-  score = scoring.limiting_pair(figure, positions).score
-  if score.gap_squared == 0 {
+  lowest = scoring.limiting_pair(figure, positions)
+  proof scoring.only_a_shared_spot_scores_nothing(lowest, figure, positions)
+  if lowest.score.gap_squared == 0 {
     fail calls.invalid("Two tips are on the same spot. Move them apart.")
   }
 
-  score
+  lowest.score
 }
 
 export mutation set_caption(
@@ -63,6 +78,11 @@ export mutation set_caption(
   number: Int,
   caption: Edit<Remark>,
 ) -> Remark {
+  claim if succeeds {
+    (old db).plates.row((id, number)) is some(was)
+      and db.plates.row((id, number)) == Plate { ..was, caption: result }
+  }
+
   var plate = access.own_plate(db, user, id, number)
   plate.caption = caption.over(plate.caption)
   db.plates.put((id, number), plate)
@@ -77,6 +97,26 @@ export mutation set_withdrawn(
   number: Int,
   is_withdrawn: Bool,
 ) {
+  claim succeeds == ((old db).plates.row((id, number))?.maker_id == user.id)
+  claim if succeeds {
+    (old db).plates.row((id, number)) is some(was)
+      and db.plates.row((id, number)) == Plate { ..was, is_withdrawn }
+  }
+
   plate = access.own_plate(db, user, id, number)
   db.plates.put((id, number), Plate { ..plate, is_withdrawn })
+}
+
+// ## What the claims mean
+
+spec fn is_valid(db: State, id: Str, seen: Figure, entry: Entry) -> Bool {
+  db.challenges.row(id) is some(challenge)
+    and challenge.figure == seen
+    and places_each_tip(challenge.figure, entry.positions)
+    and if entry.started_from is some(source) { db.plates.row((id, source)) is not none }
+}
+
+// Each tip has a spot of its own.
+spec fn places_each_tip(figure: Figure, positions: [Point]) -> Bool {
+  positions.size == figure.tips().size and scoring.are_all_apart(positions)
 }
