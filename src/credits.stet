@@ -10,9 +10,32 @@ pub data Credit { key number: Int, maker: Text, kind: CreditKind }
 // A plate inherits the credits of its maker's own sources. Otherwise a member could drop someone's
 // name just by reworking what they'd borrowed a second time.
 pub fn of(db: State, user: User, id: Str, plate: Plate) -> List<Credit> {
+  claim if succeeds { are_shown(result, db, id, plate) }
+  claim if db.has_every_source() and has_sources(db, id, plate) { succeeds }
+
   direct = plate.sources()
   var credits = List<Credit>(), to_visit = copy direct, next = 0
   while next < to_visit.size {
+    invariant 0 <= next <= to_visit.size
+    invariant every number in direct { to_visit.has(number) }
+    invariant if db.has_every_source() and has_sources(db, id, plate) {
+      every number in to_visit { db.plates.row((id, number)) is not none }
+    }
+
+    invariant every number in to_visit { is_used(db, id, plate, number) }
+    invariant every credit in credits { is_true(credit, db, id, plate) }
+    invariant every i in 0..next {
+      if is_due(db, id, plate, to_visit[i]) {
+        any credit in credits { credit.number == to_visit[i] }
+      }
+    }
+
+    invariant every i in 0..next {
+      every further: Int {
+        if passes_on(db, id, plate, to_visit[i], further) { to_visit.has(further) }
+      }
+    }
+
     number = to_visit[next]
     next += 1
     source = access.plate(db, user, id, number)
@@ -25,10 +48,87 @@ pub fn of(db: State, user: User, id: Str, plate: Plate) -> List<Credit> {
     credits.push(Credit { number, maker, kind: kind_of(plate, number) })
   }
 
+  prove every chain: List<Int> {
+    if is_chain(chain, db, id, plate) {
+      every i in 0..chain.size { to_visit.has(chain[i]) }
+    }
+  } by {
+    stays_among(chain, to_visit, db, id, plate)
+  }
+
   credits
 }
 
 fn kind_of(plate: Plate, source: Int) -> CreditKind {
   if plate.started_from == source { return :started_from }
   if plate.matches.has(source) { :matches } else { :inherited }
+}
+
+// ## What the claims mean
+
+// Every credit is true, and none is missing, however many times the plate has been reworked.
+pub spec fn are_shown(credits: [Credit], db: State, id: Str, plate: Plate) -> Bool {
+  opaque
+
+  (every credit in credits { is_true(credit, db, id, plate) })
+    and (every source: Int {
+      if plate.credits(source) {
+        any credit in credits { credit.number == source }
+      }
+    })
+    and every chain: List<Int> {
+      if is_chain(chain, db, id, plate) {
+        every source in chain {
+          if is_due(db, id, plate, source) {
+            any credit in credits { credit.number == source }
+          }
+        }
+      }
+    }
+}
+
+spec fn is_true(credit: Credit, db: State, id: Str, plate: Plate) -> Bool {
+  is_used(db, id, plate, credit.number)
+    and db.plates.row((id, credit.number)) is some(source)
+    and credit.maker == (db.names.row(source.maker_id) else "")
+    and (credit.kind is :started_from) == (plate.started_from == credit.number)
+    and (credit.kind is :inherited) != plate.credits(credit.number)
+}
+
+// The plate credits it, or another by the same maker does.
+spec fn is_used(db: State, id: Str, plate: Plate, number: Int) -> Bool {
+  plate.credits(number) or any own: Int { passes_on(db, id, plate, own, number) }
+}
+
+// A maker's own earlier plates are only shown if this one credits them itself.
+spec fn is_due(db: State, id: Str, plate: Plate, number: Int) -> Bool {
+  plate.credits(number) or db.plates.row((id, number))?.maker_id != plate.maker_id
+}
+
+// It leads back from the plate, from one source to the next, through its maker's own plates.
+spec fn is_chain(chain: [Int], db: State, id: Str, plate: Plate) -> Bool {
+  chain.size > 0
+    and plate.credits(chain[0])
+    and every i in 1..chain.size { passes_on(db, id, plate, chain[i - 1], chain[i]) }
+}
+
+spec fn passes_on(db: State, id: Str, plate: Plate, own: Int, source: Int) -> Bool {
+  db.plates.row((id, own)) is some(it) and it.maker_id == plate.maker_id and it.credits(source)
+}
+
+spec fn has_sources(db: State, id: Str, plate: Plate) -> Bool {
+  every source: Int {
+    if plate.credits(source) { db.plates.row((id, source)) is not none }
+  }
+}
+
+proof fn stays_among(chain: [Int], visited: [Int], db: State, id: Str, plate: Plate) {
+  require is_chain(chain, db, id, plate) and visited.has(chain[0])
+  require every own in visited {
+    every source: Int {
+      if passes_on(db, id, plate, own, source) { visited.has(source) }
+    }
+  }
+
+  claim every i in 0..chain.size { visited.has(chain[i]) }
 }

@@ -45,9 +45,7 @@ pub data Plate {
 
 // The number of each plate that this one credits.
 pub fn Plate.sources(self) -> List<Int> {
-  claim every number: Int {
-    result.has(number) == (@started_from == number or @matches.has(number))
-  }
+  claim every number: Int { result.has(number) == @credits(number) }
 
   source = @started_from else return @matches
   [source] + @matches.filter(number => number != source)
@@ -218,6 +216,11 @@ pub State is saved_state.Stored {
     )
     proved require kept_sources
 
+    // A credit to a plate that isn't there would stop the standings from loading.
+    if not tx.skips_proof {
+      proved require if before.has_every_source() { after.has_every_source() }
+    }
+
     kept_folds = tx.keeps_rule(
       "a test fold is of a plate that exists, and only its folder records or removes it",
       folds.all_changes(before.folds, ((id, number, folder_id), _, now) => {
@@ -244,7 +247,19 @@ pub State is saved_state.Stored {
   }
 }
 
+pub proof fn a_new_state_has_every_source() { claim State {}.has_every_source() }
+
 // ## What the claims mean
+
+pub spec fn Plate.credits(self, number: Int) -> Bool { @started_from == number or @matches.has(number) }
+
+pub spec fn State.has_every_source(self) -> Bool {
+  every key: PlateKey {
+    every source: Int {
+      if @plates.row(key) is some(plate) and plate.credits(source) { @plates.row((key.0, source)) is not none }
+    }
+  }
+}
 
 pub spec fn State.are_saved(self, challenge_id: Str, listed: [Numbered]) -> Bool {
   every it in listed {

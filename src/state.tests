@@ -8,7 +8,7 @@ fn challenge_by(author_id: Str) -> Challenge {
 }
 
 // The head is a side away from each arm, over a path of 2.5, but the tail is a side away over 4.
-fn plate_by(maker_id: Str) -> Plate {
+pub fn plate_by(maker_id: Str) -> Plate {
   Plate {
     maker_id,
     positions: points([(0, 0), (0, 100), (100, 0), (100, 100)]),

@@ -1,0 +1,25 @@
+import server/backend { fake_user }
+import ./state { plate_by }
+
+// Each plate is its maker, the one that it started from, and those that it matches.
+fn credits_of_last(plates: [(Str, Int?, List<Int>)]) -> List<(Int, Text, CreditKind)> {
+  var db = State {}
+  for i, (maker, started_from, matches) in plates {
+    db.names.put(maker, maker.upper_ascii())
+    db.plates.insert(("frog", i + 1), Plate { ..plate_by(maker), started_from, matches })
+  }
+
+  last = db.plates.get(("frog", plates.size)) else panic("there are no plates")
+  of(db, fake_user("reader"), "frog", last).map(it => (it.number, it.maker, it.kind))
+}
+
+test "a source is credited once, however many ways lead to it" {
+  expect credits_of_last([("ann", none, []), ("bo", 1, [1])]) == [(1, "ANN", :started_from)]
+  expect credits_of_last([("ann", none, []), ("bo", 1, []), ("bo", none, [1]), ("bo", 2, [3])])
+    == [(2, "BO", :started_from), (3, "BO", :matches), (1, "ANN", :inherited)]
+}
+
+test "a plate doesn't inherit the credits of someone else's" {
+  expect credits_of_last([("ann", none, []), ("bo", 1, []), ("cy", 2, []), ("cy", 3, [])])
+    == [(3, "CY", :started_from), (2, "BO", :inherited)]
+}
