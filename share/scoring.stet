@@ -135,7 +135,9 @@ pub spec fn apart_squared(a: Point, b: Point) -> Int {
 }
 
 pub spec fn are_all_apart(positions: [Point]) -> Bool {
-  every b in 0..positions.size { every a in 0..b { positions[a] != positions[b] } }
+  every b in 0..positions.size {
+    every a in 0..b { positions[a] != positions[b] }
+  }
 }
 
 spec fn is_ratio_of(score: Score, figure: Figure, positions: [Point], a: Int, b: Int) -> Bool {
@@ -211,7 +213,9 @@ pub proof fn only_a_shared_spot_scores_nothing(lowest: Pair, figure: Figure, pos
   if lowest.score.gap_squared == 0 {
     prove positions[lowest.first] == positions[lowest.second]
   } else {
-    prove every b in 0..positions.size { every a in 0..b { positions[a] != positions[b] } } by {
+    prove every b in 0..positions.size {
+      every a in 0..b { positions[a] != positions[b] }
+    } by {
       prove figure.distance(figure.tips()[a], figure.tips()[b]) > 0
       prove has_room(lowest.score, figure, positions, a, b)
       prove apart_squared(positions[a], positions[b]) > 0

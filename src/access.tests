@@ -7,7 +7,8 @@ import ./challenges { post_tadpole }
 import ./main { play }
 import ./people { invited }
 import ./plates { corners, entering }
-import ./standings { Showing }
+import ./listing { Showing }
+import ./standings
 import ./folds
 
 // This fails if a user can see or change what's another's, or use what's only for staff. It finds

@@ -104,9 +104,16 @@ fn furthest_stray(lengths: [Length], tips: [Point], others: [Point]) -> Int? {
   furthest
 }
 
-pub proof fn what_is_close_is_like(limit: Stray, lengths: [Length], original: [Point], positions: [Point]) {
+pub proof fn what_is_close_is_like(
+  limit: Stray,
+  lengths: [Length],
+  original: [Point],
+  positions: [Point],
+) {
   about is_within(limit, lengths, original, positions)
-  claim if is_within(limit, lengths, original, positions) { is_within(furthest_allowed, lengths, original, positions) }
+  claim if is_within(limit, lengths, original, positions) {
+    is_within(furthest_allowed, lengths, original, positions)
+  }
 }
 
 // The harm is a copy that goes uncredited. This is one in any disguise: the sheet is laid down some

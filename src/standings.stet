@@ -5,7 +5,8 @@ import ../share/scoring { Score }
 import ./access
 import ./account
 import ./credits { Credit }
-import ./ranking
+import ./listing { is_listing, Showing }
+import ./ranking { is_ranking, place_of }
 import ./state { Numbered, Remark, State }
 
 // `next_ahead` is the score that's one place higher, if there is one.
@@ -24,40 +25,38 @@ pub data ShownPlate {
   standing: Standing?,  // A withdrawn plate has none.
 }
 
-pub type Showing = every_plate | best_of_each | mine
-
 pub data StandingsPage { plates: List<ShownPlate>, number: Size, page_count: Size }
 
 const page_size = 12
 
 // A plate has the same place whichever others are shown. Past the end, this gives the last page.
 export query page(user: User, db: State, id: Text, showing: Showing, wanted: Int) -> StandingsPage {
-  entered = access.plates(db, user, id)
-  ranked = ranking.rank(entered)
-  chosen = match showing {
-    :every_plate => copy ranked
-    :best_of_each => best_of_each(ranked)
-    :mine => (ranked + entered.filter(it => it.plate.is_withdrawn)).filter(
-      it => access.is_maker(user, it.plate)
-    )
+  claim if db.has_every_source() { succeeds }
+  claim if succeeds {
+    every it in result.plates { is_true(it, db, id) }
   }
 
+  claim if succeeds {
+    any listed: List<Numbered> {
+      is_listing(listed, showing, user.id, db.plates_of(id)) and is_page_of(result, listed, wanted)
+    }
+  }
+
+  entered = access.plates(db, user, id)
+  ranked = ranking.rank(entered)
+  chosen = listing.choose(showing, user, entered, ranked)
   page_count = max(1, chosen.size.ceil_div(page_size))
   number = wanted.clamp(1, page_count)
   on_page = chosen[(number - 1) * page_size..min(number * page_size, chosen.size)]
+  prove every it in chosen { entered.has(it) }
+  prove every it in on_page { entered.has(it) }
   StandingsPage { plates: on_page.map(it => shown(db, user, id, it, ranked)), number, page_count }
 }
 
-fn best_of_each(ranked: [Numbered]) -> List<Numbered> {
-  var best = Map<Text, Numbered>()
-  for entry in ranked {
-    if not best.has(entry.plate.maker_id) { best[entry.plate.maker_id] = entry }
-  }
-
-  best.values()
-}
-
 export query plate(user: User, db: State, id: Text, number: Int) -> ShownPlate {
+  claim if db.has_every_source() { succeeds == (db.plates.row((id, number)) is not none) }
+  claim if succeeds { result.number == number and is_true(result, db, id) }
+
   entry = Numbered { number, plate: access.plate(db, user, id, number) }
   shown(db, user, id, entry, ranking.rank(access.plates(db, user, id)))
 }
@@ -66,6 +65,16 @@ export query plate(user: User, db: State, id: Text, number: Int) -> ShownPlate {
 pub data Contest { plate_count: Int, leader: ShownPlate? }
 
 pub fn contest(db: State, user: User, id: Str) -> Contest {
+  claim if db.has_every_source() { succeeds }
+  claim if succeeds {
+    result.plate_count == db.plates_of(id).count(it => not it.plate.is_withdrawn)
+      and if result.leader is some(leader) {
+        leader.standing?.place == 1 and is_true(leader, db, id)
+      } else {
+        result.plate_count == 0
+      }
+  }
+
   ranked = ranking.rank(access.plates(db, user, id))
   Contest {
     plate_count: ranked.size,
@@ -74,6 +83,10 @@ pub fn contest(db: State, user: User, id: Str) -> Contest {
 }
 
 fn shown(db: State, user: User, id: Str, entry: Numbered, ranked: [Numbered]) -> ShownPlate {
+  proved require db.plates_of(id).has(entry) and is_ranking(ranked, db.plates_of(id))
+  claim if db.has_every_source() { succeeds }
+  claim if succeeds { result.number == entry.number and is_true(result, db, id) }
+
   saved = entry.plate
   ShownPlate {
     number: entry.number,
@@ -95,5 +108,46 @@ fn standing_of(number: Int, ranked: [Numbered]) -> Standing? {
     place: index + 1,
     best: ranked[0].plate.score,
     next_ahead: ranked.get(index - 1)?.plate.score,
+  }
+}
+
+// ## What the claims mean
+
+// There are just enough pages, and each but the last is full.
+spec fn is_page_of(shown: StandingsPage, listed: [Numbered], wanted: Int) -> Bool {
+  skipped = (shown.number - 1) * page_size
+  (shown.page_count - 1) * page_size < max(listed.size, 1) <= shown.page_count * page_size
+    and shown.number == max(1, min(wanted, shown.page_count))
+    and shown.plates.size == min(page_size, listed.size - skipped)
+    and every i, it in shown.plates { it.number == listed[skipped + i].number }
+}
+
+// It's shown with its own maker, positions, score, credits and place.
+spec fn is_true(shown: ShownPlate, db: State, id: Str) -> Bool {
+  opaque
+
+  db.plates.row((id, shown.number)) is some(saved)
+    and shown.maker == (db.names.row(saved.maker_id) else "")
+    and shown.positions == saved.positions
+    and shown.score == saved.score
+    and credits.are_shown(shown.credits, db, id, saved)
+    and is_standing_of(
+      shown.standing,
+      Numbered { number: shown.number, plate: saved },
+      db.plates_of(id),
+    )
+}
+
+spec fn is_standing_of(standing: Standing?, entry: Numbered, entered: [Numbered]) -> Bool {
+  Standing { place, best, next_ahead } = standing else return entry.plate.is_withdrawn
+  not entry.plate.is_withdrawn
+    and place == place_of(entry, entered)
+    and is_score_at(best, 1, entered)
+    and if next_ahead is some(score) { is_score_at(score, place - 1, entered) } else { place == 1 }
+}
+
+spec fn is_score_at(score: Score, place: Int, entered: [Numbered]) -> Bool {
+  any it in entered {
+    not it.plate.is_withdrawn and place_of(it, entered) == place and it.plate.score == score
   }
 }

@@ -81,9 +81,7 @@ pub fn State.plates_of(self, challenge_id: Str) -> List<Numbered> {
     }
   }
 
-  claim every later in 0..result.size {
-    every earlier in 0..later { result[earlier].number < result[later].number }
-  }
+  claim is_by_number(result)
 
   @plates.all().under(challenge_id).keys().map(key => Numbered {
     number: key.1,
@@ -251,17 +249,27 @@ pub proof fn a_new_state_has_every_source() { claim State {}.has_every_source() 
 
 // ## What the claims mean
 
-pub spec fn Plate.credits(self, number: Int) -> Bool { @started_from == number or @matches.has(number) }
+pub spec fn Plate.credits(self, number: Int) -> Bool {
+  @started_from == number or @matches.has(number)
+}
 
 pub spec fn State.has_every_source(self) -> Bool {
   every key: PlateKey {
     every source: Int {
-      if @plates.row(key) is some(plate) and plate.credits(source) { @plates.row((key.0, source)) is not none }
+      if @plates.row(key) is some(plate) and plate.credits(source) {
+        @plates.row((key.0, source)) is not none
+      }
     }
   }
 }
 
-pub spec fn State.are_saved(self, challenge_id: Str, listed: [Numbered]) -> Bool {
+pub spec fn is_by_number(listed: [Numbered]) -> Bool {
+  every later in 0..listed.size {
+    every earlier in 0..later { listed[earlier].number < listed[later].number }
+  }
+}
+
+spec fn State.are_saved(self, challenge_id: Str, listed: [Numbered]) -> Bool {
   every it in listed {
     identical(@plates.row((challenge_id, it.number)), some(it.plate))
   }

@@ -7,7 +7,8 @@ import extra/data_table/pagination { Pagination }
 import widgets/dialog
 import widgets/tabs
 import ../../src/challenges { ShownChallenge }
-import ../../src/standings { Showing }
+import ../../src/listing { Showing }
+import ../../src/standings
 import ./figure_drawing { FigureDrawing, TipName }
 import ./layout { ClubLayout }
 import ./plate_card { PlateCard }
