@@ -45,6 +45,7 @@ pub fn Figure.is_tip(self, joint: Int) -> Bool { not @sticks.any(stick => stick.
 
 // An arrangement has a position for each of these, in this order.
 pub fn Figure.tips(self) -> List<Int> {
+  claim result.size >= 2
   claim every tip in result { 0 <= tip < @sticks.size }
   claim every joint in 0..@sticks.size {
     result.has(joint) == (every stick in @sticks { stick.base != joint })
@@ -59,6 +60,7 @@ pub fn Figure.tips(self) -> List<Int> {
     if @is_tip(joint) { tips.push(joint) }
   }
 
+  proof has_two_tips(self)
   tips
 }
 
@@ -108,6 +110,33 @@ pub fn Figure.span(self) -> Int {
 
   tips = @tips()
   tips.flat_map(a => tips.map(b => @distance(a, b))).max() else panic("a figure has tips")
+}
+
+// Two sticks meet at the center, and each leads to a tip of its own.
+proof fn has_two_tips(figure: Figure) {
+  claim any a in 0..figure.sticks.size {
+    any b in 0..figure.sticks.size { a != b and figure.is_tip(a) and figure.is_tip(b) }
+  }
+
+  first = figure.sticks.find_where(it => it.base == center) else return
+  prove figure.sticks[..first].count(it => it.base == center) == 0
+  prove figure.sticks[first + 1..].count(it => it.base == center) > 0
+  between = figure.sticks[first + 1..].find_where(it => it.base == center) else return
+  second = first + 1 + between
+  prove every joint in center..figure.sticks.size {
+    not (figure.hangs_from(joint, first) and figure.hangs_from(joint, second))
+  }
+
+  prove figure.tip_beyond(first, first) != figure.tip_beyond(second, second)
+}
+
+spec fn Figure.tip_beyond(self, joint: Int, stick: Int) -> Int {
+  require @hangs_from(joint, stick)
+  claim @hangs_from(result, stick) and @is_tip(result)
+  decreases @sticks.size - joint
+
+  next = @sticks.find_where(it => it.base == joint) else return joint
+  @tip_beyond(next, stick)
 }
 
 // ## What the claims mean

@@ -34,6 +34,8 @@ pub fn limiting_pair(figure: Figure, positions: [Point]) -> Pair {
   require fits(figure, positions)
   claim is_measured(result, figure, positions)
   claim all_have_room(result.score, figure, positions)
+  claim terminates
+  claim never panics except ["deep recursion"]
 
   tips = figure.tips()
   var lowest = measure(figure, tips, positions, 0, 1)
