@@ -1,5 +1,6 @@
 // These tests break each rule in `State.rules` on purpose. The mutations never do, so nothing else
-// would notice if a rule were weakened or removed.
+// would notice if a rule were weakened or removed. Each test names its rule, or it could pass
+// because another had refused the change.
 import ../share/figure { tadpole }
 import ../share/paper { points }
 
@@ -21,98 +22,134 @@ fn fold_by(folder_id: Str) -> Fold {
   Fold { folder_id, sheet: 24, note: "", recorded_at: Moment.epoch() }
 }
 
-// Ann has posted two challenges. Bo has entered a plate in one, and Cy has folded it.
+fn borrowed() -> Plate { Plate { ..plate_by("cy"), started_from: 1, matches: [1] } }
+
+// Ann has posted three challenges. Bo has a plate in two, and Cy has folded one and borrowed one.
 fn club() -> State {
   var db = State {}
   db.challenges.insert("open", challenge_by("ann"))
   db.challenges.insert("locked", challenge_by("ann"))
   db.plates.insert(("locked", 1), plate_by("bo"))
   db.folds.insert(("locked", 1, "cy"), fold_by("cy"))
+  db.challenges.insert("busy", challenge_by("ann"))
+  db.plates.insert(("busy", 1), plate_by("bo"))
+  db.plates.insert(("busy", 2), borrowed())
   db
 }
 
-fn is_allowed(user_id: Str, role: Int = 0, make_edit: fn(edit State)) -> Bool {
+fn broken_rule(user_id: Str, role: Int = 0, make_edit: fn(edit State)) -> Text? {
   before = club()
   var after = copy before, tx = saved_state.fake_tx(user_id, Moment.epoch(), role)
   make_edit(edit after)
   saved_state.run_rules(before, after, edit tx)
-  tx.broken_rule is none  // It's an Error, whose text() is the rule's message, or else its name.
+  tx.broken_rule.map(rule => Text("{rule}"))
 }
 
 test "only staff can set someone else's name" {
-  expect is_allowed("ann", current => current.names.put("ann", "Ann"))
-  expect not is_allowed("bo", current => current.names.put("ann", "Ann"))
-  expect is_allowed("bo", Role.staff.rank(), current => current.names.put("ann", "Ann"))
+  rule = "only staff can set someone else's name"
+  expect broken_rule("ann", current => current.names.put("ann", "Ann")) is none
+  expect broken_rule("bo", current => current.names.put("ann", "Ann")) == rule
+  expect broken_rule("bo", Role.staff.rank(), current => current.names.put("ann", "Ann")) is none
 }
 
 test "nobody posts a challenge in another's name" {
-  expect is_allowed("ann", db => db.challenges.put("new", challenge_by("ann")))
-  expect not is_allowed("bo", db => db.challenges.put("new", challenge_by("ann")))
+  rule = "nobody posts a challenge in another's name"
+  expect broken_rule("ann", db => db.challenges.put("new", challenge_by("ann"))) is none
+  expect broken_rule("bo", db => db.challenges.put("new", challenge_by("ann"))) == rule
 }
 
 test "only its author changes a challenge, though staff may delete it" {
+  rule = "only its author changes a challenge, though staff may delete it"
   (renamed, staff) = (Challenge { ..challenge_by("ann"), title: "Frog" }, Role.staff.rank())
-  expect is_allowed("ann", db => db.challenges.put("open", renamed))
-  expect not is_allowed("bo", each(0, staff), db => db.challenges.put("open", renamed))
-  expect not is_allowed("bo", db => db.challenges.put("open", challenge_by("bo")))
-  expect not is_allowed("bo", db => db.challenges.remove("open"))
-  expect is_allowed("bo", staff, db => db.challenges.remove("open"))
+  expect broken_rule("ann", db => db.challenges.put("open", renamed)) is none
+  expect broken_rule("bo", each(0, staff), db => db.challenges.put("open", renamed)) == rule
+  expect broken_rule("bo", db => db.challenges.put("open", challenge_by("bo"))) == rule
+  expect broken_rule("bo", db => db.challenges.remove("open")) == rule
+  expect broken_rule("bo", staff, db => db.challenges.remove("open")) is none
 }
 
 test "a challenge that has a plate keeps its figure, and isn't deleted" {
+  rule = "a challenge that has a plate keeps its figure, and isn't deleted"
   var changed = challenge_by("ann")
   changed.notes = "Try the diagonal."
-  expect is_allowed("ann", db => db.challenges.put("locked", changed))
+  expect broken_rule("ann", db => db.challenges.put("locked", changed)) is none
   changed.figure.sticks[0].length = 2
-  expect is_allowed("ann", db => db.challenges.put("open", changed))
-  expect not is_allowed("ann", db => db.challenges.put("locked", changed))
-  expect not is_allowed("ann", db => db.challenges.remove("locked"))
+  expect broken_rule("ann", db => db.challenges.put("open", changed)) is none
+  expect broken_rule("ann", db => db.challenges.put("locked", changed)) == rule
+  expect broken_rule("ann", db => db.challenges.remove("locked")) == rule
 }
 
 test "nobody enters or alters someone else's plate" {
+  rule = "nobody enters or alters someone else's plate"
   rank = each(0, Role.admin.rank())
   withdrawn = Plate { ..plate_by("bo"), is_withdrawn: true, caption: "Too small" }
-  expect is_allowed("bo", db => db.plates.put(("locked", 1), withdrawn))
-  expect not is_allowed("ann", rank, db => db.plates.put(("locked", 1), withdrawn))
-  expect is_allowed("bo", db => db.plates.put(("open", 1), plate_by("bo")))
-  expect not is_allowed("ann", rank, db => db.plates.put(("open", 1), plate_by("bo")))
+  expect broken_rule("bo", db => db.plates.put(("locked", 1), withdrawn)) is none
+  expect broken_rule("ann", rank, db => db.plates.put(("locked", 1), withdrawn)) == rule
+  expect broken_rule("bo", db => db.plates.put(("open", 1), plate_by("bo"))) is none
+  expect broken_rule("ann", rank, db => db.plates.put(("open", 1), plate_by("bo"))) == rule
 }
 
-test "even its maker can't move a plate's tips, or delete it" {
-  turned = Plate { ..plate_by("bo"), positions: plate_by("bo").positions.reversed() }
-  expect not is_allowed("bo", db => db.plates.put(("locked", 1), turned))
-  expect not is_allowed("bo", db => db.plates.remove(("locked", 1)))
+test "even its maker can't change a plate's tips, score, date or credits, or delete it" {
+  rule = "a plate stays as it was entered, apart from its caption and its withdrawal"
+  entered = plate_by("bo")
+  for altered in [
+    Plate { ..entered, positions: entered.positions.reversed() },
+    Plate { ..entered, score: Score { ..entered.score, path: 250 } },
+    Plate { ..entered, entered_at: Moment.epoch() - 1h },
+    Plate { ..entered, started_from: 1 },
+    Plate { ..entered, matches: [1] },
+  ] {
+    expect broken_rule("bo", db => db.plates.put(("locked", 1), altered)) == rule
+  }
+
+  expect broken_rule("bo", db => db.plates.remove(("locked", 1))) == rule
+  for uncredited in [
+    Plate { ..borrowed(), started_from: none },
+    Plate { ..borrowed(), matches: [] },
+  ] {
+    expect broken_rule("cy", db => db.plates.put(("busy", 2), uncredited)) == rule
+  }
 }
 
 test "plates are numbered and dated as they arrive" {
-  expect not is_allowed("bo", db => db.plates.put(("open", each(0, 2)), plate_by("bo")))
+  rule = "plates are numbered and dated as they arrive"
+  expect broken_rule("bo", db => db.plates.put(("open", each(0, 2)), plate_by("bo"))) == rule
   backdated = Plate { ..plate_by("bo"), entered_at: Moment.epoch() - 1h }
-  expect not is_allowed("bo", db => db.plates.put(("open", 1), backdated))
+  expect broken_rule("bo", db => db.plates.put(("open", 1), backdated)) == rule
 }
 
 test "a plate's score is worked out from its positions" {
+  rule = "a plate's score is worked out from its positions"
   var inflated = plate_by("bo"), short = plate_by("bo")
   inflated.score.path = 250
   short.positions.truncate(3)
-  expect not is_allowed("bo", db => db.plates.put(("open", 1), inflated))
-  expect not is_allowed("bo", db => db.plates.put(("open", 1), short))
-  expect not is_allowed("bo", db => db.plates.put(("missing", 1), plate_by("bo")))
+  expect broken_rule("bo", db => db.plates.put(("open", 1), inflated)) == rule
+  expect broken_rule("bo", db => db.plates.put(("open", 1), short)) == rule
+  expect broken_rule("bo", db => db.plates.put(("missing", 1), plate_by("bo"))) == rule
 }
 
-test "a new plate credits the earlier ones that it's like, and none that don't exist" {
+test "a new plate credits the earlier ones that it's like, and no others" {
+  rule = "a new plate credits the earlier ones that it's like"
   credited = Plate { ..plate_by("cy"), matches: [1] }
-  expect is_allowed("cy", db => db.plates.put(("locked", 2), credited))
-  expect not is_allowed("cy", db => db.plates.put(("locked", 2), plate_by("cy")))
-  expect not is_allowed("cy", db => db.plates.put(("locked", 2), Plate {
-    ..credited,
-    started_from: 2,
-  }))
+  expect broken_rule("cy", db => db.plates.put(("locked", 2), credited)) is none
+  expect broken_rule("cy", db => db.plates.put(("locked", 2), plate_by("cy"))) == rule
+  expect broken_rule("cy", db => db.plates.put(("open", 1), credited)) == rule
+}
+
+test "a new plate can't start from itself, a later one, or another challenge's" {
+  rule = "a new plate can only credit earlier ones of its challenge"
+  early = Plate { ..plate_by("cy"), matches: [1], started_from: each(2, 3) }
+  expect broken_rule("cy", db => db.plates.put(("locked", 2), early)) == rule
+  stray = Plate { ..plate_by("cy"), started_from: 1 }
+  expect broken_rule("cy", db => db.plates.put(("open", 1), stray)) == rule
 }
 
 test "a test fold is of a plate that exists, and only its folder records or removes it" {
-  expect is_allowed("ann", db => db.folds.put(("locked", 1, "ann"), fold_by("ann")))
-  expect not is_allowed("ann", db => db.folds.put(("locked", 2, "ann"), fold_by("ann")))
-  expect not is_allowed("bo", db => db.folds.put(("locked", 1, each("ann", "bo")), fold_by("ann")))
-  expect is_allowed("cy", db => db.folds.remove(("locked", 1, "cy")))
-  expect not is_allowed("bo", db => db.folds.remove(("locked", 1, "cy")))
+  rule = "a test fold is of a plate that exists, and only its folder records or removes it"
+  expect broken_rule("ann", db => db.folds.put(("locked", 1, "ann"), fold_by("ann"))) is none
+  expect broken_rule("ann", db => db.folds.put(("locked", 2, "ann"), fold_by("ann"))) == rule
+  expect broken_rule("bo", db => db.folds.put(("locked", 1, each("ann", "bo")), fold_by("ann")))
+    == rule
+  expect broken_rule("cy", db => db.folds.remove(("locked", 1, "cy"))) is none
+  expect broken_rule("bo", db => db.folds.remove(("locked", 1, "cy"))) == rule
 }
