@@ -1,0 +1,211 @@
+// Members do things at random, to both the exports and a plain list, and after each step they have
+// to see the same club in both. The list shares no logic with the server.
+import calls { Edit, Seen }
+import server/backend { fake_user }
+import server/saved_state
+import ../share/figure { tadpole }
+import ../share/paper { points }
+import ./challenges { tadpole_design }
+import ./listing { Showing }
+import ./plates { corners, Entry, kite }
+import ./scoreboard { Tally }
+import ./standings { equal_to_kite }
+import ./state { State }
+
+type Member = ann | bo | cy
+type Contest = first | second
+type Number = Int where 1 <= it <= 6
+
+// The scores are in ten thousandths, and were worked out by hand. Layouts of one family are alike.
+table Layout     | score: Int | family: Int {
+  corners        | 2500       | 1
+  nudged_corners | 2475       | 1
+  kite           | 2000       | 2
+  turned_kite    | 2000       | 2
+  equal_to_kite  | 2000       | 3
+}
+
+fn Layout.percentages(self) -> List<(Int, Int)> {
+  match self {
+    :corners => corners
+    :nudged_corners => [(0, 0), (0, 100), (100, 0), (100, 99)]
+    :kite => kite
+    :turned_kite => [(100, 50), (100, 0), (100, 100), (0, 50)]
+    :equal_to_kite => equal_to_kite
+  }
+}
+
+type Action =
+  | enter(Layout)
+  | borrow(Number, Layout)
+  | set_withdrawn(Number, Bool)
+  | caption(Number)
+  | fold(Number)
+  | unfold(Number)
+
+data Step { member: Member, contest: Contest, action: Action }
+
+// ## The plain list
+
+data Row {
+  number: Int,
+  maker: Member,
+  layout: Layout,
+  sources: List<Int>,
+  is_withdrawn: Bool = false,
+  caption: Text = "",
+  folders: List<Member> = [],
+}
+
+// Returns whether it's allowed.
+fn act(edit rows: List<Row>, member: Member, action: Action) -> Bool {
+  match action {
+    :enter(layout) => add_row(edit rows, member, layout, [])
+    :borrow(number, layout) => {
+      if number > rows.size { return false }
+      add_row(edit rows, member, layout, [number])
+    }
+    :set_withdrawn(number, is_withdrawn) => {
+      if rows.get(number - 1)?.maker != member { return false }
+      rows[number - 1].is_withdrawn = is_withdrawn
+    }
+    :caption(number) => {
+      if rows.get(number - 1)?.maker != member { return false }
+      rows[number - 1].caption = member.name
+    }
+    :fold(number) => {
+      if number > rows.size or rows[number - 1].folders.has(member) { return false }
+      rows[number - 1].folders.push(member)
+    }
+    :unfold(number) => if number <= rows.size {
+      rows[number - 1].folders.retain(it => it != member)
+    }
+  }
+
+  true
+}
+
+fn add_row(edit rows: List<Row>, maker: Member, layout: Layout, named: [Int]) {
+  var sources: List<Int> = named
+  alike = rows.filter(row => row.layout.family == layout.family)
+  if alike.first() is some(row) { sources.push(row.number) }
+  if alike.first_where(it => it.layout.score == layout.score) is some(row) {
+    sources.push(row.number)
+  }
+
+  rows.push(Row { number: rows.size + 1, maker, layout, sources })
+}
+
+fn standing(rows: [Row]) -> List<Row> {
+  rows.filter(row => not row.is_withdrawn).sorted_by(row => (-row.layout.score, row.number))
+}
+
+fn tab(rows: [Row], showing: Showing, reader: Member) -> List<Row> {
+  ranked = standing(rows)
+  match showing {
+    :every_plate => ranked
+    :best_of_each =>
+      ranked.filter(row => ranked.first_where(it => it.maker == row.maker)?.number == row.number)
+    :mine => ranked.filter(row => row.maker == reader)
+      + rows.filter(row => row.maker == reader and row.is_withdrawn)
+  }
+}
+
+fn credited(rows: [Row], plate: Row) -> List<Int> {
+  var used = Set.of(plate.sources)
+  for row in reverse rows {
+    if used.has(row.number) and row.maker == plate.maker {
+      for source in row.sources { used.add(source) }
+    }
+  }
+
+  rows
+    .filter(
+      row => plate.sources.has(row.number) or (used.has(row.number) and row.maker != plate.maker)
+    )
+    .map(row => row.number)
+}
+
+fn tally(club: [List<Row>], member: Member) -> Tally {
+  Tally {
+    leads: club.count(rows => standing(rows).first()?.maker == member),
+    plates: club.sum(rows => standing(rows).count(row => row.maker == member)),
+    credited: club.sum(rows => standing(rows).count(row => {
+      row.maker != member and row.sources.any(source => rows[source - 1].maker == member)
+    })),
+    folds: club.sum(rows => rows.count(row => row.folders.has(member))),
+  }
+}
+
+// ## The server
+
+fn call_export(edit db: State, id: Text, member: Member, action: Action) {
+  user = fake_user(member.name)
+  var tx = saved_state.fake_tx(member.name, Clock.now())
+  match action {
+    :enter(layout) => {
+      entry = Entry { positions: points(layout.percentages()) }
+      _ = plates.enter(user, edit db, edit tx, id, Seen.of(tadpole()), entry)
+    }
+    :borrow(number, layout) => {
+      entry = Entry { positions: points(layout.percentages()), started_from: number }
+      _ = plates.enter(user, edit db, edit tx, id, Seen.of(tadpole()), entry)
+    }
+    :set_withdrawn(number, is_withdrawn) =>
+      plates.set_withdrawn(user, edit db, id, number, is_withdrawn)
+    :caption(number) => {
+      was = standings.plate(user, db, id, number).caption
+      _ = plates.set_caption(user, edit db, id, number, Edit.of(was, member.name))
+    }
+    :fold(number) => folds.record(user, edit db, edit tx, id, number, 24, "")
+    :unfold(number) => folds.remove_mine(edit db, edit tx, id, number)
+  }
+}
+
+fn expect_same_standings(db: State, id: Text, rows: [Row], reader: Member) {
+  (user, ranked) = (fake_user(reader.name), standing(rows))
+  challenge = challenges.one(user, db, id)
+  expect challenge.is_locked == (rows.size > 0)
+  expect challenge.contest.plate_count == ranked.size
+  expect challenge.contest.leader?.number == ranked.first()?.number
+  for showing in Showing.all {
+    listed = standings.page(user, db, id, showing, 1).plates
+    expected = tab(rows, showing, reader).map(row => row.number)
+    expect listed.map(it => it.number) == expected[..min(expected.size, 12)]
+    for shown in listed {
+      row = rows[shown.number - 1]
+      expect shown.maker == row.maker.name and shown.is_mine == (row.maker == reader)
+      expect shown.score.value().is_near(F64(row.layout.score) / 10_000.0, 1e-12)
+      expect shown.standing?.place == ranked.find(row).map(index => index + 1)
+      expect shown.credits.map(it => it.number).sorted() == credited(rows, row)
+      expect shown.caption == row.caption and shown.fold_count == row.folders.size
+    }
+  }
+}
+
+fn expect_same_scoreboard(db: State, club: [List<Row>]) {
+  expected = Member.all
+    .map(member => (Text(member.name), tally(club, member)))
+    .filter(((_, it)) => it != Tally {})
+    .sorted_by(((_, it)) => (-it.leads, -it.credited, -it.folds))
+  expect scoreboard.members(fake_user("ann"), db).map(it => (it.name, it.tally)) == expected
+}
+
+test "the club agrees with a plain list of plates" (steps: [Step; 30]) {
+  set_time_limit(2m)
+  var db = State {}, tx = saved_state.fake_tx("ann", Clock.now())
+  for member in Member.all { db.names.put(member.name, member.name) }
+  ids = Contest.all.map(_ => challenges.post(edit db, edit tx, tadpole_design()))
+  var club = Contest.all.map(_ => List<Row>())
+  for step in steps {
+    at = Int(step.contest)
+    if act(edit club[at], step.member, step.action) {
+      call_export(edit db, ids[at], step.member, step.action)
+    } else {
+      expect call_export(edit db, ids[at], step.member, step.action) fails _
+    }
+
+    expect_same_standings(db, ids[at], club[at], step.member)
+    expect_same_scoreboard(db, club)
+  }
+}
