@@ -1,8 +1,8 @@
 import calls { Edit }
 import server/access_test { Customer }
-import server/scenarios { TestClient, anonymous }
+import server/scenarios { Reply, TestClient, anonymous, as_user, checkpoint }
 import server/two_worlds
-import ./account { joined, signed_in }
+import ./account { joined, mailed_code, signed_in }
 import ./challenges { post_tadpole }
 import ./main { play }
 import ./people { invited }
@@ -10,6 +10,8 @@ import ./plates { corners, entering }
 import ./listing { Showing }
 import ./standings
 import ./folds
+import ./reset
+import ./scoreboard
 
 // This fails if a user can see or change what's another's, or use what's only for staff. It finds
 // each export by itself. The list is of what the whole club is meant to share.
@@ -44,6 +46,52 @@ test "only staff can tell what a member's email address is" with scenarios {
   })
 }
 
+// Here Ann takes part, so she's shown as an author, a maker, a source and a folder. Signing in is
+// left to the test above, since this one hands the outsiders her password.
+test "a member's challenges, plates and folds don't give away their address" with scenarios {
+  set_time_limit(5m)
+  two_worlds.run(
+    play,
+    worlds => {
+      (admin, (bo, _)) = (signed_in("admin"), invited("bo"))
+      _ = worlds.secretly_either(
+        owner: admin,
+        outsiders: [bo, anonymous()],
+        () => add_active_ann(admin, "ann"),
+        () => add_active_ann(admin, "zoe"),
+      )
+      take_part(bo)
+    },
+    except: ["POST /_calls/account/sign_in"],
+  )
+}
+
+fn add_active_ann(admin: TestClient, mailbox: Str) -> Reply {
+  (since, email) = (checkpoint(), Text("{mailbox}@example.com"))
+  inviting = admin.post_call(Server.people.invite("Ann", email, :member))
+  anonymous().send(Server.reset.set_password(mailed_code(mailbox, since), "a-password"))
+  signing_in = anonymous().post_call(Server.account.sign_in(email, "a-password"))
+  take_part(as_user("Ann").with_login(signing_in))
+  inviting
+}
+
+// The first test doesn't mind who calls a `:shared` route.
+test "a visitor can't read anything that the club shares" with scenarios {
+  play(() => {
+    ann = joined("ann")
+    id = post_tadpole(ann)
+    _ = ann.send(entering(id, corners))
+    for (caller, status) in [(ann, 200), (anonymous(), 401)] {
+      expect caller.post_call(Server.challenges.list()).status() == status
+      expect caller.post_call(Server.challenges.one(id)).status() == status
+      expect caller.post_call(Server.standings.page(id, :every_plate, 1)).status() == status
+      expect caller.post_call(Server.standings.plate(id, 1)).status() == status
+      expect caller.post_call(Server.folds.list(id, 1)).status() == status
+      expect caller.post_call(Server.scoreboard.members()).status() == status
+    }
+  })
+}
+
 // List what a lower role may use after `except`, so that a route that's added later is refused too.
 const only_for_admins = """
   /_calls/people/* except /_calls/people/list /_calls/people/invite /_calls/people/withdraw
@@ -71,6 +119,7 @@ fn set_up_users(name: Str) -> Customer {
 fn take_part(member: TestClient) {
   (_, id) = (post_tadpole(member), post_tadpole(member))
   number = member.send(entering(id, corners))
+  _ = member.send(entering(id, corners, from: number))
   _ = member.send(Server.plates.set_caption(id, number, Edit.of("", "Four corners")))
   member.send(Server.plates.set_withdrawn(id, number, false))
   member.send(Server.folds.record(id, number, 24, "Kami"))

@@ -55,6 +55,19 @@ test "the score and its limiting pair follow a drag, and the server agrees" {
   })
 }
 
+test "every pair that ties for the score gets a red line" {
+  play(() => {
+    (_, _, tab) = borrowing()
+    expect tab.count(css(".limit")) == 2
+    for arm in [0, 100] {
+      expect tab.count(css(".limit[x1='50'][y1='0'][x2='{arm}'][y2='0']")) == 1
+    }
+
+    expect tab.count(css(".handle.limiting")) == 3
+    expect tab.attribute(css(".handle:not(.limiting)"), "aria-label") == "Move Tail"
+  })
+}
+
 test "the arrow keys move a tip, and can take the lead" {
   play(() => {
     (_, _, tab) = borrowing()
