@@ -45,7 +45,7 @@ pub fn Figure.is_tip(self, joint: Int) -> Bool { not @sticks.any(stick => stick.
 
 // An arrangement has a position for each of these, in this order.
 pub fn Figure.tips(self) -> List<Int> {
-  claim result.size >= 2
+  claim result.size >= 2 by { has_two_tips(self) }
   claim every tip in result { 0 <= tip < @sticks.size }
   claim every joint in 0..@sticks.size {
     result.has(joint) == (every stick in @sticks { stick.base != joint })
@@ -57,10 +57,15 @@ pub fn Figure.tips(self) -> List<Int> {
 
   var tips = List<Int>()
   for joint in 0..@sticks.size {
+    // These are the tips so far, in order.
+    invariant every tip: Int { tips.has(tip) == (0 <= tip < joint and @is_tip(tip)) }
+      and every later in 0..tips.size {
+        every earlier in 0..later { tips[earlier] < tips[later] }
+      }
+
     if @is_tip(joint) { tips.push(joint) }
   }
 
-  proof has_two_tips(self)
   tips
 }
 
