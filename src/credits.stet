@@ -22,8 +22,11 @@ pub fn of(db: State, user: User, id: Str, plate: Plate) -> List<Credit> {
       every number in to_visit { db.plates.row((id, number)) is not none }
     }
 
+    // Nothing has been added without a reason.
     invariant every number in to_visit { is_used(db, id, plate, number) }
     invariant every credit in credits { is_true(credit, db, id, plate) }
+
+    // Each plate that has been visited has its credit, and has passed on its own sources.
     invariant every i in 0..next {
       if is_due(db, id, plate, to_visit[i]) {
         any credit in credits { credit.number == to_visit[i] }
@@ -48,6 +51,7 @@ pub fn of(db: State, user: User, id: Str, plate: Plate) -> List<Credit> {
     credits.push(Credit { number, maker, kind: kind_of(plate, number) })
   }
 
+  // No source is left to visit, so no chain of them leads anywhere new.
   prove every chain: List<Int> {
     if is_chain(chain, db, id, plate) {
       every i in 0..chain.size { to_visit.has(chain[i]) }

@@ -104,6 +104,7 @@ fn furthest_stray(lengths: [Length], tips: [Point], others: [Point]) -> Int? {
   furthest
 }
 
+// `State.plates_like` relies on this.
 pub proof fn what_is_close_is_like(
   limit: Stray,
   lengths: [Length],
