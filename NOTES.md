@@ -2,7 +2,7 @@
 
 ## Open questions
 - **Who is in the club?** Anyone who confirms an email address, since the server has to work with no settings. `anyone_may_join` in share/joining.stet makes it by invitation.
-- **How alike is "borrowed"?** Anyone can copy a plate by eye, so the server also credits a close match that wasn't declared. Close means that every tip is within 2% of the sheet's side. Two members can reach one arrangement by themselves, so the page says "matches", and never "copied".
+- **How alike is "borrowed"?** Anyone can copy a plate by eye, so the server also credits a close match that wasn't declared. Close means that each tip of either plate is within 2% of the sheet's side from the tip of an equally long flap in the other, so equal flaps that are bunched together count as one. Two members can reach one arrangement by themselves, so the page says "matches", and never "copied".
 - **Should staff be able to take down a plate?** The brief says that nobody alters someone else's, so they can't. They can disable its maker's account.
 
 ## Rules that must always hold

@@ -10,20 +10,40 @@ Sign in as that admin, and press **Load the starting challenges**. The server al
 [NOTES.md](NOTES.md) has the club's rules. To read the code, begin with share/scoring.stet, which both sides run, and src/state.stet, which has the saved data and its rules. The page is in site/.
 
 ## What's proved
-These hold for every change that the server can save:
-- A plate's score is the smallest of its pairs' quotients, exactly. Adding up the sticks between two tips is only tested, against another algorithm.
+**What's saved.** These hold for every change that the server can make, and are also checked as it's saved:
+- A plate's score is worked out from its positions.
 - Once a challenge has a plate, its figure never changes and it isn't deleted.
 - Only its author changes a challenge, and only they or staff delete it.
 - Nobody enters or alters another's plate, or records or removes another's test fold.
 - Plates are numbered and dated as they arrive. After that only a plate's caption and its withdrawal change, and it's never deleted.
-- A new plate is saved with the earlier ones that it was found to match, and any source that it names exists. Finding the matches, and showing the credits, are only tested.
+- A plate only credits earlier ones of its challenge.
 
-It's also proved that ranking keeps just the plates that aren't withdrawn, with higher scores first and ties in order of entry. Fetching those plates, and cutting them into pages, are only tested.
+**Scores** (share/figure.stet and share/scoring.stet):
+- The distance between two tips is the total length of the sticks between them. The span, by which a finished model is measured, is the longest such distance.
+- Every arrangement of a figure's tips gets a score, which is exactly the smallest of its pairs' quotients.
+- The limiting pairs are all those that have that quotient, and no others.
+- The proofs stop at exact fractions. Turning those into decimals, centimeters, circles and red lines is only tested.
+
+**Entries and credits** (src/plates.stet, src/likeness.stet and src/credits.stet):
+- `enter` refuses an entry just when its challenge or its source is missing, the figure has changed, or it doesn't give each tip a spot of its own. Otherwise it saves the positions, the caption and the source that were sent.
+- A copy is recognized even if the sheet is turned or flipped, equal flaps are swapped, and each tip is moved by up to 2% of the side. It's saved with the first plate that it's like and the closest, even withdrawn ones, and is never said to match one that it's unlike.
+- A plate is sent to the page with a credit for every source that's saved, under its maker's name. Reworking one's own plate, however often, keeps its credits to other members.
+- That the page names the plate that a member started from is only tested. A copy that's made by eye, with a tip moved further than that, can go uncredited.
+
+**Standings** (src/ranking.stet, src/listing.stet and src/standings.stet):
+- A plate is sent with its own maker, positions, score and place. Its place is one more than the number of standing plates that score higher, or that tie and came earlier. A withdrawn plate has none, and the leader is the one in first place.
+- "All plates" has every standing plate, "Members' best" has each member's highest, and "Mine" has all of the reader's. Each is in order of place, with withdrawn plates last, and its pages skip and repeat nothing.
+- The proofs stop at the replies of `standings.page` and `standings.plate`, and at `standings.contest`. Putting that leader with its challenge is only tested.
+
+The proofs take the store's word for its rows, and sign-in's for who is calling. Apart from working out a score, they don't rule out a panic, which would end one request. Of the rows that another release saved, only the scores are checked.
+
+## What's only checked at run time
+That only staff can set someone else's name, and the limits on figures, positions and texts.
 
 ## What's only tested
-That a valid call is accepted and saved as it was sent, who can read what, and everything on the page. The tests include races, lost replies, crashes and screens that are out of date. Members share every challenge, plate and fold, so no table is private. Email addresses are for staff alone.
+Everything on the page, the scoreboard, who can read what, and that a valid challenge, caption or test fold is accepted and saved as it was sent. src/routes.tests compares the standings, credits and scoreboard with a plain list over random steps. Other tests have races, lost replies, crashes and screens that are out of date.
 
-A copy that's made by eye, with a tip moved by more than 2% of the side, isn't recognized.
+Members share every challenge, plate and fold, so no table is private. Email addresses are for staff alone, and src/access.tests checks that changing one changes no reply to a member or a visitor.
 
 ## Stet's parts
 The page uses the look, data_table, undo, icons, avatar, dialog, toasts, tabs, menus, tooltips and shortcuts. It leaves out zoomable, since a drag on a drawing has to move a tip and a plate already fits the screen, and tree_view, since a figure is edited on its drawing. It doesn't use uploads: test folds have no photos, because this toolchain can't strip a photo's location.

@@ -55,3 +55,9 @@ test "plates that are unlike it are passed over, wherever they come" {
   refined: [(Int, Int)] = [(11, 0), (0, 70), (90, 20), (60, 100)]
   expect credits([unlike, lopsided, unlike, refined, unlike], refined) == [2, 4]
 }
+
+test "equal flaps that are bunched together count as one" {
+  three_legs = grown([(0, 1), (0, 1)])
+  original = Earlier { number: 1, positions: points([(0, 0), (50, 90), (1, 0), (100, 20)]) }
+  expect matches(three_legs, [original], points([(0, 0), (50, 90), (99, 20), (100, 20)])) == [1]
+}
