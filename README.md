@@ -43,7 +43,7 @@ That only staff can set someone else's name, and the limits on figures, position
 ## What's only tested
 Everything on the page, the scoreboard, who can read what, and that a valid challenge, caption or test fold is accepted and saved as it was sent. src/routes.tests compares the standings, credits and scoreboard with a plain list over random steps. Other tests have races, lost replies, crashes and screens that are out of date.
 
-Members share every challenge, plate and fold, so no table is private. Email addresses are for staff alone, and src/access.tests checks that changing one changes no reply to a member or a visitor.
+Members share every challenge, plate and fold, so no table is private. Email addresses are for staff alone, and src/access.tests checks that changing one changes no reply to another member or a visitor.
 
 ## Stet's parts
 The page uses the look, data_table, undo, icons, avatar, dialog, toasts, tabs, menus, tooltips and shortcuts. It leaves out zoomable, since a drag on a drawing has to move a tip and a plate already fits the screen, and tree_view, since a figure is edited on its drawing. It doesn't use uploads: test folds have no photos, because this toolchain can't strip a photo's location.
