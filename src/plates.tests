@@ -4,6 +4,7 @@ import test_tabs { css }
 import server/scenarios { anonymous, kill, start }
 import ../share/figure { tadpole }
 import ../share/paper { points }
+import ../share/starters { Starter }
 import ./account { joined, signed_in }
 import ./challenges { Design, longer_tail, post_tadpole, tadpole_design }
 import ./credits { Credit }
@@ -131,6 +132,27 @@ test "a copy is credited even if its maker names another source, or the original
     plate =
       bo.send(Server.standings.plate(id, bo.send(entering(id, corners, from: each(none, some(2))))))
     expect plate.credits.has(Credit { number: 1, maker: "ann", kind: :matches })
+  })
+}
+
+// A lizard's legs are equally long, but it matters which goes where, since its body parts them.
+test "a copy of the leader credits it, even if an earlier plate put other flaps on those spots" {
+  play(() => {
+    (ann, bo) = (joined("ann"), joined("bo"))
+    signed_in("admin").send(Server.challenges.load_starters())
+    for (member, percentages) in [
+      (copy bo, [(50, 0), (0, 0), (0, 80), (100, 0), (100, 80), (50, 100)]),
+      (copy ann, [(50, 0), (0, 0), (100, 0), (0, 80), (100, 80), (50, 100)]),
+      (copy bo, [(50, 0), (0, 0), (100, 0), (0, 79), (100, 79), (50, 100)]),
+    ] {
+      entry = Entry { positions: points(percentages) }
+      _ = member.send(Server.plates.enter("lizard", Seen.of(Starter.lizard.figure()), entry))
+    }
+
+    shown = ann.send(Server.standings.page("lizard", :every_plate, 1)).plates
+    expect shown.map(it => "{it.maker} {it.score.value().to_fixed(3)}")
+      == ["bo 0.217", "ann 0.215", "bo 0.154"]
+    expect shown[0].credits.has(Credit { number: 2, maker: "ann", kind: :matches })
   })
 }
 
