@@ -1,6 +1,8 @@
 import calls { ExportCall }
 import tasks
 import test_tabs { css }
+import server/backend { fake_user }
+import server/saved_state
 import server/scenarios { anonymous, kill, start }
 import ../share/figure { tadpole }
 import ../share/paper { points }
@@ -154,6 +156,47 @@ test "a copy of the leader credits it, even if an earlier plate put other flaps 
       == ["bo 0.217", "ann 0.215", "bo 0.154"]
     expect shown[0].credits.has(Credit { number: 2, maker: "ann", kind: :matches })
   })
+}
+
+type Nudge = Int where 0 <= it <= 600  // up to 1% of the side
+data Placing { order: u8, right: Nudge, down: Nudge }
+type Attempt = shuffle([Placing; 5]) | repeat(u8)
+
+// The lizard's head and legs take the same five spots in any order, so all of these are alike.
+fn shuffled(placings: [Placing]) -> List<Point> {
+  spots = points([(50, 0), (0, 0), (98, 0), (0, 80), (98, 80)])
+  nudged = List.filled_by(
+    5,
+    i => (
+      placings[i].order,
+      Point { x: spots[i].x + placings[i].right, y: spots[i].y + placings[i].down },
+    ),
+  )
+
+  nudged.sorted_by(it => it.0).map(it => it.1) + points([(50, 100)])
+}
+
+test "no look-alike keeps the credit from the leader, or from a plate that's repeated exactly" (
+  attempts: [Attempt; 8],
+) {
+  (user, lizard) = (fake_user("bo"), Starter.lizard.figure())
+  var db = State {}, tx = saved_state.fake_tx("bo", Clock.now())
+  id = challenges.post(edit db, edit tx, Design { ..tadpole_design(), figure: lizard })
+  for attempt in attempts {
+    (earlier, leader) = (db.plates_of(id), standings.contest(db, user, id).leader)
+    positions = match attempt {
+      :shuffle(placings) => shuffled(placings)
+      :repeat(pick) => (earlier.get(Int(pick) % max(earlier.size, 1)) else continue).plate.positions
+    }
+
+    number = enter(user, edit db, edit tx, id, Seen.of(lizard), Entry { positions })
+    plate = standings.plate(user, db, id, number)
+    credited = plate.credits.filter(it => it.kind is :matches).map(it => it.number)
+    if leader is some(best) { expect credited.has(best.number) }
+    if attempt is :repeat(_) {
+      expect credited.any(source => earlier[source - 1].plate.score.ties(plate.score))
+    }
+  }
 }
 
 // ## Through the page

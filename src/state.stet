@@ -201,6 +201,7 @@ pub State is saved_state.Stored {
       proved require every key: PlateKey {
         if before.plates.row(key) is none and plates.row(key) is some(plate) {
           before.are_matches(plate.matches, key.0, plate.positions)
+            and before.loses_no_credit(plate.matches, key.0, plate.positions, plate.score)
         }
       }
     }
@@ -290,6 +291,40 @@ pub spec fn State.are_matches(self, numbers: [Int], id: Str, positions: [Point])
         }
       }
     }
+}
+
+// The harm is that a copy is credited to a mere look-alike, in place of the plate that it took.
+// So whichever plate it's like, it credits one that outranks that, or that plate itself. And if it
+// repeats a plate's spots and score exactly, it credits the first that had them.
+pub spec fn State.loses_no_credit(
+  self,
+  numbers: [Int],
+  id: Str,
+  positions: [Point],
+  score: Score,
+) -> Bool {
+  opaque
+
+  every source: Int {
+    (if @is_within(likeness.furthest_allowed, id, source, positions) {
+      any number in numbers { @is_not_behind(id, number, source) }
+    })
+      and if @is_repeated(id, source, positions, score) {
+        any number in numbers { number <= source and @is_repeated(id, number, positions, score) }
+      }
+  }
+}
+
+spec fn State.is_not_behind(self, id: Str, number: Int, other: Int) -> Bool {
+  @plates.row((id, number)) is some(a)
+    and @plates.row((id, other)) is some(b)
+    and (b.score.is_below(a.score) or (a.score.ties(b.score) and number <= other))
+}
+
+spec fn State.is_repeated(self, id: Str, number: Int, positions: [Point], score: Score) -> Bool {
+  @is_within(0, id, number, positions)
+    and @plates.row((id, number)) is some(plate)
+    and plate.score.ties(score)
 }
 
 spec fn State.is_within(
