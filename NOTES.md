@@ -32,7 +32,7 @@ Test folds:
 - Scores are compared exactly, and not as they're rounded for the page.
 - A plate's maker can change its caption, withdraw it and put it back. A withdrawn plate leaves the standings, but can still be opened, borrowed and folded, and keeps the figure locked.
 - A member has one test fold of each plate at most.
-- A plate credits the one that it started from, and the earliest and the closest that it matches, with the sheet turned or flipped any way and equal flaps swapped. If one of those is its maker's own, it shows that one's credits to other members too.
+- A plate credits the one that it started from, and the earliest, the closest and the highest-scoring that it matches, with the sheet turned or flipped any way and equal flaps swapped. Of equally close ones, it prefers one with its own score. If one of those is its maker's own, it shows that one's credits to other members too.
 - A finished size is the figure's longest path from tip to tip, times the score, times the sheet's side. It ignores the paper's thickness. The chosen sheet is remembered on the device.
 - An unfinished arrangement is kept on the device until it's entered. There's one for each challenge, and one for each plate that's borrowed.
 - Sticks named "Left …" and "Right …" are twins. The editor keeps them alike, and the mirror moves them together.

@@ -26,7 +26,9 @@ Sign in as that admin, and press **Load the starting challenges**. The server al
 
 **Entries and credits** (src/plates.stet, src/likeness.stet and src/credits.stet):
 - `enter` refuses an entry just when its challenge or its source is missing, the figure has changed, or it doesn't give each tip a spot of its own. Otherwise it saves the positions, the caption and the source that were sent.
-- A copy is recognized even if the sheet is turned or flipped, equal flaps are swapped, and each tip is moved by up to 2% of the side. It's saved with the first plate that it's like and the closest, even withdrawn ones, and is never said to match one that it's unlike.
+- A copy is recognized even if the sheet is turned or flipped, equal flaps are swapped, and each tip is moved by up to 2% of the side. It's saved with the first plate that it's like, the closest and the best, even withdrawn ones.
+- So a copy of the best plate of its kind always credits that plate, and an exact repeat credits the first with those spots and that score. A nudged copy of any other plate can credit only its look-alikes.
+- A plate is never said to match one that it's unlike. But "like" goes only by where flaps of each length are, so two plates can match and score very differently.
 - A plate is sent to the page with a credit for every source that's saved, under its maker's name. Reworking one's own plate, however often, keeps its credits to other members.
 - That the page names the plate that a member started from is only tested. A copy that's made by eye, with a tip moved further than that, can go uncredited.
 

@@ -3,17 +3,20 @@
 // too.
 import ../share/figure { Figure, Length }
 import ../share/paper { gap_squared, Point, side }
-import ../share/scoring { apart_squared }
+import ../share/scoring { apart_squared, Score }
 
 // How far a tip can be moved and still count as being in the same place.
 const tolerance = side * 2 / 100
 
-pub data Earlier { number: Int, positions: List<Point> }
+pub data Earlier { number: Int, positions: List<Point>, score: Score }
 
-// The numbers of the plates to credit: the first that looks like this arrangement, which had the
-// idea, and the closest, which may have refined it. `earlier` is in the order of entry.
-pub fn matches(figure: Figure, earlier: [Earlier], positions: [Point]) -> List<Int> {
-  claim are_due(result, figure, earlier, positions)
+// The numbers of the plates to credit, among those that look like this arrangement: the first,
+// which had the idea, the closest, which may have refined it, and the best, which was the one most
+// worth copying. `earlier` is in the order of entry.
+pub fn matches(figure: Figure, earlier: [Earlier], positions: [Point], score: Score) -> List<Int> {
+  claim are_due(result, figure, earlier, positions, score)
+  claim are_all_like(result, figure, earlier, positions)
+  claim every i in 0..earlier.size { stand_for(result, i, figure, earlier, positions, score) }
 
   lengths = figure.tips().map(tip => figure.sticks[tip].length)
   prove lengths == flap_lengths(figure)
@@ -27,16 +30,50 @@ pub fn matches(figure: Figure, earlier: [Earlier], positions: [Point]) -> List<I
   }
 
   first = differences.find_where(it => it is not none) else return []
-  closest = differences.find_min_by(it => it else Int.max_value()) else panic("there's a first")
+  closest = find_closest(earlier, differences, score)
+  best = find_best(earlier, differences, first)
   prove is_first(first, figure, earlier, positions)
   prove differences[closest] is some(stray)
     and is_within(stray, lengths, earlier[closest].positions, positions)
-  prove is_closest(closest, figure, earlier, positions)
-  if closest == first {
-    [earlier[first].number]
-  } else {
-    [earlier[first].number, earlier[closest].number]
+  prove is_closest(closest, figure, earlier, positions, score)
+  prove is_best(best, figure, earlier, positions)
+
+  var numbers: List<Int> = [earlier[first].number]
+  if closest != first { numbers.push(earlier[closest].number) }
+  if best != first and best != closest { numbers.push(earlier[best].number) }
+  prove numbers == numbers_of(earlier, first, closest, best)
+  numbers
+}
+
+// Equal flaps on different joints can trade spots and change the score. So of plates that are
+// equally close, one with the same score is the likelier source.
+fn find_closest(earlier: [Earlier], differences: [Int?], score: Score) -> Int {
+  keys = List.filled_by(earlier.size, i => {
+    (differences[i] else Int.max_value(), not earlier[i].score.ties(score))
+  })
+
+  keys.find_min_by(key => key) else panic("there's a first")
+}
+
+// A tie goes to the earlier plate, as it does in the standings.
+fn find_best(earlier: [Earlier], differences: [Int?], first: Int) -> Int {
+  proved require differences.size == earlier.size and 0 <= first < earlier.size
+  proved require differences[first] is not none and every i in 0..first { differences[i] is none }
+  claim 0 <= result < earlier.size and differences[result] is not none
+  claim every i in 0..earlier.size { differences[i] is none or is_not_behind(earlier, result, i) }
+
+  proof scoring.scores_are_in_one_order()
+  var best = first
+  for next in first..earlier.size {
+    invariant first <= best <= next and best < earlier.size and differences[best] is not none
+    invariant every i in 0..next { differences[i] is none or is_not_behind(earlier, best, i) }
+
+    if differences[next] is not none and earlier[best].score.is_below(earlier[next].score) {
+      best = next
+    }
   }
+
+  best
 }
 
 // How far the furthest tip has moved, squared, with the sheet turned or flipped to fit best. It's
@@ -117,8 +154,9 @@ pub proof fn what_is_close_is_like(
   }
 }
 
-// The harm is a copy that goes uncredited. This is one in any disguise: the sheet is laid down some
-// way, each tip i takes the place of an equal flap's, `taken_from[i]`, and each is then nudged.
+// This is a copy in any disguise: the sheet is laid down some way, each tip i takes the place of an
+// equal flap's, `taken_from[i]`, and each is then nudged. `State.loses_no_credit` goes on from here
+// to the credit.
 pub proof fn no_disguise_hides_a_copy(
   figure: Figure,
   original: [Point],
@@ -152,27 +190,41 @@ pub proof fn no_disguise_hides_a_copy(
 pub const furthest_allowed = (side / 50) * (side / 50)
 pub type Stray = Int where 0 <= it <= furthest_allowed
 
-// They're the first plate that the arrangement is like, and the closest. It's only if it's like no
-// plate at all that there are none.
+// They're the first plate that the arrangement is like, the closest and the best. It's only if it's
+// like no plate at all that there are none.
 pub spec fn are_due(
   numbers: [Int],
   figure: Figure,
   earlier: [Earlier],
   positions: [Point],
+  score: Score,
 ) -> Bool {
+  opaque
+
   if numbers.is_empty() {
     return every plate in earlier { not is_like(figure, plate.positions, positions) }
   }
 
   any first in 0..earlier.size {
     any closest in 0..earlier.size {
-      is_first(first, figure, earlier, positions)
-        and is_closest(closest, figure, earlier, positions)
-        and numbers.size == (if first == closest { 1 } else { 2 })
-        and numbers[0] == earlier[first].number
-        and numbers[numbers.size - 1] == earlier[closest].number
+      any best in 0..earlier.size {
+        is_first(first, figure, earlier, positions)
+          and is_closest(closest, figure, earlier, positions, score)
+          and is_best(best, figure, earlier, positions)
+          and numbers == numbers_of(earlier, first, closest, best)
+      }
     }
   }
+}
+
+// A plate that's two or three of those is only listed once.
+spec fn numbers_of(earlier: [Earlier], first: Int, closest: Int, best: Int) -> [Int] {
+  (a, b, c) = (earlier[first].number, earlier[closest].number, earlier[best].number)
+  if closest == first {
+    return if best == first { [a] } else { [a, c] }
+  }
+
+  if best == first or best == closest { [a, b] } else { [a, b, c] }
 }
 
 spec fn is_first(index: Int, figure: Figure, earlier: [Earlier], positions: [Point]) -> Bool {
@@ -180,18 +232,83 @@ spec fn is_first(index: Int, figure: Figure, earlier: [Earlier], positions: [Poi
     and every i in 0..index { not is_like(figure, earlier[i].positions, positions) }
 }
 
-// None is closer, and none before it is as close.
-spec fn is_closest(index: Int, figure: Figure, earlier: [Earlier], positions: [Point]) -> Bool {
+// None is closer. Of those that are as close, it's the first with this score, or else the first.
+spec fn is_closest(
+  index: Int,
+  figure: Figure,
+  earlier: [Earlier],
+  positions: [Point],
+  score: Score,
+) -> Bool {
   any stray: Stray {
     is_within(stray, flap_lengths(figure), earlier[index].positions, positions)
       and every i, plate in earlier {
         every limit: Stray {
           if is_within(limit, flap_lengths(figure), plate.positions, positions) {
-            (stray, index) <= (limit, i)
+            (stray, not earlier[index].score.ties(score), index)
+              <= (limit, not plate.score.ties(score), i)
           }
         }
       }
   }
+}
+
+spec fn is_best(index: Int, figure: Figure, earlier: [Earlier], positions: [Point]) -> Bool {
+  is_like(figure, earlier[index].positions, positions) and every i, plate in earlier {
+    if is_like(figure, plate.positions, positions) { is_not_behind(earlier, index, i) }
+  }
+}
+
+spec fn is_not_behind(earlier: [Earlier], index: Int, other: Int) -> Bool {
+  earlier[other].score.is_below(earlier[index].score)
+    or (earlier[index].score.ties(earlier[other].score) and index <= other)
+}
+
+pub spec fn are_all_like(
+  numbers: [Int],
+  figure: Figure,
+  earlier: [Earlier],
+  positions: [Point],
+) -> Bool {
+  every number in numbers {
+    any plate in earlier {
+      plate.number == number and is_like(figure, plate.positions, positions)
+    }
+  }
+}
+
+// If the arrangement is like plate i, these include one that came no later, one that's at least as
+// close, and one that isn't behind it. If it repeats plate i, it repeats one of these that came
+// no later.
+pub spec fn stand_for(
+  numbers: [Int],
+  i: Int,
+  figure: Figure,
+  earlier: [Earlier],
+  positions: [Point],
+  score: Score,
+) -> Bool {
+  (if is_like(figure, earlier[i].positions, positions) {
+    (any j in 0..=i { numbers.first() == earlier[j].number })
+      and any j, other in earlier { numbers.has(other.number) and is_not_behind(earlier, j, i) }
+  })
+    and (every limit: Stray {
+      if is_within(limit, flap_lengths(figure), earlier[i].positions, positions) {
+        any other in earlier {
+          numbers.has(other.number)
+            and is_within(limit, flap_lengths(figure), other.positions, positions)
+        }
+      }
+    })
+    and if repeats(figure, earlier[i], positions, score) {
+      any j in 0..=i {
+        numbers.has(earlier[j].number) and repeats(figure, earlier[j], positions, score)
+      }
+    }
+}
+
+pub spec fn repeats(figure: Figure, plate: Earlier, positions: [Point], score: Score) -> Bool {
+  is_within(0, flap_lengths(figure), plate.positions, positions) and plate.score.ties(score)
 }
 
 spec fn is_difference(

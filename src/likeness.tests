@@ -4,10 +4,18 @@ import ../share/paper { points }
 // It has no symmetry, so each turn or flip of it is different.
 const lopsided: [(Int, Int)] = [(10, 0), (0, 70), (90, 20), (60, 100)]
 
+fn matches_of(figure: Figure, earlier: [List<Point>], entered: [Point]) -> List<Int> {
+  plates = List.filled_by(earlier.size, i => Earlier {
+    number: i + 1,
+    positions: earlier[i],
+    score: scoring.limiting_pair(figure, earlier[i]).score,
+  })
+
+  matches(figure, plates, entered, scoring.limiting_pair(figure, entered).score)
+}
+
 fn credits(earlier: [[(Int, Int)]], entered: [(Int, Int)]) -> List<Int> {
-  plates =
-    List.filled_by(earlier.size, i => Earlier { number: i + 1, positions: points(earlier[i]) })
-  matches(tadpole(), plates, points(entered))
+  matches_of(tadpole(), earlier.map(plate => points(plate)), points(entered))
 }
 
 test "the first plate has nothing to credit" { expect credits([], lopsided).is_empty() }
@@ -26,7 +34,7 @@ test "a copy is recognized however the sheet is turned or flipped" (
     Point { x: if flips_x { side - x } else { x }, y: if flips_y { side - y } else { y } }
   })
 
-  expect matches(shape, [Earlier { number: 7, positions: original }], disguised) == [7]
+  expect matches_of(shape, [original], disguised) == [1]
 }
 
 test "swapping equal flaps is still a copy, but swapping unequal ones isn't" {
@@ -50,6 +58,12 @@ test "the first plate and the closest are credited, and not their later copies" 
   expect credits([lopsided, lopsided, refined], lopsided) == [1]
 }
 
+test "the best look-alike is credited too, but not a better plate that's unlike it" {
+  // The further down its tail is, the higher a plate scores.
+  plates = [95, 100, 98, 98, 96].map(down => points([(0, 0), (0, 100), (100, 0), (100, down)]))
+  expect matches_of(tadpole(), plates, plates[4]) == [1, 5, 3]
+}
+
 test "plates that are unlike it are passed over, wherever they come" {
   unlike: [(Int, Int)] = [(50, 0), (0, 0), (100, 0), (50, 100)]
   refined: [(Int, Int)] = [(11, 0), (0, 70), (90, 20), (60, 100)]
@@ -58,6 +72,6 @@ test "plates that are unlike it are passed over, wherever they come" {
 
 test "equal flaps that are bunched together count as one" {
   three_legs = grown([(0, 1), (0, 1)])
-  original = Earlier { number: 1, positions: points([(0, 0), (50, 90), (1, 0), (100, 20)]) }
-  expect matches(three_legs, [original], points([(0, 0), (50, 90), (99, 20), (100, 20)])) == [1]
+  original = points([(0, 0), (50, 90), (1, 0), (100, 20)])
+  expect matches_of(three_legs, [original], points([(0, 0), (50, 90), (99, 20), (100, 20)])) == [1]
 }

@@ -43,13 +43,14 @@ export mutation enter(
     fail calls.invalid("The plate that this started from isn't in this challenge.")
   }
 
+  score = score_of(figure, entry.positions)
   plate = Plate {
     maker_id: tx.user_id,
     positions: entry.positions,
-    score: score_of(figure, entry.positions),
+    score,
     entered_at: tx.now,
     started_from: entry.started_from,
-    matches: db.plates_like(id, entry.positions),
+    matches: db.plates_like(id, entry.positions, score),
     caption: entry.caption,
   }
 

@@ -93,6 +93,8 @@ fn add_row(edit rows: List<Row>, maker: Member, layout: Layout, named: [Int]) {
     sources.push(row.number)
   }
 
+  if alike.min_by(it => (-it.layout.score, it.number)) is some(row) { sources.push(row.number) }
+
   rows.push(Row { number: rows.size + 1, maker, layout, sources })
 }
 

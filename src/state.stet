@@ -89,8 +89,9 @@ pub fn State.plates_of(self, challenge_id: Str) -> List<Numbered> {
   })
 }
 
-pub fn State.plates_like(self, challenge_id: Str, positions: [Point]) -> List<Int> {
+pub fn State.plates_like(self, challenge_id: Str, positions: [Point], score: Score) -> List<Int> {
   claim @are_matches(result, challenge_id, positions)
+  claim @loses_no_credit(result, challenge_id, positions, score)
 
   challenge = @challenges.get(challenge_id) else return []
   var earlier = List<likeness.Earlier>()
@@ -98,13 +99,23 @@ pub fn State.plates_like(self, challenge_id: Str, positions: [Point]) -> List<In
   for done, it in entered {
     invariant earlier.size == done
     invariant every i in 0..done {
-      earlier[i].number == entered[i].number and earlier[i].positions == entered[i].plate.positions
+      earlier[i].number == entered[i].number
+        and earlier[i].positions == entered[i].plate.positions
+        and earlier[i].score == entered[i].plate.score
     }
 
-    earlier.push(likeness.Earlier { number: it.number, positions: it.plate.positions })
+    earlier.push(likeness.Earlier {
+      number: it.number,
+      positions: it.plate.positions,
+      score: it.plate.score,
+    })
   }
 
-  likeness.matches(challenge.figure, earlier, positions)
+  numbers = likeness.matches(challenge.figure, earlier, positions, score)
+  proof matches_hold_for_rows(
+    self, challenge_id, challenge.figure, earlier, positions, score, numbers,
+  )
+  numbers
 }
 
 pub const database = saved_state.Database<State>.new()
@@ -191,7 +202,7 @@ pub State is saved_state.Stored {
       "a new plate credits the earlier ones that it's like",
       plates.all_changes(before.plates, ((id, _), was, now) => {
         (none, some(plate)) = (was, now) else return true
-        plate.matches == before.plates_like(id, plate.positions)
+        plate.matches == before.plates_like(id, plate.positions, plate.score)
       }),
     )
     proved require kept_matches
@@ -248,6 +259,47 @@ pub State is saved_state.Stored {
 
 pub proof fn a_new_state_has_every_source() { claim State {}.has_every_source() }
 
+// `likeness.matches` speaks of places in a list. This says the same of the saved plates.
+proof fn matches_hold_for_rows(
+  db: State,
+  id: Str,
+  figure: Figure,
+  earlier: [likeness.Earlier],
+  positions: [Point],
+  score: Score,
+  numbers: [Int],
+) {
+  require db.challenges.row(id)?.figure == figure and db.is_each_plate(id, earlier)
+  require likeness.are_all_like(numbers, figure, earlier, positions)
+  require every i in 0..earlier.size {
+    likeness.stand_for(numbers, i, figure, earlier, positions, score)
+  }
+
+  claim db.are_matches(numbers, id, positions)
+  claim db.loses_no_credit(numbers, id, positions, score)
+
+  lengths = likeness.flap_lengths(figure)
+  prove every it in earlier {
+    every limit: likeness.Stray {
+      db.is_within(limit, id, it.number, positions)
+        == likeness.is_within(limit, lengths, it.positions, positions)
+    }
+  }
+
+  prove every it in earlier {
+    db.is_repeated(id, it.number, positions, score)
+      == likeness.repeats(figure, it, positions, score)
+  }
+
+  prove every it in earlier {
+    if db.is_repeated(id, it.number, positions, score) {
+      any number in numbers {
+        number <= it.number and db.is_repeated(id, number, positions, score)
+      }
+    }
+  }
+}
+
 // ## What the claims mean
 
 pub spec fn Plate.credits(self, number: Int) -> Bool {
@@ -276,6 +328,23 @@ spec fn State.are_saved(self, challenge_id: Str, listed: [Numbered]) -> Bool {
   }
 }
 
+// These are all of a challenge's plates, as they're saved and in the order of entry.
+spec fn State.is_each_plate(self, id: Str, listed: [likeness.Earlier]) -> Bool {
+  (every it in listed {
+    @plates.row((id, it.number)) is some(plate)
+      and plate.positions == it.positions
+      and plate.score == it.score
+  })
+    and (every number: Int {
+      if @plates.row((id, number)) is not none {
+        any it in listed { it.number == number }
+      }
+    })
+    and every b in 0..listed.size {
+      every a in 0..b { listed[a].number < listed[b].number }
+    }
+}
+
 // Each of these is a plate that the arrangement is like. And whichever plate it's like, even a
 // withdrawn one, they include one that came no later, and one that's at least as close.
 pub spec fn State.are_matches(self, numbers: [Int], id: Str, positions: [Point]) -> Bool {
@@ -287,7 +356,7 @@ pub spec fn State.are_matches(self, numbers: [Int], id: Str, positions: [Point])
         if @is_within(limit, id, number, positions) {
           numbers.size > 0
             and numbers[0] <= number
-            and @is_within(limit, id, numbers[numbers.size - 1], positions)
+            and any closest in numbers { @is_within(limit, id, closest, positions) }
         }
       }
     }
@@ -310,7 +379,9 @@ pub spec fn State.loses_no_credit(
       any number in numbers { @is_not_behind(id, number, source) }
     })
       and if @is_repeated(id, source, positions, score) {
-        any number in numbers { number <= source and @is_repeated(id, number, positions, score) }
+        any number in numbers {
+          number <= source and @is_repeated(id, number, positions, score)
+        }
       }
   }
 }
