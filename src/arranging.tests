@@ -159,3 +159,27 @@ test "unfinished work outlasts a reload, and stays with the plate that it's borr
     expect left_arm(tab) == ("0", "0")
   })
 }
+
+test "a move in a tab that was left open doesn't erase the work done in another" {
+  play(() => {
+    (bo, id, forgotten) = borrowing()
+    tab = bo.open_tab("/challenges/{id}/plates/1/arrange")
+    tab.press_in("Move Left arm", "down")
+    forgotten.press_in("Move Tail", "up")
+    tab.reload()
+    expect left_arm(tab) == ("0", "0.5")
+  })
+}
+
+test "a move that's made while an entry is on its way is kept" {
+  play(() => {
+    (_, id, tab) = borrowing()
+    tab.set_network(:late_request(5s))
+    tab.click("Enter this plate")
+    tab.press_in("Move Left arm", "down")
+    tab.set_network(:ok)
+    expect becomes_true(10s, () => tab.is_visible("You've entered plate 2."))
+    tab.visit("/challenges/{id}/plates/1/arrange")
+    expect left_arm(tab) == ("0", "0.5")
+  })
+}
