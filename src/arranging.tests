@@ -183,3 +183,48 @@ test "a move that's made while an entry is on its way is kept" {
     expect left_arm(tab) == ("0", "0.5")
   })
 }
+
+type Gesture = lower_left_arm | lower_right_arm | undo | reload
+data Turn { is_second_tab: Bool, gesture: Gesture }
+
+fn arm_heights(tab: BrowserTab) -> List<F64> {
+  ["Move Left arm", "Move Right arm"].map(arm => {
+    tab.focus(arm)
+    tab.value("Down").to_float() else never
+  })
+}
+
+test "two tabs work on one arrangement, and each can only undo its own latest moves" (
+  turns: [Turn; 10],
+) {
+  set_time_limit(2m)
+  play(() => {
+    (bo, id, first) = borrowing()
+    tabs = [first, bo.open_tab("/challenges/{id}/plates/1/arrange")]
+
+    // Each move is its tab and its arm. Those before `settled` can't be undone any more.
+    var moves = List<(Int, Int)>(), settled = 0
+    for turn in turns {
+      at = if turn.is_second_tab { 1 } else { 0 }
+      moved_last = moves.last()?.0 == at
+      match turn.gesture {
+        :lower_left_arm | :lower_right_arm => {
+          tabs[at].press_in(["Move Left arm", "Move Right arm"][Int(turn.gesture)], "down")
+          if not moved_last { settled = moves.size }
+          moves.push((at, Int(turn.gesture)))
+        }
+        :undo => {
+          tabs[at].press_in("Move Head", "ctrl+z")
+          if moved_last and moves.size > settled { _ = moves.pop() }
+        }
+        :reload => {
+          tabs[at].reload()
+          if moved_last { settled = moves.size }
+        }
+      }
+
+      expected = [0, 1].map(arm => 0.5 * F64(moves.count(it => it.1 == arm)))
+      for tab in tabs { expect arm_heights(tab) == expected }
+    }
+  })
+}
