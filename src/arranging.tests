@@ -173,12 +173,13 @@ test "a move in a tab that was left open doesn't erase the work done in another"
 
 test "a move that's made while an entry is on its way is kept" {
   play(() => {
-    (_, id, tab) = borrowing()
+    (bo, id, tab) = borrowing()
     tab.set_network(:late_request(5s))
     tab.click("Enter this plate")
     tab.press_in("Move Left arm", "down")
     tab.set_network(:ok)
-    expect becomes_true(10s, () => tab.is_visible("You've entered plate 2."))
+    wait(10s)
+    expect bo.send(Server.standings.plate(id, 2)).positions == points(kite)
     tab.visit("/challenges/{id}/plates/1/arrange")
     expect left_arm(tab) == ("0", "0.5")
   })

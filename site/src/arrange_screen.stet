@@ -47,7 +47,7 @@ view Workbench(challenge: ShownChallenge, source: ShownPlate?) {
 
     entry = Entry { positions: @work.positions, started_from: source?.number, caption }
     number = await Server.plates.enter(challenge.id, @decision.seen, entry)
-    @work.forget()
+    @work.forget(entry.positions)
     toasts.show("You've entered plate {number}.", kind: :success)
     router.push("/challenges/{challenge.id}")
   }

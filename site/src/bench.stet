@@ -14,9 +14,10 @@ import ./undo_controls { Direction }
 data Drag { offset: Spot, before: List<Point> }
 
 pub helper bench(name: Str, figure: Figure, start: List<Point>) {
-  live kept = storage.slot("arrangement/{name}", List<Point>(), area: :unsent)
+  live kept = storage.slot("arrangement/{name}", List<Point>(), area: :unsent, on.outside_change: catch_up())
+  live resumed: List<Point> = if @kept.value.size == start.size { @kept.value } else { start }
 
-  pub var positions: List<Point> = if @kept.value.size == start.size { @kept.value } else { start }
+  pub var positions: List<Point> = @resumed
   pub var selected: Int? = none
   pub var aids = Guides {}
   pub var history = History<List<Point>>.new()
@@ -64,7 +65,18 @@ pub helper bench(name: Str, figure: Figure, start: List<Point>) {
     @kept.set(@positions)
   }
 
-  pub fn forget() { @kept.set([]) }
+  // Any move that was made while the entry was on its way is still unfinished work.
+  pub fn forget(entered: [Point]) {
+    if @positions == entered { @kept.set([]) }
+  }
+
+  // Another tab has moved a tip, or the browser has recovered from a crash. Going on from the old
+  // positions, or undoing back to them, would erase that work.
+  fn catch_up() {
+    @positions = @resumed
+    @drag = none
+    @history.clear()
+  }
 
   fn place_selected(spot: Spot) {
     place = @selected else return
