@@ -1,9 +1,11 @@
 // Scenes of a member arranging tips on the page. The square's viewBox is in percent.
+import calls { Edit }
 import test_tabs { BrowserTab, css }
 import server/scenarios { TestClient, becomes_true, wait }
+import ../share/figure { Figure, Stick, tadpole }
 import ../share/paper { points }
 import ./account { joined }
-import ./challenges { longer_tail, post_tadpole }
+import ./challenges { Design, longer_tail, post_tadpole }
 import ./main { play }
 import ./plates { entering, kite }
 import ./standings
@@ -227,5 +229,38 @@ test "two tabs work on one arrangement, and each can only undo its own latest mo
       expected = [0, 1].map(arm => 0.5 * F64(moves.count(it => it.1 == arm)))
       for tab in tabs { expect arm_heights(tab) == expected }
     }
+  })
+}
+
+// ## When the author changes the figure
+
+fn put(tab: BrowserTab, flap: Str, across: Str, down: Str) {
+  tab.focus("Move {flap}")
+  for (field, percent) in [("Across", across), ("Down", down)] {
+    tab.type(field, percent)
+    tab.press("enter")
+  }
+}
+
+fn reshape(author: TestClient, id: Str, sticks: List<Stick>) {
+  was = author.send(Server.challenges.one(id)).design
+  _ = author.send(Server.challenges.change(id, Edit.of(was, Design {
+    ..was,
+    figure: Figure { sticks },
+  })))
+
+  wait(2s)
+}
+
+test "unfinished work outlasts a new flap, even one that takes another's place in the list" {
+  play(() => {
+    ann = joined("ann")
+    id = post_tadpole(ann)
+    tab = joined("bo").open_tab("/challenges/{id}/arrange")
+    put(tab, "Left arm", "1", "2")
+
+    (fin, sticks) = (Stick { name: "Fin", length: 1, heading: 45 }, tadpole().sticks)
+    reshape(ann, id, each(sticks + [fin], [sticks[1], sticks[2], fin, sticks[3], sticks[4]]))
+    expect left_arm(tab) == ("1", "2")
   })
 }
