@@ -264,3 +264,47 @@ test "unfinished work outlasts a new flap, even one that takes another's place i
     expect left_arm(tab) == ("1", "2")
   })
 }
+
+type Revision = add(u8) | remove(u8) | rename(u8) | lengthen(u8)
+
+test "a tip stays where it was put for as long as its flap is in the figure" (
+  revisions: [(Revision, Bool); 5],
+) {
+  set_time_limit(2m)
+  play(() => {
+    ann = joined("ann")
+    id = post_tadpole(ann)
+    var sticks = List.filled_by(7, i => Stick { name: "Leg {i}", length: 1, heading: i * 50 })
+    reshape(ann, id, sticks)
+
+    // This is how far across each stick's tip is, which is different for each.
+    var across = List.filled_by(7, i => Text("{i}"))
+    tab = ann.open_tab("/challenges/{id}/arrange")
+    for i, stick in sticks { put(tab, stick.name, across[i], "50") }
+
+    for turn, (revision, reloads) in revisions {
+      name: Text = "Fin {turn}"
+      (:add(pick) | :remove(pick) | :rename(pick) | :lengthen(pick)) = revision
+      at = Int(pick) % sticks.size
+      match revision {
+        :add(_) => {
+          sticks.insert(at, Stick { name, length: 1 })
+          across.insert(at, "{turn + 10}")
+        }
+        :remove(_) => _ = (sticks.remove(at), across.remove(at))
+        :rename(_) => sticks[at].name = name
+        :lengthen(_) => sticks[at].length += 1
+      }
+
+      reshape(ann, id, sticks)
+      if reloads { tab.reload() }
+      if revision is :add(_) { put(tab, name, across[at], "50") }
+      for i, stick in sticks {
+        tab.focus("Move {stick.name}")
+        expect tab.value("Across") == across[i]
+      }
+
+      tab.press("down")  // She goes on working between one revision and the next.
+    }
+  })
+}
