@@ -34,7 +34,7 @@ Test folds:
 - A member has one test fold of each plate at most.
 - A plate credits the one that it started from, and the earliest, the closest and the highest-scoring that it matches, with the sheet turned or flipped any way and equal flaps swapped. Of equally close ones, it prefers one with its own score. If one of those is its maker's own, it shows that one's credits to other members too.
 - A finished size is the figure's longest path from tip to tip, times the score, times the sheet's side. It ignores the paper's thickness. The chosen sheet is remembered on the device.
-- An unfinished arrangement is kept on the device until it's entered. There's one for each challenge, and one for each plate that's borrowed. Every tab shows the same one, and a move in one tab ends what the others can undo.
+- An unfinished arrangement is kept on the device until it's entered. There's one for each challenge, and one for each plate that's borrowed. Every tab shows the same one, and a move in one tab ends what the others can undo. If the author changes the figure, each tip keeps its spot by its flap's name, and a flap with a new name takes the spot of one that has gone.
 - Sticks named "Left …" and "Right …" are twins. The editor keeps them alike, and the mirror moves them together.
 - The scoreboard counts plates that are standing, and the members whom those credit directly. It counts every test fold, even of a withdrawn plate.
 - The starting challenges belong to whoever loaded them. Loading them again adds only those that are missing.

@@ -258,10 +258,14 @@ test "unfinished work outlasts a new flap, even one that takes another's place i
     id = post_tadpole(ann)
     tab = joined("bo").open_tab("/challenges/{id}/arrange")
     put(tab, "Left arm", "1", "2")
+    tab.type("Caption", "Wide arms")
 
     (fin, sticks) = (Stick { name: "Fin", length: 1, heading: 45 }, tadpole().sticks)
     reshape(ann, id, each(sticks + [fin], [sticks[1], sticks[2], fin, sticks[3], sticks[4]]))
-    expect left_arm(tab) == ("1", "2")
+    expect left_arm(tab) == ("1", "2") and tab.value("Caption") == "Wide arms"
+    tab.click("Enter this plate")
+    expect tab.has_text(css("body"), "changed")
+      and not ann.send(Server.challenges.one(id)).is_locked
   })
 }
 

@@ -20,8 +20,7 @@ import ./working { Working }
 view ArrangeScreen(id: Text) at "/challenges/{id}/arrange" in ClubLayout {
   live challenge = await Server.challenges.one(id)
 
-  // The work starts over if the author adds or removes a tip meanwhile.
-  <Workbench challenge={@challenge} source={none} key={@challenge.design.figure.tips().size}/>
+  <Workbench challenge={@challenge} source={none} key={id}/>
 }
 
 // The source is in the path, so borrowed positions never get to a screen that wouldn't credit it.

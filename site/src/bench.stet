@@ -9,30 +9,39 @@ import ./guides { Guides }
 import ./packing
 import ./sketch { Spot }
 import ./undo_controls { Direction }
+import ./unfinished { KeptTip }
 
 // `offset` is how far the tip is from the pointer, so that it doesn't jump as it's picked up.
-data Drag { offset: Spot, before: List<Point> }
+data Drag { offset: Spot, before: List<KeptTip> }
 
 pub helper bench(name: Str, figure: Figure, start: List<Point>) {
-  live kept = storage.slot("arrangement/{name}", List<Point>(), area: :unsent, on.outside_change: catch_up())
-  live resumed: List<Point> = if @kept.value.size == start.size { @kept.value } else { start }
+  live kept = storage.slot(
+    "arrangement/{name}",
+    List<KeptTip>(),
+    area: :unsent,
+    on.outside_change: catch_up(),
+  )
 
-  pub var positions: List<Point> = @resumed
-  pub var selected: Int? = none
+  // The figure can change at any time, so these go by the flaps' names, and not by their places.
+  var placed: List<KeptTip> = @kept.value
+  var picked: Text? = none
   pub var aids = Guides {}
-  pub var history = History<List<Point>>.new()
+  pub var history = History<List<KeptTip>>.new()
   var drag: Drag? = none
 
+  live flaps = unfinished.flap_names(figure)
+  pub live positions = unfinished.resume(figure, @placed, start)
+  pub live selected: Int? = @flaps.find_where(flap => flap == @picked)
   pub live has_moved = @positions != start
 
-  pub fn select(place: Int) { @selected = place }
+  pub fn select(place: Int) { @picked = @flaps[place] }
   pub fn set_aids(chosen: Guides) { @aids = chosen }
 
   pub fn pick_up(pointer: Spot) {
     put_down()
-    @selected = arranging.tip_at(figure, @positions, pointer)
+    @picked = arranging.tip_at(figure, @positions, pointer).map(place => copy @flaps[place])
     tip = packing.spot(@positions[@selected else return])
-    @drag = Drag { offset: Spot { x: tip.x - pointer.x, y: tip.y - pointer.y }, before: @positions }
+    @drag = Drag { offset: Spot { x: tip.x - pointer.x, y: tip.y - pointer.y }, before: @placed }
   }
 
   pub fn drag_to(pointer: Spot) {
@@ -52,17 +61,17 @@ pub helper bench(name: Str, figure: Figure, start: List<Point>) {
   }
 
   pub fn move_to(spot: Spot) {
-    before = copy @positions
+    before = copy @placed
     place_selected(spot)
     finish_step(before)
   }
 
-  pub fn start_over() { finish_step(replace(edit @positions, start)) }
+  pub fn start_over() { finish_step(replace(edit @placed, [])) }
 
   pub fn retrace(direction: Direction) {
     put_down()
-    if direction is :undo { @history.undo(edit @positions) } else { @history.redo(edit @positions) }
-    @kept.set(@positions)
+    if direction is :undo { @history.undo(edit @placed) } else { @history.redo(edit @placed) }
+    @kept.set(@placed)
   }
 
   // Any move that was made while the entry was on its way is still unfinished work.
@@ -73,19 +82,21 @@ pub helper bench(name: Str, figure: Figure, start: List<Point>) {
   // Another tab has moved a tip, or the browser has recovered from a crash. Going on from the old
   // positions, or undoing back to them, would erase that work.
   fn catch_up() {
-    @positions = @resumed
+    @placed = @kept.value
     @drag = none
     @history.clear()
   }
 
   fn place_selected(spot: Spot) {
     place = @selected else return
-    @aids.move(figure, edit @positions, place, arranging.nearest_point(spot))
+    var moved = copy @positions
+    @aids.move(figure, edit moved, place, arranging.nearest_point(spot))
+    if moved != @positions { @placed = unfinished.keep(figure, moved) }
   }
 
-  fn finish_step(before: List<Point>) {
-    if before == @positions { return }
+  fn finish_step(before: List<KeptTip>) {
+    if before == @placed { return }
     @history.record(before)
-    @kept.set(@positions)
+    @kept.set(@placed)
   }
 }

@@ -1,0 +1,31 @@
+// An unfinished arrangement, as it's kept on the device. Until a challenge has a plate its author
+// can add and remove flaps, so each spot is kept under its flap's name.
+import json { Json }
+import ../../share/figure { Figure }
+import ../../share/paper { Coordinate, Point }
+
+// Older pages kept plain points, which have no name.
+pub data KeptTip { x: Coordinate, y: Coordinate, flap: Text = "" }
+pub KeptTip is Json
+
+pub fn flap_names(figure: Figure) -> List<Text> {
+  figure.tips().map(tip => Text(figure.sticks[tip].name))
+}
+
+pub fn keep(figure: Figure, positions: [Point]) -> List<KeptTip> {
+  flaps = flap_names(figure)
+  List.filled_by(flaps.size, i => KeptTip { x: positions[i].x, y: positions[i].y, flap: flaps[i] })
+}
+
+// A flap with a new name may have been renamed, so it takes the next spot whose flap has gone. If
+// there's none, it stays at its start.
+pub fn resume(figure: Figure, kept: [KeptTip], start: [Point]) -> List<Point> {
+  flaps = flap_names(figure)
+  var spare = kept.filter(tip => not flaps.has(tip.flap)).reversed(), positions: List<Point> = start
+  for place, flap in flaps {
+    tip = kept.first_where(it => it.flap == flap) else spare.pop() else continue
+    positions[place] = Point { x: tip.x, y: tip.y }
+  }
+
+  positions
+}
