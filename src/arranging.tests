@@ -131,6 +131,23 @@ test "a whole drag is one step to undo, and so is starting over" {
   })
 }
 
+fn put(tab: BrowserTab, flap: Str, across: Str, down: Str) {
+  tab.focus("Move {flap}")
+  for (field, percent) in [("Across", across), ("Down", down)] {
+    tab.type(field, percent)
+    tab.press("enter")
+  }
+}
+
+test "of two tips whose marks overlap, a drag takes the one that was pressed" {
+  play(() => {
+    (_, _, tab) = borrowing()
+    put(tab, "Tail", "0", "4")
+    drag(tab, (0.0, 1.0), (20.0, 31.0))
+    expect left_arm(tab) == ("20", "30")
+  })
+}
+
 test "the grid and the mirror guide a move" {
   play(() => {
     (_, _, tab) = borrowing()
@@ -233,14 +250,6 @@ test "two tabs work on one arrangement, and each can only undo its own latest mo
 }
 
 // ## When the author changes the figure
-
-fn put(tab: BrowserTab, flap: Str, across: Str, down: Str) {
-  tab.focus("Move {flap}")
-  for (field, percent) in [("Across", across), ("Down", down)] {
-    tab.type(field, percent)
-    tab.press("enter")
-  }
-}
 
 fn reshape(author: TestClient, id: Str, sticks: List<Stick>) {
   was = author.send(Server.challenges.one(id)).design

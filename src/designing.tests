@@ -52,6 +52,21 @@ test "a drag swings and stretches a stick, and is undone in one step" {
   })
 }
 
+test "the center can be picked when a short flap's mark covers it" {
+  play(() => {
+    tab = joined("ann").open_tab("/challenges/new")
+    tab.click("Add a flap")
+    tab.focus("Select Flap 1")
+    set_field(tab, "Length", "0.1")
+    center =
+      ["cx", "cy"].map(axis => tab.attribute("Select the center", axis)?.to_float() else never)
+    tab.point_at(css(".canvas"), center[0], center[1])
+    tab.pointer_down()
+    tab.pointer_up()
+    expect tab.texts(css("h2")) == ["The center"]
+  })
+}
+
 test "a change that would spoil the figure is explained" {
   play(() => {
     tab = joined("ann").open_tab("/challenges/new")
