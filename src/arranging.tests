@@ -148,6 +148,27 @@ test "of two tips whose marks overlap, a drag takes the one that was pressed" {
   })
 }
 
+// The presses go along the line through both tips, from outside their marks to where they overlap.
+test "a drag moves the nearest tip as far as the pointer goes, and no other" {
+  set_time_limit(2m)
+  play(() => {
+    (_, _, tab) = borrowing()
+    tips = [("Left arm", 40), ("Tail", 40 + each(-3, 5))]
+    for (flap, across) in tips { put(tab, flap, "{across}", "50") }
+    for press in 34..=46 by 2 {
+      drag(tab, (F64(press), 50.0), (F64(press), 70.0))
+      nearest = tips.min_by(((_, across)) => (across - press).abs())?.0
+      for (flap, across) in tips {
+        tab.focus("Move {flap}")
+        expect tab.value("Across") == "{across}"
+        expect tab.value("Down") == if flap == nearest { "70" } else { "50" }
+      }
+
+      tab.click("Undo")
+    }
+  })
+}
+
 test "the grid and the mirror guide a move" {
   play(() => {
     (_, _, tab) = borrowing()
