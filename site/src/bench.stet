@@ -34,7 +34,11 @@ pub helper bench(name: Str, figure: Figure, start: List<Point>) {
   pub live selected: Int? = @flaps.find_where(flap => flap == @picked)
   pub live has_moved = @positions != start
 
-  pub fn select(place: Int) { @picked = @flaps[place] }
+  // A press also focuses whichever mark is on top, which mustn't replace the tip that it picked up.
+  pub fn select(place: Int) {
+    if @drag is none { @picked = @flaps[place] }
+  }
+
   pub fn set_aids(chosen: Guides) { @aids = chosen }
 
   pub fn pick_up(pointer: Spot) {

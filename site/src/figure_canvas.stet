@@ -21,13 +21,13 @@ pub view FigureCanvas(figure: Figure, editor: drafting) {
     nearest = joints.min_by(joint => @frame.spot(figure, joint).distance_to(pointer)) else return
     if @frame.spot(figure, nearest).distance_to(pointer) > reach { return }
     editor.select(nearest)
-    if nearest != center { @pressed_at = pointer }
+    @pressed_at = pointer
   }
 
   fn drag_to(pointer: Spot) {
     start = @pressed_at else return
     if @dragged is none and start.distance_to(pointer) < slop { return }
-    stick = figure.sticks.get(editor.selected) else return
+    stick = figure.sticks.get(editor.selected) else return  // The center stays put.
     base = @frame.spot(figure, stick.base)
     tenths = (base.distance_to(pointer) * 10.0 / @frame.zoom).round().to_int_clamped(1, 500)
     @dragged = shaping.reshaped(
