@@ -89,3 +89,18 @@ test "only staff load the starting challenges, and never twice" with test_tabs {
     expect tab.is_visible("4 flaps · posted by ann")
   })
 }
+
+test "the first screen draws a page of challenges, however many have been posted" with test_tabs {
+  play(() => {
+    ann = joined("ann")
+    for i in 1..=25 {
+      _ = ann.send(Server.challenges.post(Design { ..tadpole_design(), title: "Frog {i}" }))
+      wait(1s)
+    }
+
+    tab = ann.open_tab("/")
+    expect tab.texts(css("li h2")) == List.filled_by(24, i => Text("Frog {25 - i}"))
+    tab.click(css("nav button", text: "2"))
+    expect tab.texts(css("li h2")) == ["Frog 1"]
+  })
+}
