@@ -24,6 +24,9 @@ pub data ListedChallenge {
 }
 
 export query list(user: User, db: State) -> List<ListedChallenge> {
+  // Nobody can make the club's first screen any larger by posting more.
+  claim if succeeds { result.size <= 24 }
+
   access.challenges(db, user).map(((id, saved)) => ListedChallenge {
     id,
     title: saved.title,
