@@ -37,5 +37,6 @@ Test folds:
 - An unfinished arrangement is kept on the device until it's entered. There's one for each challenge, and one for each plate that's borrowed. Every tab shows the same one, and a move in one tab ends what the others can undo. If the author changes the figure, each tip keeps its spot by its flap's name, and a flap with a new name takes the spot of one that has gone.
 - Sticks named "Left …" and "Right …" are twins. The editor keeps them alike, and the mirror moves them together.
 - The scoreboard counts plates that are standing, and the members whom those credit directly. It counts every test fold, even of a withdrawn plate.
+- Challenges are listed newest first, 24 to a page.
 - The starting challenges belong to whoever loaded them. Loading them again adds only those that are missing.
 - A member can change their name, which changes it on all their plates. Two members can have the same name.

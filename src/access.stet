@@ -10,8 +10,8 @@ pub fn is_staff(user: User) -> Bool { user.role >= Role.staff.rank() }
 // ## Challenges
 
 // The newest is first, and any that were posted together go by their ids.
-pub fn challenges(db: State, _member: User) -> List<(Text, Challenge)> {
-  db.challenges.all().reversed().to_list().sorted_by(((_, saved)) => saved.posted_at).reversed()
+pub fn challenge_ids(db: State, _member: User) -> List<Text> {
+  db.challenges.all().map(row => (-row.value().posted_at.ms(), row.key())).sorted().map(it => it.1)
 }
 
 pub fn challenge(db: State, _member: User, id: Str) -> Challenge {

@@ -82,7 +82,7 @@ test "a visitor can't read anything that the club shares" with scenarios {
     id = post_tadpole(ann)
     _ = ann.send(entering(id, corners))
     for (caller, status) in [(ann, 200), (anonymous(), 401)] {
-      expect caller.post_call(Server.challenges.list()).status() == status
+      expect caller.post_call(Server.challenges.list(1)).status() == status
       expect caller.post_call(Server.challenges.one(id)).status() == status
       expect caller.post_call(Server.standings.page(id, :every_plate, 1)).status() == status
       expect caller.post_call(Server.standings.plate(id, 1)).status() == status

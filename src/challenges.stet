@@ -5,6 +5,7 @@ import ../share/figure { Figure }
 import ../share/starters { Starter }
 import ./access
 import ./account
+import ./paging { Page }
 import ./standings { Contest }
 import ./state { Challenge, Notes, State, Title }
 
@@ -23,17 +24,28 @@ pub data ListedChallenge {
   contest: Contest,
 }
 
-export query list(user: User, db: State) -> List<ListedChallenge> {
-  // Nobody can make the club's first screen any larger by posting more.
-  claim if succeeds { result.size <= 24 }
+pub data ChallengesPage { challenges: List<ListedChallenge>, number: Size, page_count: Size }
 
-  access.challenges(db, user).map(((id, saved)) => ListedChallenge {
+const page_size = 24
+
+export query list(user: User, db: State, wanted: Int) -> ChallengesPage {
+  // Nobody can make the club's first screen any larger by posting more.
+  claim if succeeds { result.challenges.size <= 24 }
+
+  ids = access.challenge_ids(db, user)
+  Page { number, page_count, from, to } = paging.find(wanted, ids.size, page_size)
+  ChallengesPage { challenges: ids[from..to].map(id => listed(db, user, id)), number, page_count }
+}
+
+fn listed(db: State, user: User, id: Str) -> ListedChallenge {
+  saved = access.challenge(db, user, id)
+  ListedChallenge {
     id,
     title: saved.title,
     author: account.name_of(db, saved.author_id),
     figure: saved.figure,
     contest: standings.contest(db, user, id),
-  })
+  }
 }
 
 pub data ShownChallenge {

@@ -20,7 +20,7 @@ pub fn longer_tail() -> Edit<Design> {
 
 test "a visitor has to join before they see the challenges" with test_tabs {
   play(() => {
-    expect anonymous().send(Server.challenges.list()) fails e and e.kind is :signed_out
+    expect anonymous().send(Server.challenges.list(1)) fails e and e.kind is :signed_out
     tab = open_tab("/")
     expect tab.is_visible("Post it as a stick figure.")
     join_by_form(tab, "ann")

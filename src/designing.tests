@@ -31,7 +31,7 @@ test "a member draws a figure and posts it" {
 
     expect tab.texts(css(".key li")) == ["A Head", "B Left leg", "C Right leg"]
     expect tab.texts(css(".length")) == ["1", "1", "2.25", "2.25"]
-    expect ann.send(Server.challenges.list())[0].figure.sticks[2]
+    expect ann.send(Server.challenges.list(1)).challenges[0].figure.sticks[2]
       == Stick { name: "Left leg", length: 2.25, base: 1, heading: 240 }
   })
 }

@@ -17,7 +17,7 @@ pub data Member { name: Text, tally: Tally }
 // Has everyone who has a plate standing, a credit or a test fold, with the most leads first.
 export query members(user: User, db: State) -> List<Member> {
   var tallies = Map<Text, Tally>()
-  for (id, _) in access.challenges(db, user) { count_challenge(db, user, id, edit tallies) }
+  for id in access.challenge_ids(db, user) { count_challenge(db, user, id, edit tallies) }
   tallies
     .map((member_id, tally) => Member { name: account.name_of(db, member_id), tally })
     .sorted_by(it => (-it.tally.leads, -it.tally.credited, -it.tally.folds, it.name[..]))

@@ -6,6 +6,7 @@ import ./access
 import ./account
 import ./credits { Credit }
 import ./listing { is_listing, Showing }
+import ./paging { Page }
 import ./ranking { is_ranking, place_of }
 import ./state { Numbered, Remark, State }
 
@@ -45,9 +46,8 @@ export query page(user: User, db: State, id: Text, showing: Showing, wanted: Int
   entered = access.plates(db, user, id)
   ranked = ranking.rank(entered)
   chosen = listing.choose(showing, user, entered, ranked)
-  page_count = max(1, chosen.size.ceil_div(page_size))
-  number = wanted.clamp(1, page_count)
-  on_page = chosen[(number - 1) * page_size..min(number * page_size, chosen.size)]
+  Page { number, page_count, from, to } = paging.find(wanted, chosen.size, page_size)
+  on_page = chosen[from..to]
   prove every it in chosen { entered.has(it) }
   prove every it in on_page { entered.has(it) }
   StandingsPage { plates: on_page.map(it => shown(db, user, id, it, ranked)), number, page_count }

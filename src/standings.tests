@@ -42,7 +42,7 @@ test "a withdrawn plate leaves the standings, until its maker puts it back" {
     ann.send(Server.plates.set_withdrawn(id, ann.send(entering(id, corners)), true))
     _ = bo.send(entering(id, corners))
     expect places(bo, id) == [(2, 1)] and places(ann, id, :mine) == [(1, none)]
-    listed = bo.send(Server.challenges.list())
+    listed = bo.send(Server.challenges.list(1)).challenges
     expect listed[0].contest.plate_count == 1 and listed[0].contest.leader?.maker == "bo"
 
     ann.send(Server.plates.set_withdrawn(id, 1, false))

@@ -1,12 +1,13 @@
 // The club's challenges, newest first.
+import extra/data_table/pagination { Pagination }
 import ../../src/challenges { ListedChallenge }
 import ./figure_drawing { FigureDrawing }
 import ./layout { ClubLayout }
 import ./plate_drawing { BlankSquare, PlateDrawing }
 import ./wording
 
-view HomeScreen() at "/" in ClubLayout {
-  live listed = await Server.challenges.list()
+view HomeScreen(edit page: Int = 1) at "/" in ClubLayout {
+  live listed = await Server.challenges.list(@page)
   live may_load_starters = await Server.challenges.may_load_starters()
 
   <main class="flow">
@@ -22,7 +23,7 @@ view HomeScreen() at "/" in ClubLayout {
       }
       <a class="button primary" href="/challenges/new">"Post a challenge"</a>
     </header>
-    if @listed.is_empty() {
+    if @listed.challenges.is_empty() {
       <div class="empty">
         <h2>"No challenges yet"</h2>
         <p>
@@ -31,8 +32,11 @@ view HomeScreen() at "/" in ClubLayout {
       </div>
     }
     <ul class="challenges">
-      for challenge in @listed { <ChallengeCard challenge={challenge}/> }
+      for challenge in @listed.challenges { <ChallengeCard challenge={challenge}/> }
     </ul>
+    if @listed.page_count > 1 {
+      <Pagination page={@listed.number} page_count={@listed.page_count} on.change={@page = value}/>
+    }
   </main>
 }
 
