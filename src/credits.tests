@@ -23,3 +23,14 @@ test "a plate doesn't inherit the credits of someone else's" {
   expect credits_of_last([("ann", none, []), ("bo", 1, []), ("cy", 2, []), ("cy", 3, [])])
     == [(3, "CY", :started_from), (2, "BO", :inherited)]
 }
+
+test "a credit is found in good time at the end of a very long run of reworkings" {
+  count = 200_000
+  plates = List.filled_by(count, i => if i == 0 {
+    ("ann", none, [])
+  } else {
+    ("bo", some(i), List<Int>())
+  })
+
+  expect credits_of_last(plates) == [(count - 1, "BO", :started_from), (1, "ANN", :inherited)]
+}
