@@ -14,9 +14,10 @@ pub fn of(db: State, user: User, id: Str, plate: Plate) -> List<Credit> {
   claim if db.has_every_source() and has_sources(db, id, plate) { succeeds }
 
   direct = plate.sources()
-  var credits = List<Credit>(), to_visit = copy direct, next = 0
+  var credits = List<Credit>(), to_visit = copy direct, found = Set.of(direct), next = 0
   while next < to_visit.size {
     invariant 0 <= next <= to_visit.size
+    invariant every number: Int { found.has(number) == to_visit.has(number) }
     invariant every number in direct { to_visit.has(number) }
     invariant if db.has_every_source() and has_sources(db, id, plate) {
       every number in to_visit { db.plates.row((id, number)) is not none }
@@ -43,7 +44,16 @@ pub fn of(db: State, user: User, id: Str, plate: Plate) -> List<Credit> {
     next += 1
     source = access.plate(db, user, id, number)
     if source.maker_id == plate.maker_id {
-      to_visit += source.sources().filter(it => not to_visit.has(it))
+      further_back = source.sources().filter(it => not found.has(it))
+      for done, further in further_back {
+        invariant every it: Int {
+          found.has(it) == (to_visit.has(it) or further_back[..done].has(it))
+        }
+
+        found.add(further)
+      }
+
+      to_visit += further_back
       if not direct.has(number) { continue }
     }
 
@@ -70,7 +80,8 @@ fn kind_of(plate: Plate, source: Int) -> CreditKind {
 
 // ## What the claims mean
 
-// Every credit is true, and none is missing, however many times the plate has been reworked.
+// None is missing, however many times the plate has been reworked. Each has its source's maker, but
+// an inherited one is only known to be the source of some plate by this one's maker.
 pub spec fn are_shown(credits: [Credit], db: State, id: Str, plate: Plate) -> Bool {
   opaque
 
