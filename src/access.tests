@@ -60,6 +60,7 @@ test "a member's challenges, plates and folds don't give away their address" wit
         () => add_active_ann(admin, "ann"),
         () => add_active_ann(admin, "zoe"),
       )
+      read_all_standings(bo)
       take_part(bo)
     },
     except: ["POST /_calls/account/sign_in"],
@@ -73,6 +74,18 @@ fn add_active_ann(admin: TestClient, mailbox: Str) -> Reply {
   signing_in = anonymous().post_call(Server.account.sign_in(email, "a-password"))
   take_part(as_user("Ann").with_login(signing_in))
   inviting
+}
+
+// two_worlds can't try every input of `standings.page`, so this asks for each tab of each
+// challenge.
+fn read_all_standings(member: TestClient) {
+  listed = member.send(Server.challenges.list(1)).challenges
+  expect listed.any(it => it.contest.leader?.maker == "Ann")
+  for challenge in listed {
+    for showing in Showing.all {
+      _ = member.send(Server.standings.page(challenge.id, showing, 1))
+    }
+  }
 }
 
 // The first test doesn't mind who calls a `:shared` route.
