@@ -2,8 +2,14 @@
 
 ## Open questions
 - **Who is in the club?** Anyone who confirms an email address, since the server has to work with no settings. `anyone_may_join` in share/joining.stet makes it by invitation.
-- **How alike is "borrowed"?** Anyone can copy a plate by eye, so the server also credits a close match that wasn't declared. Close means that each tip of either plate is within 2% of the sheet's side from the tip of an equally long flap in the other, so equal flaps that are bunched together count as one. Two members can reach one arrangement by themselves, so the page says "matches", and never "copied".
-- **Should staff be able to take down a plate?** The brief says that nobody alters someone else's, so they can't. They can disable its maker's account.
+- **How alike is "borrowed"?** Anyone can copy a plate by eye, so the server also credits a close match that wasn't declared. Close means that each tip of either plate is within 2% of the sheet's side from the tip of an equally long flap in the other. Two members can reach one arrangement by themselves, so the page says "matches", and never "copied". A credit is for good, and this errs both ways:
+  - It misses a copy that has one slack tip moved by 3%, though the score is the same. Comparing only the tips that limit the score would catch that, and would credit more coincidences.
+  - It matches plates that put equal flaps from different joints on the same spots, such as lizards that score 0.154 and 0.215, and it counts equal flaps that are bunched together as one. Pairing the tips one to one, by their places in the figure, would stop both.
+- **Should credit cross challenges?** It doesn't. A member can post a variation with the same figure, and enter someone's arrangement there as their own. The variation could name its original, and be matched against that one's plates.
+- **Should the scoreboard count inherited credits?** It doesn't. If Bo reworks what he borrowed from Ann and withdraws his first try, his plate still goes back to hers, but her count of credits falls.
+- **May two members have one name?** They may, so a member can take another's name, or an invisible one, and their plates and credits then look like that person's. Names could be unique, at the cost of refusing a real namesake.
+- **Should staff be able to take down a plate?** The brief says that nobody alters someone else's, so they can't. They can disable its maker's account, but an abusive caption stays, and so does any challenge that has a plate. Staff could be allowed to hide them.
+- **Should there be a limit on what one member posts?** There's none. A script can bury the real challenges under its own. It can also slow everyone's saves, since each entry is compared with all of its challenge's plates: that takes 0.1 s after 1,000 of the largest and most alike.
 
 ## Rules that must always hold
 Who may do what:
@@ -18,7 +24,7 @@ Challenges:
 Plates:
 - Every score is the server's own working from the plate's positions: the smallest, over every pair of tips, of their distance on the paper divided by their distance along the stick figure.
 - A higher score stands ahead of a lower one, and a tie goes to the earlier entry.
-- Nobody can enter a plate in another's name, or alter someone else's. That goes for staff and admins too.
+- Nobody can enter a plate under another's account, or alter someone else's. That goes for staff and admins too.
 - Once a plate is entered, its positions, score, number, date and credits never change, and it's never deleted.
 - A borrowed arrangement always credits its source, which is an earlier plate of the same challenge.
 
@@ -39,4 +45,4 @@ Test folds:
 - The scoreboard counts plates that are standing, and the members whom those credit directly. It counts every test fold, even of a withdrawn plate.
 - Challenges are listed newest first, 24 to a page.
 - The starting challenges belong to whoever loaded them. Loading them again adds only those that are missing.
-- A member can change their name, which changes it on all their plates. Two members can have the same name.
+- A member can change their name, which changes it on all their plates.

@@ -27,15 +27,16 @@ Sign in as that admin, and press **Load the starting challenges**. The server al
 **Entries and credits** (src/plates.stet, src/likeness.stet and src/credits.stet):
 - `enter` refuses an entry just when its challenge or its source is missing, the figure has changed, or it doesn't give each tip a spot of its own. Otherwise it saves the positions, the caption and the source that were sent.
 - A copy is recognized even if the sheet is turned or flipped, equal flaps are swapped, and each tip is moved by up to 2% of the side. It's saved with the first plate that it's like, the closest and the best, even withdrawn ones.
-- So a copy of the best plate of its kind always credits that plate, and an exact repeat credits the first with those spots and that score. A nudged copy of any other plate can credit only its look-alikes.
+- So a copy credits the plate that it took, or a look-alike that scores higher, or that ties and came earlier. An exact repeat credits the first plate with those spots and that score.
 - A plate is never said to match one that it's unlike. But "like" goes only by where flaps of each length are, so two plates can match and score very differently.
-- A plate is sent to the page with a credit for every source that's saved, under its maker's name. Reworking one's own plate, however often, keeps its credits to other members.
+- A plate is sent to the page with a credit for every source that's saved, under its maker's name. Reworking one's own plate, however often, keeps its credits to other members. That it inherits no credit from its maker's unrelated plates is only tested.
 - That the page names the plate that a member started from is only tested. A copy that's made by eye, with a tip moved further than that, can go uncredited.
 
 **Standings** (src/ranking.stet, src/listing.stet and src/standings.stet):
 - A plate is sent with its own maker, positions, score and place. Its place is one more than the number of standing plates that score higher, or that tie and came earlier. A withdrawn plate has none, and the leader is the one in first place.
 - "All plates" has every standing plate, "Members' best" has each member's highest, and "Mine" has all of the reader's. Each is in order of place, with withdrawn plates last, and its pages skip and repeat nothing.
 - The proofs stop at the replies of `standings.page` and `standings.plate`, and at `standings.contest`. Putting that leader with its challenge is only tested.
+- The first screen is sent at most 24 challenges. Which ones they are is only tested.
 
 The proofs take the store's word for its rows, and sign-in's for who is calling. Apart from working out a score, they don't rule out a panic, which would end one request. Of the rows that another release saved, only the scores are checked.
 
@@ -43,7 +44,7 @@ The proofs take the store's word for its rows, and sign-in's for who is calling.
 That only staff can set someone else's name, and the limits on figures, positions and texts.
 
 ## What's only tested
-Everything on the page, the scoreboard, who can read what, and that a valid challenge, caption or test fold is accepted and saved as it was sent. src/routes.tests compares the standings, credits and scoreboard with a plain list over random steps. Other tests have races, lost replies, crashes and screens that are out of date.
+Everything on the page, the scoreboard, who can read what, and that a valid challenge, caption or test fold is accepted and saved as it was sent. src/routes.tests compares the standings, credits and scoreboard with a plain list over random steps. Other tests have races, lost replies, crashes, screens that are out of date, and unfinished work that's open in two tabs or whose figure is revised.
 
 Members share every challenge, plate and fold, so no table is private. Email addresses are for staff alone, and src/access.tests checks that changing one changes no reply to another member or a visitor.
 
