@@ -299,6 +299,18 @@ test "unfinished work outlasts a new flap, even one that takes another's place i
   })
 }
 
+test "the focus stays with the selected tip when a new flap takes its place in the list" {
+  play(() => {
+    ann = joined("ann")
+    id = post_tadpole(ann)
+    tab = ann.open_tab("/challenges/{id}/arrange")
+    tab.focus("Move Tail")
+    sticks = tadpole().sticks
+    reshape(ann, id, sticks[..4] + [Stick { name: "Fin", length: 1 }, sticks[4]])
+    expect tab.is_focused("Move Tail") and tab.attribute("Move Tail", "aria-pressed") == "true"
+  })
+}
+
 type Revision = add(u8) | remove(u8) | rename(u8) | lengthen(u8)
 
 test "a tip stays where it was put for as long as its flap is in the figure" (
