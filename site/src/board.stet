@@ -36,7 +36,7 @@ pub view Board(figure: Figure, work: bench) {
   >
     <Packing figure={figure} positions={work.positions}/>
     <GuideLines aids={work.aids}/>
-    for place, stick in figure.tips() key place {
+    for place, stick in figure.tips() key figure.sticks[stick].name {
       spot = packing.spot(work.positions[place])
       <g
         class="handle"
