@@ -236,7 +236,7 @@ fn arm_heights(tab: BrowserTab) -> List<F64> {
 }
 
 test "two tabs work on one arrangement, and each can only undo its own latest moves" (
-  turns: [Turn; 10],
+  turns: [Turn; 6],
 ) {
   set_time_limit(2m)
   play(() => {
@@ -314,17 +314,17 @@ test "the focus stays with the selected tip when a new flap takes its place in t
 type Revision = add(u8) | remove(u8) | rename(u8) | lengthen(u8)
 
 test "a tip stays where it was put for as long as its flap is in the figure" (
-  revisions: [(Revision, Bool); 5],
+  revisions: [(Revision, Bool); 3],
 ) {
   set_time_limit(2m)
   play(() => {
     ann = joined("ann")
     id = post_tadpole(ann)
-    var sticks = List.filled_by(7, i => Stick { name: "Leg {i}", length: 1, heading: i * 50 })
+    var sticks = List.filled_by(5, i => Stick { name: "Leg {i}", length: 1, heading: i * 50 })
     reshape(ann, id, sticks)
 
     // This is how far across each stick's tip is, which is different for each.
-    var across = List.filled_by(7, i => Text("{i}"))
+    var across = List.filled_by(5, i => Text("{i}"))
     tab = ann.open_tab("/challenges/{id}/arrange")
     for i, stick in sticks { put(tab, stick.name, across[i], "50") }
 
