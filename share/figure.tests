@@ -41,6 +41,13 @@ test "a path leaves out the sticks that both joints lie beyond" {
   expect tadpole().path(4, 1).sorted() == [1, 3, 4] and tadpole().path(3, 4) == [4]
 }
 
+// Each stick is the joint that it grows from, and its length.
+pub fn figure_of(sticks: [(Joint, Length)]) -> Figure {
+  Figure {
+    sticks: List.filled_by(sticks.size, i => Stick { name: "{i}", base: sticks[i].0, length: sticks[i].1 }),
+  }
+}
+
 // Makes a figure of any shape. Each number chooses the joint that a stick grows from.
 pub fn grown(growths: [(u8, Length)]) -> Figure {
   var sticks: List<Stick> = [Stick { name: "A", length: 1 }, Stick { name: "B", length: 0.35 }]

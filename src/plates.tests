@@ -4,7 +4,7 @@ import test_tabs { css }
 import server/backend { fake_user }
 import server/saved_state
 import server/scenarios { anonymous, kill, start }
-import ../share/figure { tadpole }
+import ../share/figure { figure_of, tadpole }
 import ../share/paper { points }
 import ../share/starters { Starter }
 import ./account { joined, signed_in }
@@ -156,6 +156,66 @@ test "a copy of the leader credits it, even if an earlier plate put other flaps 
       == ["bo 0.217", "ann 0.215", "bo 0.154"]
     expect shown[0].credits.has(Credit { number: 2, maker: "ann", kind: :matches })
   })
+}
+
+// Head, forelegs, hind legs and tail.
+pub const good_lizard: [(Int, Int)] = [(100, 10), (0, 0), (50, 0), (45, 75), (0, 100), (100, 100)]
+
+// Enters these in a new challenge, and gives each plate's score and the plates that it credits.
+fn outcomes(figure: Figure, entries: [List<Point>]) -> List<(Text, List<Int>)> {
+  user = fake_user("ann")
+  var db = State {}, tx = saved_state.fake_tx("ann", Clock.now())
+  id = challenges.post(edit db, edit tx, Design { ..tadpole_design(), figure })
+  for positions in entries {
+    _ = enter(user, edit db, edit tx, id, Seen.of(figure), Entry { positions })
+  }
+
+  db.plates_of(id).map(it => (it.plate.score.value().to_fixed(5), it.plate.sources()))
+}
+
+test "a lizard's head can trade places with a foreleg, but not with a hind leg" {
+  for_hind_leg = points([(45, 75), (0, 0), (50, 0), (100, 10), (0, 100), (100, 100)])
+  for_foreleg_flipped = points([(100, 0), (0, 10), (50, 0), (55, 75), (100, 100), (0, 98)])
+  expect outcomes(Starter.lizard.figure(), [points(good_lizard), for_hind_leg, for_foreleg_flipped])
+    == [("0.24166", []), ("0.16997", []), ("0.23846", [1])]
+}
+
+test "each of a starfish's arms needs a partner of its own, which may not be the nearest" {
+  // In thousandths of the side.
+  two_arms: [(Int, Int)] = [(0, 10), (0, 990), (100, 130), (114, 85)]
+  entries = two_arms.map(((first, second)) => {
+    [Point { x: first * 60, y: 0 }, Point { x: second * 60, y: 0 }]
+      + points([(100, 0), (70, 100), (0, 60)])
+  })
+
+  expect outcomes(Starter.starfish.figure(), entries).map(it => it.1) == [[], [], [], [3]]
+}
+
+test "whole hands can trade places, but single fingers can't" {
+  two_hands = figure_of([(-1, 1), (-1, 1), (-1, 1), (1, 1), (1, 1), (2, 1), (2, 1)])
+  entries = [
+    points([(50, 100), (0, 0), (0, 40), (100, 0), (90, 50)]),
+    points([(50, 100), (100, 0), (90, 50), (0, 0), (0, 40)]),
+    points([(50, 100), (100, 0), (0, 40), (0, 0), (90, 50)]),
+  ]
+
+  expect outcomes(two_hands, entries) == [("0.20000", []), ("0.20000", [1]), ("0.10000", [])]
+}
+
+test "a figure with like ends can be turned end for end" {
+  two_ended = figure_of([(-1, 1), (-1, 1), (-1, 1), (2, 1), (2, 1)])
+  entries = [
+    points([(0, 0), (60, 0), (20, 100), (100, 70)]),
+    points([(20, 100), (100, 70), (0, 0), (60, 0)]),
+  ]
+
+  expect outcomes(two_ended, entries) == [("0.26874", []), ("0.26874", [1])]
+}
+
+test "flaps that reach as far can trade places, however they're split into sticks" {
+  jointed = figure_of([(-1, 2), (-1, 0.5), (-1, 1), (1, 1.5)])
+  entries = [points([(0, 0), (90, 20), (30, 100)]), points([(30, 100), (90, 20), (0, 0)])]
+  expect outcomes(jointed, entries).map(it => it.1) == [[], [1]]
 }
 
 type Nudge = Int where 0 <= it <= 600  // up to 1% of the side
