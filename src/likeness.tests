@@ -1,4 +1,5 @@
-import ../share/figure { grown, tadpole }
+import random
+import ../share/figure { figure_of, grown, Joint, Length, tadpole }
 import ../share/paper { points }
 
 // It has no symmetry, so each turn or flip of it is different.
@@ -74,4 +75,101 @@ test "equal flaps that are bunched together count as one" {
   three_legs = grown([(0, 1), (0, 1)])
   original = points([(0, 0), (50, 90), (1, 0), (100, 20)])
   expect matches_of(three_legs, [original], points([(0, 0), (50, 90), (99, 20), (100, 20)])) == [1]
+}
+
+// ## Against trying every pairing
+
+// In each, a tip's partner is at that tip's index.
+fn every_pairing(figure: Figure) -> List<List<Int>> {
+  tips = figure.tips()
+  var pairings: List<List<Int>> = [[]]
+  for tip in tips {
+    pairings = pairings.flat_map(so_far => {
+      List.filled_by(tips.size, next => so_far + [next]).filter(longer => {
+        next = longer[so_far.size]
+        not so_far.has(next) and so_far.size.all_below(i => {
+          figure.distance(tips[i], tip) == figure.distance(tips[so_far[i]], tips[next])
+        })
+      })
+    })
+  }
+
+  pairings
+}
+
+fn turned_over(point: Point, way: Int) -> Point {
+  (x, y) = if way >= 4 { (point.y, point.x) } else { (point.x, point.y) }
+  Point { x: if way % 2 == 1 { side - x } else { x }, y: if way % 4 >= 2 { side - y } else { y } }
+}
+
+// The square of how far the furthest tip has moved, under the best pairing.
+fn least_move(pairings: [List<Int>], original: [Point], entered: [Point]) -> Int {
+  var least = Int.max_value()
+  for way in 0..8 {
+    for partners in pairings {
+      var furthest = 0
+      for tip, partner in partners {
+        was = turned_over(original[partner], way)
+        furthest = max(furthest, (was.x - entered[tip].x).pow(2) + (was.y - entered[tip].y).pow(2))
+      }
+
+      least = min(least, furthest)
+    }
+  }
+
+  least
+}
+
+fn plain_matches(figure: Figure, earlier: [List<Point>], entered: [Point]) -> List<Int> {
+  (pairings, own_score) = (every_pairing(figure), scoring.limiting_pair(figure, entered).score)
+  alike = List
+    .filled_by(
+      earlier.size,
+      i => (
+        i + 1,
+        least_move(pairings, earlier[i], entered),
+        scoring.limiting_pair(figure, earlier[i]).score,
+      ),
+    )
+    .filter(((_, moved, _)) => moved <= 1_200 * 1_200)
+
+  var numbers = Set<Int>()
+  for plate in [
+    alike.min_by(((number, _, _)) => number),
+    alike.min_by(((_, moved, score)) => (moved, not score.ties(own_score))),
+    alike.min_by(((_, _, score)) => alike.count(other => score.is_below(other.2))),
+  ] {
+    if plate is some((number, _, _)) { numbers.add(number) }
+  }
+
+  numbers.map(number => number)
+}
+
+// With only two lengths, many figures have like branches. A few bunches of tips give each tip
+// several partners to choose from, and nudges in steps of 1% often land right on the limit.
+test "the matches are those that trying every pairing finds" (seed: u32) {
+  var rng = random.new(seed)
+  for _ in 0..10 {
+    figure = figure_of(List.filled_by(2 + rng.below(7), i => {
+      base: Joint = if i < 2 { -1 } else { rng.below(i + 1) - 1 }
+      length: Length = if rng.below(4) == 0 { 2 } else { 1 }
+      (base, length)
+    }))
+
+    bunches = points([(50, 50), (51, 52), (10, 20), (11, 20), (90, 20)])[..1 + rng.below(5)]
+    spots = figure.tips().map(_ => copy bunches[rng.below(bunches.size)])
+    step = [600, 300, 1][rng.below(3)]
+    plates = List.filled_by(7, _ => {
+      var disguised = copy spots
+      for _ in 0..rng.below(4) { disguised.swap(rng.below(spots.size), rng.below(spots.size)) }
+      way = rng.below(8)
+      disguised.map(spot => {
+        (right, down) = (rng.below(1_200 / step + 1) * step, rng.below(600 / step + 1) * step)
+        turned_over(Point { x: spot.x + right, y: spot.y + down }, way)
+      })
+    })
+
+    expect matches_of(figure, plates[1..], plates[0])
+      == plain_matches(figure, plates[1..], plates[0])
+  }
 }
