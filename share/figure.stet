@@ -117,6 +117,38 @@ pub fn Figure.span(self) -> Int {
   tips.flat_map(a => tips.map(b => @distance(a, b))).max() else panic("a figure has tips")
 }
 
+// This is what it means for distances to be along a tree, and is known as the four-point condition.
+pub proof fn has_no_shortcut(figure: Figure, a: Int, b: Int, c: Int, d: Int) {
+  require every joint in [a, b, c, d] { center <= joint < figure.sticks.size }
+  claim figure.length_between(a, b) + figure.length_between(c, d) <= max(
+    figure.length_between(a, c) + figure.length_between(b, d),
+    figure.length_between(a, d) + figure.length_between(b, c),
+  )
+  decreases max(max(a, b), max(c, d)) + 1
+
+  // Cut off the last stick that any of them is on.
+  last = max(max(a, b), max(c, d))
+  if last == center { return }
+  lengths_add_up(figure, last)
+  moved = [a, b, c, d].map(joint => if joint == last { figure.sticks[last].base } else { joint })
+  has_no_shortcut(figure, moved[0], moved[1], moved[2], moved[3])
+}
+
+proof fn lengths_add_up(figure: Figure, stick: Int) {
+  require 0 <= stick < figure.sticks.size
+  claim every joint in center..stick {
+    figure.length_between(joint, stick)
+      == figure.sticks[stick].length.units + figure.length_between(joint, figure.sticks[stick].base)
+  } by {
+    sum_differs_at(
+      range_list(0, figure.sticks.size),
+      stick,
+      it => figure.share_of(it, joint, stick),
+      it => figure.share_of(it, joint, figure.sticks[stick].base),
+    )
+  }
+}
+
 // Two sticks meet at the center, and each leads to a tip of its own.
 proof fn has_two_tips(figure: Figure) {
   claim any a in 0..figure.sticks.size {
@@ -151,6 +183,12 @@ pub spec fn Figure.length_between(self, a: Int, b: Int) -> Int {
   opaque
 
   range_list(0, @sticks.size).sum(stick => @share_of(stick, a, b))
+}
+
+pub proof fn is_the_same_both_ways(figure: Figure, a: Int, b: Int) {
+  about figure.length_between(a, b)
+  claim figure.length_between(a, b) == figure.length_between(b, a)
+  claim if a == b { figure.length_between(a, b) == 0 }
 }
 
 spec fn Figure.share_of(self, stick: Int, a: Int, b: Int) -> Int {
