@@ -2,9 +2,6 @@
 
 ## Open questions
 - **Who is in the club?** Anyone who confirms an email address, since the server has to work with no settings. `anyone_may_join` in share/joining.stet makes it by invitation.
-- **How alike is "borrowed"?** Anyone can copy a plate by eye, so the server also credits a close match that wasn't declared. Close means that each tip of either plate is within 2% of the sheet's side from the tip of an equally long flap in the other. Two members can reach one arrangement by themselves, so the page says "matches", and never "copied". A credit is for good, and this errs both ways:
-  - It misses a copy that has one slack tip moved by 3%, though the score is the same. Comparing only the tips that limit the score would catch that, and would credit more coincidences.
-  - It matches plates that put equal flaps from different joints on the same spots, such as lizards that score 0.154 and 0.215, and it counts equal flaps that are bunched together as one. Pairing the tips one to one, by their places in the figure, would stop both.
 - **Should credit cross challenges?** It doesn't. A member can post a variation with the same figure, and enter someone's arrangement there as their own. The variation could name its original, and be matched against that one's plates.
 - **Should the scoreboard count inherited credits?** It doesn't. If Bo reworks what he borrowed from Ann and withdraws his first try, his plate still goes back to hers, but her count of credits falls.
 - **May two members have one name?** They may, so a member can take another's name, or an invisible one, and their plates and credits then look like that person's. Names could be unique, at the cost of refusing a real namesake.
@@ -27,6 +24,8 @@ Plates:
 - Nobody can enter a plate under another's account, or alter someone else's. That goes for staff and admins too.
 - Once a plate is entered, its positions, score, number, date and credits never change, and it's never deleted.
 - A borrowed arrangement always credits its source, which is an earlier plate of the same challenge.
+- A new plate matches only plates that it's like, and no turn, flip, allowed swap or nudge hides a copy. Two arrangements are alike just when, with the sheet turned or flipped some way, their tips pair off one to one so that each is within 2% of the side from its partner, and any two are as far apart along the figure as their partners are.
+- An entry takes under a second with 1,000 plates of 40 tips, even bunched ones.
 
 Test folds:
 - A test fold is of a plate that exists, and only the member who folded it can record or remove it.
@@ -38,7 +37,8 @@ Test folds:
 - Scores are compared exactly, and not as they're rounded for the page.
 - A plate's maker can change its caption, withdraw it and put it back. A withdrawn plate leaves the standings, but can still be opened, borrowed and folded, and keeps the figure locked.
 - A member has one test fold of each plate at most.
-- A plate credits the one that it started from, and the earliest, the closest and the highest-scoring that it matches, with the sheet turned or flipped any way and equal flaps swapped. Of equally close ones, it prefers one with its own score. If one of those is its maker's own, it shows that one's credits to other members too.
+- A plate credits the one that it started from, and the earliest, the closest and the highest-scoring that it's like. The closest is the one whose furthest tip has moved least, under its best pairing. Of equally close ones, it prefers one with its own score. If one of those is its maker's own, it shows that one's credits to other members too.
+- Two members can reach one arrangement by themselves, so the page says "matches", and never "copied".
 - A finished size is the figure's longest path from tip to tip, times the score, times the sheet's side. It ignores the paper's thickness. The chosen sheet is remembered on the device.
 - An unfinished arrangement is kept on the device until it's entered. There's one for each challenge, and one for each plate that's borrowed. Every tab shows the same one, and a move in one tab ends what the others can undo. If the author changes the figure, each tip keeps its spot by its flap's name, and a flap with a new name takes the spot of one that has gone.
 - Sticks named "Left …" and "Right …" are twins. The editor keeps them alike, and the mirror moves them together.

@@ -70,6 +70,7 @@ fn branch_of(tips: [Int], depths: [List<Int>], figure: ProofOnly<Figure>) -> Bra
       every it in part.tips { not together.has(it) }
     }
 
+    // allow(may-not-terminate): `furthest` parts from `first` here, so each part has fewer tips.
     parts.push(branch_of(together, depths, figure))
   }
 

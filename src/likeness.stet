@@ -1,12 +1,15 @@
 // Recognizes an arrangement that has been entered before. The page says which plate a member
 // started from, but anyone can copy one by eye or call the server directly, so the server looks
 // too.
-import ../share/figure { Figure, Length }
-import ../share/paper { gap_squared, Point, side }
+import ../share/figure { Figure }
+import ../share/paper { Point, side }
 import ../share/scoring { apart_squared, Score }
+import ./branches { Tree }
+import ./pairing { are_near, Comparison, is_pairing }
 
-// How far a tip can be moved and still count as being in the same place.
-const tolerance = side * 2 / 100
+// A tip may be 2% of the side from its partner. Such distances are kept squared.
+pub const furthest_allowed = (side / 50) * (side / 50)
+pub type Stray = Int where 0 <= it <= furthest_allowed
 
 pub data Earlier { number: Int, positions: List<Point>, score: Score }
 
@@ -18,23 +21,14 @@ pub fn matches(figure: Figure, earlier: [Earlier], positions: [Point], score: Sc
   claim are_all_like(result, figure, earlier, positions)
   claim every i in 0..earlier.size { stand_for(result, i, figure, earlier, positions, score) }
 
-  lengths = figure.tips().map(tip => figure.sticks[tip].length)
-  prove lengths == flap_lengths(figure)
-  differences = earlier.map(plate => difference(lengths, plate.positions, positions))
-  prove every i, plate in earlier {
-    is_difference(differences[i], lengths, plate.positions, positions)
-  }
+  tree = Tree.of(figure)
+  alike = earlier.map(plate => is_close(furthest_allowed, plate.positions, positions, tree))
+  prove every i, plate in earlier { alike[i] == is_like(figure, plate.positions, positions) }
 
-  prove every i, plate in earlier {
-    (differences[i] is not none) == is_like(figure, plate.positions, positions)
-  }
-
-  first = differences.find_where(it => it is not none) else return []
-  closest = find_closest(earlier, differences, score)
-  best = find_best(earlier, differences, first)
+  first = alike.find(true) else return []
+  closest = find_closest(earlier, alike, positions, score, tree)
+  best = find_best(earlier, alike, first)
   prove is_first(first, figure, earlier, positions)
-  prove differences[closest] is some(stray)
-    and is_within(stray, lengths, earlier[closest].positions, positions)
   prove is_closest(closest, figure, earlier, positions, score)
   prove is_best(best, figure, earlier, positions)
 
@@ -45,49 +39,104 @@ pub fn matches(figure: Figure, earlier: [Earlier], positions: [Point], score: Sc
   numbers
 }
 
-// Equal flaps on different joints can trade spots and change the score. So of plates that are
-// equally close, one with the same score is the likelier source.
-fn find_closest(earlier: [Earlier], differences: [Int?], score: Score) -> Int {
-  keys = List.filled_by(earlier.size, i => {
-    (differences[i] else Int.max_value(), not earlier[i].score.ties(score))
-  })
+// Of plates that are equally close, one with the same score is the likelier source.
+fn find_closest(
+  earlier: [Earlier],
+  alike: [Bool],
+  positions: [Point],
+  score: Score,
+  tree: Tree,
+) -> Int {
+  proved require alike.size == earlier.size and alike.has(true)
+  proved require every i, plate in earlier {
+    alike[i] == is_like(tree.figure, plate.positions, positions)
+  }
 
-  keys.find_min_by(key => key) else panic("there's a first")
+  claim 0 <= result < earlier.size and is_closest(result, tree.figure, earlier, positions, score)
+
+  // One limit comes down for all the plates, in long steps and then shorter ones. That's three
+  // comparisons for each plate and a few hundred more, in whatever order they were entered.
+  var stray: Stray = furthest_allowed
+  for step in [16_384, 128, 1] {
+    stray = lowered(stray, step, earlier, alike, positions, tree)
+  }
+
+  closest = List.filled_by(
+    earlier.size,
+    i => alike[i] and is_close(stray, earlier[i].positions, positions, tree),
+  )
+  keys = List.filled_by(earlier.size, i => (not closest[i], not earlier[i].score.ties(score)))
+  index = keys.find_min_by(key => key) else panic("there's a first")
+  prove is_within(stray, tree.figure, earlier[index].positions, positions)
+  index
+}
+
+// Brings the limit down by steps, for as long as some plate is within it.
+fn lowered(
+  from: Stray,
+  step: Int,
+  earlier: [Earlier],
+  alike: [Bool],
+  positions: [Point],
+  tree: Tree,
+) -> Stray {
+  proved require alike.size == earlier.size and step > 0
+  proved require every i, plate in earlier {
+    alike[i] == is_like(tree.figure, plate.positions, positions)
+  }
+
+  proved require any plate in earlier { is_within(from, tree.figure, plate.positions, positions) }
+  claim any plate in earlier { is_within(result, tree.figure, plate.positions, positions) }
+  claim every plate in earlier {
+    is_beyond(result - step, tree.figure, plate.positions, positions)
+  }
+
+  var stray = from
+  for done, plate in earlier {
+    invariant any it in earlier { is_within(stray, tree.figure, it.positions, positions) }
+    invariant every i in 0..done {
+      is_beyond(stray - step, tree.figure, earlier[i].positions, positions)
+    }
+
+    while alike[done]
+        and stray >= step
+        and is_close(stray - step, plate.positions, positions, tree) {
+      invariant any it in earlier { is_within(stray, tree.figure, it.positions, positions) }
+      invariant every i in 0..done {
+        is_beyond(stray - step, tree.figure, earlier[i].positions, positions)
+      }
+
+      stray -= step
+    }
+  }
+
+  stray
 }
 
 // A tie goes to the earlier plate, as it does in the standings.
-fn find_best(earlier: [Earlier], differences: [Int?], first: Int) -> Int {
-  proved require differences.size == earlier.size and 0 <= first < earlier.size
-  proved require differences[first] is not none and every i in 0..first { differences[i] is none }
-  claim 0 <= result < earlier.size and differences[result] is not none
-  claim every i in 0..earlier.size { differences[i] is none or is_not_behind(earlier, result, i) }
+fn find_best(earlier: [Earlier], alike: [Bool], first: Int) -> Int {
+  proved require alike.size == earlier.size and 0 <= first < earlier.size
+  proved require alike[first] and every i in 0..first { not alike[i] }
+  claim 0 <= result < earlier.size and alike[result]
+  claim every i in 0..earlier.size { not alike[i] or is_not_behind(earlier, result, i) }
 
   proof scoring.scores_are_in_one_order()
   var best = first
   for next in first..earlier.size {
-    invariant first <= best <= next and best < earlier.size and differences[best] is not none
-    invariant every i in 0..next { differences[i] is none or is_not_behind(earlier, best, i) }
+    invariant first <= best <= next and best < earlier.size and alike[best]
+    invariant every i in 0..next { not alike[i] or is_not_behind(earlier, best, i) }
 
-    if differences[next] is not none and earlier[best].score.is_below(earlier[next].score) {
-      best = next
-    }
+    if alike[next] and earlier[best].score.is_below(earlier[next].score) { best = next }
   }
 
   best
 }
 
-// How far the furthest tip has moved, squared, with the sheet turned or flipped to fit best. It's
-// none if that's beyond the tolerance.
-fn difference(lengths: [Length], original: [Point], positions: [Point]) -> Int? {
-  claim is_difference(result, lengths, original, positions)
+fn is_close(limit: Stray, original: [Point], positions: [Point], tree: Tree) -> Bool {
+  claim result == is_within(limit, tree.figure, original, positions)
 
   each_way_round(original)
-    .filter_map(turned => {
-      there = try furthest_stray(lengths, turned, positions)
-      back = try furthest_stray(lengths, positions, turned)
-      some(max(there, back))
-    })
-    .min()
+    .any(turned => pairing.exists(tree, Comparison { limit, original: turned, positions }))
 }
 
 // The eight ways to lay a square sheet on the table.
@@ -111,84 +160,42 @@ fn each_way_round(positions: [Point]) -> List<List<Point>> {
   ways
 }
 
-// Each tip is compared with the nearest one of its length, since swapping two legs doesn't make an
-// arrangement new.
-fn furthest_stray(lengths: [Length], tips: [Point], others: [Point]) -> Int? {
-  claim if result is some(stray) { 0 <= stray <= furthest_allowed }
-  claim every limit: Stray {
-    (result is some(stray) and stray <= limit) == all_are_near(limit, lengths, tips, others)
-  }
-
-  var furthest = 0
-  for i, tip in tips {
-    invariant every limit: Stray {
-      (furthest <= limit) == every k in 0..i { is_near(limit, lengths, k, tips[k], others) }
-    }
-
-    var nearest = Int.max_value()
-    for j, other in others {
-      invariant every limit: Stray {
-        (nearest <= limit) == is_near(limit, lengths, i, tip, others[..j])
-      }
-
-      if lengths[j] == lengths[i] { nearest = min(nearest, gap_squared(tip, other)) }
-    }
-
-    if nearest > tolerance * tolerance { return none }
-    furthest = max(furthest, nearest)
-  }
-
-  furthest
-}
-
 // `State.plates_like` relies on this.
 pub proof fn what_is_close_is_like(
   limit: Stray,
-  lengths: [Length],
+  figure: Figure,
   original: [Point],
   positions: [Point],
 ) {
-  about is_within(limit, lengths, original, positions)
-  claim if is_within(limit, lengths, original, positions) {
-    is_within(furthest_allowed, lengths, original, positions)
+  about is_within(limit, figure, original, positions)
+  claim every wider: Stray {
+    if limit <= wider and is_within(limit, figure, original, positions) {
+      is_within(wider, figure, original, positions)
+    }
   }
 }
 
-// This is a copy in any disguise: the sheet is laid down some way, each tip i takes the place of an
-// equal flap's, `taken_from[i]`, and each is then nudged. `State.loses_no_credit` goes on from here
-// to the credit.
+// This is a copy in any disguise: the sheet is laid down some way, each tip i takes the place of
+// `taken_from[i]`, and each is then nudged. `State.loses_no_credit` goes on from here to the
+// credit.
 pub proof fn no_disguise_hides_a_copy(
   figure: Figure,
   original: [Point],
   disguised: [Point],
   way: Way,
-  taken_from: [Int],
+  taken_from: List<Int>,
 ) {
-  require disguised.size == original.size == taken_from.size == figure.tips().size
-  require every place in 0..original.size { taken_from.has(place) }
+  require disguised.size == original.size == taken_from.size and is_pairing(taken_from, figure)
   require every i, place in taken_from {
-    0 <= place < original.size
-      and flap_lengths(figure)[i] == flap_lengths(figure)[place]
-      and apart_squared(disguised[i], reflected(original[place], way)) * 50 * 50 <= side * side
+    apart_squared(disguised[i], reflected(original[place], way)) * 50 * 50 <= side * side
   }
 
   claim is_like(figure, original, disguised)
 
-  lengths = flap_lengths(figure)
-  prove every i, place in taken_from {
-    apart_squared(disguised[i], laid(original, way)[place]) <= furthest_allowed
-      and apart_squared(laid(original, way)[place], disguised[i]) <= furthest_allowed
-  }
-
-  prove all_are_near(furthest_allowed, lengths, disguised, laid(original, way))
-  prove all_are_near(furthest_allowed, lengths, laid(original, way), disguised)
+  prove are_near(taken_from, furthest_allowed, laid(original, way), disguised)
 }
 
 // ## What the claims mean
-
-// The square of a distance that's at most a fiftieth of the side.
-pub const furthest_allowed = (side / 50) * (side / 50)
-pub type Stray = Int where 0 <= it <= furthest_allowed
 
 // They're the first plate that the arrangement is like, the closest and the best. It's only if it's
 // like no plate at all that there are none.
@@ -241,15 +248,14 @@ spec fn is_closest(
   score: Score,
 ) -> Bool {
   any stray: Stray {
-    is_within(stray, flap_lengths(figure), earlier[index].positions, positions)
-      and every i, plate in earlier {
-        every limit: Stray {
-          if is_within(limit, flap_lengths(figure), plate.positions, positions) {
-            (stray, not earlier[index].score.ties(score), index)
-              <= (limit, not plate.score.ties(score), i)
-          }
+    is_within(stray, figure, earlier[index].positions, positions) and every i, plate in earlier {
+      every limit: Stray {
+        if is_within(limit, figure, plate.positions, positions) {
+          (stray, not earlier[index].score.ties(score), index)
+            <= (limit, not plate.score.ties(score), i)
         }
       }
+    }
   }
 }
 
@@ -293,10 +299,9 @@ pub spec fn stand_for(
       and any j, other in earlier { numbers.has(other.number) and is_not_behind(earlier, j, i) }
   })
     and (every limit: Stray {
-      if is_within(limit, flap_lengths(figure), earlier[i].positions, positions) {
+      if is_within(limit, figure, earlier[i].positions, positions) {
         any other in earlier {
-          numbers.has(other.number)
-            and is_within(limit, flap_lengths(figure), other.positions, positions)
+          numbers.has(other.number) and is_within(limit, figure, other.positions, positions)
         }
       }
     })
@@ -308,50 +313,25 @@ pub spec fn stand_for(
 }
 
 pub spec fn repeats(figure: Figure, plate: Earlier, positions: [Point], score: Score) -> Bool {
-  is_within(0, flap_lengths(figure), plate.positions, positions) and plate.score.ties(score)
-}
-
-spec fn is_difference(
-  stray: Int?,
-  lengths: [Length],
-  original: [Point],
-  positions: [Point],
-) -> Bool {
-  (if stray is some(it) { 0 <= it <= furthest_allowed }) and every limit: Stray {
-    (stray is some(it) and it <= limit) == is_within(limit, lengths, original, positions)
-  }
+  is_within(0, figure, plate.positions, positions) and plate.score.ties(score)
 }
 
 pub spec fn is_like(figure: Figure, original: [Point], positions: [Point]) -> Bool {
-  is_within(furthest_allowed, flap_lengths(figure), original, positions)
+  is_within(furthest_allowed, figure, original, positions)
 }
 
-pub spec fn flap_lengths(figure: Figure) -> [Length] {
-  figure.tips().map(tip => figure.sticks[tip].length)
-}
-
-// The original can be laid down so that each tip of either is near an equal flap's in the other.
-pub spec fn is_within(
-  limit: Stray,
-  lengths: [Length],
-  original: [Point],
-  positions: [Point],
-) -> Bool {
+// The original can be laid down so that the tips pair off, each within the limit of its partner.
+pub spec fn is_within(limit: Stray, figure: Figure, original: [Point], positions: [Point]) -> Bool {
   opaque
 
   any way: Way {
-    all_are_near(limit, lengths, laid(original, way), positions)
-      and all_are_near(limit, lengths, positions, laid(original, way))
+    pairing.pair_off(limit, figure, laid(original, way), positions)
   }
 }
 
-spec fn all_are_near(limit: Stray, lengths: [Length], tips: [Point], others: [Point]) -> Bool {
-  every i, tip in tips { is_near(limit, lengths, i, tip, others) }
-}
-
-spec fn is_near(limit: Stray, lengths: [Length], i: Int, tip: Point, others: [Point]) -> Bool {
-  any j, other in others {
-    lengths.get(j) == lengths.get(i) and apart_squared(tip, other) <= limit
+spec fn is_beyond(bound: Int, figure: Figure, original: [Point], positions: [Point]) -> Bool {
+  every limit: Stray {
+    if is_within(limit, figure, original, positions) { limit > bound }
   }
 }
 

@@ -71,10 +71,22 @@ test "plates that are unlike it are passed over, wherever they come" {
   expect credits([unlike, lopsided, unlike, refined, unlike], refined) == [2, 4]
 }
 
-test "equal flaps that are bunched together count as one" {
+test "equal flaps that are bunched together each need a partner" {
   three_legs = grown([(0, 1), (0, 1)])
   original = points([(0, 0), (50, 90), (1, 0), (100, 20)])
-  expect matches_of(three_legs, [original], points([(0, 0), (50, 90), (99, 20), (100, 20)])) == [1]
+  expect matches_of(three_legs, [original], points([(0, 0), (50, 90), (99, 20), (100, 20)]))
+    .is_empty()
+}
+
+test "the closest is the one whose furthest tip has moved least, under its best pairing" {
+  // The arms are side by side, so plate 2 also pairs off in their order, though less closely.
+  plates = [(1_000, 2_000), (1_601, 1_000), (1_002, 1_600), (500, 2_100), (1_000, 1_600)].map(
+    ((left, right)) => points([(50, 50)])
+      + [Point { x: left, y: 0 }, Point { x: right, y: 0 }]
+      + points([(0, 100)])
+  )
+
+  expect matches_of(tadpole(), plates[..4], plates[4]) == [1, 2, 4]
 }
 
 // ## Against trying every pairing

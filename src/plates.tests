@@ -222,13 +222,13 @@ type Nudge = Int where 0 <= it <= 600  // up to 1% of the side
 data Placing { order: u8, right: Nudge, down: Nudge }
 type Attempt = shuffle([Placing; 5]) | repeat(u8)
 
-// The lizard's head and legs take the same five spots in any order, so all of these are alike.
+// The head and forelegs take three spots in any order, and the hind legs two, so all are alike.
 fn shuffled(placings: [Placing]) -> List<Point> {
   spots = points([(50, 0), (0, 0), (98, 0), (0, 80), (98, 80)])
   nudged = List.filled_by(
     5,
     i => (
-      placings[i].order,
+      (i >= 3, placings[i].order),
       Point { x: spots[i].x + placings[i].right, y: spots[i].y + placings[i].down },
     ),
   )

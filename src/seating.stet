@@ -84,6 +84,8 @@ fn find_seat(guest: Int, wishes: [Seats], edit table: Table, edit tried: Seats) 
     seat = wishes[guest].first_outside(tried) else return false
     tried.add(seat)
     unseated = replace(edit table[seat], guest) else return true
+
+    // allow(may-not-terminate): Each call tries a new seat, and there are only 64.
     if find_seat(unseated, wishes, edit table, edit tried) { return true }
     table[seat] = unseated
   }

@@ -278,11 +278,10 @@ proof fn matches_hold_for_rows(
   claim db.are_matches(numbers, id, positions)
   claim db.loses_no_credit(numbers, id, positions, score)
 
-  lengths = likeness.flap_lengths(figure)
   prove every it in earlier {
     every limit: likeness.Stray {
       db.is_within(limit, id, it.number, positions)
-        == likeness.is_within(limit, lengths, it.positions, positions)
+        == likeness.is_within(limit, figure, it.positions, positions)
     }
   }
 
@@ -407,10 +406,5 @@ spec fn State.is_within(
 ) -> Bool {
   @challenges.row(id) is some(challenge)
     and @plates.row((id, number)) is some(plate)
-    and likeness.is_within(
-      limit,
-      likeness.flap_lengths(challenge.figure),
-      plate.positions,
-      positions,
-    )
+    and likeness.is_within(limit, challenge.figure, plate.positions, positions)
 }
