@@ -1,10 +1,13 @@
+import calls { Seen }
 import test_tabs { css }
 import server/scenarios
-import ./account { joined }
+import ../share/paper { points }
+import ../share/starters { Starter }
+import ./account { joined, signed_in }
 import ./challenges { post_tadpole }
 import ./folds
 import ./main { play }
-import ./plates { corners, entering, kite }
+import ./plates { corners, entering, Entry, good_lizard, kite }
 import ./standings { equal_to_kite }
 
 test "the scoreboard adds up leads, credits, folds and plates" with scenarios, test_tabs {
@@ -27,5 +30,26 @@ test "the scoreboard adds up leads, credits, folds and plates" with scenarios, t
 
     tab.reload()
     expect tab.texts(css("tbody tr")) == ["bo 2 0 0 3", "ann 0 1 0 2", "cy 0 0 1 0"]
+  })
+}
+
+test "a lender keeps her point while a reworking of her plate stands" with scenarios, test_tabs {
+  play(() => {
+    (ann, bo) = (joined("ann"), joined("bo"))
+    signed_in("admin").send(Server.challenges.load_starters())
+    for earlier, member in [copy ann, copy bo, copy bo] {
+      (head, started_from) = (10 + 10 * earlier, if earlier > 0 { some(earlier) } else { none })
+      entry = Entry { positions: points([(100, head)] + good_lizard[1..]), started_from }
+      _ = member.send(Server.plates.enter("lizard", Seen.of(Starter.lizard.figure()), entry))
+    }
+
+    tab = ann.open_tab("/scoreboard")
+    expect tab.texts(css("tbody tr")) == ["ann 1 2 0 1", "bo 0 0 0 2"]
+    bo.send(Server.plates.set_withdrawn("lizard", 2, true))
+    tab.reload()
+    expect tab.texts(css("tbody tr")) == ["ann 1 1 0 1", "bo 0 0 0 1"]
+    bo.send(Server.plates.set_withdrawn("lizard", 3, true))
+    tab.reload()
+    expect tab.texts(css("tbody tr")) == ["ann 1 0 0 1"]
   })
 }
