@@ -133,7 +133,7 @@ fn tally(club: [List<Row>], member: Member) -> Tally {
     leads: club.count(rows => standing(rows).first()?.maker == member),
     plates: club.sum(rows => standing(rows).count(row => row.maker == member)),
     credited: club.sum(rows => standing(rows).count(row => {
-      row.maker != member and row.sources.any(source => rows[source - 1].maker == member)
+      row.maker != member and credited(rows, row).any(source => rows[source - 1].maker == member)
     })),
     folds: club.sum(rows => rows.count(row => row.folders.has(member))),
   }

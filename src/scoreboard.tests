@@ -1,5 +1,6 @@
 import calls { Seen }
 import test_tabs { css }
+import server/backend { fake_user }
 import server/scenarios
 import ../share/paper { points }
 import ../share/starters { Starter }
@@ -9,6 +10,7 @@ import ./folds
 import ./main { play }
 import ./plates { corners, entering, Entry, good_lizard, kite }
 import ./standings { equal_to_kite }
+import ./state { challenge_by, Plate, plate_by }
 
 test "the scoreboard adds up leads, credits, folds and plates" with scenarios, test_tabs {
   play(() => {
@@ -52,4 +54,44 @@ test "a lender keeps her point while a reworking of her plate stands" with scena
     tab.reload()
     expect tab.texts(css("tbody tr")) == ["ann 1 0 0 1"]
   })
+}
+
+type Maker = ann | bo | cy
+
+// Its sources are picked from the plates before it.
+data Drawn { maker: Maker, source: u8?, matches: [u8?; 2], is_withdrawn: Bool }
+
+fn club_with(plates: [Plate]) -> State {
+  var db = State {}
+  for maker in Maker.all { db.names.put(maker.name, maker.name) }
+  db.challenges.insert("frog", challenge_by("ann"))
+  for earlier, plate in plates { db.plates.insert(("frog", earlier + 1), plate) }
+  db
+}
+
+fn points_of(db: State, member: Maker) -> Int {
+  members(fake_user("ann"), db).filter(it => it.name == member.name).sum(it => it.tally.credited)
+}
+
+fn picked(pick: u8?, count: Int) -> Int? {
+  if count == 0 { return none }
+  count - Int(try pick) % count
+}
+
+test "a member has a point for each standing plate of another's that shows a credit to them" (
+  drawn: [Drawn; 10],
+) {
+  db = club_with(List.filled_by(drawn.size, i => Plate {
+    ..plate_by(drawn[i].maker.name),
+    started_from: picked(drawn[i].source, i),
+    matches: Set.of(drawn[i].matches.filter_map(pick => picked(pick, i))).map(number => number),
+    is_withdrawn: drawn[i].is_withdrawn,
+  }))
+
+  shown = standings.page(fake_user("ann"), db, "frog", :every_plate, 1).plates
+  for member in Maker.all {
+    expect points_of(db, member) == shown.count(plate => {
+      plate.maker != member.name and plate.credits.any(credit => credit.maker == member.name)
+    })
+  }
 }

@@ -4,7 +4,7 @@
 import ../share/figure { tadpole }
 import ../share/paper { points }
 
-fn challenge_by(author_id: Str) -> Challenge {
+pub fn challenge_by(author_id: Str) -> Challenge {
   Challenge { author_id, title: "Tadpole", notes: "", figure: tadpole(), posted_at: Moment.epoch() }
 }
 
