@@ -3,7 +3,6 @@
 ## Open questions
 - **Who is in the club?** Anyone who confirms an email address, since the server has to work with no settings. `anyone_may_join` in share/joining.stet makes it by invitation.
 - **Should credit cross challenges?** It doesn't. A member can post a variation with the same figure, and enter someone's arrangement there as their own. The variation could name its original, and be matched against that one's plates.
-- **Should the scoreboard count inherited credits?** It doesn't. If Bo reworks what he borrowed from Ann and withdraws his first try, his plate still goes back to hers, but her count of credits falls.
 - **May two members have one name?** They may, so a member can take another's name, or an invisible one, and their plates and credits then look like that person's. Names could be unique, at the cost of refusing a real namesake.
 - **Should staff be able to take down a plate?** The brief says that nobody alters someone else's, so they can't. They can disable its maker's account, but an abusive caption stays, and so does any challenge that has a plate. Staff could be allowed to hide them.
 - **Should there be a limit on what one member posts?** There's none. A script can bury the real challenges under its own. It can also slow everyone's saves, since each entry is compared with all of its challenge's plates: that takes 0.1 s after 1,000 of the largest and most alike.
@@ -25,6 +24,7 @@ Plates:
 - Once a plate is entered, its positions, score, number, date and credits never change, and it's never deleted.
 - A borrowed arrangement always credits its source, which is an earlier plate of the same challenge.
 - A new plate matches only plates that it's like, and no turn, flip, allowed swap or nudge hides a copy. Two arrangements are alike just when, with the sheet turned or flipped some way, their tips pair off one to one so that each is within 2% of the side from its partner, and any two are as far apart along the figure as their partners are.
+- The scoreboard counts exactly the credits to other members that standing plates show, inherited or not. A plate gives a member one point at most.
 - An entry takes under a second with 1,000 plates of 40 tips, even bunched ones.
 
 Test folds:
@@ -42,7 +42,7 @@ Test folds:
 - A finished size is the figure's longest path from tip to tip, times the score, times the sheet's side. It ignores the paper's thickness. The chosen sheet is remembered on the device.
 - An unfinished arrangement is kept on the device until it's entered. There's one for each challenge, and one for each plate that's borrowed. Every tab shows the same one, and a move in one tab ends what the others can undo. If the author changes the figure, each tip keeps its spot by its flap's name, and a flap with a new name takes the spot of one that has gone.
 - Sticks named "Left …" and "Right …" are twins. The editor keeps them alike, and the mirror moves them together.
-- The scoreboard counts plates that are standing, and the members whom those credit directly. It counts every test fold, even of a withdrawn plate.
+- The scoreboard counts plates that are standing. It counts every test fold, even of a withdrawn plate.
 - Challenges are listed newest first, 24 to a page.
 - The starting challenges belong to whoever loaded them. Loading them again adds only those that are missing.
 - A member can change their name, which changes it on all their plates.

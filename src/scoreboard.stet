@@ -3,12 +3,12 @@ import server/backend { User }
 import ./access
 import ./account
 import ./ranking
-import ./state { Plate, State }
+import ./state { Numbered, State }
 
 pub data Tally {
   leads: Int = 0,  // challenges in which they stand first
   plates: Int = 0,
-  credited: Int = 0,  // other members' plates that credit one of theirs
+  credited: Int = 0,  // other members' plates that show a credit to them
   folds: Int = 0,
 }
 
@@ -25,11 +25,12 @@ export query members(user: User, db: State) -> List<Member> {
 
 fn count_challenge(db: State, user: User, id: Str, edit tallies: Map<Text, Tally>) {
   entered = access.plates(db, user, id)
+  lenders = lenders_of(entered)
   for index, entry in ranking.rank(entered) {
     edit tally = tallies.get_or_insert(entry.plate.maker_id, Tally {})
     tally.plates += 1
     if index == 0 { tally.leads += 1 }
-    for lender in lenders(db, user, id, entry.plate) {
+    for lender in lenders[entry.number - 1] {
       tallies.get_or_insert(lender, Tally {}).credited += 1
     }
   }
@@ -39,8 +40,24 @@ fn count_challenge(db: State, user: User, id: Str, edit tallies: Map<Text, Tally
   }
 }
 
-// The ids of the other members whom a plate credits.
-fn lenders(db: State, user: User, id: Str, plate: Plate) -> Set<Text> {
-  makers = plate.sources().map(number => access.plate(db, user, id, number).maker_id)
-  Set.of(makers.filter(maker => maker != plate.maker_id))
+// For each plate, the ids of the other members whom `credits.of` names. Calling that for each would
+// go through a long run of reworkings again and again. Plates are numbered from 1, and only credit
+// earlier ones, so one pass is enough.
+fn lenders_of(entered: [Numbered]) -> List<Set<Text>> {
+  var all = List<Set<Text>>()
+  for entry in entered {
+    var lenders = Set<Text>()
+    for source in entry.plate.sources() {
+      maker_id = entered[source - 1].plate.maker_id
+      if maker_id == entry.plate.maker_id {
+        for inherited in all[source - 1] { lenders.add(inherited) }
+      } else {
+        lenders.add(maker_id)
+      }
+    }
+
+    all.push(lenders)
+  }
+
+  all
 }

@@ -95,3 +95,12 @@ test "a member has a point for each standing plate of another's that shows a cre
     })
   }
 }
+
+test "the points for a very long run of reworkings are counted in good time" {
+  count = 20_000
+  db = club_with(List.filled_by(count, i => {
+    if i == 0 { plate_by("ann") } else { Plate { ..plate_by("bo"), started_from: i } }
+  }))
+
+  expect points_of(db, :ann) == count - 1 and points_of(db, :bo) == 0
+}
