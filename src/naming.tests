@@ -1,0 +1,107 @@
+// Scenes of people choosing the names that they sign with.
+import calls { Edit }
+import test_tabs { open_tab }
+import server/scenarios { anonymous, checkpoint, TestClient }
+import ../share/joining { anyone_may_join }
+import ./account { joined, mailed_code, signed_in }
+import ./main { play }
+import ./people
+
+with scenarios
+
+const taken = "Another member has that name. Choose a different one."
+const unseen = "Enter a name that can be seen."
+
+fn rename(member: TestClient, name: Str) {
+  _ = member.send(Server.account.rename(Edit.of(member.send(Server.account.my_name()), name)))
+}
+
+fn everyone() -> List<Text> {
+  signed_in("admin").send(Server.people.list()).map(it => copy it.name).sorted()
+}
+
+test "a member can't take another's name, or an invisible one" {
+  play(() => {
+    (_, bo) = (joined("Ann"), joined("Bo"))
+    for name in ["Ann", " aNN ", "A\u{200B}nn"] {
+      expect rename(bo, name) fails e and e.message == taken
+    }
+
+    for name in ["\u{3164}", "\u{2800}"] { expect rename(bo, name) fails e and e.message == unseen }
+    for name in ["BO", "Ann B", "折紙"] {
+      rename(bo, name)
+      expect bo.send(Server.account.my_name()) == name
+    }
+  })
+}
+
+test "the account screen says why a name is refused" with test_tabs {
+  play(() => {
+    (_, tab) = (joined("Ann"), joined("Bo").open_tab("/account"))
+    tab.type("The name on your plates", "ann")
+    tab.click("Change name")
+    expect tab.is_visible(taken)
+  })
+}
+
+test "staff can't invite someone under a member's name, but can repeat an invitation"
+    with test_tabs {
+  play(() => {
+    (_, admin) = (joined("Ann"), signed_in("admin"))
+    tab = admin.open_tab("/people")
+    tab.type("Their name", "ann")
+    tab.type("Their email", "amy@example.com")
+    tab.click("Invite")
+    expect tab.is_visible(taken)
+    expect admin.send(Server.people.invite("\u{3164}", "amy@example.com", :member)) fails e
+      and e.message == unseen
+    expect everyone() == ["Admin", "Ann"]
+
+    for _ in 0..2 {
+      admin.send(Server.people.invite("Amy", "amy@example.com", :member))
+    }
+
+    expect everyone() == ["Admin", "Amy", "Ann"]
+  })
+}
+
+test "a newcomer hears that a name is taken when she brings her code, and picks another"
+    with test_tabs {
+  if not anyone_may_join { return }
+  play(() => {
+    (_, tab) = (joined("Ann"), open_tab("/"))
+    tab.click("Create an account")
+    tab.type("Email", "amy@example.com")
+    tab.type("Name", "Ann")
+    tab.type("Password", "a-password")
+    since = checkpoint()
+    tab.click("Join")
+    code = mailed_code("amy", since)
+    expect not tab.is_visible(taken)
+    guessing = Server.account.join("Ann", "amy@example.com", "a-password", "a-guess")
+    expect anonymous().send(guessing) fails e and e.message.contains("That code is wrong")
+
+    tab.type("Code", code)
+    for name in ["Ann", "ANN", "A nn", "ann", "Admin", "admin"] {
+      tab.type("Name", name)
+      tab.click("Join")
+      expect tab.is_visible(taken)
+    }
+
+    tab.type("Name", "Ann C")
+    tab.click("Join")
+    expect tab.is_visible("Sign out") and everyone() == ["Admin", "Ann", "Ann C"]
+  })
+}
+
+test "nobody joins under an invisible name" {
+  if not anyone_may_join { return }
+  play(() => {
+    since = checkpoint()
+    anonymous().send(Server.account.join("Amy", "amy@example.com", "a-password", none))
+    for code in [none, some(mailed_code("amy", since))] {
+      joining = Server.account.join("\u{2800}", "amy@example.com", "a-password", code)
+      expect anonymous().send(joining) fails e and e.message == unseen
+    }
+  })
+}
