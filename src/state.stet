@@ -7,6 +7,7 @@ import ../share/figure { Figure }
 import ../share/paper { Point, SheetSize }
 import ../share/scoring { Score }
 import ./likeness
+import ./spelling
 import ./roles { Role }
 
 // A form shows the message that follows each `where`.
@@ -62,13 +63,30 @@ pub type FoldKey = (Text, Int, Text)
 // Every member may see all of these rows, so none is private.
 pub type State {
   // By user id. Show these to others, and not email addresses.
-  pub names: store.Table<Text, UserName> = store.Table(),
+  pub names: store.Table<Text, UserName, store.InMemory, NameIndexes> = store.Table(),
   pub challenges: store.Table<Text, Challenge> = store.Table(),  // by id
   pub plates: store.Table<PlateKey, Plate> = store.Table(),
   pub folds: store.Table<FoldKey, Fold> = store.Table(),
 }
 
 pub State is store.Tables
+
+// It isn't unique, since earlier releases let members share a name, and those names stay.
+pub data NameIndexes { spelling: store.Index<Text> }
+
+pub NameIndexes is store.Indexes<Text, UserName> {
+  fn add_keys(edit self, _member_id: Text, name: UserName) { @spelling.add(spelling.of(name)) }
+}
+
+pub fn State.is_name_taken(self, name: Str, member_id: Str) -> Bool {
+  claim result == any other_id: Text {
+    other_id != member_id
+      and @names.row(other_id) is some(other)
+      and spelling.of(other) == spelling.of(name)
+  }
+
+  @names.all_with_key(it => it.spelling, spelling.of(name)).keys().any(id => id != member_id)
+}
 
 pub fn State.is_locked(self, challenge_id: Str) -> Bool { @plates.count_under(challenge_id) > 0 }
 
@@ -147,6 +165,15 @@ pub State is saved_state.Stored {
       "only staff can set someone else's name",
       only_own_name or tx.role >= Role.staff.rank(),
     )
+
+    kept_names = tx.keeps_rule(
+      "nobody takes a name that's invisible or another member's",
+      names.all_changes(before.names, (member_id, was, now) => {
+        name = now else return true
+        was == name or (spelling.of(name) != "" and not after.is_name_taken(name, member_id))
+      }),
+    )
+    proved require kept_names
 
     kept_authors = tx.keeps_rule(
       "nobody posts a challenge in another's name",

@@ -25,8 +25,13 @@ fn fold_by(folder_id: Str) -> Fold {
 fn borrowed() -> Plate { Plate { ..plate_by("cy"), started_from: 1, matches: [1] } }
 
 // Ann has posted three challenges. Bo has a plate in two, and Cy has folded one and borrowed one.
+// An earlier release let Cy have a namesake, and someone else an invisible name.
 fn club() -> State {
   var db = State {}
+  for (id, name) in [("cy", "Cy"), ("other cy", "Cy"), ("ghost", "\u{3164}")] {
+    db.names.insert(id, name)
+  }
+
   db.challenges.insert("open", challenge_by("ann"))
   db.challenges.insert("locked", challenge_by("ann"))
   db.plates.insert(("locked", 1), plate_by("bo"))
@@ -50,6 +55,17 @@ test "only staff can set someone else's name" {
   expect broken_rule("ann", current => current.names.put("ann", "Ann")) is none
   expect broken_rule("bo", current => current.names.put("ann", "Ann")) == rule
   expect broken_rule("bo", Role.staff.rank(), current => current.names.put("ann", "Ann")) is none
+}
+
+test "nobody takes a name that's invisible or another member's" {
+  rule = "nobody takes a name that's invisible or another member's"
+  expect broken_rule("bo", db => db.names.put("bo", each("Cy", " c\u{200B}Y", "\u{2800}"))) == rule
+  expect broken_rule("cy", db => db.names.put("cy", "CY")) == rule
+  expect broken_rule("cy", db => db.names.put("cy", each("Cy", "Cy B"))) is none
+  expect broken_rule("ann", Role.staff.rank(), db => {
+    db.names.put("bo", "Bo")
+    db.names.put("di", "bo")
+  }) == rule
 }
 
 test "nobody posts a challenge in another's name" {
