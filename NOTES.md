@@ -3,7 +3,7 @@
 ## Open questions
 - **Who is in the club?** Anyone who confirms an email address, since the server has to work with no settings. `anyone_may_join` in share/joining.stet makes it by invitation.
 - **Should credit cross challenges?** It doesn't. A member can post a variation with the same figure, and enter someone's arrangement there as their own. The variation could name its original, and be matched against that one's plates.
-- **May two members have one name?** They may, so a member can take another's name, or an invisible one, and their plates and credits then look like that person's. Names could be unique, at the cost of refusing a real namesake.
+- **Should a name be refused for having a mark that reverses its letters?** It isn't, since names are compared as if invisible characters weren't there. So U+202E followed by "nnA" counts as "nna", but a browser draws it as "Ann". Refusing the few marks that override the direction of text would stop that.
 - **Should staff be able to take down a plate?** The brief says that nobody alters someone else's, so they can't. They can disable its maker's account, but an abusive caption stays, and so does any challenge that has a plate. Staff could be allowed to hide them.
 - **Should there be a limit on what one member posts?** There's none. A script can bury the real challenges under its own. It can also slow everyone's saves, since each entry is compared with all of its challenge's plates: that takes 0.1 s after 1,000 of the largest and most alike.
 
@@ -12,6 +12,10 @@ Who may do what:
 - A visitor sees nothing of the club but the way in.
 - A member sees every challenge, plate and test fold. They may post a challenge, enter a plate, start from anyone's plate, and record a test fold of any plate.
 - Only staff see email addresses, invite and disable members, and load the starting challenges. Only admins give roles.
+
+Names:
+- Nobody can take a name that another member has, even if both ask at once, or one that's empty. Names are compared ignoring case, spaces and invisible characters. Those that are already saved stay.
+- Someone who is joining learns that a name is taken only once their address is confirmed, and can then choose another.
 
 Challenges:
 - Only the member who posted a challenge can change it. They or staff can delete it.
@@ -46,3 +50,4 @@ Test folds:
 - Challenges are listed newest first, 24 to a page.
 - The starting challenges belong to whoever loaded them. Loading them again adds only those that are missing.
 - A member can change their name, which changes it on all their plates.
+- Someone who is invited or disabled holds their name too. An admin that the settings add is called "Admin", or if that's taken, "Admin 2" and so on.

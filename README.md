@@ -17,6 +17,7 @@ Sign in as that admin, and press **Load the starting challenges**. The server al
 - Nobody enters or alters another's plate, or records or removes another's test fold.
 - Plates are numbered and dated as they arrive. After that only a plate's caption and its withdrawal change, and it's never deleted.
 - A plate only credits earlier ones of its challenge.
+- Nobody takes a name that's empty or another member's. How names are compared, which is src/spelling.stet's job, is only tested, and so is that a free name is accepted.
 
 **Scores** (share/figure.stet and share/scoring.stet):
 - The distance between two tips is the total length of the sticks between them. The span, by which a finished model is measured, is the longest such distance.

@@ -44,7 +44,11 @@ test "a path leaves out the sticks that both joints lie beyond" {
 // Each stick is the joint that it grows from, and its length.
 pub fn figure_of(sticks: [(Joint, Length)]) -> Figure {
   Figure {
-    sticks: List.filled_by(sticks.size, i => Stick { name: "{i}", base: sticks[i].0, length: sticks[i].1 }),
+    sticks: List.filled_by(sticks.size, i => Stick {
+      name: "{i}",
+      base: sticks[i].0,
+      length: sticks[i].1,
+    }),
   }
 }
 

@@ -1,21 +1,44 @@
 // Joining, signing in, and a user's own account.
 import calls { Edit }
+import error
 import server/backend { Password, Session, Tx, User }
 import ../share/joining { anyone_may_join }
 import ./account_mail
 import ./roles { Role }
+import ./spelling
 import ./state { database, State }
 
 pub type UserName = state.UserName
 
 pub fn name_of(db: State, user_id: Str) -> Text { db.names.get(user_id) else "" }
 
+// A name that's already saved can stay, even if it would now be refused. A refusal is shown at the
+// form's `field`.
+pub fn set_name(edit db: State, user_id: Str, name: UserName, field: Str = "name") {
+  if db.names.get(user_id) == name { return }
+  check_can_be_seen(name, field)
+  if db.is_name_taken(name, user_id) {
+    fail refusal("Another member has that name. Choose a different one.", field)
+  }
+
+  db.names.put(user_id, name)
+}
+
+fn check_can_be_seen(name: Str, field: Str) {
+  if spelling.of(name) == "" { fail refusal("Enter a name that can be seen.", field) }
+}
+
+// A sign-up's change can't fail with `calls.invalid`, but the page shows this in the same way.
+fn refusal(why: Literal, field: Str) -> error.Error {
+  error.with_field(error.with_sentence(error.bad_request(), why), field)
+}
+
 export query my_name(user: User, db: State) -> Text { name_of(db, user.id) }
 
 // The first admin begins as "Admin", which is no name to sign a plate with.
 export mutation rename(edit db: State, edit tx: Tx, change: Edit<UserName>) -> UserName {
   name = change.over(db.names.get(tx.user_id) else panic("joining saves a name"))
-  db.names.put(tx.user_id, name)
+  set_name(edit db, tx.user_id, name, field: "change")
   name
 }
 
@@ -36,9 +59,11 @@ export mutation join(
   safe to repeat
 
   if not anyone_may_join { fail calls.forbidden("You need an invitation to join.") }
+  check_can_be_seen(name, "name")
   account_mail.check_can_send()
   backend.sign_up_with_code(edit session, email, password, code, database, (draft, user) => {
-    draft.state.names.insert(user.id, name)
+    // This waits for the code, or a visitor could find out who is in the club.
+    set_name(edit draft.state, user.id, name)
   })
 }
 

@@ -1,7 +1,8 @@
 // Scenes of people choosing the names that they sign with.
 import calls { Edit }
+import tasks
 import test_tabs { open_tab }
-import server/scenarios { anonymous, checkpoint, TestClient }
+import server/scenarios { anonymous, checkpoint, start, TestClient }
 import ../share/joining { anyone_may_join }
 import ./account { joined, mailed_code, signed_in }
 import ./main { play }
@@ -103,5 +104,44 @@ test "nobody joins under an invisible name" {
       joining = Server.account.join("\u{2800}", "amy@example.com", "a-password", code)
       expect anonymous().send(joining) fails e and e.message == unseen
     }
+  })
+}
+
+test "of several who ask for one name at once, exactly one gets it" {
+  if not anyone_may_join { return }
+  play(() => {
+    (bo, cy, admin, since) = (joined("Bo"), joined("Cy"), signed_in("admin"), checkpoint())
+    anonymous().send(Server.account.join("Amy", "amy@example.com", "a-password", none))
+    code = mailed_code("amy", since)
+    simulate(only: [], () => {
+      replies = tasks.map_index(4, i => match i {
+        0 => bo.post_call(Server.account.rename(Edit.of("Bo", "Ann")))
+        1 => cy.post_call(Server.account.rename(Edit.of("Cy", "ANN")))
+        2 => admin.post_call(Server.people.invite("ann", "ann@example.com", :member))
+        else =>
+          anonymous().post_call(Server.account.join("aNN", "amy@example.com", "a-password", code))
+      })
+
+      expect replies.count(reply => reply.contains(taken)) == 3
+    })
+
+    expect everyone().count(name => name.lower_ascii() == "ann") == 1
+  })
+}
+
+test "a name is free again once its owner gives it up" {
+  play(() => {
+    (ann, bo) = (joined("Ann"), joined("Bo"))
+    rename(ann, "Annie")
+    rename(bo, "Ann")
+    expect everyone() == ["Admin", "Ann", "Annie"]
+  })
+}
+
+test "each admin that the settings add has a name of their own" {
+  play(() => {
+    rename(joined("Bo"), "admin2")
+    start(["ADMIN_EMAIL=new@example.com"])
+    expect signed_in("new").send(Server.account.my_name()) == "Admin 3"
   })
 }

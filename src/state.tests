@@ -1,8 +1,14 @@
 // These tests break each rule in `State.rules` on purpose. The mutations never do, so nothing else
 // would notice if a rule were weakened or removed. Each test names its rule, or it could pass
 // because another had refused the change.
+import calls { Edit, Seen }
+import server/backend { fake_user }
 import ../share/figure { tadpole }
 import ../share/paper { points }
+import ../share/starters { Starter }
+import ./account
+import ./plates { good_lizard }
+import ./standings
 
 pub fn challenge_by(author_id: Str) -> Challenge {
   Challenge { author_id, title: "Tadpole", notes: "", figure: tadpole(), posted_at: Moment.epoch() }
@@ -168,4 +174,36 @@ test "a test fold is of a plate that exists, and only its folder records or remo
     == rule
   expect broken_rule("cy", db => db.folds.remove(("locked", 1, "cy"))) is none
   expect broken_rule("bo", db => db.folds.remove(("locked", 1, "cy"))) == rule
+}
+
+test "names and credits that an earlier release saved stay, and namesakes go on entering plates" {
+  lizard = Starter.lizard.figure()
+  var before = State {}
+  before.challenges.insert("lizard", Challenge { ..challenge_by("ann"), figure: lizard })
+  for (id, name) in [("ann", "Ann"), ("other ann", "Ann"), ("cy", "Cy")] {
+    before.names.insert(id, name)
+  }
+
+  // Cy swapped the head with a hind leg, which used to be a match.
+  var swapped = points(good_lizard)
+  swapped.swap(0, 3)
+  for earlier, (id, positions) in [("ann", points(good_lizard)), ("cy", swapped)] {
+    score = scoring.limiting_pair(lizard, positions).score
+    matches: List<Int> = if earlier == 0 { [] } else { [1] }
+    before.plates.insert(("lizard", earlier + 1), Plate {
+      ..plate_by(id),
+      positions,
+      score,
+      matches,
+    })
+  }
+
+  user = fake_user(each("ann", "other ann"))
+  var db = copy before, tx = saved_state.fake_tx(user.id, Moment.epoch())
+  expect account.rename(edit db, edit tx, Edit.of("Ann", "Ann")) == "Ann"
+  entry = plates.Entry { positions: points(good_lizard) }
+  expect plates.enter(user, edit db, edit tx, "lizard", Seen.of(lizard), entry) == 3
+  saved_state.run_rules(before, db, edit tx)
+  expect tx.broken_rule is none
+  expect standings.plate(user, db, "lizard", 2).credits.map(it => it.number) == [1]
 }

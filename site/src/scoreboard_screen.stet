@@ -4,7 +4,7 @@ import extra/data_table
 import ../../src/scoreboard { Member, Tally }
 import ./layout { ClubLayout }
 
-// Two members can have one name, so a row goes by its position.
+// Two members can have one name from an earlier release, so a row goes by its position.
 data Row { position: Int, name: Text, leads: Int, plates: Int, credited: Int, folds: Int }
 Row is fields.Fields
 
