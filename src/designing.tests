@@ -1,8 +1,9 @@
 // Scenes of a member in the figure editor.
+import calls { Seen }
 import test_tabs { BrowserTab, css }
-import server/scenarios { becomes_true, wait }
+import server/scenarios { becomes_true, TestClient, wait }
 import ../share/figure { Stick, tadpole }
-import ./account { joined }
+import ./account { joined, signed_in }
 import ./challenges { post_tadpole }
 import ./main { play }
 import ./plates { entering, kite }
@@ -138,5 +139,29 @@ test "any member can post a variation, which leaves the original as it was" {
     tab.click("Post it to the club")
     tab.click("Challenges")
     expect tab.texts(css("li .muted")) == ["5 flaps · posted by bo", "4 flaps · posted by ann"]
+  })
+}
+
+fn delete_challenge(admin: TestClient, id: Str) {
+  admin.send(Server.challenges.delete(id, Seen.of(admin.send(Server.challenges.one(id)).design)))
+  wait(2s)
+}
+
+test "a variation can still be posted once its original has been deleted" {
+  play(() => {
+    admin = signed_in("admin")
+    admin.send(Server.challenges.load_starters())
+    tab = joined("bo").open_tab("/challenges/lizard/variation")
+    tab.click("Add a flap")
+    tab.type("Title", "Newt")
+    tab.type("Notes for the club", "It has a crest.")
+    delete_challenge(admin, "lizard")
+
+    expect tab.count(css(".tip")) == 7
+    expect (tab.value("Title"), tab.value("Notes for the club")) == ("Newt", "It has a crest.")
+    tab.click("Post it to the club")
+    tab.click("Challenges")
+    expect tab.texts(css("li h2"))[0] == "Newt"
+    expect tab.texts(css("li .muted"))[0] == "7 flaps · posted by bo"
   })
 }
