@@ -4,7 +4,7 @@ import test_tabs { BrowserTab, css }
 import server/scenarios { becomes_true, TestClient, wait }
 import ../share/figure { Stick, tadpole }
 import ./account { joined, signed_in }
-import ./challenges { post_tadpole }
+import ./challenges { longer_tail, post_tadpole }
 import ./main { play }
 import ./plates { entering, kite }
 
@@ -163,5 +163,68 @@ test "a variation can still be posted once its original has been deleted" {
     tab.click("Challenges")
     expect tab.texts(css("li h2"))[0] == "Newt"
     expect tab.texts(css("li .muted"))[0] == "7 flaps · posted by bo"
+  })
+}
+
+type Mishap = deleted | revised | locked
+
+fn befall(id: Str, author: TestClient, mishap: Mishap) {
+  match mishap {
+    :deleted => delete_challenge(signed_in("admin"), id)
+    :revised => _ = author.send(Server.challenges.change(id, longer_tail()))
+    :locked => _ = author.send(entering(id, kite))
+  }
+
+  wait(2s)
+}
+
+fn draw_newt(tab: BrowserTab) {
+  tab.click("Add a pair")
+  tab.type("Title", "Newt")
+  tab.type("Notes for the club", "It has a crest.")
+}
+
+fn expect_newt_is_posted(tab: BrowserTab, member: TestClient) {
+  id = copy member.send(Server.challenges.list(1)).challenges[0].id
+  design = member.send(Server.challenges.one(id)).design
+  expect tab.address() == "/challenges/{id}"
+  expect (design.title, design.notes) == ("Newt", "It has a crest.")
+  expect design.figure.sticks[..5] == tadpole().sticks and design.figure.sticks.size == 7
+}
+
+test "whatever becomes of the original, a variation is posted as it was drawn" {
+  play(() => {
+    (ann, bo) = (joined("ann"), joined("bo"))
+    id = post_tadpole(ann)
+    tab = bo.open_tab("/challenges/{id}/variation")
+    draw_newt(tab)
+    befall(id, ann, each(:deleted, :revised, :locked))
+    if each(false, true) {
+      tab.reload()
+      if tab.is_visible("Continue here") { tab.click("Continue here") }
+    }
+
+    expect tab.count(css(".tip")) == 6
+    tab.click("Post it to the club")
+    expect_newt_is_posted(tab, bo)
+  })
+}
+
+test "whatever others do to a challenge, its author's changes can be posted as they were drawn" {
+  play(() => {
+    ann = joined("ann")
+    id = post_tadpole(ann)
+    tab = ann.open_tab("/challenges/{id}/edit")
+    draw_newt(tab)
+    befall(id, ann, each(:deleted, :locked))
+    tab.click("Post them as a new challenge")
+    expect_newt_is_posted(tab, ann)
+  })
+}
+
+test "no editor opens on a challenge that has already gone" {
+  play(() => {
+    tab = joined("bo").open_tab("/challenges/missing/{each("variation", "edit")}")
+    expect tab.texts(css("h1")) == ["There's no such challenge. It may have been deleted."]
   })
 }
