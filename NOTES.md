@@ -45,6 +45,7 @@ Test folds:
 - Two members can reach one arrangement by themselves, so the page says "matches", and never "copied".
 - A finished size is the figure's longest path from tip to tip, times the score, times the sheet's side. It ignores the paper's thickness. The chosen sheet is remembered on the device.
 - An unfinished arrangement is kept on the device until it's entered. There's one for each challenge, and one for each plate that's borrowed. Every tab shows the same one, and a move in one tab ends what the others can undo. If the author changes the figure, each tip keeps its spot by its flap's name, and a flap with a new name takes the spot of one that has gone.
+- If a challenge is deleted while someone draws a variation of it, or edits it, their editor stays open with their figure, title and notes, and they can post those as a new challenge. After a reload, "Continue here" brings back a variation, but of an edit only the text is kept.
 - Sticks named "Left …" and "Right …" are twins. The editor keeps them alike, and the mirror moves them together.
 - The scoreboard counts plates that are standing. It counts every test fold, even of a withdrawn plate.
 - Challenges are listed newest first, 24 to a page.

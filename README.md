@@ -46,7 +46,7 @@ The proofs take the store's word for its rows, and sign-in's for who is calling.
 That only staff can set someone else's name, and the limits on figures, positions and texts.
 
 ## What's only tested
-Everything on the page, the scoreboard, who can read what, and that a valid challenge, caption or test fold is accepted and saved as it was sent. src/routes.tests compares the standings, credits and scoreboard with a plain list over random steps, and src/scoreboard.tests compares each member's points with the credits that plates show. Other tests have races, lost replies, crashes, screens that are out of date, and unfinished work that's open in two tabs or whose figure is revised.
+Everything on the page, the scoreboard, who can read what, and that a valid challenge, caption or test fold is accepted and saved as it was sent. src/routes.tests compares the standings, credits and scoreboard with a plain list over random steps, and src/scoreboard.tests compares each member's points with the credits that plates show. Other tests have races, lost replies, crashes, screens that are out of date, unfinished work that's open in two tabs or whose figure is revised, and editors whose challenge is deleted.
 
 slow/bunched.py checks that an entry takes under a second with 1,000 bunched plates of 40 tips. The slowest took 0.5 s. It runs for some minutes, so it isn't part of `stet test`.
 

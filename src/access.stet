@@ -14,6 +14,8 @@ pub fn challenge_ids(db: State, _member: User) -> List<Text> {
   db.challenges.all().map(row => (-row.value().posted_at.ms(), row.key())).sorted().map(it => it.1)
 }
 
+pub fn has_challenge(db: State, _member: User, id: Str) -> Bool { db.challenges.has(id) }
+
 pub fn challenge(db: State, _member: User, id: Str) -> Challenge {
   db.challenges.get(id)
     else fail calls.not_found("There's no such challenge. It may have been deleted.")

@@ -22,6 +22,7 @@ test "each route keeps users apart" with scenarios {
     :shared("/_calls/reset/*"),
     :shared("/_calls/challenges/list"),
     :shared("/_calls/challenges/one"),
+    :shared("/_calls/challenges/find"),
     :shared("/_calls/standings/*"),
     :shared("/_calls/plates/enter"),
     :shared("/_calls/folds/list"),
@@ -97,6 +98,7 @@ test "a visitor can't read anything that the club shares" with scenarios {
     for (caller, status) in [(ann, 200), (anonymous(), 401)] {
       expect caller.post_call(Server.challenges.list(1)).status() == status
       expect caller.post_call(Server.challenges.one(id)).status() == status
+      expect caller.post_call(Server.challenges.find(id)).status() == status
       expect caller.post_call(Server.standings.page(id, :every_plate, 1)).status() == status
       expect caller.post_call(Server.standings.plate(id, 1)).status() == status
       expect caller.post_call(Server.folds.list(id, 1)).status() == status

@@ -73,6 +73,11 @@ export query one(user: User, db: State, id: Text) -> ShownChallenge {
   }
 }
 
+// An editor asks this, since it has to stay open if the challenge is deleted.
+export query find(user: User, db: State, id: Text) -> ShownChallenge? {
+  if access.has_challenge(db, user, id) { one(user, db, id) } else { none }
+}
+
 // Returns the new challenge's id.
 export mutation post(edit db: State, edit tx: Tx, design: Design) -> Text {
   Design { title, notes, figure } = design

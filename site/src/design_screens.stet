@@ -14,10 +14,19 @@ view NewChallengeScreen() at "/challenges/new" in ClubLayout {
 }
 
 view VariationScreen(id: Text) at "/challenges/{id}/variation" in ClubLayout {
-  live original = await Server.challenges.one(id)
+  live found = await Server.challenges.find(id)
+  live original = calls.keep_previous(@found)
+  var has_draft = drafts.exists(new_draft_name)
 
-  <PostingDesk start={@original.design.figure}/>
+  // After a reload, a draft brings back its own figure.
+  if @original.value is not none or @has_draft {
+    <PostingDesk start={@original.value?.design.figure else shaping.simplest()}/>
+  } else {
+    <NoSuchChallenge/>
+  }
 }
+
+const new_draft_name = "new challenge"
 
 view PostingDesk(start: Figure) {
   var draft = Draft<Design>.blank().preset((edit new) => new.figure.set(start))
@@ -36,25 +45,34 @@ view PostingDesk(start: Figure) {
       }
     >
       <DesignFields design={edit @draft}/>
-      <drafts.Autosave name="new challenge"/>
+      <drafts.Autosave name={new_draft_name}/>
       <footer><button class="primary">"Post it to the club"</button></footer>
     </form>
   </DesignDesk>
 }
 
 view EditChallengeScreen(id: Text) at "/challenges/{id}/edit" in ClubLayout {
-  live challenge = await Server.challenges.one(id)
+  live found = await Server.challenges.find(id)
+  live kept = calls.keep_previous(@found)
 
-  if @challenge.may_edit {
-    <EditingDesk challenge={@challenge} key={id}/>
-  } else {
-    <main class="flow narrow">
+  match @kept.value {
+    none => <NoSuchChallenge/>
+    some(challenge) if challenge.may_edit => <EditingDesk challenge={challenge} is_deleted={@found is none} key={id}/>
+    some(_) => <main class="flow narrow">
       <h1>"Only the member who posted a challenge can change it."</h1>
     </main>
   }
 }
 
-view EditingDesk(challenge: ShownChallenge) {
+view NoSuchChallenge() {
+  <meta name="http-status" content="404"/>
+  <main class="flow narrow">
+    <h1>"There's no such challenge. It may have been deleted."</h1>
+    <a href="/">"Go to the challenges"</a>
+  </main>
+}
+
+view EditingDesk(challenge: ShownChallenge, is_deleted: Bool) {
   var draft = Draft.of(challenge.design)
   live drawn = @draft.figure.value() else challenge.design.figure
 
@@ -74,8 +92,14 @@ view EditingDesk(challenge: ShownChallenge) {
     >
       <DesignFields design={edit @draft}/>
       <drafts.Autosave name="challenge"/>
-      if challenge.is_locked and @drawn != challenge.design.figure {
-        <p class="alert warning">"A plate came in before your changes to the figure were saved."</p>
+      if is_deleted or (challenge.is_locked and @drawn != challenge.design.figure) {
+        <p class="alert warning">
+          if is_deleted {
+            "This challenge was deleted before your changes were saved."
+          } else {
+            "A plate came in before your changes to the figure were saved."
+          }
+        </p>
         <footer>
           <button
             type="button"
@@ -89,9 +113,11 @@ view EditingDesk(challenge: ShownChallenge) {
           >
             "Post them as a new challenge"
           </button>
-          <button type="button" on.click={@draft.figure.set(challenge.design.figure)}>
-            "Discard them"
-          </button>
+          if not is_deleted {
+            <button type="button" on.click={@draft.figure.set(challenge.design.figure)}>
+              "Discard them"
+            </button>
+          }
         </footer>
       } else {
         <footer><button class="primary">"Save"</button></footer>
