@@ -1,11 +1,7 @@
 # Notes
 
 ## Open questions
-- **Who is in the club?** Anyone who confirms an email address, since the server has to work with no settings. `anyone_may_join` in share/joining.stet makes it by invitation.
-- **Should credit cross challenges?** It doesn't. A member can post a variation with the same figure, and enter someone's arrangement there as their own. The variation could name its original, and be matched against that one's plates.
 - **Should a name be refused for having a mark that reverses its letters?** It isn't, since names are compared as if invisible characters weren't there. So U+202E followed by "nnA" counts as "nna", but a browser draws it as "Ann". Refusing the few marks that override the direction of text would stop that.
-- **Should staff be able to take down a plate?** The brief says that nobody alters someone else's, so they can't. They can disable its maker's account, but an abusive caption stays, and so does any challenge that has a plate. Staff could be allowed to hide them.
-- **Should there be a limit on what one member posts?** There's none. A script can bury the real challenges under its own. It can also slow everyone's saves, since each entry is compared with all of its challenge's plates: that takes 0.1 s after 1,000 of the largest and most alike.
 
 ## Rules that must always hold
 Who may do what:

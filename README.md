@@ -9,6 +9,15 @@ Sign in as that admin, and press **Load the starting challenges**. The server al
 
 [NOTES.md](NOTES.md) has the club's rules. To read the code, begin with share/scoring.stet, which both sides run, and src/state.stet, which has the saved data and its rules. The page is in site/.
 
+## Limits
+- Anyone who confirms an email address may join. `anyone_may_join` in share/joining.stet makes it by invitation.
+- A match allows each tip to move by 2% of the side. So a copy by eye with one tip moved further goes uncredited, even if its score is the same.
+- An entry is compared only with the plates of its own challenge, and not with those of another that has the same figure.
+- Names are compared ignoring case, spaces and invisible characters. Look-alike letters from other alphabets aren't caught, such as a Cyrillic А for the A of Ann. Nor is a name that's typed backward after a mark that reverses it. Members who already shared a name still do.
+- Staff can't take down a plate, a caption or a locked challenge. They can only disable its maker's account.
+- There's no limit on how much a member posts. A script can bury the real challenges under its own, or slow everyone's saves, since each entry is compared with all of its challenge's plates.
+- When one flap is removed and another renamed, unfinished work may give the renamed one the wrong spot.
+
 ## What's proved
 **What's saved.** These hold for every change that the server can make, and are also checked as it's saved:
 - A plate's score is worked out from its positions.
@@ -32,7 +41,7 @@ Sign in as that admin, and press **Load the starting challenges**. The server al
 - So a copy credits the plate that it took, or a look-alike that scores higher, or that ties and came earlier. An exact repeat credits the first plate with those spots and that score.
 - A new plate is never said to match one that it's unlike. Plates that an earlier release saved keep the credits that it gave them.
 - A plate is sent to the page with a credit for every source that's saved, under its maker's name. Reworking one's own plate, however often, keeps its credits to other members. That it inherits no credit from its maker's unrelated plates is only tested.
-- That the page names the plate that a member started from is only tested. A copy that's made by eye, with a tip moved further than that, can go uncredited.
+- That the page names the plate that a member started from is only tested.
 
 **Standings** (src/ranking.stet, src/listing.stet and src/standings.stet):
 - A plate is sent with its own maker, positions, score and place. Its place is one more than the number of standing plates that score higher, or that tie and came earlier. A withdrawn plate has none, and the leader is the one in first place.

@@ -12,8 +12,8 @@ pub type UserName = state.UserName
 
 pub fn name_of(db: State, user_id: Str) -> Text { db.names.get(user_id) else "" }
 
-// A name that's already saved can stay, even if it would now be refused. A refusal is shown at the
-// form's `field`.
+// A name that's already saved can stay, even if it would now be refused. `field` is the export's
+// parameter that the name came in.
 pub fn set_name(edit db: State, user_id: Str, name: UserName, field: Str = "name") {
   if db.names.get(user_id) == name { return }
   check_can_be_seen(name, field)
