@@ -57,7 +57,11 @@ view EditChallengeScreen(id: Text) at "/challenges/{id}/edit" in ClubLayout {
 
   match @kept.value {
     none => <NoSuchChallenge/>
-    some(challenge) if challenge.may_edit => <EditingDesk challenge={challenge} is_deleted={@found is none} key={id}/>
+    some(challenge) if challenge.may_edit => <EditingDesk
+      challenge={challenge}
+      is_deleted={@found is none}
+      key={id}
+    />
     some(_) => <main class="flow narrow">
       <h1>"Only the member who posted a challenge can change it."</h1>
     </main>
