@@ -38,7 +38,7 @@ Sign in as that admin, and press **Load the starting challenges**. The server al
 - `enter` refuses an entry just when its challenge or its source is missing, the figure has changed, or it doesn't give each tip a spot of its own. Otherwise it saves the positions, the caption and the source that were sent.
 - Two arrangements are found to be alike just when, with the sheet turned or flipped some way, their tips pair off one to one, each within 2% of the side from its partner, and any two as far apart along the figure as their partners. So no such turn, flip, swap or nudge hides a copy.
 - An entry is saved with the first plate that it's like, the closest and the best, even withdrawn ones.
-- So a copy credits the plate that it took, or a look-alike that scores higher, or that ties and came earlier. An exact repeat credits the first plate with those spots and that score.
+- So a copy credits the plate that it took, or a look-alike that scores higher, or that ties and came earlier. An exact repeat credits the first plate with that arrangement and that score.
 - A new plate is never said to match one that it's unlike. Plates that an earlier release saved keep the credits that it gave them.
 - A plate is sent to the page with a credit for every source that's saved, under its maker's name. Reworking one's own plate, however often, keeps its credits to other members. That it inherits no credit from its maker's unrelated plates is only tested.
 - That the page names the plate that a member started from is only tested.
