@@ -1,7 +1,7 @@
 # Notes
 
 ## Open questions
-- **Should a name be refused for having a mark that reverses its letters?** It isn't, since names are compared as if invisible characters weren't there. So U+202E followed by "nnA" counts as "nna", but a browser draws it as "Ann". Refusing the few marks that override the direction of text would stop that.
+None.
 
 ## Rules that must always hold
 Who may do what:
@@ -11,6 +11,7 @@ Who may do what:
 
 Names:
 - Nobody can take a name that another member has, even if both ask at once, or one that's empty. Names are compared ignoring case, spaces and invisible characters. Those that are already saved stay.
+- Nobody can take a name with a mark that sets the direction of text, from U+202A to U+202E or U+2066 to U+2069, and they're told why. Those that are already saved stay.
 - Someone who is joining learns that a name is taken only once their address is confirmed, and can then choose another.
 
 Challenges:
@@ -27,6 +28,10 @@ Plates:
 - The scoreboard counts exactly the credits to other members that standing plates show, inherited or not. A plate gives a member one point at most.
 - An entry takes under a second with 1,000 plates of 40 tips, even bunched ones.
 
+Arranging:
+- Tighten never lowers the score, as the server would work it out. Either it's strictly higher, with every tip on the square and every free tip obeying the guides, or nothing moves.
+- No drag, key, typed position, twin or tightening ever moves a held tip. A tip is held if it's pinned, or if a mirror is on and its twin is pinned.
+
 Test folds:
 - A test fold is of a plate that exists, and only the member who folded it can record or remove it.
 
@@ -41,6 +46,11 @@ Test folds:
 - Two members can reach one arrangement by themselves, so the page says "matches", and never "copied".
 - A finished size is the figure's longest path from tip to tip, times the score, times the sheet's side. It ignores the paper's thickness. The chosen sheet is remembered on the device.
 - An unfinished arrangement is kept on the device until it's entered. There's one for each challenge, and one for each plate that's borrowed. Every tab shows the same one, and a move in one tab ends what the others can undo. If the author changes the figure, each tip keeps its spot by its flap's name, and a flap with a new name takes the spot of one that has gone.
+- Pinning and unpinning are steps to undo, and pins are part of the unfinished work. Start over clears them, even if no tip has moved. If the author changes the figure, a pin stays with its flap's name, and goes if that name has gone. A plate has no pins.
+- Tighten moves all free tips together, and shows the score before and after. It parts two tips that share a spot, unless both are held. It's one step to undo, or none if nothing moved, and it enters nothing.
+- Tighten obeys the guides that are on. With a grid, every free tip ends on a crossing. With a mirror, free twins end as exact mirror images, and a free tip with no twin ends on the line. If it finds nothing higher it says so, and mentions any guides.
+- The same tips, pins and guides always tighten to the same result, and with no grid a second press gains under 0.1%. It takes under a second on the starting challenges, and under five with 40 tips. Anything that the member changes meanwhile, in any tab, wins over its result.
+- A pair is tight if its quotient is above the score by at most 0.5% of the score, compared exactly. So a limiting pair isn't one. Tight pairs get thin lines on the arranging screen and on a plate's own page, which also lists them, tightest first, with ties in the order of the tips.
 - If a challenge is deleted while someone draws a variation of it, or edits it, their editor stays open with their figure, title and notes, and they can post those as a new challenge. After a reload, "Continue here" brings back a variation, but of an edit only the text is kept.
 - Sticks named "Left …" and "Right …" are twins. The editor keeps them alike, and the mirror moves them together.
 - The scoreboard counts plates that are standing. It counts every test fold, even of a withdrawn plate.
