@@ -13,7 +13,7 @@ Sign in as that admin, and press **Load the starting challenges**. The server al
 - Anyone who confirms an email address may join. `anyone_may_join` in share/joining.stet makes it by invitation.
 - A match allows each tip to move by 2% of the side. So a copy by eye with one tip moved further goes uncredited, even if its score is the same.
 - An entry is compared only with the plates of its own challenge, and not with those of another that has the same figure.
-- Names are compared ignoring case, spaces and invisible characters. Look-alike letters from other alphabets aren't caught, such as a Cyrillic А for the A of Ann. Nor is a name that's typed backward after a mark that reverses it. Members who already shared a name still do.
+- Names are compared ignoring case, spaces and invisible characters. Look-alike letters from other alphabets aren't caught, such as a Cyrillic А for the A of Ann. A name with a mark that sets the direction of text is refused. Members who already shared a name, or had such a mark, still do.
 - Staff can't take down a plate, a caption or a locked challenge. They can only disable its maker's account.
 - There's no limit on how much a member posts. A script can bury the real challenges under its own, or slow everyone's saves, since each entry is compared with all of its challenge's plates.
 - When one flap is removed and another renamed, unfinished work may give the renamed one the wrong spot.
@@ -26,7 +26,7 @@ Sign in as that admin, and press **Load the starting challenges**. The server al
 - Nobody enters or alters another's plate, or records or removes another's test fold.
 - Plates are numbered and dated as they arrive. After that only a plate's caption and its withdrawal change, and it's never deleted.
 - A plate only credits earlier ones of its challenge.
-- Nobody takes a name that's empty or another member's. How names are compared, which is src/spelling.stet's job, is only tested, and so is that a free name is accepted.
+- Nobody takes a name that's empty, is another member's, or has a direction mark. How names are compared and marks are found, which is src/spelling.stet's job, is only tested, and so is that a free name is accepted.
 
 **Scores** (share/figure.stet and share/scoring.stet):
 - The distance between two tips is the total length of the sticks between them. The span, by which a finished model is measured, is the longest such distance.

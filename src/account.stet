@@ -16,7 +16,7 @@ pub fn name_of(db: State, user_id: Str) -> Text { db.names.get(user_id) else "" 
 // parameter that the name came in.
 pub fn set_name(edit db: State, user_id: Str, name: UserName, field: Str = "name") {
   if db.names.get(user_id) == name { return }
-  check_can_be_seen(name, field)
+  check_legible(name, field)
   if db.is_name_taken(name, user_id) {
     fail refusal("Another member has that name. Choose a different one.", field)
   }
@@ -24,7 +24,14 @@ pub fn set_name(edit db: State, user_id: Str, name: UserName, field: Str = "name
   db.names.put(user_id, name)
 }
 
-fn check_can_be_seen(name: Str, field: Str) {
+fn check_legible(name: Str, field: Str) {
+  if spelling.has_direction_mark(name) {
+    fail refusal(
+      "That name has a hidden mark that changes the direction of text. Type it without the mark.",
+      field,
+    )
+  }
+
   if spelling.of(name) == "" { fail refusal("Enter a name that can be seen.", field) }
 }
 
@@ -59,7 +66,7 @@ export mutation join(
   safe to repeat
 
   if not anyone_may_join { fail calls.forbidden("You need an invitation to join.") }
-  check_can_be_seen(name, "name")
+  check_legible(name, "name")
   account_mail.check_can_send()
   backend.sign_up_with_code(edit session, email, password, code, database, (draft, user) => {
     // This waits for the code, or a visitor could find out who is in the club.

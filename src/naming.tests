@@ -13,6 +13,9 @@ with scenarios
 const taken = "Another member has that name. Choose a different one."
 const unseen = "Enter a name that can be seen."
 
+const marked =
+  "That name has a hidden mark that changes the direction of text. Type it without the mark."
+
 fn rename(member: TestClient, name: Str) {
   _ = member.send(Server.account.rename(Edit.of(member.send(Server.account.my_name()), name)))
 }
@@ -104,6 +107,44 @@ test "nobody joins under an invisible name" {
       joining = Server.account.join("\u{2800}", "amy@example.com", "a-password", code)
       expect anonymous().send(joining) fails e and e.message == unseen
     }
+  })
+}
+
+test "a member can't take a name with a direction mark, but can one that's read from the right"
+    with test_tabs {
+  play(() => {
+    bo = joined("Bo")
+    if each(false, true) { _ = joined("Ann") }
+    for name in ["\u{202E}nnA", "Bo\u{2067}"] {
+      expect rename(bo, name) fails e and e.message == marked
+    }
+
+    tab = bo.open_tab("/account")
+    tab.type("The name on your plates", "\u{202E}nnA")
+    tab.click("Change name")
+    expect tab.is_visible(marked)
+
+    for name in ["דנה", "折紙"] {
+      rename(bo, name)
+      expect bo.send(Server.account.my_name()) == name
+    }
+  })
+}
+
+test "nobody is invited, or joins, under a name with a direction mark" {
+  play(() => {
+    inviting = Server.people.invite("\u{202E}nnA", "amy@example.com", :member)
+    expect signed_in("admin").send(inviting) fails e and e.message == marked
+    if not anyone_may_join { return }
+
+    since = checkpoint()
+    anonymous().send(Server.account.join("Amy", "amy@example.com", "a-password", none))
+    for code in [none, some(mailed_code("amy", since))] {
+      joining = Server.account.join("Amy\u{2066}", "amy@example.com", "a-password", code)
+      expect anonymous().send(joining) fails e and e.message == marked
+    }
+
+    expect everyone() == ["Admin"]
   })
 }
 

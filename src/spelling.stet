@@ -1,4 +1,4 @@
-// How members' names are compared.
+// How members' names are compared, and which marks they can't have.
 import unicode
 
 // A name without its case, spaces and invisible characters. It's empty if the name can't be seen.
@@ -9,6 +9,11 @@ pub fn of(name: Str) -> Text {
   }
 
   unicode.name_key(seen)
+}
+
+// These marks can have a name drawn backward, so that "nnA" reads as "Ann".
+pub fn has_direction_mark(name: Str) -> Bool {
+  name.chars.any(character => character is '\u{202A}'..='\u{202E}' | '\u{2066}'..='\u{2069}')
 }
 
 // Unicode counts these as symbols, letters or marks, but they're drawn as nothing: the blank

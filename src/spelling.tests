@@ -19,3 +19,11 @@ test "no space or invisible character makes a name new, wherever it goes" (
     expect of("{before}{character}{after}") == of("{before}{after}")
   }
 }
+
+test "the nine direction marks are found wherever they are, and their neighbors aren't" {
+  for mark in "\u{202A}\u{202B}\u{202C}\u{202D}\u{202E}\u{2066}\u{2067}\u{2068}\u{2069}".chars {
+    expect ["{mark}Ann", "A{mark}nn", "Ann{mark}"].all(name => has_direction_mark(name))
+  }
+
+  expect not has_direction_mark("דנה\u{200E}\u{200F}\u{2029}\u{202F}\u{2065}\u{206A}")
+}

@@ -175,6 +175,15 @@ pub State is saved_state.Stored {
     )
     proved require kept_names
 
+    kept_direction = tx.keeps_rule(
+      "nobody takes a name with a mark that sets the direction of text",
+      names.all_changes(before.names, (_, was, now) => {
+        name = now else return true
+        was == name or not spelling.has_direction_mark(name)
+      }),
+    )
+    proved require kept_direction
+
     kept_authors = tx.keeps_rule(
       "nobody posts a challenge in another's name",
       challenges.all_new_values(before.challenges, it => it.author_id, id => id == tx.user_id),

@@ -31,10 +31,15 @@ fn fold_by(folder_id: Str) -> Fold {
 fn borrowed() -> Plate { Plate { ..plate_by("cy"), started_from: 1, matches: [1] } }
 
 // Ann has posted three challenges. Bo has a plate in two, and Cy has folded one and borrowed one.
-// An earlier release let Cy have a namesake, and someone else an invisible name.
+// An earlier release let Cy have a namesake, and others an invisible name and a backward one.
 fn club() -> State {
   var db = State {}
-  for (id, name) in [("cy", "Cy"), ("other cy", "Cy"), ("ghost", "\u{3164}")] {
+  for (id, name) in [
+    ("cy", "Cy"),
+    ("other cy", "Cy"),
+    ("ghost", "\u{3164}"),
+    ("di", "\u{202E}iD"),
+  ] {
     db.names.insert(id, name)
   }
 
@@ -72,6 +77,17 @@ test "nobody takes a name that's invisible or another member's" {
     db.names.put("bo", "Bo")
     db.names.put("di", "bo")
   }) == rule
+}
+
+test "nobody takes a name with a mark that sets the direction of text" {
+  rule = "nobody takes a name with a mark that sets the direction of text"
+  expect broken_rule("bo", db => db.names.put("bo", each("\u{202E}nnA", "Bo\u{2067}"))) == rule
+  expect broken_rule("di", db => db.names.put("di", each("\u{202E}iD", "Di"))) is none
+}
+
+test "a name that was saved with such a mark can stay" {
+  var db = club(), tx = saved_state.fake_tx("di", Moment.epoch())
+  expect account.rename(edit db, edit tx, Edit.of("\u{202E}iD", "\u{202E}iD")) == "\u{202E}iD"
 }
 
 test "nobody posts a challenge in another's name" {
