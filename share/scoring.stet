@@ -92,6 +92,32 @@ pub fn limiting_pairs(figure: Figure, positions: [Point]) -> List<Pair> {
   pairs(figure, positions).filter(pair => pair.score.ties(lowest.score))
 }
 
+// The pairs that nearly limit the score, tightest first, with ties in the order of the tips.
+pub fn tight_pairs(figure: Figure, positions: [Point]) -> List<Pair> {
+  require fits(figure, positions)
+  claim every pair: Pair {
+    result.has(pair)
+      == (is_measured(pair, figure, positions)
+        and is_just_above(pair.score, limiting_pair(figure, positions).score))
+  }
+
+  claim every b in 0..result.size {
+    every a in 0..b { is_listed_before(result[a], result[b]) }
+  }
+
+  lowest = limiting_pair(figure, positions).score
+  var tight = pairs(figure, positions).filter(pair => pair.score.is_tight_at(lowest))
+  tight.sort_with((a, b) => a.score.is_below(b.score))
+  tight
+}
+
+// Half a percent more is 201 for 200.
+fn Score.is_tight_at(self, lowest: Score) -> Bool {
+  lowest.is_below(self)
+    and i128(@gap_squared) * lowest.path * lowest.path * (200 * 200)
+      <= i128(lowest.gap_squared) * @path * @path * (201 * 201)
+}
+
 pub fn pairs(figure: Figure, positions: [Point]) -> List<Pair> {
   require fits(figure, positions)
   claim every pair: Pair { result.has(pair) == is_measured(pair, figure, positions) }
@@ -159,6 +185,17 @@ spec fn is_in_order(listed: [Pair]) -> Bool {
       (listed[a].first, listed[a].second) < (listed[b].first, listed[b].second)
     }
   }
+}
+
+// The quotient is over the score, and at most 1.005 times it. Both sides are squared.
+spec fn is_just_above(quotient: Score, score: Score) -> Bool {
+  own = quotient.gap_squared * score.path * score.path
+  least = score.gap_squared * quotient.path * quotient.path
+  least < own and own * 1_000 * 1_000 <= least * 1_005 * 1_005
+}
+
+spec fn is_listed_before(a: Pair, b: Pair) -> Bool {
+  a.score.is_below(b.score) or (a.score.ties(b.score) and (a.first, a.second) < (b.first, b.second))
 }
 
 // At this score, no two tips need more paper than lies between them.

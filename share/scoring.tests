@@ -1,4 +1,4 @@
-import ./figure { grown, Length, tadpole }
+import ./figure { center, figure_of, grown, Length, tadpole }
 import ./paper { points }
 
 test "the limiting pair isn't always the closest one" {
@@ -61,4 +61,22 @@ test "the limiting pairs are those with the smallest quotient" (
   positions = points(spots[..tips.size].map(((x, y)) => (x * 25, y * 25)))
   expect limiting_pairs(shape, positions).map(pair => (pair.first, pair.second))
     == smallest.map(it => (it.0, it.1))
+}
+
+// Each of these rows has two tips, which are that many steps apart.
+fn tight_rows(gaps: [Int]) -> List<(Int, Int)> {
+  star = figure_of(List.filled(gaps.size * 2, (center, Length(1))))
+  positions =
+    List.filled_by(gaps.size * 2, i => Point { x: i % 2 * gaps[i / 2], y: i / 2 * 15_000 })
+  tight_pairs(star, positions).map(pair => (pair.first, pair.second))
+}
+
+test "a tight pair is above the score, by half a percent at most" {
+  expect tight_rows([10_000, 10_050]) == [(2, 3)] and tight_rows([10_001, 10_000]) == [(0, 1)]
+  expect tight_rows([10_000, each(10_000, 10_051)]).is_empty()
+  expect tight_rows([0, 1]).is_empty()
+}
+
+test "tight pairs are listed tightest first, with ties in the order of the tips" {
+  expect tight_rows([10_040, 10_020, 10_000, 10_040, 10_020]) == [(2, 3), (8, 9), (0, 1), (6, 7)]
 }

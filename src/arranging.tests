@@ -4,7 +4,8 @@ import test_tabs { BrowserTab, css }
 import server/scenarios { TestClient, becomes_true, wait }
 import ../share/figure { Figure, Stick, tadpole }
 import ../share/paper { points }
-import ./account { joined }
+import ../share/starters { Starter }
+import ./account { joined, signed_in }
 import ./challenges { Design, longer_tail, post_tadpole }
 import ./main { play }
 import ./plates { entering, kite }
@@ -137,6 +138,48 @@ fn put(tab: BrowserTab, flap: Str, across: Str, down: Str) {
     tab.type(field, percent)
     tab.press("enter")
   }
+}
+
+// Opens a starting challenge, and types the positions of its first tips.
+pub fn arranging(member: TestClient, starter: Starter, spots: [(F64, F64)] = []) -> BrowserTab {
+  signed_in("admin").send(Server.challenges.load_starters())
+  (tab, shape) = (member.open_tab("/challenges/{starter.name}/arrange"), starter.figure())
+  for place, (across, down) in spots {
+    put(tab, shape.sticks[shape.tips()[place]].name, "{across}", "{down}")
+  }
+
+  tab
+}
+
+const crane: [(F64, F64)] = [(0, 0), (40, 0), (0, 100), (40.2, 100), (100, 50)]
+
+fn lines(tab: BrowserTab) -> (Int, Int) { (tab.count(css(".limit")), tab.count(css(".tight"))) }
+
+test "a pair that's within half a percent of the score gets a thin line, unless it ties" {
+  play(() => {
+    tab = arranging(joined("ann"), :crane, crane)
+    expect tab.texts(css(".score")) == ["0.20000"] and lines(tab) == (1, 1)
+    expect tab.count(css(".limit[x1='0'][y1='0'][x2='40'][y2='0']")) == 1
+    expect tab.count(css(".tight[x1='0'][y1='100'][x2='40.2'][y2='100']")) == 1
+    put(tab, "Right wing", "40.21", "100")
+    expect lines(tab) == (1, 0)
+    put(tab, "Right wing", "40", "100")
+    expect lines(tab) == (2, 0)
+  })
+}
+
+test "a plate's own page draws and lists its tight pairs, on paper too" {
+  play(() => {
+    tab = arranging(joined("ann"), :crane, crane)
+    tab.click("Enter this plate")
+    expect lines(tab) == (1, 0)
+    tab.click("Plate 1")
+    for is_printing in [false, true] {
+      tab.set_printing(is_printing)
+      expect lines(tab) == (1, 1)
+      expect tab.texts(css(".tight-pairs li")) == ["C Left wing and D Right wing"]
+    }
+  })
 }
 
 test "of two tips whose marks overlap, a drag takes the one that was pressed" {

@@ -9,6 +9,7 @@ import ./sketch { Spot }
 
 pub view Board(figure: Figure, work: bench) {
   live limiting = scoring.limiting_pairs(figure, work.positions)
+  live tight = scoring.tight_pairs(figure, work.positions)
 
   fn press(key: KeyEvent) {
     match key.key {
@@ -34,7 +35,7 @@ pub view Board(figure: Figure, work: bench) {
     on.pointercancel={work.put_down()}
     on.keydown={press(event)}
   >
-    <Packing figure={figure} positions={work.positions}/>
+    <Packing figure={figure} positions={work.positions} tight={@tight}/>
     <GuideLines aids={work.aids}/>
     for place, stick in figure.tips() key figure.sticks[stick].name {
       spot = packing.spot(work.positions[place])

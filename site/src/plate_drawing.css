@@ -6,7 +6,8 @@
 .river { fill: color-mix(in oklab, var(--tone) 16%, var(--paper)) }
 .flap { fill: color-mix(in oklab, var(--tone) 36%, var(--paper)); stroke: var(--tone); stroke-width: 1px }
 .limit { stroke: var(--limit); stroke-width: var(--limit-width, 2.5px); stroke-linecap: round }
-.edge, .crease, .flap, .limit { vector-effect: non-scaling-stroke }
+.tight { stroke: var(--foreground); stroke-width: 1.25px; stroke-dasharray: 6 3 }
+.edge, .crease, .flap, .limit, .tight { vector-effect: non-scaling-stroke }
 .tip { fill: var(--tone) }
 
 .letter {

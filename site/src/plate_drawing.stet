@@ -1,14 +1,14 @@
 // A picture of an arrangement: the square, its circles and rivers, and the pairs that limit it.
 import ../../share/figure { Figure }
 import ../../share/paper { Point }
-import ../../share/scoring
+import ../../share/scoring { Pair }
 import ./packing
 import ./sketch
 
 // The margin leaves room for the tips that are on an edge.
-pub view PlateDrawing(figure: Figure, positions: [Point], label: Str) {
+pub view PlateDrawing(figure: Figure, positions: [Point], label: Str, tight: [Pair] = []) {
   <svg class="plate-drawing" viewBox="-5 -5 110 110" role="img" aria-label={label}>
-    <Packing figure={figure} positions={positions}/>
+    <Packing figure={figure} positions={positions} tight={tight}/>
     for place, point in positions key place {
       <TipMark figure={figure} place={place} point={point}/>
     }
@@ -23,7 +23,8 @@ pub view BlankSquare() {
   </svg>
 }
 
-pub view Packing(figure: Figure, positions: [Point]) {
+// `tight` lists the pairs that get a thin line.
+pub view Packing(figure: Figure, positions: [Point], tight: [Pair]) {
   live limiting = scoring.limiting_pairs(figure, positions)
 
   // An inner <svg> cuts the circles off at the paper's edge.
@@ -41,6 +42,10 @@ pub view Packing(figure: Figure, positions: [Point]) {
     }
   </svg>
   <rect class="edge" width="100" height="100"/>
+  for i, pair in tight key i {
+    (from, to) = (packing.spot(positions[pair.first]), packing.spot(positions[pair.second]))
+    <line class="tight" x1={from.x} y1={from.y} x2={to.x} y2={to.y}/>
+  }
   for i, pair in @limiting key i {
     (from, to) = (packing.spot(positions[pair.first]), packing.spot(positions[pair.second]))
     <line class="limit" x1={from.x} y1={from.y} x2={to.x} y2={to.y}/>

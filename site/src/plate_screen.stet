@@ -2,6 +2,7 @@
 import editing { Draft }
 import icons { Icon }
 import locale
+import ../../share/scoring
 import ../../src/challenges
 import ../../src/folds
 import ../../src/plates
@@ -13,13 +14,14 @@ import ./plate_drawing { PlateDrawing }
 import ./sheet { FinishedSize, SheetPicker }
 import ./test_folds { TestFolds }
 import ./wording
-import ./working { Working }
+import ./working { TightPairs, Working }
 
 view PlateScreen(id: Text, number: Int) at "/challenges/{id}/plates/{number}" in ClubLayout {
   live challenge = await Server.challenges.one(id)
   live plate = await Server.standings.plate(id, number)
   live recorded = await Server.folds.list(id, number)
   live figure = @challenge.design.figure
+  live tight = scoring.tight_pairs(@figure, @plate.positions)
 
   <title>"{@challenge.design.title}, plate {number}"</title>
   <main class="flow">
@@ -28,6 +30,7 @@ view PlateScreen(id: Text, number: Int) at "/challenges/{id}/plates/{number}" in
         figure={@figure}
         positions={@plate.positions}
         label="The circles of plate {number}"
+        tight={@tight}
       />
       <hgroup>
         <h1><a href="/challenges/{id}">{@challenge.design.title}</a> ", plate {number}"</h1>
@@ -63,6 +66,7 @@ view PlateScreen(id: Text, number: Int) at "/challenges/{id}/plates/{number}" in
         if @plate.is_mine { <MakerTools challenge_id={id} plate={@plate}/> }
       </div>
     </div>
+    <TightPairs figure={@figure} tight={@tight}/>
     <div class="columns">
       <section>
         <header><h2>"Marking it out"</h2><SheetPicker/></header>

@@ -1,7 +1,7 @@
 // Shows where a score comes from, so that a member can check it and see what to move next.
 import ../../share/figure { Figure }
 import ../../share/paper { Point }
-import ../../share/scoring
+import ../../share/scoring { Pair }
 import ./figure_drawing { FigureDrawing, TipName }
 import ./wording
 
@@ -30,4 +30,26 @@ pub view Working(figure: Figure, positions: [Point]) {
     </div>
     <FigureDrawing figure={figure} marked={figure.path(@tips[@pair.first], @tips[@pair.second])}/>
   </div>
+}
+
+pub view TightPairs(figure: Figure, tight: [Pair]) {
+  <section>
+    <h2>"Tight pairs"</h2>
+    if tight.is_empty() {
+      <p class="muted">"No pair is just above the score, by 0.5% or less."</p>
+    } else {
+      <p class="muted">
+        "These are above the score by 0.5% or less, tightest first. Each has a thin dashed line."
+      </p>
+      <ol class="tight-pairs">
+        for pair in tight key (pair.first, pair.second) {
+          <li>
+            <TipName figure={figure} place={pair.first}/>
+            " and "
+            <TipName figure={figure} place={pair.second}/>
+          </li>
+        }
+      </ol>
+    }
+  </section>
 }
