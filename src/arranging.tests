@@ -13,7 +13,7 @@ import ./standings
 
 with scenarios, test_tabs
 
-fn drag(tab: BrowserTab, from: (F64, F64), to: (F64, F64)) {
+pub fn drag(tab: BrowserTab, from: (F64, F64), to: (F64, F64)) {
   tab.point_at(css(".board"), from.0, from.1)
   tab.pointer_down()
   tab.point_at(css(".board"), to.0, to.1)
@@ -21,7 +21,7 @@ fn drag(tab: BrowserTab, from: (F64, F64), to: (F64, F64)) {
 }
 
 // Ann enters the kite, and Bo opens it to start from.
-fn borrowing() -> (TestClient, Text, BrowserTab) {
+pub fn borrowing() -> (TestClient, Text, BrowserTab) {
   (ann, bo) = (joined("ann"), joined("bo"))
   id = post_tadpole(ann)
   _ = ann.send(entering(id, kite))
@@ -132,7 +132,7 @@ test "a whole drag is one step to undo, and so is starting over" {
   })
 }
 
-fn put(tab: BrowserTab, flap: Str, across: Str, down: Str) {
+pub fn put(tab: BrowserTab, flap: Str, across: Str, down: Str) {
   tab.focus("Move {flap}")
   for (field, percent) in [("Across", across), ("Down", down)] {
     tab.type(field, percent)
@@ -315,7 +315,7 @@ test "two tabs work on one arrangement, and each can only undo its own latest mo
 
 // ## When the author changes the figure
 
-fn reshape(author: TestClient, id: Str, sticks: List<Stick>) {
+pub fn reshape(author: TestClient, id: Str, sticks: List<Stick>) {
   was = author.send(Server.challenges.one(id)).design
   _ = author.send(Server.challenges.change(id, Edit.of(was, Design {
     ..was,

@@ -45,8 +45,9 @@ view Workbench(challenge: ShownChallenge, source: ShownPlate?) {
     skip if running
 
     entry = Entry { positions: @work.positions, started_from: source?.number, caption }
+    pins = copy @work.pins
     number = await Server.plates.enter(challenge.id, @decision.seen, entry)
-    @work.forget(entry.positions)
+    @work.forget(entry.positions, pins)
     toasts.show("You've entered plate {number}.", kind: :success)
     router.push("/challenges/{challenge.id}")
   }

@@ -32,7 +32,19 @@ pub helper bench(name: Str, figure: Figure, start: List<Point>) {
   live flaps = unfinished.flap_names(figure)
   pub live positions = unfinished.resume(figure, @placed, start)
   pub live selected: Int? = @flaps.find_where(flap => flap == @picked)
-  pub live has_moved = @positions != start
+  pub live pins = unfinished.pins(figure, @placed)
+  pub live has_changed = @positions != start or not @pins.is_empty()
+
+  // Otherwise a pin whose flap has gone would come back on a later flap with the same name.
+  task drop_lost_pins {
+    restart on @flaps
+
+    left = @placed.map(tip => KeptTip { ..tip, is_pinned: tip.is_pinned and @flaps.has(tip.flap) })
+    if left != @placed {
+      @placed = left
+      @kept.set(@placed)
+    }
+  }
 
   // A press also focuses whichever mark is on top, which mustn't replace the tip that it picked up.
   pub fn select(place: Int) {
@@ -70,6 +82,13 @@ pub helper bench(name: Str, figure: Figure, start: List<Point>) {
     finish_step(before)
   }
 
+  pub fn toggle_pin() {
+    place = @selected else return
+    put_down()
+    pinned = if @pins.has(place) { @pins.filter(pin => pin != place) } else { @pins + [place] }
+    finish_step(replace(edit @placed, unfinished.keep(figure, @positions, pinned)))
+  }
+
   pub fn start_over() { finish_step(replace(edit @placed, [])) }
 
   pub fn retrace(direction: Direction) {
@@ -78,9 +97,9 @@ pub helper bench(name: Str, figure: Figure, start: List<Point>) {
     @kept.set(@placed)
   }
 
-  // Any move that was made while the entry was on its way is still unfinished work.
-  pub fn forget(entered: [Point]) {
-    if @positions == entered { @kept.set([]) }
+  // Any move or pin that was made while the entry was on its way is still unfinished work.
+  pub fn forget(entered: [Point], pinned: [Int]) {
+    if @positions == entered and @pins == pinned { @kept.set([]) }
   }
 
   // Another tab has moved a tip, or the browser has recovered from a crash. Going on from the old
@@ -94,8 +113,8 @@ pub helper bench(name: Str, figure: Figure, start: List<Point>) {
   fn place_selected(spot: Spot) {
     place = @selected else return
     var moved = copy @positions
-    @aids.move(figure, edit moved, place, arranging.nearest_point(spot))
-    if moved != @positions { @placed = unfinished.keep(figure, moved) }
+    @aids.move(figure, @pins, edit moved, place, arranging.nearest_point(spot))
+    if moved != @positions { @placed = unfinished.keep(figure, moved, @pins) }
   }
 
   fn finish_step(before: List<KeptTip>) {

@@ -36,7 +36,7 @@ pub view BenchToolbar(figure: Figure, work: bench) {
       class="ghost icon end"
       aria-label="Start over"
       data-tip="Start over"
-      disabled={not work.has_moved}
+      disabled={not work.has_changed}
       on.click={work.start_over()}
     >
       <Icon name={icons.rotate_ccw}/>
@@ -44,38 +44,52 @@ pub view BenchToolbar(figure: Figure, work: bench) {
   </div>
 }
 
-// For typing a tip's exact position.
+// For pinning a tip, and typing its exact position.
 pub view SelectedTip(figure: Figure, work: bench) {
   <div class="row selected">
     if work.selected is some(place) {
       spot = packing.spot(work.positions[place])
-      <strong><TipName figure={figure} place={place}/></strong>
+      is_pinned = work.pins.has(place)
+      is_held = work.aids.holds(figure, work.pins, place)
+      <div class="row picked">
+        <strong><TipName figure={figure} place={place}/></strong>
+        if is_held {
+          <span class="badge">if is_pinned { "Pinned" } else { "Held by its twin's pin" }</span>
+        }
+        <button class="end" data-tip="Or press P on the square" on.click={work.toggle_pin()}>
+          <Icon name={if is_pinned { icons.pin_off } else { icons.pin }}/>
+          if is_pinned { "Unpin" } else { "Pin" }
+        </button>
+      </div>
       <Percent
         label="Across"
         key={place}
         percent={spot.x}
+        is_held={is_held}
         on.change={work.move_to(Spot { ..spot, x: value })}
       />
       <Percent
         label="Down"
         key={place}
         percent={spot.y}
+        is_held={is_held}
         on.change={work.move_to(Spot { ..spot, y: value })}
       />
     } else {
       <span class="muted">
-        "Pick a tip to type its position, or nudge it with the arrow keys. Shift makes the steps finer."
+        "Pick a tip to type its position, or nudge it with the arrow keys. Shift makes the steps finer, and P pins it."
       </span>
     }
   </div>
 }
 
-view Percent(label: Str, percent: F64, on.change: F64) {
+view Percent(label: Str, percent: F64, is_held: Bool, on.change: F64) {
   <span class="input percent">
     <span>{label}</span>
     <input
       aria-label={label}
       inputmode="decimal"
+      readonly={is_held}
       value={percent.round_to(2)}
       on.change={on.change(value)}
     />

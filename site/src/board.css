@@ -2,6 +2,9 @@
 .board :global(.flap), .handle { cursor: grab }
 .board:active :global(.flap), .board:active .handle { cursor: grabbing }
 .handle { outline: none }
+.held { fill: none; stroke: var(--foreground); stroke-width: .7 }
+.held:not(.pinned) { stroke-width: .5; stroke-dasharray: 1.1 }
+.handle:has(.held), .board:active .handle:has(.held) { cursor: pointer }
 .ring { fill: transparent; stroke-width: .6 }
 .limiting .ring { fill: var(--paper); stroke: var(--limit) }
 [aria-pressed=true] .ring { fill: var(--foreground) }

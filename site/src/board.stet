@@ -1,4 +1,5 @@
 // The square on which tips are dragged, or moved with the arrow keys.
+import widgets/shortcuts
 import ../../share/figure { Figure }
 import ../../share/scoring
 import ./bench { bench }
@@ -17,6 +18,7 @@ pub view Board(figure: Figure, work: bench) {
       "ArrowRight" => work.nudge(1.0, 0.0, is_fine: key.shift)
       "ArrowUp" => work.nudge(0.0, -1.0, is_fine: key.shift)
       "ArrowDown" => work.nudge(0.0, 1.0, is_fine: key.shift)
+      _ if shortcuts.keys_of(key) == "p" and not key.repeat => work.toggle_pin()
       else => return
     }
 
@@ -46,8 +48,19 @@ pub view Board(figure: Figure, work: bench) {
         tabindex="0"
         aria-label="Move {figure.sticks[stick].name}"
         aria-pressed={work.selected == place}
+        aria-description={if work.pins.has(place) { "Pinned" }}
         on.focus={work.select(place)}
       >
+        if work.aids.holds(figure, work.pins, place) {
+          <rect
+            class="held"
+            class.pinned={work.pins.has(place)}
+            x={spot.x - 4.4}
+            y={spot.y - 4.4}
+            width="8.8"
+            height="8.8"
+          />
+        }
         <circle class="ring" cx={spot.x} cy={spot.y} r="3.9"/>
         <TipMark figure={figure} place={place} point={work.positions[place]}/>
       </g>

@@ -15,9 +15,27 @@ pub const grid_sizes = [8, 12, 16, 24, 32]
 
 pub data Guides { grid: Int? = none, mirror: Mirror = :off }
 
-// Moves a tip as near to `target` as the guides allow. With a mirror its twin follows it, and if it
-// has none it stays on the mirror line.
-pub fn Guides.move(self, figure: Figure, edit positions: [Point], place: Int, target: Point) {
+// Whether a tip has to stay where it is. `pins` has the places of the tips that are pinned.
+pub fn Guides.holds(self, figure: Figure, pins: [Int], place: Int) -> Bool {
+  pins.has(place)
+    or (@mirror is not :off and twin_of(figure, place) is some(twin) and pins.has(twin))
+}
+
+// Moves a free tip as near to `target` as the guides allow. With a mirror its twin follows it, and
+// if it has none it stays on the mirror line.
+pub fn Guides.move(
+  self,
+  figure: Figure,
+  pins: [Int],
+  edit positions: [Point],
+  place: Int,
+  target: Point,
+) {
+  claim every tip in 0..positions.size {
+    if @holds(figure, pins, tip) { positions[tip] == old positions[tip] }
+  }
+
+  if @holds(figure, pins, place) { return }
   if @mirror is :off {
     positions[place] = @snap(target)
   } else if twin_of(figure, place) is some(twin) {

@@ -1,9 +1,9 @@
 import ../../share/figure { tadpole }
 import ../../share/paper { points }
 
-fn after_moving(guides: Guides, place: Int, to: (Int, Int)) -> List<Point> {
+fn after_moving(guides: Guides, place: Int, to: (Int, Int), pins: [Int] = []) -> List<Point> {
   var positions = points([(1, 1), (2, 2), (3, 3), (4, 4)])
-  guides.move(tadpole(), edit positions, place, points([to])[0])
+  guides.move(tadpole(), pins, edit positions, place, points([to])[0])
   positions
 }
 
@@ -22,4 +22,11 @@ test "with a mirror, one arm follows the other" {
 test "a tip that has no twin stays on the mirror line" {
   expect after_moving(Guides { mirror: :book }, 0, (10, 30))[..1] == points([(50, 30)])
   expect after_moving(Guides { mirror: :diagonal }, 0, (10, 30))[..1] == points([(20, 20)])
+}
+
+test "a pin holds its tip, and with a mirror it holds the twin too" {
+  still = points([(1, 1), (2, 2), (3, 3), (4, 4)])
+  expect after_moving(Guides { mirror: each(:off, :book) }, 1, (10, 30), pins: [1]) == still
+  expect after_moving(Guides { mirror: each(:book, :diagonal) }, 2, (10, 30), pins: [1]) == still
+  expect after_moving(Guides {}, 2, (10, 30), pins: [1])[1..3] == points([(2, 2), (10, 30)])
 }

@@ -5,16 +5,21 @@ import ../../share/figure { Figure }
 import ../../share/paper { Coordinate, Point }
 
 // Older pages kept plain points, which have no name.
-pub data KeptTip { x: Coordinate, y: Coordinate, flap: Text = "" }
+pub data KeptTip { x: Coordinate, y: Coordinate, flap: Text = "", is_pinned: Bool = false }
 pub KeptTip is Json
 
 pub fn flap_names(figure: Figure) -> List<Text> {
   figure.tips().map(tip => Text(figure.sticks[tip].name))
 }
 
-pub fn keep(figure: Figure, positions: [Point]) -> List<KeptTip> {
+pub fn keep(figure: Figure, positions: [Point], pinned: [Int]) -> List<KeptTip> {
   flaps = flap_names(figure)
-  List.filled_by(flaps.size, i => KeptTip { x: positions[i].x, y: positions[i].y, flap: flaps[i] })
+  List.filled_by(flaps.size, i => KeptTip {
+    x: positions[i].x,
+    y: positions[i].y,
+    flap: flaps[i],
+    is_pinned: pinned.has(i),
+  })
 }
 
 // A flap with a new name may have been renamed, so it takes the next spot whose flap has gone. If
@@ -28,4 +33,14 @@ pub fn resume(figure: Figure, kept: [KeptTip], start: [Point]) -> List<Point> {
   }
 
   positions
+}
+
+// The places of the pinned tips. Unlike a spot, a pin doesn't pass to a flap with a new name.
+pub fn pins(figure: Figure, kept: [KeptTip]) -> List<Int> {
+  var places = List<Int>()
+  for place, flap in flap_names(figure) {
+    if kept.any(tip => tip.is_pinned and tip.flap == flap) { places.push(place) }
+  }
+
+  places
 }
