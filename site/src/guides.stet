@@ -36,15 +36,41 @@ pub fn Guides.move(
   }
 
   if @holds(figure, pins, place) { return }
-  if @mirror is :off {
-    positions[place] = @snap(target)
-  } else if twin_of(figure, place) is some(twin) {
-    positions[place] = @snap(target)
-    positions[twin] = @mirror.reflect(positions[place])
+  @put(@mover(figure, place), edit positions, target)
+}
+
+// A free tip. With a mirror, it takes its twin along, or else has to stay on the line.
+pub data Mover { place: Int, twin: Int? }
+
+pub fn Mover.places(self) -> List<Int> {
+  if @twin is some(twin) { [@place, twin] } else { [@place] }
+}
+
+fn Guides.mover(self, figure: Figure, place: Int) -> Mover {
+  Mover { place, twin: if @mirror is :off { none } else { twin_of(figure, place) } }
+}
+
+// Of two twins that move together, this lists only the first.
+pub fn Guides.movers(self, figure: Figure, pins: [Int]) -> List<Mover> {
+  List
+    .filled_by(figure.tips().size, place => @mover(figure, place))
+    .filter(it => not @holds(figure, pins, it.place) and it.place <= (it.twin else it.place))
+}
+
+pub fn Guides.put(self, mover: Mover, edit positions: [Point], target: Point) {
+  if mover.twin is some(twin) {
+    positions[mover.place] = @snap(target)
+    positions[twin] = @mirror.reflect(positions[mover.place])
   } else {
-    image = @mirror.reflect(target)
-    positions[place] = @snap(Point { x: (target.x + image.x) / 2, y: (target.y + image.y) / 2 })
+    positions[mover.place] = @snap(halfway(target, @mirror.reflect(target)))
   }
+}
+
+pub fn halfway(a: Point, b: Point) -> Point { Point { x: (a.x + b.x) / 2, y: (a.y + b.y) / 2 } }
+
+pub fn Guides.is_obeyed(self, figure: Figure, positions: [Point], place: Int) -> Bool {
+  (tip, partner) = (positions[place], @mover(figure, place).twin else place)
+  @snap(tip) == tip and positions[partner] == @mirror.reflect(tip)
 }
 
 // How far an arrow key takes a tip. One that's held on the diagonal has to go both ways at once, or
@@ -58,6 +84,21 @@ pub fn Guides.step(self, figure: Figure, place: Int, arrow: Spot, is_fine: Bool)
   Spot { x: arrow.x * size, y: arrow.y * size }
 }
 
+// The crossings that are up to `reach` lines from a point's own, nearest first. With no grid, every
+// whole step is a crossing.
+pub fn Guides.crossings_near(self, point: Point, reach: Int) -> List<Point> {
+  (middle, step) = (@snap(point), side / (@grid else side))
+  var found = List<Point>()
+  for across in -reach..=reach {
+    x = Coordinate.of(middle.x + across * step) else continue
+    for down in -reach..=reach {
+      found.push(Point { x, y: Coordinate.of(middle.y + down * step) else continue })
+    }
+  }
+
+  found.sorted_by(it => paper.gap_squared(it, point))
+}
+
 fn Guides.snap(self, point: Point) -> Point {
   step = side / (@grid else return point)
   Point { x: nearest_multiple(point.x, step), y: nearest_multiple(point.y, step) }
@@ -67,7 +108,7 @@ fn nearest_multiple(value: Coordinate, step: Int) -> Coordinate {
   (value + step / 2).round_down(step)
 }
 
-fn Mirror.reflect(self, point: Point) -> Point {
+pub fn Mirror.reflect(self, point: Point) -> Point {
   match self {
     :off => point
     :book => Point { x: side - point.x, y: point.y }

@@ -1,0 +1,41 @@
+// Tighten, which moves all the free tips together to raise the score. The search is only tested, so
+// its answer is used only if it passes a check that's proved.
+import ../../share/figure { Figure }
+import ../../share/paper { Point }
+import ../../share/scoring
+import ./fitting
+import ./guides { Guides, Mover }
+import ./spreading
+
+// Returns none if it finds nothing that obeys the guides and scores higher.
+pub fn tighten(figure: Figure, positions: [Point], pins: [Int], aids: Guides) -> List<Point>? {
+  require scoring.fits(figure, positions)
+
+  found = try search(figure, positions, aids, aids.movers(figure, pins))
+  is_allowed = found.size == positions.size and found.size.all_below(place => {
+    if aids.holds(figure, pins, place) {
+      found[place] == positions[place]
+    } else {
+      aids.is_obeyed(figure, found, place)
+    }
+  })
+
+  if is_allowed and beats(figure, found, positions) { found } else { none }
+}
+
+// It goes on until a round gains nothing. A second press would only repeat that round.
+fn search(figure: Figure, positions: [Point], aids: Guides, movers: [Mover]) -> List<Point>? {
+  var best = try fitting.onto_guides(positions, aids, movers)
+  loop {
+    spread = spreading.spread(figure, best, aids.mirror, movers)
+    var next = try fitting.onto_guides(spread, aids, movers)
+    if not beats(figure, next, best) { return best }
+    fitting.put_back(figure, edit next, best, aids, movers)
+    best = next
+  }
+}
+
+fn beats(figure: Figure, positions: [Point], other: [Point]) -> Bool {
+  scoring.limiting_pair(figure, other).score
+    .is_below(scoring.limiting_pair(figure, positions).score)
+}

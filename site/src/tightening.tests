@@ -1,0 +1,135 @@
+import ../../share/figure { center, figure_of, Length, Stick }
+import ../../share/paper { points, side }
+import ../../share/starters { Starter }
+import ./arranging
+import ./guides { Mirror }
+
+const starfish = Starter.starfish.figure()
+const lizard = Starter.lizard.figure()
+const beetle = Starter.stag_beetle.figure()
+const good_lizard: [(Int, Int)] = [(100, 10), (0, 0), (50, 0), (45, 75), (0, 100), (100, 100)]
+const corners: [(Int, Int)] = [(0, 0), (100, 0), (100, 100), (0, 100)]
+
+fn value(shape: Figure, positions: [Point]) -> F64 {
+  scoring.limiting_pair(shape, positions).score.value()
+}
+
+// Four arms are an eighth of the side in from the corners.
+fn slack_starfish(fifth: (Int, Int)) -> List<Point> {
+  inset = points(corners).map(it => Point { x: it.x * 3 / 4 + 7_500, y: it.y * 3 / 4 + 7_500 })
+  inset + points([fifth])
+}
+
+test "tips that can only gain together go to the corners" {
+  start = slack_starfish((50, 50))
+  expect value(starfish, start).to_fixed(5) == "0.26517"
+  expect tighten(starfish, start, [], Guides {}) == points(corners + [(50, 50)])
+}
+
+test "the others make room round a pinned tip" {
+  found = tighten(starfish, slack_starfish((40, 50)), [4], Guides {}) else never
+  expect 0.32 <= value(starfish, found) <= 0.32016 and found[4..] == points([(40, 50)])
+}
+
+test "a good lizard gets better" {
+  expect value(lizard, tighten(lizard, points(good_lizard), [], Guides {}) else never) >= 0.249
+}
+
+test "with the book mirror, the beetle's twins end as mirror images" {
+  found = tighten(beetle, arranging.opening(beetle), [], Guides { mirror: :book }) else never
+  expect value(beetle, found) >= 0.1 and found[10].x == side / 2
+  for left in 0..10 by 2 {
+    expect found[left].y == found[left + 1].y and found[left].x + found[left + 1].x == side
+  }
+}
+
+test "a pinned jaw holds the score down only while the mirror holds the other" {
+  start = arranging.opening(beetle)
+  expect tighten(beetle, start, [0], Guides { mirror: :book }) is none
+  found = tighten(beetle, start, [0], Guides {}) else never
+  expect value(beetle, found) > value(beetle, start) and found[0] == start[0]
+}
+
+test "two tips on one spot are parted, unless both are held" {
+  start = points([(50, 50)]) + slack_starfish((50, 50))[1..]
+  expect tighten(starfish, start, [0, 4], Guides {}) is none
+  expect value(starfish, tighten(starfish, start, [4], Guides {}) else never) > 0.0
+}
+
+test "tips that are exactly in line slip past each other" {
+  stick = figure_of([(center, 1), (center, 1)])
+  found = tighten(stick, points(each([(0, 50), (100, 50)], [(0, 0), (100, 0)])), [], Guides {})
+  expect value(stick, found else never).to_fixed(5) == "0.70711"
+}
+
+test "a tip that's in nobody's way stays where it was put" {
+  whiskered = figure_of([(center, 5), (center, 5), (center, 0.1)])
+  expect tighten(whiskered, points([(10, 10), (90, 90), (95, 3)]), [], Guides {})
+    == points([(0, 0), (100, 100), (95, 3)])
+}
+
+// ## Drawn figures
+
+// Few spots, so that tips are often on an edge, in line, or on top of each other.
+type Across = Int where 0 <= it <= 5
+data Flap { base: u8, length: Length, spot: (Across, Across), is_pinned: (Bool, Bool) }
+
+// Sticks 0 and 1 are twins, and so are 3 and 4, and so on, unless one of them is a river.
+fn drawn(flaps: [Flap]) -> (Figure, List<Point>, List<Int>) {
+  shape = Figure {
+    sticks: List.filled_by(flaps.size, i => Stick {
+      name: "{["Left", "Right", "Lone"][i % 3]} {i / 3}",
+      length: flaps[i].length,
+      base: if i < 2 { center } else { Int(flaps[i].base) % (i / 3 + 1) - 1 },
+    }),
+  }
+
+  (tips, percents) = (shape.tips(), [0, 13, 50, 51, 87, 100])
+  positions = points(tips.map(tip => (percents[flaps[tip].spot.0], percents[flaps[tip].spot.1])))
+  places = List.filled_by(tips.size, place => place)
+  (shape, positions, places.filter(place => flaps[tips[place]].is_pinned == (true, true)))
+}
+
+// This goes by the ticket's words, and uses none of the guides' code.
+fn expect_the_rules(flaps: [Flap], aids: Guides) {
+  (shape, start, pins) = drawn(flaps)
+  tips = shape.tips()
+  twins = tips.map(tip => if tip % 3 == 2 { none } else { tips.find(tip + 1 - tip % 3 * 2) })
+  held = List.filled_by(tips.size, place => {
+    pins.has(place) or (aids.mirror != :off and twins[place] is some(twin) and pins.has(twin))
+  })
+
+  result = tighten(shape, start, pins, aids)
+  ended = result else start
+  for b in 0..tips.size {
+    for a in 0..b {
+      if held[a] and held[b] and start[a] == start[b] {
+        expect result is none
+        return
+      }
+    }
+  }
+
+  expect value(shape, ended) > 0.0
+  if result is none { return }
+  expect value(shape, ended) > value(shape, start)
+  expect tighten(shape, ended, pins, aids) is none
+  for place, tip in ended {
+    if held[place] {
+      expect tip == start[place]
+      continue
+    }
+
+    other = ended[twins[place] else place]
+    if aids.mirror is :book { expect tip.y == other.y and tip.x + other.x == side }
+    if aids.mirror is :diagonal { expect tip.x == other.y and tip.y == other.x }
+  }
+}
+
+test "any tips are parted, obey the mirror, and gain nothing from a second press" (
+  flaps: [Flap; 9],
+  count: Across,
+  mirror: Mirror,
+) {
+  expect_the_rules(flaps[..[2, 3, 4, 5, 7, 9][count]], Guides { mirror })
+}
