@@ -32,6 +32,27 @@ fn find_spot(edit fitted: [Point], aids: Guides, mover: Mover, wanted: Point, se
   false
 }
 
+// How many sweeps in a row `hop` makes with no gain, before it gives up.
+const patience = 150
+
+// Rounding to a grid loses much of a score. This hops tips between the crossings near them, to win
+// it back. Each sweep moves the tips that are too close to another. A pair that stays so counts for
+// more each time, until its tips push their neighbors aside.
+pub fn hop(figure: Figure, start: [Point], aids: Guides, movers: [Mover]) -> List<Point> {
+  choices = movers.map(mover => aids.crossings_near(start[mover.place], 2))
+  var best: List<Point> = start, positions: List<Point> = start
+  var needs = Needs(figure, best), sweeps = 0
+  while sweeps < patience {
+    for i, mover in movers { needs.hop(aids, mover, edit positions, choices[i]) }
+    sweeps += 1
+    if not needs.stress_unmet(positions) {
+      (best, needs, sweeps) = (positions, Needs(figure, positions), 0)
+    }
+  }
+
+  best
+}
+
 // Puts back each tip that had room to spare where it was, since it needn't have moved.
 pub fn put_back(figure: Figure, edit positions: [Point], before: [Point], aids: Guides, movers: [Mover]) {
   needs = Needs(figure, positions)
@@ -42,30 +63,60 @@ pub fn put_back(figure: Figure, edit positions: [Point], before: [Point], aids: 
   }
 }
 
-// For each two tips, the squared gap that they have to exceed to beat a score.
-type Needs { gaps: List<List<Int>> }
+// Two tips have to be further apart than this to beat a score. `weight` is how much that counts.
+data Need { gap_squared: Int, weight: Int = 1 }
+
+// By the places of the two tips, either way round.
+type Needs { rows: List<List<Need>> }
 
 fn Needs.new(figure: Figure, to_beat: [Point]) -> Needs {
   score = scoring.limiting_pair(figure, to_beat).score
-  var gaps = List.filled(to_beat.size, List.filled(to_beat.size, -1))
+  var rows = List.filled(to_beat.size, List.filled(to_beat.size, Need { gap_squared: -1 }))
   for pair in scoring.pairs(figure, to_beat) {
     path = pair.score.path
     gap = Int(i128(score.gap_squared) * path * path / (score.path * score.path))
-    gaps[pair.first][pair.second] = gap
-    gaps[pair.second][pair.first] = gap
+    rows[pair.first][pair.second].gap_squared = gap
+    rows[pair.second][pair.first].gap_squared = gap
   }
 
-  Needs { gaps }
+  Needs { rows }
 }
 
-// How many tips are too close to a mover.
+// The weight of the pairs that a mover is too close in.
 fn Needs.crowding(self, mover: Mover, positions: [Point]) -> Int {
   var total = 0
   for own in mover.places() {
-    for other, gap in @gaps[own] {
-      if gap_squared(positions[own], positions[other]) <= gap { total += 1 }
+    for other, need in @rows[own] {
+      if gap_squared(positions[own], positions[other]) <= need.gap_squared { total += need.weight }
     }
   }
 
   total
+}
+
+fn Needs.hop(self, aids: Guides, mover: Mover, edit positions: [Point], choices: [Point]) {
+  var least = @crowding(mover, positions), chosen = positions[mover.place]
+  for spot in choices {
+    if least == 0 { break }
+    aids.put(mover, edit positions, spot)
+    crowding = @crowding(mover, positions)
+    if crowding < least { (least, chosen) = (crowding, spot) }
+  }
+
+  aids.put(mover, edit positions, chosen)
+}
+
+// Adds weight to each pair that's too close, and returns false if there are none.
+fn Needs.stress_unmet(edit self, positions: [Point]) -> Bool {
+  var is_any = false
+  for own, edit row in @rows {
+    for other, edit need in row {
+      if gap_squared(positions[own], positions[other]) <= need.gap_squared {
+        need.weight += 1
+        is_any = true
+      }
+    }
+  }
+
+  is_any
 }

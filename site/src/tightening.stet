@@ -29,6 +29,13 @@ fn search(figure: Figure, positions: [Point], aids: Guides, movers: [Mover]) -> 
   loop {
     spread = spreading.spread(figure, best, aids.mirror, movers)
     var next = try fitting.onto_guides(spread, aids, movers)
+    if aids.grid is not none {
+      next = fitting.hop(figure, next, aids, movers)
+
+      // What's best on a grid may be nowhere near what's best off it.
+      if not beats(figure, next, best) { next = fitting.hop(figure, best, aids, movers) }
+    }
+
     if not beats(figure, next, best) { return best }
     fitting.put_back(figure, edit next, best, aids, movers)
     best = next

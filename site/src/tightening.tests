@@ -23,7 +23,9 @@ fn slack_starfish(fifth: (Int, Int)) -> List<Point> {
 test "tips that can only gain together go to the corners" {
   start = slack_starfish((50, 50))
   expect value(starfish, start).to_fixed(5) == "0.26517"
-  expect tighten(starfish, start, [], Guides {}) == points(corners + [(50, 50)])
+  aids = Guides { grid: each(none, some(8)) }
+  expect tighten(starfish, start, [], aids) == points(corners + [(50, 50)])
+  expect tighten(starfish, points(corners + [(50, 50)]), [], aids) is none
 }
 
 test "the others make room round a pinned tip" {
@@ -31,7 +33,8 @@ test "the others make room round a pinned tip" {
   expect 0.32 <= value(starfish, found) <= 0.32016 and found[4..] == points([(40, 50)])
 }
 
-test "a good lizard gets better" {
+test "a good lizard gets better, though not on a coarse grid" {
+  expect tighten(lizard, points(good_lizard), [], Guides { grid: 8 }) is none
   expect value(lizard, tighten(lizard, points(good_lizard), [], Guides {}) else never) >= 0.249
 }
 
@@ -66,6 +69,35 @@ test "a tip that's in nobody's way stays where it was put" {
   whiskered = figure_of([(center, 5), (center, 5), (center, 0.1)])
   expect tighten(whiskered, points([(10, 10), (90, 90), (95, 3)]), [], Guides {})
     == points([(0, 0), (100, 100), (95, 3)])
+}
+
+test "on a grid, no tip is left that could gain by going to the next crossing" {
+  (shape, size) = (each(lizard, beetle, Starter.scorpion.figure()), each(8, 12, 32))
+  found = tighten(shape, arranging.opening(shape), [], Guides { grid: size }) else never
+  for place, tip in found {
+    for i in 0..9 {
+      var moved = copy found
+      moved[place] = Point {
+        x: (tip.x + (i % 3 - 1) * side / size).clamp(0, side),
+        y: (tip.y + (i / 3 - 1) * side / size).clamp(0, side),
+      }
+
+      expect value(shape, moved) <= value(shape, found) + 1e-12
+    }
+  }
+}
+
+fn urchin(count: Int) -> Figure { figure_of(List.filled(count, (center, Length(1)))) }
+
+test "forty tips on one spot each get a crossing of the coarsest grid" {
+  found = tighten(urchin(40), points(List.filled(40, (0, 0))), [], Guides { grid: 8 })
+  expect value(urchin(40), found else never) >= 0.0625
+}
+
+test "nothing moves if the mirror line has too few crossings" {
+  aids = Guides { grid: 8, mirror: each(:book, :diagonal) }
+  expect tighten(urchin(9), points(List.filled(9, (13, 0))), [], aids) is not none
+  expect tighten(urchin(10), points(List.filled(10, (13, 0))), [], aids) is none
 }
 
 // ## Drawn figures
@@ -120,16 +152,21 @@ fn expect_the_rules(flaps: [Flap], aids: Guides) {
       continue
     }
 
+    if aids.grid is some(size) { expect tip.x * size % side == 0 and tip.y * size % side == 0 }
     other = ended[twins[place] else place]
     if aids.mirror is :book { expect tip.y == other.y and tip.x + other.x == side }
     if aids.mirror is :diagonal { expect tip.x == other.y and tip.y == other.x }
   }
 }
 
-test "any tips are parted, obey the mirror, and gain nothing from a second press" (
+test "any tips are parted, obey the guides, and gain nothing from a second press" (
   flaps: [Flap; 9],
   count: Across,
   mirror: Mirror,
+  grid: Across,
 ) {
-  expect_the_rules(flaps[..[2, 3, 4, 5, 7, 9][count]], Guides { mirror })
+  expect_the_rules(flaps[..[2, 3, 4, 5, 7, 9][count]], Guides {
+    mirror,
+    grid: guides.grid_sizes.get(grid),
+  })
 }
