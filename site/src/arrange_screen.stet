@@ -9,7 +9,7 @@ import ../../src/plates { Entry, Remark }
 import ../../src/standings { ShownPlate }
 import ./arranging
 import ./bench { bench }
-import ./bench_tools { BenchToolbar, SelectedTip }
+import ./bench_tools { BenchToolbar, SelectedTip, TightenButton }
 import ./board { Board }
 import ./layout { ClubLayout }
 import ./sheet
@@ -61,6 +61,7 @@ view Workbench(challenge: ShownChallenge, source: ShownPlate?) {
       <div class="stack">
         <Board figure={@figure} work={@work}/>
         <BenchToolbar figure={@figure} work={@work}/>
+        <TightenButton work={@work}/>
       </div>
       <hgroup>
         <h1><a href="/challenges/{challenge.id}">{challenge.design.title}</a></h1>

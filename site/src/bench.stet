@@ -1,18 +1,24 @@
 // The state of an arrangement that's being worked on. That can take weeks, so each move is kept on
 // the device, under `name`, until the plate is entered.
 import storage
+import worker
 import extra/undo { History }
 import ../../share/figure { Figure }
 import ../../share/paper { Point }
+import ../../share/scoring { Score }
 import ./arranging
 import ./guides { Guides }
 import ./packing
 import ./sketch { Spot }
+import ./tightening
 import ./undo_controls { Direction }
 import ./unfinished { KeptTip }
 
 // `offset` is how far the tip is from the pointer, so that it doesn't jump as it's picked up.
 data Drag { offset: Spot, before: List<KeptTip> }
+
+// What has come of pressing Tighten. It's `overtaken` if the member changed something meanwhile.
+pub type Progress = idle | working | overtaken | stuck | raised(before: Score, after: Score)
 
 pub helper bench(name: Str, figure: Figure, start: List<Point>) {
   live kept = storage.slot(
@@ -28,6 +34,7 @@ pub helper bench(name: Str, figure: Figure, start: List<Point>) {
   pub var aids = Guides {}
   pub var history = History<List<KeptTip>>.new()
   var drag: Drag? = none
+  pub var progress = Progress.idle
 
   live flaps = unfinished.flap_names(figure)
   pub live positions = unfinished.resume(figure, @placed, start)
@@ -46,12 +53,53 @@ pub helper bench(name: Str, figure: Figure, start: List<Point>) {
     }
   }
 
+  task follow_figure {
+    restart on figure
+
+    note_change()
+  }
+
+  // This is a task so that it ends at any change, and when the member leaves the screen.
+  task run_tighten {
+    run while @progress is :working
+
+    (shape, from, pinned, chosen) = (copy figure, copy @positions, copy @pins, @aids)
+    saved = copy @kept.value
+
+    // The worker's script may not have loaded, as when the device is offline.
+    found = await worker.run(() => tightening.tighten(shape, from, pinned, chosen))
+      else tightening.tighten(shape, from, pinned, chosen)
+
+    if @drag is not none or figure != shape { return note_change() }
+    tighter = found else {
+      @progress = :stuck
+      return
+    }
+
+    // This tab may not have heard yet of another's latest move.
+    after = unfinished.keep(shape, tighter, pinned)
+    is_saved = @kept.change(latest => {
+      if latest == saved { latest = copy after }
+      latest == after
+    })
+
+    if not is_saved { return catch_up() }
+
+    @history.record(replace(edit @placed, after))
+    @progress = :raised(score_of(shape, from), score_of(shape, tighter))
+  }
+
+  pub fn tighten() { @progress = :working }
+
   // A press also focuses whichever mark is on top, which mustn't replace the tip that it picked up.
   pub fn select(place: Int) {
     if @drag is none { @picked = @flaps[place] }
   }
 
-  pub fn set_aids(chosen: Guides) { @aids = chosen }
+  pub fn set_aids(chosen: Guides) {
+    @aids = chosen
+    note_change()
+  }
 
   pub fn pick_up(pointer: Spot) {
     put_down()
@@ -93,12 +141,19 @@ pub helper bench(name: Str, figure: Figure, start: List<Point>) {
 
   pub fn retrace(direction: Direction) {
     put_down()
-    if direction is :undo { @history.undo(edit @placed) } else { @history.redo(edit @placed) }
+    is_step = if direction is :undo {
+      @history.undo(edit @placed)
+    } else {
+      @history.redo(edit @placed)
+    }
+
+    if is_step { note_change() }
     @kept.set(@placed)
   }
 
   // Any move or pin that was made while the entry was on its way is still unfinished work.
   pub fn forget(entered: [Point], pinned: [Int]) {
+    @progress = :idle
     if @positions == entered and @pins == pinned { @kept.set([]) }
   }
 
@@ -108,6 +163,12 @@ pub helper bench(name: Str, figure: Figure, start: List<Point>) {
     @placed = @kept.value
     @drag = none
     @history.clear()
+    note_change()
+  }
+
+  // A change wins over a tightening that's under way, and outdates the report of the last one.
+  fn note_change() {
+    @progress = if @progress is :working { :overtaken } else { :idle }
   }
 
   fn place_selected(spot: Spot) {
@@ -121,5 +182,10 @@ pub helper bench(name: Str, figure: Figure, start: List<Point>) {
     if before == @placed { return }
     @history.record(before)
     @kept.set(@placed)
+    note_change()
   }
+}
+
+fn score_of(figure: Figure, positions: [Point]) -> Score {
+  scoring.limiting_pair(figure, positions).score
 }

@@ -7,6 +7,7 @@ import ./guides { Guides, Mirror }
 import ./packing
 import ./sketch { Spot }
 import ./undo_controls { UndoButtons }
+import ./wording
 
 pub view BenchToolbar(figure: Figure, work: bench) {
   <div class="row toolbar">
@@ -44,6 +45,24 @@ pub view BenchToolbar(figure: Figure, work: bench) {
   </div>
 }
 
+pub view TightenButton(work: bench) {
+  <div class="row tighten">
+    <button aria-busy={work.progress is :working} on.click={work.tighten()}>
+      <Icon name={icons.expand}/>"Tighten"
+    </button>
+    <p role="status">
+      match work.progress {
+        :idle => ""
+        :working => "Tightening…"
+        :overtaken => "Something changed meanwhile, so Tighten stopped."
+        :stuck if work.aids == Guides {} => "Tighten found nothing higher, so nothing moved."
+        :stuck => "The guides are on, and Tighten found nothing higher that obeys them, so nothing moved."
+        :raised(before, after) => "{wording.gain(before, after)}"
+      }
+    </p>
+  </div>
+}
+
 // For pinning a tip, and typing its exact position.
 pub view SelectedTip(figure: Figure, work: bench) {
   <div class="row selected">
@@ -54,7 +73,9 @@ pub view SelectedTip(figure: Figure, work: bench) {
       <div class="row picked">
         <strong><TipName figure={figure} place={place}/></strong>
         if is_held {
-          <span class="badge">if is_pinned { "Pinned" } else { "Held by its twin's pin" }</span>
+          <span class="badge">
+            if is_pinned { "Pinned" } else { "Held by its twin's pin" }
+          </span>
         }
         <button class="end" data-tip="Or press P on the square" on.click={work.toggle_pin()}>
           <Icon name={if is_pinned { icons.pin_off } else { icons.pin }}/>

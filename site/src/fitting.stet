@@ -11,7 +11,8 @@ pub fn onto_guides(positions: [Point], aids: Guides, movers: [Mover]) -> List<Po
   for done, mover in movers {
     image = aids.mirror.reflect(positions[mover.twin else mover.place])
     wanted = guides.halfway(positions[mover.place], image)
-    settled = List.filled_by(positions.size, place => place)
+    settled = List
+      .filled_by(positions.size, place => place)
       .filter(place => not movers[done + 1..].any(later => later.places().has(place)))
     if not find_spot(edit fitted, aids, mover, wanted, settled) { return none }
   }
@@ -20,11 +21,18 @@ pub fn onto_guides(positions: [Point], aids: Guides, movers: [Mover]) -> List<Po
 }
 
 // The last reach covers the whole of any grid. With no grid, it has more spots than there are tips.
-fn find_spot(edit fitted: [Point], aids: Guides, mover: Mover, wanted: Point, settled: [Int]) -> Bool {
+fn find_spot(
+  edit fitted: [Point],
+  aids: Guides,
+  mover: Mover,
+  wanted: Point,
+  settled: [Int],
+) -> Bool {
   for reach in [1, max_sticks] {
     for spot in aids.crossings_near(wanted, reach) {
       aids.put(mover, edit fitted, spot)
-      is_alone = mover.places().all(own => settled.all(other => other == own or fitted[other] != fitted[own]))
+      is_alone = mover.places()
+        .all(own => settled.all(other => other == own or fitted[other] != fitted[own]))
       if is_alone { return true }
     }
   }
@@ -54,7 +62,13 @@ pub fn hop(figure: Figure, start: [Point], aids: Guides, movers: [Mover]) -> Lis
 }
 
 // Puts back each tip that had room to spare where it was, since it needn't have moved.
-pub fn put_back(figure: Figure, edit positions: [Point], before: [Point], aids: Guides, movers: [Mover]) {
+pub fn put_back(
+  figure: Figure,
+  edit positions: [Point],
+  before: [Point],
+  aids: Guides,
+  movers: [Mover],
+) {
   needs = Needs(figure, positions)
   for mover in movers {
     moved_to = positions[mover.place]

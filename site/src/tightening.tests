@@ -4,9 +4,10 @@ import ../../share/starters { Starter }
 import ./arranging
 import ./guides { Mirror }
 
-const starfish = Starter.starfish.figure()
-const lizard = Starter.lizard.figure()
-const beetle = Starter.stag_beetle.figure()
+fn starfish() -> Figure { Starter.starfish.figure() }
+fn lizard() -> Figure { Starter.lizard.figure() }
+fn beetle() -> Figure { Starter.stag_beetle.figure() }
+
 const good_lizard: [(Int, Int)] = [(100, 10), (0, 0), (50, 0), (45, 75), (0, 100), (100, 100)]
 const corners: [(Int, Int)] = [(0, 0), (100, 0), (100, 100), (0, 100)]
 
@@ -22,41 +23,41 @@ fn slack_starfish(fifth: (Int, Int)) -> List<Point> {
 
 test "tips that can only gain together go to the corners" {
   start = slack_starfish((50, 50))
-  expect value(starfish, start).to_fixed(5) == "0.26517"
+  expect value(starfish(), start).to_fixed(5) == "0.26517"
   aids = Guides { grid: each(none, some(8)) }
-  expect tighten(starfish, start, [], aids) == points(corners + [(50, 50)])
-  expect tighten(starfish, points(corners + [(50, 50)]), [], aids) is none
+  expect tighten(starfish(), start, [], aids) == points(corners + [(50, 50)])
+  expect tighten(starfish(), points(corners + [(50, 50)]), [], aids) is none
 }
 
 test "the others make room round a pinned tip" {
-  found = tighten(starfish, slack_starfish((40, 50)), [4], Guides {}) else never
-  expect 0.32 <= value(starfish, found) <= 0.32016 and found[4..] == points([(40, 50)])
+  found = tighten(starfish(), slack_starfish((40, 50)), [4], Guides {}) else never
+  expect 0.32 <= value(starfish(), found) <= 0.32016 and found[4..] == points([(40, 50)])
 }
 
 test "a good lizard gets better, though not on a coarse grid" {
-  expect tighten(lizard, points(good_lizard), [], Guides { grid: 8 }) is none
-  expect value(lizard, tighten(lizard, points(good_lizard), [], Guides {}) else never) >= 0.249
+  expect tighten(lizard(), points(good_lizard), [], Guides { grid: 8 }) is none
+  expect value(lizard(), tighten(lizard(), points(good_lizard), [], Guides {}) else never) >= 0.249
 }
 
 test "with the book mirror, the beetle's twins end as mirror images" {
-  found = tighten(beetle, arranging.opening(beetle), [], Guides { mirror: :book }) else never
-  expect value(beetle, found) >= 0.1 and found[10].x == side / 2
+  found = tighten(beetle(), arranging.opening(beetle()), [], Guides { mirror: :book }) else never
+  expect value(beetle(), found) >= 0.1 and found[10].x == side / 2
   for left in 0..10 by 2 {
     expect found[left].y == found[left + 1].y and found[left].x + found[left + 1].x == side
   }
 }
 
 test "a pinned jaw holds the score down only while the mirror holds the other" {
-  start = arranging.opening(beetle)
-  expect tighten(beetle, start, [0], Guides { mirror: :book }) is none
-  found = tighten(beetle, start, [0], Guides {}) else never
-  expect value(beetle, found) > value(beetle, start) and found[0] == start[0]
+  start = arranging.opening(beetle())
+  expect tighten(beetle(), start, [0], Guides { mirror: :book }) is none
+  found = tighten(beetle(), start, [0], Guides {}) else never
+  expect value(beetle(), found) > value(beetle(), start) and found[0] == start[0]
 }
 
 test "two tips on one spot are parted, unless both are held" {
   start = points([(50, 50)]) + slack_starfish((50, 50))[1..]
-  expect tighten(starfish, start, [0, 4], Guides {}) is none
-  expect value(starfish, tighten(starfish, start, [4], Guides {}) else never) > 0.0
+  expect tighten(starfish(), start, [0, 4], Guides {}) is none
+  expect value(starfish(), tighten(starfish(), start, [4], Guides {}) else never) > 0.0
 }
 
 test "tips that are exactly in line slip past each other" {
@@ -72,7 +73,7 @@ test "a tip that's in nobody's way stays where it was put" {
 }
 
 test "on a grid, no tip is left that could gain by going to the next crossing" {
-  (shape, size) = (each(lizard, beetle, Starter.scorpion.figure()), each(8, 12, 32))
+  (shape, size) = (each(lizard(), beetle(), Starter.scorpion.figure()), each(8, 12, 32))
   found = tighten(shape, arranging.opening(shape), [], Guides { grid: size }) else never
   for place, tip in found {
     for i in 0..9 {

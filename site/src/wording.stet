@@ -8,6 +8,14 @@ pub fn score(exact: Score) -> Text {
   value.to_fixed(if 0.0 < value < 0.01 { 7 } else { 5 })
 }
 
+pub fn gain(before: Score, after: Score) -> Text {
+  if score(before) == score(after) {
+    return "Tightened by a hair, from {score(before)} to {score(after)}."
+  }
+
+  "Tightened from {score(before)} to {score(after)}."
+}
+
 pub fn ordinal(place: Int) -> Text {
   if place % 100 is 11..=13 { return "{place}th" }
   match place % 10 {

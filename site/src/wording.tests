@@ -8,6 +8,7 @@ test "a difference that's too small to print is still told from a tie" {
   close = Score { ..best, gap_squared: 3_599_999_999 }
   second = Standing { place: 2, best, next_ahead: best }
   expect score(close) == score(best)
+  expect gain(close, best) == "Tightened by a hair, from 0.25000 to 0.25000."
   expect margin(close, second) == "A hair smaller than the leader"
   expect margin(best, second) == "Ties with 1st, but came later"
 }
