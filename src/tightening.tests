@@ -1,9 +1,10 @@
 // Scenes of a member pressing Tighten.
 import test_tabs { BrowserTab, css }
-import server/scenarios { becomes_true }
+import server/scenarios { becomes_true, wait }
+import ../share/figure { Stick, tadpole }
 import ./account { joined }
-import ./arranging { arranging, drag }
-import ./challenges
+import ./arranging { arranging, borrowing, drag, reshape }
+import ./challenges { post_tadpole }
 import ./main { play }
 import ./pinning { pin, pinned, spot_of }
 import ./standings
@@ -115,5 +116,113 @@ test "Tighten parts two tips on one spot once one is free, so that the plate can
     expect tighten(tab).starts_with("Tightened from 0.00000") and score(tab) > 0.0
     tab.click("Enter this plate")
     expect tab.is_visible("You've entered plate 1.")
+  })
+}
+
+// ## While it's working
+
+const overtaken = "Something changed meanwhile, so Tighten stopped."
+
+fn tadpole_spots(tab: BrowserTab) -> List<(F64, F64)> {
+  ["Head", "Left arm", "Right arm", "Tail"].map(flap => spot_of(tab, flap))
+}
+
+type Meanwhile = nudge | nudge_and_back | pin | undo | start_over | grid | mirror
+
+test "whatever the member changes meanwhile wins, in this tab or another" {
+  set_time_limit(2m)
+  play(() => {
+    (bo, id, tab) = borrowing()
+    other = bo.open_tab("/challenges/{id}/plates/1/arrange")
+    change = each(Meanwhile.all)
+    hand = if change is :grid | :mirror or each(true, false) { tab } else { other }
+    hand.press_in("Move Tail", "up")
+    tab.click("Tighten")
+    expect report(tab) == "Tightening…"
+    match change {
+      :nudge => hand.press_in("Move Tail", "up")
+      :nudge_and_back => for key in ["up", "down"] { hand.press_in("Move Tail", key) }
+      :pin => pin(hand, "Tail")
+      :undo => hand.click("Undo")
+      :start_over => hand.click("Start over")
+      :grid => hand.type("Grid", "8 × 8 grid")
+      :mirror => hand.type("Mirror", "Book mirror")
+    }
+
+    wait(1s)
+    tail = match change {
+      :nudge => 99.0
+      :undo | :start_over => 100.0
+      else => 99.5
+    }
+
+    expect report(tab) == overtaken
+    for it in [tab, other] {
+      expect tadpole_spots(it) == [(50.0, 0.0), (0.0, 0.0), (100.0, 0.0), (50.0, tail)]
+      expect pinned(it) == if change is :pin { "D" } else { "" }
+    }
+  })
+}
+
+test "a move in another tab wins, even if this one hasn't heard of it" {
+  play(() => {
+    (_, id, tab) = borrowing()
+    tab.click("Tighten")
+    moved = `[{"x":600,"y":1200,"flap":"Tail"}]`
+    tab.store(:unsent, "arrangement/{id}/1", moved, is_heard: false)
+    wait(1s)
+    expect report(tab) == overtaken
+    expect tadpole_spots(tab) == [(50.0, 0.0), (0.0, 0.0), (100.0, 0.0), (1.0, 2.0)]
+  })
+}
+
+test "a tip that's in the member's hand isn't taken out of it" {
+  play(() => {
+    (_, _, tab) = borrowing()
+    tab.point_at(css(".board"), 50.0, 100.0)
+    tab.pointer_down()
+    tab.press_in("Tighten", "enter")
+    wait(1s)
+    tab.point_at(css(".board"), 50.0, 90.0)
+    tab.pointer_up()
+    expect tadpole_spots(tab) == [(50.0, 0.0), (0.0, 0.0), (100.0, 0.0), (50.0, 90.0)]
+  })
+}
+
+test "picking a tip or typing a caption doesn't stop it, and nor does a full device" {
+  play(() => {
+    (_, _, tab) = borrowing()
+    tab.set_storage_full(each(false, true))
+    tab.press_in("Move Tail", "up")
+    tab.click("Tighten")
+    tab.focus("Move Head")
+    tab.type("Caption", "Tighter")
+    wait(1s)
+    expect report(tab).starts_with("Tightened from 0.20000") and score(tab) > 0.2
+  })
+}
+
+test "of two tabs that press it at once, one tightens and the other follows" {
+  play(() => {
+    (bo, id, tab) = borrowing()
+    other = bo.open_tab("/challenges/{id}/plates/1/arrange")
+    for it in [tab, other] { it.click("Tighten") }
+    wait(1s)
+    expect tadpole_spots(tab) == tadpole_spots(other) and score(tab) > 0.2
+    expect [tab, other].count(it => it.is_enabled("Undo")) == 1
+  })
+}
+
+test "a report is about the figure that's shown" {
+  play(() => {
+    ann = joined("ann")
+    id = post_tadpole(ann)
+    tab = ann.open_tab("/challenges/{id}/arrange")
+    said = tighten(tab)
+    _ = post_tadpole(ann)
+    wait(2s)
+    expect said.starts_with("Tightened") and report(tab) == said
+    reshape(ann, id, tadpole().sticks + [Stick { name: "Fin", length: 1 }])
+    expect report(tab) == ""
   })
 }

@@ -168,7 +168,7 @@ pub helper bench(name: Str, figure: Figure, start: List<Point>) {
 
   // A change wins over a tightening that's under way, and outdates the report of the last one.
   fn note_change() {
-    @progress = if @progress is :working { :overtaken } else { :idle }
+    @progress = if @progress is :working | :overtaken { :overtaken } else { :idle }
   }
 
   fn place_selected(spot: Spot) {
