@@ -37,8 +37,9 @@ pub view Board(figure: Figure, work: bench) {
     on.pointercancel={work.put_down()}
     on.keydown={press(event)}
   >
-    <Packing figure={figure} positions={work.positions} tight={@tight}/>
-    <GuideLines aids={work.aids}/>
+    <Packing figure={figure} positions={work.positions} tight={@tight}>
+      <GuideLines aids={work.aids}/>
+    </Packing>
     for place, stick in figure.tips() key figure.sticks[stick].name {
       spot = packing.spot(work.positions[place])
       <g

@@ -6,8 +6,9 @@
 .river { fill: color-mix(in oklab, var(--tone) 16%, var(--paper)) }
 .flap { fill: color-mix(in oklab, var(--tone) 36%, var(--paper)); stroke: var(--tone); stroke-width: 1px }
 .limit { stroke: var(--limit); stroke-width: var(--limit-width, 2.5px); stroke-linecap: round }
-.tight { stroke: var(--foreground); stroke-width: 1.25px; stroke-dasharray: 6 3 }
-.edge, .crease, .flap, .limit, .tight { vector-effect: non-scaling-stroke }
+.clearing { stroke: var(--paper); stroke-width: 3px }
+.tight { stroke: var(--foreground); stroke-width: 1.5px; stroke-dasharray: 6 4 }
+.edge, .crease, .flap, .limit, .clearing, .tight { vector-effect: non-scaling-stroke }
 .tip { fill: var(--tone) }
 
 .letter {

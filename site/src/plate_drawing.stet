@@ -23,8 +23,8 @@ pub view BlankSquare() {
   </svg>
 }
 
-// `tight` lists the pairs that get a thin line.
-pub view Packing(figure: Figure, positions: [Point], tight: [Pair]) {
+// `tight` lists the pairs that get a thin line. Any children are drawn under the pairs' lines.
+pub view Packing(figure: Figure, positions: [Point], tight: [Pair], children: view() = view() {}) {
   live limiting = scoring.limiting_pairs(figure, positions)
 
   // An inner <svg> cuts the circles off at the paper's edge.
@@ -42,8 +42,12 @@ pub view Packing(figure: Figure, positions: [Point], tight: [Pair]) {
     }
   </svg>
   <rect class="edge" width="100" height="100"/>
+  children()
   for i, pair in tight key i {
     (from, to) = (packing.spot(positions[pair.first]), packing.spot(positions[pair.second]))
+
+    // Many lie along an edge or a guide, which would fill the gaps between the dashes.
+    <line class="clearing" x1={from.x} y1={from.y} x2={to.x} y2={to.y}/>
     <line class="tight" x1={from.x} y1={from.y} x2={to.x} y2={to.y}/>
   }
   for i, pair in @limiting key i {

@@ -9,3 +9,4 @@
 .sum dd { margin: 0 }
 .tight-pairs { columns: 21rem; column-gap: 3rem; padding-inline-start: 2.25rem }
 .tight-pairs li { break-inside: avoid; padding-block: .1rem }
+.tight-pairs :global(.tip-name) { align-items: baseline }
