@@ -107,8 +107,14 @@ pub fn tight_pairs(figure: Figure, positions: [Point]) -> List<Pair> {
 
   lowest = limiting_pair(figure, positions).score
   var tight = pairs(figure, positions).filter(pair => pair.score.is_tight_at(lowest))
-  tight.sort_with((a, b) => a.score.is_below(b.score))
+  proof can_be_sorted(tight)
+  tight.sort_with(is_tighter)
   tight
+}
+
+fn is_tighter(a: Pair, b: Pair) -> Bool {
+  if b.score.is_below(a.score) { return false }
+  a.score.is_below(b.score) or (a.first, a.second) < (b.first, b.second)
 }
 
 // Half a percent more is 201 for 200.
@@ -260,6 +266,12 @@ pub proof fn only_a_shared_spot_scores_nothing(lowest: Pair, figure: Figure, pos
       prove apart_squared(positions[a], positions[b]) > 0
     }
   }
+}
+
+proof fn can_be_sorted(listed: [Pair]) {
+  claim is_strict_weak_order(listed, is_tighter)
+
+  scores_are_in_one_order()
 }
 
 // Sorting by score relies on this.

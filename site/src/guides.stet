@@ -32,7 +32,7 @@ pub fn Guides.move(
   target: Point,
 ) {
   claim every tip in 0..positions.size {
-    if @holds(figure, pins, tip) { positions[tip] == old positions[tip] }
+    if @is_held(figure, pins, tip) { positions[tip] == old positions[tip] }
   }
 
   if @holds(figure, pins, place) { return }
@@ -69,6 +69,11 @@ pub fn Guides.put(self, mover: Mover, edit positions: [Point], target: Point) {
 pub fn halfway(a: Point, b: Point) -> Point { Point { x: (a.x + b.x) / 2, y: (a.y + b.y) / 2 } }
 
 pub fn Guides.is_obeyed(self, figure: Figure, positions: [Point], place: Int) -> Bool {
+  require positions.size == figure.tips().size
+  claim if result {
+    @is_on_grid(positions[place]) and @is_mirrored(figure, positions, place)
+  }
+
   (tip, partner) = (positions[place], @mover(figure, place).twin else place)
   @snap(tip) == tip and positions[partner] == @mirror.reflect(tip)
 }
@@ -124,4 +129,28 @@ fn twin_of(figure: Figure, place: Int) -> Int? {
 
 pub fn has_twins(figure: Figure) -> Bool {
   figure.tips().size.any_below(place => twin_of(figure, place) is not none)
+}
+
+// ## What the claims mean
+
+pub spec fn Guides.is_held(self, figure: Figure, pins: [Int], place: Int) -> Bool {
+  any pin in pins {
+    pin == place or (@mirror != :off and twin_of(figure, place) == pin)
+  }
+}
+
+pub spec fn Guides.is_on_grid(self, tip: Point) -> Bool {
+  every size in grid_sizes {
+    if @grid == size { tip.x * size % side == 0 and tip.y * size % side == 0 }
+  }
+}
+
+// A tip that has no twin is its own mirror image, and so is on the line.
+pub spec fn Guides.is_mirrored(self, figure: Figure, positions: [Point], place: Int) -> Bool {
+  (tip, image) = (positions[place], positions[twin_of(figure, place) else place])
+  match @mirror {
+    :off => true
+    :book => tip.x + image.x == side and tip.y == image.y
+    :diagonal => tip.x == image.y and tip.y == image.x
+  }
 }

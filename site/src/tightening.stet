@@ -10,6 +10,24 @@ import ./spreading
 // Returns none if it finds nothing that obeys the guides and scores higher.
 pub fn tighten(figure: Figure, positions: [Point], pins: [Int], aids: Guides) -> List<Point>? {
   require scoring.fits(figure, positions)
+  claim if result is some(tighter) {
+    scoring.fits(figure, tighter)
+      and scoring.limiting_pair(figure, positions).score
+        .is_below(scoring.limiting_pair(figure, tighter).score)
+  }
+
+  claim if result is some(tighter) {
+    every place in 0..positions.size {
+      if aids.is_held(figure, pins, place) {
+        tighter[place] == positions[place]
+      } else {
+        aids.is_on_grid(tighter[place]) and aids.is_mirrored(figure, tighter, place)
+      }
+    }
+  }
+
+  // The harm would be a result that the server won't take.
+  claim if result is some(tighter) { scoring.are_all_apart(tighter) }
 
   found = try search(figure, positions, aids, aids.movers(figure, pins))
   is_allowed = found.size == positions.size and found.size.all_below(place => {
@@ -20,7 +38,13 @@ pub fn tighten(figure: Figure, positions: [Point], pins: [Int], aids: Guides) ->
     }
   })
 
-  if is_allowed and beats(figure, found, positions) { found } else { none }
+  if not is_allowed or not beats(figure, found, positions) { return none }
+  proof scoring.only_a_shared_spot_scores_nothing(
+    scoring.limiting_pair(figure, found),
+    figure,
+    found,
+  )
+  found
 }
 
 // It goes on until a round gains nothing. A second press would only repeat that round.
