@@ -2,6 +2,7 @@
 import test_tabs { BrowserTab, css }
 import server/scenarios { becomes_true, wait }
 import ../share/figure { Stick, tadpole }
+import ../share/starters { Starter }
 import ./account { joined }
 import ./arranging { arranging, borrowing, drag, reshape }
 import ./challenges { post_tadpole }
@@ -224,5 +225,18 @@ test "a report is about the figure that's shown" {
     expect said.starts_with("Tightened") and report(tab) == said
     reshape(ann, id, tadpole().sticks + [Stick { name: "Fin", length: 1 }])
     expect report(tab) == ""
+  })
+}
+
+test "a mirror that's in its way can be turned off, even once the twins have gone" {
+  play(() => {
+    ann = joined("ann")
+    id = post_tadpole(ann)
+    tab = ann.open_tab("/challenges/{id}/arrange")
+    tab.type("Mirror", "Book mirror")
+    reshape(ann, id, Starter.starfish.figure().sticks)
+    expect tighten(tab) == guided
+    tab.type("Mirror", "No mirror")
+    expect tighten(tab).starts_with("Tightened")
   })
 }

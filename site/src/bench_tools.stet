@@ -24,7 +24,8 @@ pub view BenchToolbar(figure: Figure, work: bench) {
       <option value="">"No grid"</option>
       for size in guides.grid_sizes { <option value="{size}">"{size} × {size} grid"</option> }
     </select>
-    if guides.has_twins(figure) {
+    // The author may remove the last twins while a mirror is on.
+    if guides.has_twins(figure) or work.aids.mirror is not :off {
       <select
         aria-label="Mirror"
         value={work.aids.mirror}
