@@ -66,6 +66,15 @@ test "tips that are exactly in line slip past each other" {
   expect value(stick, found else never).to_fixed(5) == "0.70711"
 }
 
+test "it refines the layout that's there, though another scores higher" {
+  pentagon = arranging.opening(starfish())
+  found = tighten(starfish(), pentagon, [], Guides {}) else never
+  expect value(starfish(), found).to_fixed(5) == "0.32355"
+  for place, tip in found {
+    expect pentagon.min_by(it => paper.gap_squared(it, tip)) == pentagon[place]
+  }
+}
+
 test "a tip that's in nobody's way stays where it was put" {
   whiskered = figure_of([(center, 5), (center, 5), (center, 0.1)])
   expect tighten(whiskered, points([(10, 10), (90, 90), (95, 3)]), [], Guides {})
@@ -170,4 +179,13 @@ test "any tips are parted, obey the guides, and gain nothing from a second press
     mirror,
     grid: guides.grid_sizes.get(grid),
   })
+}
+
+test "so do those of a figure with forty sticks" (
+  flaps: [Flap; 40],
+  mirror: Mirror,
+  is_fine: Bool,
+) {
+  set_time_limit(2m)
+  expect_the_rules(flaps, Guides { mirror, grid: if is_fine { none } else { 24 } })
 }
