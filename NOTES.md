@@ -46,10 +46,10 @@ Test folds:
 - Two members can reach one arrangement by themselves, so the page says "matches", and never "copied".
 - A finished size is the figure's longest path from tip to tip, times the score, times the sheet's side. It ignores the paper's thickness. The chosen sheet is remembered on the device.
 - An unfinished arrangement is kept on the device until it's entered. There's one for each challenge, and one for each plate that's borrowed. Every tab shows the same one, and a move in one tab ends what the others can undo. If the author changes the figure, each tip keeps its spot by its flap's name, and a flap with a new name takes the spot of one that has gone.
-- Pinning and unpinning are steps to undo, and pins are part of the unfinished work. Start over clears them, even if no tip has moved. If the author changes the figure, a pin stays with its flap's name, and goes if that name has gone. A plate has no pins.
-- Tighten moves all free tips together, and shows the score before and after. It parts two tips that share a spot, unless both are held. It's one step to undo, or none if nothing moved, and it enters nothing.
+- Pinning and unpinning are steps to undo, and pins are part of the unfinished work. Start over clears them, even if no tip has moved. If the author changes the figure, a pin stays with its flap's name, and goes if that name has gone. A plate has no pins. A pinned tip has a square round it, and a twin that it holds has a dashed one.
+- Tighten moves all free tips together, and shows the score before and after. It parts two tips that share a spot, unless both are held. If any two held tips share one, or the guides have too few spots for the tips, the score can't rise, so nothing moves. It's one step to undo, or none if nothing moved, and it enters nothing.
 - Tighten obeys the guides that are on. With a grid, every free tip ends on a crossing. With a mirror, free twins end as exact mirror images, and a free tip with no twin ends on the line. If it finds nothing higher it says so, and mentions any guides.
-- The same tips, pins and guides always tighten to the same result, and with no grid a second press gains under 0.1%. It takes under a second on the starting challenges, and under five with 40 tips. Anything that the member changes meanwhile, in any tab, wins over its result.
+- The same tips, pins and guides always tighten to the same result, and with no grid a second press gains under 0.1%. It takes under a second on the starting challenges, and under five with 40 tips. Anything that the member changes meanwhile, in any tab, wins over its result. That's a move, a pin, an undo or a guide, or a tip that's still in hand when it ends, but not picking a tip or typing a caption. It also stops if the figure changes or the member leaves the screen. The guides belong to one tab, and aren't kept.
 - A pair is tight if its quotient is above the score by at most 0.5% of the score, compared exactly. So a limiting pair isn't one. Tight pairs get thin lines on the arranging screen and on a plate's own page, which also lists them, tightest first, with ties in the order of the tips.
 - If a challenge is deleted while someone draws a variation of it, or edits it, their editor stays open with their figure, title and notes, and they can post those as a new challenge. After a reload, "Continue here" brings back a variation, but of an edit only the text is kept.
 - Sticks named "Left …" and "Right …" are twins. The editor keeps them alike, and the mirror moves them together.

@@ -2,6 +2,8 @@
 
 A club scoreboard for origami designers. One member posts a model as a stick figure, and the others drag its flap tips around a square to make it come out bigger. For each pair of tips, their distance on the paper is divided by their distance along the figure, and the smallest result is the score. The standings are numbered plates, which anyone can borrow, print or report having folded.
 
+**Tighten** squeezes the slack out of an arrangement, by moving all its free tips together. It refines the layout that's there, and needn't find the best possible score: another layout may do better, and on a grid it may miss a better set of crossings. To keep a tip where it is, pick it and press **Pin**, or P. Red lines join the limiting pairs, and thin dashed ones the tight pairs, which are above the score by at most 0.5%.
+
     ADMIN_EMAIL=you@example.com ADMIN_PASSWORD=… stet run --watch    # at http://127.0.0.1:8081
     stet prove && stet test --scripts
 
@@ -32,7 +34,13 @@ Sign in as that admin, and press **Load the starting challenges**. The server al
 - The distance between two tips is the total length of the sticks between them. The span, by which a finished model is measured, is the longest such distance.
 - Every arrangement of a figure's tips gets a score, which is exactly the smallest of its pairs' quotients.
 - The limiting pairs are all those that have that quotient, and no others.
-- The proofs stop at exact fractions. Turning those into decimals, centimeters, circles and red lines is only tested.
+- The tight pairs are all those whose quotient is above the score by at most 0.5% of it, and no others. They're in order, tightest first, with ties in the order of the tips.
+- The proofs stop at exact fractions. Turning those into decimals, centimeters, circles, lines and lists is only tested.
+
+**Tighten and pins** (site/src/tightening.stet and site/src/guides.stet):
+- Tighten's search isn't proved, so its answer is checked on every call, and nothing moves if that fails. The check is proved. An answer that passes scores strictly higher by the server's own code, has each tip on a spot of its own on the square, leaves every held tip where it was, and has every free tip obeying the guides.
+- `Guides.move`, which does every drag, arrow key and typed position, never moves a held tip, even as a twin.
+- Which tips are twins, that a free tip does move, and that the page passes these functions its pins and guides and shows their answers, are only tested.
 
 **Entries and credits** (src/plates.stet, src/likeness.stet, src/pairing.stet and src/credits.stet):
 - `enter` refuses an entry just when its challenge or its source is missing, the figure has changed, or it doesn't give each tip a spot of its own. Otherwise it saves the positions, the caption and the source that were sent.
@@ -55,14 +63,16 @@ The proofs take the store's word for its rows, and sign-in's for who is calling.
 That only staff can set someone else's name, and the limits on figures, positions and texts.
 
 ## What's only tested
-Everything on the page, the scoreboard, who can read what, and that a valid challenge, caption or test fold is accepted and saved as it was sent. src/routes.tests compares the standings, credits and scoreboard with a plain list over random steps, and src/scoreboard.tests compares each member's points with the credits that plates show. Other tests have races, lost replies, crashes, screens that are out of date, unfinished work that's open in two tabs or whose figure is revised, and editors whose challenge is deleted.
+The rest of the page, the scoreboard, who can read what, and that a valid challenge, caption or test fold is accepted and saved as it was sent. src/routes.tests compares the standings, credits and scoreboard with a plain list over random steps, and src/scoreboard.tests compares each member's points with the credits that plates show. Other tests have races, lost replies, crashes, screens that are out of date, unfinished work that's open in two tabs or whose figure is revised, and editors whose challenge is deleted.
+
+That Tighten finds anything is only tested. On drawn figures, pins and guides, site/src/tightening.tests checks that it parts tips that share a spot, and that a second press moves nothing. Scenes check that a change made meanwhile wins. test/tightening.py times it in Chromium, where it took under 0.1 s on the starting challenges and under 0.4 s with 40 tips.
 
 slow/bunched.py checks that an entry takes under a second with 1,000 bunched plates of 40 tips. The slowest took 0.5 s. It runs for some minutes, so it isn't part of `stet test`.
 
 Members share every challenge, plate and fold, so no table is private. Email addresses are for staff alone, and src/access.tests checks that changing one changes no reply to another member or a visitor.
 
 ## Stet's parts
-The page uses the look, data_table, undo, icons, avatar, dialog, toasts, tabs, menus, tooltips and shortcuts. It leaves out zoomable, since a drag on a drawing has to move a tip and a plate already fits the screen, and tree_view, since a figure is edited on its drawing. It doesn't use uploads: test folds have no photos, because this toolchain can't strip a photo's location.
+The page uses the look, data_table, undo, icons, avatar, dialog, toasts, tabs, menus, tooltips and shortcuts. It leaves out zoomable, since a drag on a drawing has to move a tip and a plate already fits the screen, and tree_view, since a figure is edited on its drawing. Tight pairs are a numbered list and not a data_table, since they have one column and one order. It doesn't use uploads: test folds have no photos, because this toolchain can't strip a photo's location.
 
 ## Putting it online
 Stet's pages are experimental.
