@@ -37,7 +37,7 @@ pub view Board(figure: Figure, work: bench) {
     on.pointercancel={work.put_down()}
     on.keydown={press(event)}
   >
-    <Packing figure={figure} positions={work.positions} tight={@tight}>
+    <Packing figure={figure} positions={work.positions} limiting={@limiting} tight={@tight}>
       <GuideLines aids={work.aids}/>
     </Packing>
     for place, stick in figure.tips() key figure.sticks[stick].name {

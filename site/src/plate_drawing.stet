@@ -8,7 +8,12 @@ import ./sketch
 // The margin leaves room for the tips that are on an edge.
 pub view PlateDrawing(figure: Figure, positions: [Point], label: Str, tight: [Pair] = []) {
   <svg class="plate-drawing" viewBox="-5 -5 110 110" role="img" aria-label={label}>
-    <Packing figure={figure} positions={positions} tight={tight}/>
+    <Packing
+      figure={figure}
+      positions={positions}
+      limiting={scoring.limiting_pairs(figure, positions)}
+      tight={tight}
+    />
     for place, point in positions key place {
       <TipMark figure={figure} place={place} point={point}/>
     }
@@ -24,13 +29,17 @@ pub view BlankSquare() {
 }
 
 // `tight` lists the pairs that get a thin line. Any children are drawn under the pairs' lines.
-pub view Packing(figure: Figure, positions: [Point], tight: [Pair], children: view() = view() {}) {
-  live limiting = scoring.limiting_pairs(figure, positions)
-
+pub view Packing(
+  figure: Figure,
+  positions: [Point],
+  limiting: [Pair],
+  tight: [Pair],
+  children: view() = view() {},
+) {
   // An inner <svg> cuts the circles off at the paper's edge.
   <svg class="sheet" width="100" height="100">
     <rect class="paper" width="100" height="100"/>
-    for i, circle in packing.circles(figure, positions, @limiting[0].score) key i {
+    for i, circle in packing.circles(figure, positions, limiting[0].score) key i {
       <circle
         class="tone-{circle.tone}"
         class.river={circle.is_river}
@@ -50,7 +59,7 @@ pub view Packing(figure: Figure, positions: [Point], tight: [Pair], children: vi
     <line class="clearing" x1={from.x} y1={from.y} x2={to.x} y2={to.y}/>
     <line class="tight" x1={from.x} y1={from.y} x2={to.x} y2={to.y}/>
   }
-  for i, pair in @limiting key i {
+  for i, pair in limiting key i {
     (from, to) = (packing.spot(positions[pair.first]), packing.spot(positions[pair.second]))
     <line class="limit" x1={from.x} y1={from.y} x2={to.x} y2={to.y}/>
   }
