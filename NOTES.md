@@ -1,7 +1,7 @@
 # Notes
 
 ## Open questions
-None.
+- Should a plate that was tried from another figure credit the plate that it came from? The ticket for "Try it on another figure" doesn't say, and in its cases Ann only tries her own. SPEC.md says that a borrowed arrangement always credits its source, so for now it does, and the lender gets a point on the scoreboard. For that, a source can now be in another challenge, which these notes used to rule out. The other way to keep SPEC.md's rule is to let members enter only tries of plates that owe nothing to anyone else.
 
 ## Rules that must always hold
 Who may do what:
@@ -23,7 +23,7 @@ Plates:
 - A higher score stands ahead of a lower one, and a tie goes to the earlier entry.
 - Nobody can enter a plate under another's account, or alter someone else's. That goes for staff and admins too.
 - Once a plate is entered, its positions, score, number, date and credits never change, and it's never deleted.
-- A borrowed arrangement always credits its source, which is an earlier plate of the same challenge.
+- A borrowed arrangement always credits its source, which is an earlier plate. That's one of the same challenge, unless it was tried on another figure, and then the credit names the source's challenge too.
 - A new plate matches only plates that it's like, and no turn, flip, allowed swap or nudge hides a copy. Two arrangements are alike just when, with the sheet turned or flipped some way, their tips pair off one to one so that each is within 2% of the side from its partner, and any two are as far apart along the figure as their partners are.
 - The scoreboard counts exactly the credits to other members that standing plates show, inherited or not. A plate gives a member one point at most.
 - An entry takes under a second with 1,000 plates of 40 tips, even bunched ones.
@@ -31,6 +31,8 @@ Plates:
 Arranging:
 - Tighten never lowers the score, as the server would work it out. Either it's strictly higher, with every tip on the square and every free tip obeying the guides, or nothing moves.
 - No drag, key, typed position, twin or tightening ever moves a held tip. A tip is held if it's pinned, or if a mirror is on and its twin is pinned.
+- When a plate is tried on another figure, each tip that has a namesake on the plate starts exactly on its spot.
+- Trying a plate on another figure changes neither that plate nor any other unfinished work.
 
 Test folds:
 - A test fold is of a plate that exists, and only the member who folded it can record or remove it.
@@ -42,10 +44,12 @@ Test folds:
 - Scores are compared exactly, and not as they're rounded for the page.
 - A plate's maker can change its caption, withdraw it and put it back. A withdrawn plate leaves the standings, but can still be opened, borrowed and folded, and keeps the figure locked.
 - A member has one test fold of each plate at most.
-- A plate credits the one that it started from, and the earliest, the closest and the highest-scoring that it's like. The closest is the one whose furthest tip has moved least, under its best pairing. Of equally close ones, it prefers one with its own score. If one of those is its maker's own, it shows that one's credits to other members too.
+- A plate credits the one that it started from, in whichever challenge, and the earliest, the closest and the highest-scoring that it's like. The closest is the one whose furthest tip has moved least, under its best pairing. Of equally close ones, it prefers one with its own score. If one of those is its maker's own, it shows that one's credits to other members too.
 - Two members can reach one arrangement by themselves, so the page says "matches", and never "copied".
 - A finished size is the figure's longest path from tip to tip, times the score, times the sheet's side. It ignores the paper's thickness. The chosen sheet is remembered on the device.
-- An unfinished arrangement is kept on the device until it's entered. There's one for each challenge, and one for each plate that's borrowed. Every tab shows the same one, and a move in one tab ends what the others can undo. If the author changes the figure, each tip keeps its spot by its flap's name, and a flap with a new name takes the spot of one that has gone.
+- An unfinished arrangement is kept on the device until it's entered. There's one for each challenge, one for each plate that's borrowed, and one for each plate and challenge that it's tried on. Every tab shows the same one, and a move in one tab ends what the others can undo. If the author changes the figure, each tip keeps its spot by its flap's name, and a flap with a new name takes the spot of one that has gone. But until a tip has been moved or pinned, and after Start over, the tips go to the changed figure's starting spots.
+- Any plate can be tried on another figure, even a withdrawn one. It's offered the other challenges that share at least two flap names with its figure, in the order of the list of challenges, 24 to a page. Names have to be exactly the same, and rivers don't count. A try stays open, and can be entered, if the figure then changes to share fewer.
+- In a try, a tip with no namesake starts where it does when its challenge is opened afresh, even if that spot is taken, and the screen names those flaps. There are no pins at first, and Start over goes back to the starting spots. Opening a try enters nothing and locks nothing.
 - Pinning and unpinning are steps to undo, and pins are part of the unfinished work. Start over clears them, even if no tip has moved. If the author changes the figure, a pin stays with its flap's name, and goes if that name has gone. A plate has no pins. A pinned tip has a square round it, and a twin that it holds has a dashed one.
 - Tighten moves all free tips together, and shows the score before and after. It parts two tips that share a spot, unless both are held. If any two held tips share one, or the guides have too few spots for the tips, the score can't rise, so nothing moves. It's one step to undo, or none if nothing moved, and it enters nothing.
 - Tighten obeys the guides that are on. With a grid, every free tip ends on a crossing. With a mirror, free twins end as exact mirror images, and a free tip with no twin ends on the line. If it finds nothing higher it says so, and mentions any guides.
