@@ -5,12 +5,17 @@ import ../share/figure { Figure }
 import ../share/paper { Point }
 import ../share/scoring { Score }
 import ./access
-import ./state { Plate, State }
+import ./state { Plate, PlateKey, State }
 
 pub type Remark = state.Remark
 
 // There's no score here, so nobody can send one.
-pub data Entry { positions: List<Point>, started_from: Int? = none, caption: Remark = "" }
+pub data Entry {
+  positions: List<Point>,
+  started_from: Int? = none,
+  tried_from: PlateKey? = none,
+  caption: Remark = "",
+}
 
 // Returns the new plate's number. Until a challenge's first entry its figure can still change, so
 // this takes the one that the member was arranging.
@@ -29,6 +34,7 @@ export mutation enter(
     (old db).plates.row((id, result)) is none
       and db.plates.row((id, result)) is some(saved)
       and saved.started_from == entry.started_from
+      and saved.tried_from == entry.tried_from
       and saved.positions == entry.positions
       and saved.caption == entry.caption
       and not saved.is_withdrawn
@@ -43,6 +49,10 @@ export mutation enter(
     fail calls.invalid("The plate that this started from isn't in this challenge.")
   }
 
+  if entry.tried_from is some(source) and (source.0 == id or not db.plates.has(source)) {
+    fail calls.invalid("The plate that this was tried from isn't in another challenge.")
+  }
+
   score = score_of(figure, entry.positions)
   plate = Plate {
     maker_id: tx.user_id,
@@ -50,6 +60,7 @@ export mutation enter(
     score,
     entered_at: tx.now,
     started_from: entry.started_from,
+    tried_from: entry.tried_from,
     matches: db.plates_like(id, entry.positions, score),
     caption: entry.caption,
   }
@@ -114,7 +125,8 @@ spec fn is_valid(db: State, id: Str, seen: Figure, entry: Entry) -> Bool {
   db.challenges.row(id) is some(challenge)
     and challenge.figure == seen
     and places_each_tip(challenge.figure, entry.positions)
-    and if entry.started_from is some(source) { db.plates.row((id, source)) is not none }
+    and (if entry.started_from is some(source) { db.plates.row((id, source)) is not none })
+    and if entry.tried_from is some(source) { source.0 != id and db.plates.row(source) is not none }
 }
 
 // Each tip has a spot of its own.

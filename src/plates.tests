@@ -26,6 +26,13 @@ pub fn entering(id: Str, percentages: [(Int, Int)], from: Int? = none) -> Export
   })
 }
 
+pub fn entering_try(id: Str, percentages: [(Int, Int)], from: PlateKey) -> ExportCall<Int> {
+  Server.plates.enter(id, Seen.of(tadpole()), Entry {
+    positions: points(percentages),
+    tried_from: from,
+  })
+}
+
 test "the server numbers each plate, and works out its score" {
   play(() => {
     (ann, bo) = (joined("ann"), joined("bo"))
@@ -122,6 +129,23 @@ test "a plate credits the one that it started from, however far it has moved" {
     expect plate.credits == [Credit { number: 1, maker: "ann", kind: :started_from }]
     expect bo.send(entering(other_id, corners, from: 1)) fails e
       and e.message.contains("isn't in this challenge")
+  })
+}
+
+test "a try has to be of a plate that's in another challenge" {
+  play(() => {
+    ann = joined("ann")
+    (id, other_id) = (post_tadpole(ann), post_tadpole(ann))
+    _ = ann.send(entering(id, kite))
+    for faulty in [
+      entering_try(other_id, kite, (id, 2)),
+      entering_try(other_id, kite, ("missing", 1)),
+      entering_try(id, kite, (id, 1)),
+    ] {
+      expect ann.send(faulty) fails e and e.message.contains("isn't in another challenge")
+    }
+
+    expect ann.send(entering_try(other_id, kite, (id, 1))) == 1
   })
 }
 

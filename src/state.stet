@@ -38,13 +38,14 @@ pub data Plate {
   positions: List<Point>,
   score: Score,
   entered_at: Moment,
-  started_from: Int? = none,  // the plate that its maker says they borrowed
-  matches: List<Int> = [],    // those that the server found it to be like
+  started_from: Int? = none,     // the plate that its maker says they borrowed
+  tried_from: PlateKey? = none,  // the same, if it's in another challenge
+  matches: List<Int> = [],       // those that the server found it to be like
   caption: Remark = "",
   is_withdrawn: Bool = false,
 }
 
-// The number of each plate that this one credits.
+// The number of each plate that this one credits in its own challenge.
 pub fn Plate.sources(self) -> List<Int> {
   claim every number: Int { result.has(number) == @credits(number) }
 
@@ -261,6 +262,16 @@ pub State is saved_state.Stored {
       }),
     )
     proved require kept_sources
+
+    kept_tries = tx.keeps_rule(
+      "a new plate can only be tried from an earlier one of another challenge",
+      plates.all_changes(before.plates, ((id, _), was, now) => {
+        (none, some(plate)) = (was, now) else return true
+        source = plate.tried_from else return true
+        source.0 != id and before.plates.has(source)
+      }),
+    )
+    proved require kept_tries
 
     // A credit to a plate that isn't there would stop the standings from loading.
     if not tx.skips_proof {

@@ -135,6 +135,7 @@ test "even its maker can't change a plate's tips, score, date or credits, or del
     Plate { ..entered, score: Score { ..entered.score, path: 250 } },
     Plate { ..entered, entered_at: Moment.epoch() - 1h },
     Plate { ..entered, started_from: 1 },
+    Plate { ..entered, tried_from: ("busy", 1) },
     Plate { ..entered, matches: [1] },
   ] {
     expect broken_rule("bo", db => db.plates.put(("locked", 1), altered)) == rule
@@ -179,6 +180,16 @@ test "a new plate can't start from itself, a later one, or another challenge's" 
   early = Plate { ..plate_by("cy"), matches: [1], started_from: each(2, 3) }
   expect broken_rule("cy", db => db.plates.put(("locked", 2), early)) == rule
   stray = Plate { ..plate_by("cy"), started_from: 1 }
+  expect broken_rule("cy", db => db.plates.put(("open", 1), stray)) == rule
+}
+
+test "a new plate can only be tried from an earlier one of another challenge" {
+  rule = "a new plate can only be tried from an earlier one of another challenge"
+  tried = Plate { ..plate_by("cy"), tried_from: ("locked", 1) }
+  expect broken_rule("cy", db => db.plates.put(("open", 1), tried)) is none
+  expect broken_rule("cy", db => db.plates.put(("locked", 2), Plate { ..tried, matches: [1] }))
+    == rule
+  stray = Plate { ..tried, tried_from: ("locked", 2) }
   expect broken_rule("cy", db => db.plates.put(("open", 1), stray)) == rule
 }
 
