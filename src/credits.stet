@@ -2,51 +2,54 @@
 import server/backend { User }
 import ./access
 import ./account
-import ./state { Plate, State }
+import ./state { Plate, PlateKey, State }
 
 pub type CreditKind = started_from | matches | inherited
-pub data Credit { key number: Int, maker: Text, kind: CreditKind }
+pub data OtherChallenge { id: Text, title: Text }
+
+// `elsewhere` is none if the source is in the plate's own challenge.
+pub data Credit { number: Int, maker: Text, kind: CreditKind, elsewhere: OtherChallenge? = none }
 
 // A plate inherits the credits of its maker's own sources. Otherwise a member could drop someone's
-// name just by reworking what they'd borrowed a second time.
+// name just by reworking what they'd borrowed a second time, or by trying it on another figure.
 pub fn of(db: State, user: User, id: Str, plate: Plate) -> List<Credit> {
   claim if succeeds { are_shown(result, db, id, plate) }
-  claim if db.has_every_source() and has_sources(db, id, plate) { succeeds }
+  claim if db.has_every_source() and db.has_sources_of(id, plate) { succeeds }
 
-  direct = plate.sources()
+  direct = plate.source_keys(id)
   var credits = List<Credit>(), to_visit = copy direct, found = Set.of(direct), next = 0
   while next < to_visit.size {
     invariant 0 <= next <= to_visit.size
-    invariant every number: Int { found.has(number) == to_visit.has(number) }
-    invariant every number in direct { to_visit.has(number) }
-    invariant if db.has_every_source() and has_sources(db, id, plate) {
-      every number in to_visit { db.plates.row((id, number)) is not none }
+    invariant every key: PlateKey { found.has(key) == to_visit.has(key) }
+    invariant every key in direct { to_visit.has(key) }
+    invariant if db.has_every_source() and db.has_sources_of(id, plate) {
+      every key in to_visit { db.plates.row(key) is not none }
     }
 
     // Nothing has been added without a reason.
-    invariant every number in to_visit { is_used(db, id, plate, number) }
+    invariant every key in to_visit { is_used(db, id, plate, key) }
     invariant every credit in credits { is_true(credit, db, id, plate) }
 
     // Each plate that has been visited has its credit, and has passed on its own sources.
     invariant every i in 0..next {
       if is_due(db, id, plate, to_visit[i]) {
-        any credit in credits { credit.number == to_visit[i] }
+        any credit in credits { credit.source(id) == to_visit[i] }
       }
     }
 
     invariant every i in 0..next {
-      every further: Int {
-        if passes_on(db, id, plate, to_visit[i], further) { to_visit.has(further) }
+      every further: PlateKey {
+        if passes_on(db, plate, to_visit[i], further) { to_visit.has(further) }
       }
     }
 
-    number = to_visit[next]
+    key = copy to_visit[next]
     next += 1
-    source = access.plate(db, user, id, number)
+    source = access.plate(db, user, key.0, key.1)
     if source.maker_id == plate.maker_id {
-      further_back = source.sources().filter(it => not found.has(it))
+      further_back = source.source_keys(key.0).filter(it => not found.has(it))
       for done, further in further_back {
-        invariant every it: Int {
+        invariant every it: PlateKey {
           found.has(it) == (to_visit.has(it) or further_back[..done].has(it))
         }
 
@@ -54,15 +57,19 @@ pub fn of(db: State, user: User, id: Str, plate: Plate) -> List<Credit> {
       }
 
       to_visit += further_back
-      if not direct.has(number) { continue }
+      if not direct.has(key) { continue }
     }
 
-    maker = account.name_of(db, source.maker_id)
-    credits.push(Credit { number, maker, kind: kind_of(plate, number) })
+    credits.push(Credit {
+      number: key.1,
+      maker: account.name_of(db, source.maker_id),
+      kind: kind_of(id, plate, key),
+      elsewhere: if key.0 == id { none } else { other_challenge(db, user, key.0) },
+    })
   }
 
   // No source is left to visit, so no chain of them leads anywhere new.
-  prove every chain: List<Int> {
+  prove every chain: List<PlateKey> {
     if is_chain(chain, db, id, plate) {
       every i in 0..chain.size { to_visit.has(chain[i]) }
     }
@@ -73,29 +80,39 @@ pub fn of(db: State, user: User, id: Str, plate: Plate) -> List<Credit> {
   credits
 }
 
-fn kind_of(plate: Plate, source: Int) -> CreditKind {
-  if plate.started_from == source { return :started_from }
-  if plate.matches.has(source) { :matches } else { :inherited }
+fn kind_of(id: Str, plate: Plate, source: PlateKey) -> CreditKind {
+  if plate.tried_from == source { return :started_from }
+  if source.0 != id { return :inherited }
+  if plate.started_from == source.1 { return :started_from }
+  if plate.matches.has(source.1) { :matches } else { :inherited }
+}
+
+fn other_challenge(db: State, user: User, id: Str) -> OtherChallenge {
+  OtherChallenge { id, title: access.challenge(db, user, id).title }
 }
 
 // ## What the claims mean
 
-// None is missing, however many times the plate has been reworked. Each has its source's maker, but
-// an inherited one is only known to be the source of some plate by this one's maker.
+// The plate that's credited. `id` is the challenge of the one that credits it.
+spec fn Credit.source(self, id: Str) -> PlateKey { (@elsewhere?.id else id, @number) }
+
+// None is missing, however many times the plate has been reworked or tried on another figure. Each
+// has its source's maker, but an inherited one is only known to be the source of some plate by this
+// one's maker.
 pub spec fn are_shown(credits: [Credit], db: State, id: Str, plate: Plate) -> Bool {
   opaque
 
   (every credit in credits { is_true(credit, db, id, plate) })
-    and (every source: Int {
-      if plate.credits(source) {
-        any credit in credits { credit.number == source }
+    and (every source: PlateKey {
+      if plate.draws_on(id, source) {
+        any credit in credits { credit.source(id) == source }
       }
     })
-    and every chain: List<Int> {
+    and every chain: List<PlateKey> {
       if is_chain(chain, db, id, plate) {
         every source in chain {
           if is_due(db, id, plate, source) {
-            any credit in credits { credit.number == source }
+            any credit in credits { credit.source(id) == source }
           }
         }
       }
@@ -103,45 +120,44 @@ pub spec fn are_shown(credits: [Credit], db: State, id: Str, plate: Plate) -> Bo
 }
 
 spec fn is_true(credit: Credit, db: State, id: Str, plate: Plate) -> Bool {
-  is_used(db, id, plate, credit.number)
-    and db.plates.row((id, credit.number)) is some(source)
+  key = credit.source(id)
+  is_named = plate.tried_from == key or (key.0 == id and plate.started_from == key.1)
+  is_used(db, id, plate, key)
+    and db.plates.row(key) is some(source)
     and credit.maker == (db.names.row(source.maker_id) else "")
-    and (credit.kind is :started_from) == (plate.started_from == credit.number)
-    and (credit.kind is :inherited) != plate.credits(credit.number)
+    and (credit.kind is :started_from) == is_named
+    and (credit.kind is :inherited) != plate.draws_on(id, key)
+    and if credit.elsewhere is some(other) {
+      other.id != id and db.challenges.row(other.id)?.title == other.title
+    }
 }
 
 // The plate credits it, or another by the same maker does.
-spec fn is_used(db: State, id: Str, plate: Plate, number: Int) -> Bool {
-  plate.credits(number) or any own: Int { passes_on(db, id, plate, own, number) }
+spec fn is_used(db: State, id: Str, plate: Plate, key: PlateKey) -> Bool {
+  plate.draws_on(id, key) or any own: PlateKey { passes_on(db, plate, own, key) }
 }
 
 // A maker's own earlier plates are only shown if this one credits them itself.
-spec fn is_due(db: State, id: Str, plate: Plate, number: Int) -> Bool {
-  plate.credits(number) or db.plates.row((id, number))?.maker_id != plate.maker_id
+spec fn is_due(db: State, id: Str, plate: Plate, key: PlateKey) -> Bool {
+  plate.draws_on(id, key) or db.plates.row(key)?.maker_id != plate.maker_id
 }
 
 // It leads back from the plate, from one source to the next, through its maker's own plates.
-spec fn is_chain(chain: [Int], db: State, id: Str, plate: Plate) -> Bool {
+spec fn is_chain(chain: [PlateKey], db: State, id: Str, plate: Plate) -> Bool {
   chain.size > 0
-    and plate.credits(chain[0])
-    and every i in 1..chain.size { passes_on(db, id, plate, chain[i - 1], chain[i]) }
+    and plate.draws_on(id, chain[0])
+    and every i in 1..chain.size { passes_on(db, plate, chain[i - 1], chain[i]) }
 }
 
-spec fn passes_on(db: State, id: Str, plate: Plate, own: Int, source: Int) -> Bool {
-  db.plates.row((id, own)) is some(it) and it.maker_id == plate.maker_id and it.credits(source)
+spec fn passes_on(db: State, plate: Plate, own: PlateKey, source: PlateKey) -> Bool {
+  db.plates.row(own) is some(it) and it.maker_id == plate.maker_id and it.draws_on(own.0, source)
 }
 
-spec fn has_sources(db: State, id: Str, plate: Plate) -> Bool {
-  every source: Int {
-    if plate.credits(source) { db.plates.row((id, source)) is not none }
-  }
-}
-
-proof fn stays_among(chain: [Int], visited: [Int], db: State, id: Str, plate: Plate) {
+proof fn stays_among(chain: [PlateKey], visited: [PlateKey], db: State, id: Str, plate: Plate) {
   require is_chain(chain, db, id, plate) and visited.has(chain[0])
   require every own in visited {
-    every source: Int {
-      if passes_on(db, id, plate, own, source) { visited.has(source) }
+    every source: PlateKey {
+      if passes_on(db, plate, own, source) { visited.has(source) }
     }
   }
 

@@ -149,6 +149,37 @@ test "a try has to be of a plate that's in another challenge" {
   })
 }
 
+test "a try credits its plate, and no reworking or further try drops that" with test_tabs {
+  play(() => {
+    (ann, bo) = (joined("ann"), joined("bo"))
+    [frog, toad, newt] = ["Frog", "Toad", "Newt"].map(title => {
+      ann.send(Server.challenges.post(Design { ..tadpole_design(), title }))
+    }) else never
+
+    _ = ann.send(entering(frog, kite))
+    _ = bo.send(entering_try(toad, kite, (frog, 1)))
+    _ = bo.send(entering(toad, corners, from: 1))
+    _ = bo.send(entering_try(newt, corners, (toad, 2)))
+    _ = bo.send(entering_try(frog, corners, (newt, 1)))
+
+    tab = ann.open_tab("/challenges/{toad}")
+    expect tab.is_visible("Started from plate 1 of Frog by ann")
+
+    to_frog = "Goes back to plate 1 of Frog by ann"
+    for (id, number, shown) in [
+      (frog, 2, ["Started from plate 1 of Newt by bo", "Goes back to plate 1 by ann"]),
+      (toad, 2, ["Started from plate 1 by bo", to_frog]),
+      (newt, 1, ["Started from plate 2 of Toad by bo", to_frog]),
+    ] {
+      tab.visit("/challenges/{id}/plates/{number}")
+      expect tab.texts(css(".credit")) == shown.map(line => Text(line))
+    }
+
+    tab.click("plate 1 of Frog")
+    expect tab.texts(css("h1")) == ["Frog, plate 1"]
+  })
+}
+
 test "a copy is credited even if its maker names another source, or the original is withdrawn" {
   play(() => {
     (ann, bo) = (joined("ann"), joined("bo"))

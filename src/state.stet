@@ -53,6 +53,15 @@ pub fn Plate.sources(self) -> List<Int> {
   [source] + @matches.filter(number => number != source)
 }
 
+// Every plate that this one credits, given its own challenge's id.
+pub fn Plate.source_keys(self, id: Str) -> List<PlateKey> {
+  claim every key: PlateKey { result.has(key) == @draws_on(id, key) }
+
+  nearby = @sources().map(number => (Text(id), number))
+  source = @tried_from else return nearby
+  [source] + nearby
+}
+
 pub data Numbered { number: Int, plate: Plate }
 
 // A successful test fold.
@@ -352,12 +361,22 @@ pub spec fn Plate.credits(self, number: Int) -> Bool {
   @started_from == number or @matches.has(number)
 }
 
+// It credits that plate, which may be in its own challenge or in another.
+pub spec fn Plate.draws_on(self, id: Str, source: PlateKey) -> Bool {
+  @tried_from == source or (source.0 == id and @credits(source.1))
+}
+
+pub spec fn State.has_sources_of(self, id: Str, plate: Plate) -> Bool {
+  every source: PlateKey {
+    if plate.draws_on(id, source) { @plates.row(source) is not none }
+  }
+}
+
+// A credit may name its source's challenge, so that has to be there too.
 pub spec fn State.has_every_source(self) -> Bool {
   every key: PlateKey {
-    every source: Int {
-      if @plates.row(key) is some(plate) and plate.credits(source) {
-        @plates.row((key.0, source)) is not none
-      }
+    if @plates.row(key) is some(plate) {
+      @challenges.row(key.0) is not none and @has_sources_of(key.0, plate)
     }
   }
 }

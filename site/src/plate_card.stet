@@ -50,14 +50,20 @@ pub view PlateCard(challenge_id: Str, figure: Figure, plate: ShownPlate) {
 }
 
 pub view Credits(challenge_id: Str, given: [Credit]) {
-  for credit in given {
+  for i, credit in given key i {
     <p class="credit">
       match credit.kind {
         :started_from => "Started from "
         :matches => "Matches "
         :inherited => "Goes back to "
       }
-      <a href="/challenges/{challenge_id}/plates/{credit.number}">"plate {credit.number}"</a>
+      if credit.elsewhere is some(other) {
+        <a href="/challenges/{other.id}/plates/{credit.number}">
+          "plate {credit.number} of {other.title}"
+        </a>
+      } else {
+        <a href="/challenges/{challenge_id}/plates/{credit.number}">"plate {credit.number}"</a>
+      }
       " by {credit.maker}"
     </p>
   }
