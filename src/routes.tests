@@ -38,6 +38,7 @@ fn Layout.percentages(self) -> List<(Int, Int)> {
 type Action =
   | enter(Layout)
   | borrow(Number, Layout)
+  | try_from_other(Number, Layout)
   | set_withdrawn(Number, Bool)
   | caption(Number)
   | fold(Number)
@@ -47,23 +48,32 @@ data Step { member: Member, contest: Contest, action: Action }
 
 // ## The plain list
 
+// A contest's place in the club, and a plate's number in it.
+type Source = (Int, Int)
+
 data Row {
   number: Int,
   maker: Member,
   layout: Layout,
-  sources: List<Int>,
+  sources: List<Source>,
   is_withdrawn: Bool = false,
   caption: Text = "",
   folders: List<Member> = [],
 }
 
 // Returns whether it's allowed.
-fn act(edit rows: List<Row>, member: Member, action: Action) -> Bool {
+fn act(edit club: List<List<Row>>, at: Int, member: Member, action: Action) -> Bool {
+  other_count = club[1 - at].size
+  edit rows = club[at]
   match action {
-    :enter(layout) => add_row(edit rows, member, layout, [])
+    :enter(layout) => add_row(edit rows, at, member, layout, [])
     :borrow(number, layout) => {
       if number > rows.size { return false }
-      add_row(edit rows, member, layout, [number])
+      add_row(edit rows, at, member, layout, [(at, number)])
+    }
+    :try_from_other(number, layout) => {
+      if number > other_count { return false }
+      add_row(edit rows, at, member, layout, [(1 - at, number)])
     }
     :set_withdrawn(number, is_withdrawn) => {
       if rows.get(number - 1)?.maker != member { return false }
@@ -85,15 +95,17 @@ fn act(edit rows: List<Row>, member: Member, action: Action) -> Bool {
   true
 }
 
-fn add_row(edit rows: List<Row>, maker: Member, layout: Layout, named: [Int]) {
-  var sources: List<Int> = named
+fn add_row(edit rows: List<Row>, at: Int, maker: Member, layout: Layout, named: [Source]) {
+  var sources: List<Source> = named
   alike = rows.filter(row => row.layout.family == layout.family)
-  if alike.first() is some(row) { sources.push(row.number) }
+  if alike.first() is some(row) { sources.push((at, row.number)) }
   if alike.first_where(it => it.layout.score == layout.score) is some(row) {
-    sources.push(row.number)
+    sources.push((at, row.number))
   }
 
-  if alike.min_by(it => (-it.layout.score, it.number)) is some(row) { sources.push(row.number) }
+  if alike.min_by(it => (-it.layout.score, it.number)) is some(row) {
+    sources.push((at, row.number))
+  }
 
   rows.push(Row { number: rows.size + 1, maker, layout, sources })
 }
@@ -113,19 +125,22 @@ fn tab(rows: [Row], showing: Showing, reader: Member) -> List<Row> {
   }
 }
 
-fn credited(rows: [Row], plate: Row) -> List<Int> {
-  var used = Set.of(plate.sources)
-  for row in reverse rows {
-    if used.has(row.number) and row.maker == plate.maker {
+fn row_of(club: [List<Row>], source: Source) -> read Row { club[source.0][source.1 - 1] }
+
+fn credited(club: [List<Row>], plate: Row) -> List<Source> {
+  var used = Set.of(plate.sources), size_before = 0
+  while used.size > size_before {
+    size_before = used.size
+    for row in used.map(it => copy row_of(club, it)) {
+      if row.maker != plate.maker { continue }
       for source in row.sources { used.add(source) }
     }
   }
 
-  rows
-    .filter(
-      row => plate.sources.has(row.number) or (used.has(row.number) and row.maker != plate.maker)
-    )
-    .map(row => row.number)
+  used
+    .map(it => it)
+    .filter(it => plate.sources.has(it) or row_of(club, it).maker != plate.maker)
+    .sorted()
 }
 
 fn tally(club: [List<Row>], member: Member) -> Tally {
@@ -133,7 +148,7 @@ fn tally(club: [List<Row>], member: Member) -> Tally {
     leads: club.count(rows => standing(rows).first()?.maker == member),
     plates: club.sum(rows => standing(rows).count(row => row.maker == member)),
     credited: club.sum(rows => standing(rows).count(row => {
-      row.maker != member and credited(rows, row).any(source => rows[source - 1].maker == member)
+      row.maker != member and credited(club, row).any(it => row_of(club, it).maker == member)
     })),
     folds: club.sum(rows => rows.count(row => row.folders.has(member))),
   }
@@ -141,8 +156,8 @@ fn tally(club: [List<Row>], member: Member) -> Tally {
 
 // ## The server
 
-fn call_export(edit db: State, id: Text, member: Member, action: Action) {
-  user = fake_user(member.name)
+fn call_export(edit db: State, ids: [Text], at: Int, member: Member, action: Action) {
+  (user, id) = (fake_user(member.name), ids[at])
   var tx = saved_state.fake_tx(member.name, Clock.now())
   match action {
     :enter(layout) => {
@@ -151,6 +166,10 @@ fn call_export(edit db: State, id: Text, member: Member, action: Action) {
     }
     :borrow(number, layout) => {
       entry = Entry { positions: points(layout.percentages()), started_from: number }
+      _ = plates.enter(user, edit db, edit tx, id, Seen.of(tadpole()), entry)
+    }
+    :try_from_other(number, layout) => {
+      entry = Entry { positions: points(layout.percentages()), tried_from: (ids[1 - at], number) }
       _ = plates.enter(user, edit db, edit tx, id, Seen.of(tadpole()), entry)
     }
     :set_withdrawn(number, is_withdrawn) =>
@@ -164,7 +183,8 @@ fn call_export(edit db: State, id: Text, member: Member, action: Action) {
   }
 }
 
-fn expect_same_standings(db: State, id: Text, rows: [Row], reader: Member) {
+fn expect_same_standings(db: State, ids: [Text], club: [List<Row>], at: Int, reader: Member) {
+  (id, rows) = (ids[at], club[at])
   (user, ranked) = (fake_user(reader.name), standing(rows))
   challenge = challenges.one(user, db, id)
   expect challenge.is_locked == (rows.size > 0)
@@ -179,7 +199,8 @@ fn expect_same_standings(db: State, id: Text, rows: [Row], reader: Member) {
       expect shown.maker == row.maker.name and shown.is_mine == (row.maker == reader)
       expect shown.score.value().is_near(F64(row.layout.score) / 10_000.0, 1e-12)
       expect shown.standing?.place == ranked.find(row).map(index => index + 1)
-      expect shown.credits.map(it => it.number).sorted() == credited(rows, row)
+      sources = shown.credits.map(it => (if it.elsewhere is none { at } else { 1 - at }, it.number))
+      expect sources.sorted() == credited(club, row)
       expect shown.caption == row.caption and shown.fold_count == row.folders.size
     }
   }
@@ -201,13 +222,13 @@ test "the club agrees with a plain list of plates" (steps: [Step; 30]) {
   var club = Contest.all.map(_ => List<Row>())
   for step in steps {
     at = Int(step.contest)
-    if act(edit club[at], step.member, step.action) {
-      call_export(edit db, ids[at], step.member, step.action)
+    if act(edit club, at, step.member, step.action) {
+      call_export(edit db, ids, at, step.member, step.action)
     } else {
-      expect call_export(edit db, ids[at], step.member, step.action) fails _
+      expect call_export(edit db, ids, at, step.member, step.action) fails _
     }
 
-    expect_same_standings(db, ids[at], club[at], step.member)
+    expect_same_standings(db, ids, club, at, step.member)
     expect_same_scoreboard(db, club)
   }
 }

@@ -3,7 +3,7 @@ import server/backend { User }
 import ./access
 import ./account
 import ./ranking
-import ./state { Numbered, State }
+import ./state { Numbered, PlateKey, State }
 
 pub data Tally {
   leads: Int = 0,  // challenges in which they stand first
@@ -14,25 +14,45 @@ pub data Tally {
 
 pub data Member { name: Text, tally: Tally }
 
+// Who made a plate, and which plates it credits.
+data Lineage { maker_id: Text, sources: List<PlateKey>, is_withdrawn: Bool }
+
 // Has everyone who has a plate standing, a credit or a test fold, with the most leads first.
 export query members(user: User, db: State) -> List<Member> {
-  var tallies = Map<Text, Tally>()
-  for id in access.challenge_ids(db, user) { count_challenge(db, user, id, edit tallies) }
+  var tallies = Map<Text, Tally>(), lineages = Map<PlateKey, Lineage>()
+  for id in access.challenge_ids(db, user) {
+    entered = access.plates(db, user, id)
+    count_challenge(db, user, id, entered, edit tallies)
+    for entry in entered {
+      lineages[(id, entry.number)] = Lineage {
+        maker_id: entry.plate.maker_id,
+        sources: entry.plate.source_keys(id),
+        is_withdrawn: entry.plate.is_withdrawn,
+      }
+    }
+  }
+
+  for key, lenders in lenders_of(lineages) {
+    if lineages[key].is_withdrawn { continue }
+    for lender in lenders { tallies.get_or_insert(lender, Tally {}).credited += 1 }
+  }
+
   tallies
     .map((member_id, tally) => Member { name: account.name_of(db, member_id), tally })
     .sorted_by(it => (-it.tally.leads, -it.tally.credited, -it.tally.folds, it.name[..]))
 }
 
-fn count_challenge(db: State, user: User, id: Str, edit tallies: Map<Text, Tally>) {
-  entered = access.plates(db, user, id)
-  lenders = lenders_of(entered)
+fn count_challenge(
+  db: State,
+  user: User,
+  id: Str,
+  entered: [Numbered],
+  edit tallies: Map<Text, Tally>,
+) {
   for index, entry in ranking.rank(entered) {
     edit tally = tallies.get_or_insert(entry.plate.maker_id, Tally {})
     tally.plates += 1
     if index == 0 { tally.leads += 1 }
-    for lender in lenders[entry.number - 1] {
-      tallies.get_or_insert(lender, Tally {}).credited += 1
-    }
   }
 
   for fold in entered.flat_map(entry => access.folds(db, user, id, entry.number)) {
@@ -41,23 +61,30 @@ fn count_challenge(db: State, user: User, id: Str, edit tallies: Map<Text, Tally
 }
 
 // For each plate, the ids of the other members whom `credits.of` names. Calling that for each would
-// go through a long run of reworkings again and again. Plates are numbered from 1, and only credit
-// earlier ones, so one pass is enough.
-fn lenders_of(entered: [Numbered]) -> List<Set<Text>> {
-  var all = List<Set<Text>>()
-  for entry in entered {
+// go through a long run of reworkings again and again. Here a plate waits until its sources are
+// done. They're all earlier than it, so none of them waits for it.
+fn lenders_of(lineages: Map<PlateKey, Lineage>) -> Map<PlateKey, Set<Text>> {
+  var done = Map<PlateKey, Set<Text>>(), waiting = lineages.keys().reversed()
+  while waiting.pop() is some(key) {
+    if done.has(key) { continue }
+    plate = lineages[key]
+    if plate.sources.first_where(it => not done.has(it)) is some(source) {
+      waiting += [key, source]
+      continue
+    }
+
     var lenders = Set<Text>()
-    for source in entry.plate.sources() {
-      maker_id = entered[source - 1].plate.maker_id
-      if maker_id == entry.plate.maker_id {
-        for inherited in all[source - 1] { lenders.add(inherited) }
+    for source in plate.sources {
+      maker_id = lineages[source].maker_id
+      if maker_id == plate.maker_id {
+        for inherited in done[source] { lenders.add(inherited) }
       } else {
         lenders.add(maker_id)
       }
     }
 
-    all.push(lenders)
+    done[key] = lenders
   }
 
-  all
+  done
 }

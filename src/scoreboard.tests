@@ -104,3 +104,15 @@ test "the points for a very long run of reworkings are counted in good time" {
 
   expect points_of(db, :ann) == count - 1 and points_of(db, :bo) == 0
 }
+
+test "so are those for a very long run of tries, back and forth between two challenges" {
+  count = 10_000
+  var db = club_with([plate_by("ann")])
+  db.challenges.insert("toad", challenge_by("ann"))
+  for number in 1..=count {
+    db.plates.insert(("toad", number), Plate { ..plate_by("bo"), tried_from: ("frog", number) })
+    db.plates.insert(("frog", number + 1), Plate { ..plate_by("bo"), tried_from: ("toad", number) })
+  }
+
+  expect points_of(db, :ann) == 2 * count and points_of(db, :bo) == 0
+}
