@@ -69,6 +69,9 @@ pub fn Figure.tips(self) -> List<Int> {
   tips
 }
 
+// In the order of the tips.
+pub fn Figure.flap_names(self) -> List<Text> { @tips().map(tip => Text(@sticks[tip].name)) }
+
 // How far it is along the sticks from one joint to another, in hundredths.
 pub fn Figure.distance(self, a: Int, b: Int) -> Int {
   require center <= a < @sticks.size and center <= b < @sticks.size

@@ -23,13 +23,13 @@ const guided =
 
 fn report(tab: BrowserTab) -> Text { tab.texts(css(".tighten p")).join("") }
 
-fn tighten(tab: BrowserTab) -> Text {
+pub fn tighten(tab: BrowserTab) -> Text {
   tab.click("Tighten")
   expect becomes_true(1s, () => report(tab) != "Tightening…")
   report(tab)
 }
 
-fn score(tab: BrowserTab) -> F64 { tab.texts(css(".score"))[0].to_float() else never }
+pub fn score(tab: BrowserTab) -> F64 { tab.texts(css(".score"))[0].to_float() else never }
 
 fn arms(tab: BrowserTab) -> List<(F64, F64)> { List.filled_by(5, i => spot_of(tab, "Arm {i + 1}")) }
 

@@ -3,15 +3,17 @@ import calls
 import router
 import widgets/shortcuts
 import widgets/toasts
+import ../../share/figure { Figure }
 import ../../share/scoring { Score }
 import ../../src/challenges { ShownChallenge }
-import ../../src/plates { Entry, Remark }
-import ../../src/standings { ShownPlate }
-import ./arranging
+import ../../src/plates { Remark }
+import ../../src/standings
 import ./bench { bench }
 import ./bench_tools { BenchToolbar, SelectedTip, TightenButton }
 import ./board { Board }
+import ./figure_drawing { TipName }
 import ./layout { ClubLayout }
+import ./origin { Origin, without_namesake }
 import ./sheet
 import ./undo_controls
 import ./wording
@@ -20,7 +22,7 @@ import ./working { Working }
 view ArrangeScreen(id: Text) at "/challenges/{id}/arrange" in ClubLayout {
   live challenge = await Server.challenges.one(id)
 
-  <Workbench challenge={@challenge} source={none} key={id}/>
+  <Workbench challenge={@challenge} origin={:afresh} key={id}/>
 }
 
 // The source is in the path, so borrowed positions never get to a screen that wouldn't credit it.
@@ -31,20 +33,37 @@ view BorrowScreen(
   live challenge = await Server.challenges.one(id)
   live source = await Server.standings.plate(id, number)
 
-  <Workbench challenge={@challenge} source={@source} key={number}/>
+  <Workbench challenge={@challenge} origin={:borrowed(@source)} key={number}/>
 }
 
-view Workbench(challenge: ShownChallenge, source: ShownPlate?) {
+// Trying a plate on its own figure, which only a typed address can ask for, is just borrowing it.
+view TryScreen(
+  id: Text,
+  number: Int,
+  other_id: Text,
+) at "/challenges/{id}/plates/{number}/try/{other_id}" in ClubLayout {
+  live home = await Server.challenges.one(id)
+  live source = await Server.standings.plate(id, number)
+  live challenge = await Server.challenges.one(other_id)
+
+  <Workbench
+    challenge={@challenge}
+    origin={if other_id == id { :borrowed(@source) } else { :tried(@home, @source) }}
+    key={other_id}
+  />
+}
+
+view Workbench(challenge: ShownChallenge, origin: Origin) {
   live figure = challenge.design.figure
-  live start = source?.positions else arranging.opening(@figure)
-  live work = bench("{challenge.id}/{source?.number else 0}", @figure, @start)
+  live start = origin.start(@figure)
+  live work = bench(origin.work_name(challenge.id), @figure, @start)
   live decision = calls.deciding_on(@figure)
   var keys = shortcuts.Listener()
 
   action enter(caption: Remark) {
     skip if running
 
-    entry = Entry { positions: @work.positions, started_from: source?.number, caption }
+    entry = origin.entry(@work.positions, caption)
     pins = copy @work.pins
     number = await Server.plates.enter(challenge.id, @decision.seen, entry)
     @work.forget(entry.positions, pins)
@@ -67,8 +86,10 @@ view Workbench(challenge: ShownChallenge, source: ShownPlate?) {
         <h1><a href="/challenges/{challenge.id}">{challenge.design.title}</a></h1>
         <p>
           "Drag the tips. The score rises when you part the two on the red line."
-          if source is some(plate) {
-            " Your plate will credit plate {plate.number} by {plate.maker}."
+          match origin {
+            :afresh => ""
+            :borrowed(plate) => " Your plate will credit plate {plate.number} by {plate.maker}."
+            :tried(home, plate) => " Your plate will credit plate {plate.number} of {home.design.title} by {plate.maker}."
           }
         </p>
       </hgroup>
@@ -90,9 +111,29 @@ view Workbench(challenge: ShownChallenge, source: ShownPlate?) {
           </div>
           <button class="primary">"Enter this plate"</button>
         </form>
+        if origin is :tried(home, _) { <UnplacedFlaps from={home.design.figure} to={@figure}/> }
       </div>
     </div>
   </main>
+}
+
+view UnplacedFlaps(from: Figure, to: Figure) {
+  live places = without_namesake(from, to)
+
+  if not @places.is_empty() {
+    <div class="unplaced">
+      <p class="muted">
+        if @places.size == 1 {
+          "This flap isn't on the plate, so it starts in its usual spot:"
+        } else {
+          "These flaps aren't on the plate, so they start in their usual spots:"
+        }
+      </p>
+      <ul class="row">
+        for place in @places { <li><TipName figure={to} place={place}/></li> }
+      </ul>
+    </div>
+  }
 }
 
 view Readout(challenge: ShownChallenge, score: Score) {

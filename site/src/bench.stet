@@ -36,7 +36,7 @@ pub helper bench(name: Str, figure: Figure, start: List<Point>) {
   var drag: Drag? = none
   pub var progress = Progress.idle
 
-  live flaps = unfinished.flap_names(figure)
+  live flaps = figure.flap_names()
   pub live positions = unfinished.resume(figure, @placed, start)
   pub live selected: Int? = @flaps.find_where(flap => flap == @picked)
   pub live pins = unfinished.pins(figure, @placed)

@@ -8,12 +8,8 @@ import ../../share/paper { Coordinate, Point }
 pub data KeptTip { x: Coordinate, y: Coordinate, flap: Text = "", is_pinned: Bool = false }
 pub KeptTip is Json
 
-pub fn flap_names(figure: Figure) -> List<Text> {
-  figure.tips().map(tip => Text(figure.sticks[tip].name))
-}
-
 pub fn keep(figure: Figure, positions: [Point], pinned: [Int]) -> List<KeptTip> {
-  flaps = flap_names(figure)
+  flaps = figure.flap_names()
   List.filled_by(flaps.size, i => KeptTip {
     x: positions[i].x,
     y: positions[i].y,
@@ -25,7 +21,7 @@ pub fn keep(figure: Figure, positions: [Point], pinned: [Int]) -> List<KeptTip> 
 // A flap with a new name may have been renamed, so it takes the next spot whose flap has gone. If
 // there's none, it stays at its start.
 pub fn resume(figure: Figure, kept: [KeptTip], start: [Point]) -> List<Point> {
-  flaps = flap_names(figure)
+  flaps = figure.flap_names()
   var spare = kept.filter(tip => not flaps.has(tip.flap)).reversed(), positions: List<Point> = start
   for place, flap in flaps {
     tip = kept.first_where(it => it.flap == flap) else spare.pop() else continue
@@ -38,7 +34,7 @@ pub fn resume(figure: Figure, kept: [KeptTip], start: [Point]) -> List<Point> {
 // The places of the pinned tips. Unlike a spot, a pin doesn't pass to a flap with a new name.
 pub fn pins(figure: Figure, kept: [KeptTip]) -> List<Int> {
   var places = List<Int>()
-  for place, flap in flap_names(figure) {
+  for place, flap in figure.flap_names() {
     if kept.any(tip => tip.is_pinned and tip.flap == flap) { places.push(place) }
   }
 

@@ -1,0 +1,213 @@
+// Scenes of a member trying a plate on another figure.
+import calls { Seen }
+import test_tabs { BrowserTab, css }
+import server/scenarios { TestClient, wait }
+import ../share/figure { Figure }
+import ../share/paper { points }
+import ../share/starters { Starter }
+import ./account { joined, signed_in }
+import ./arranging { put, reshape }
+import ./challenges { Design }
+import ./main { play }
+import ./pinning { pin, pinned, spot_of }
+import ./plates { Entry, good_lizard }
+import ./standings
+import ./tightening { score, tighten }
+
+with scenarios, test_tabs
+
+fn lizard(head: Str = "Head", tail: figure.Length = 1.5) -> Figure {
+  var shape = Starter.lizard.figure()
+  shape.sticks[0].name = head
+  shape.sticks[6].length = tail
+  shape
+}
+
+fn enter_lizard(member: TestClient, percentages: [(Int, Int)]) {
+  entry = Entry { positions: points(percentages) }
+  _ = member.send(Server.plates.enter("lizard", Seen.of(lizard()), entry))
+}
+
+fn post(author: TestClient, title: Str, shape: Figure) -> Text {
+  wait(1s)
+  author.send(Server.challenges.post(Design { title, notes: "", figure: shape }))
+}
+
+// Ann has plate 1 of the Lizard, and has posted two variations of it.
+data Club { ann: TestClient, long_tail: Text, snout: Text }
+
+fn new_club() -> Club {
+  ann = joined("ann")
+  signed_in("admin").send(Server.challenges.load_starters())
+  enter_lizard(ann, good_lizard)
+  long_tail = post(ann, "Long tail", lizard(tail: 2))
+  snout = post(ann, "Snout", lizard(head: "Snout"))
+  Club { ann, long_tail, snout }
+}
+
+fn trying(id: Str, plate: Int = 1) -> Text { "/challenges/lizard/plates/{plate}/try/{id}" }
+
+fn spots(tab: BrowserTab, shape: Figure) -> List<(F64, F64)> {
+  shape.flap_names().map(flap => spot_of(tab, flap))
+}
+
+fn plate_spots() -> List<(F64, F64)> { good_lizard.map(((x, y)) => (F64(x), F64(y))) }
+
+fn named_flaps(tab: BrowserTab) -> List<Text> { tab.texts(css(".unplaced .tip-name")) }
+
+test "a plate is tried on a longer tail, tightened, and entered there" {
+  play(() => {
+    Club { ann, long_tail, .. } = new_club()
+    original = ann.send(Server.standings.plate("lizard", 1))
+    tab = ann.open_tab(trying(long_tail))
+    expect spots(tab, lizard()) == plate_spots() and pinned(tab) == ""
+    expect tab.count(css(".unplaced")) == 0
+    expect score(tab) == 0.20138 and tab.texts(css(".pair")) == ["D Left hind leg F Tail"]
+
+    _ = tighten(tab)
+    tightened = tab.texts(css(".score"))
+    expect score(tab) >= 0.237 and not ann.send(Server.challenges.one(long_tail)).is_locked
+
+    tab.click("Enter this plate")
+    expect tab.is_visible("You've entered plate 1.") and tab.texts(css("h1")) == ["Long tail"]
+    expect tab.texts(css(".score")) == tightened
+    expect tab.is_visible("The figure was locked by its first plate.")
+    expect ann.send(Server.standings.page("lizard", :every_plate, 1)).plates == [original]
+    expect original.score.value().to_fixed(5) == "0.24166"
+  })
+}
+
+test "a flap with no namesake is named, and starts where it would afresh, even on another tip" {
+  play(() => {
+    (Club { ann, snout, .. }, shape) = (new_club(), lizard(head: "Snout"))
+    tab = ann.open_tab(trying(snout))
+    expect spots(tab, shape) == [(50.0, 10.0)] + plate_spots()[1..]
+    expect named_flaps(tab) == ["A Snout"] and score(tab) == 0.05
+
+    enter_lizard(ann, good_lizard[..2] + [(50, 10)] + good_lizard[3..])
+    tab.visit(trying(snout, plate: 2))
+    expect score(tab) == 0.0
+    tab.click("Enter this plate")
+    expect tab.has_text(css("body"), "Two tips are on the same spot.")
+    expect not ann.send(Server.challenges.one(snout)).is_locked
+    put(tab, "Snout", "100", "10")
+    tab.click("Enter this plate")
+    expect tab.is_visible("Started from plate 2 of Lizard by ann")
+  })
+}
+
+test "on the beetle, whose head is a river, only four legs take the plate's spots" {
+  play(() => {
+    (tab, beetle) =
+      (new_club().ann.open_tab("/challenges/stag_beetle/arrange"), Starter.stag_beetle.figure())
+    fresh = spots(tab, beetle)
+    tab.visit(trying("stag_beetle"))
+    expect spots(tab, beetle)
+      == fresh[..4] + plate_spots()[1..3] + fresh[6..8] + plate_spots()[3..5] + fresh[10..]
+    (across, down) = spot_of(tab, "Left jaw")
+    expect (across.round_to(2), down) == (40.63, 10.0) and spot_of(tab, "Abdomen") == (50.0, 90.0)
+    expect score(tab) == 0.03514
+    expect named_flaps(tab) == [
+      "A Left jaw",
+      "B Right jaw",
+      "C Left feeler",
+      "D Right feeler",
+      "G Left middle leg",
+      "H Right middle leg",
+      "K Abdomen",
+    ]
+  })
+}
+
+test "a try outlasts a reload, and is apart from the challenge's other unfinished work" {
+  play(() => {
+    Club { ann, long_tail, .. } = new_club()
+    tab = ann.open_tab("/challenges/{long_tail}/arrange")
+    put(tab, "Head", "20", "20")
+    tab.visit(trying(long_tail))
+    expect spot_of(tab, "Head") == (100.0, 10.0)
+    put(tab, "Head", "90", "20")
+    pin(tab, "Head")
+    tab.reload()
+    expect spot_of(tab, "Head") == (90.0, 20.0) and pinned(tab) == "A"
+
+    tab.visit("/challenges/{long_tail}/arrange")
+    expect spot_of(tab, "Head") == (20.0, 20.0) and pinned(tab) == ""
+    tab.visit(trying("crane"))
+    expect spot_of(tab, "Head") == (100.0, 10.0) and pinned(tab) == ""
+
+    tab.visit(trying(long_tail))
+    tab.click("Start over")
+    expect spots(tab, lizard()) == plate_spots() and pinned(tab) == ""
+    tab.click("Undo")
+    expect spot_of(tab, "Head") == (90.0, 20.0) and pinned(tab) == "A"
+  })
+}
+
+test "entering a try leaves all other work, even from plates with the same number" {
+  play(() => {
+    Club { ann, long_tail, snout } = new_club()
+    enter_lizard(ann, good_lizard)
+    tab = ann.open_tab("/")
+    for id in [long_tail, snout] {
+      tab.visit(trying(id))
+      tab.click("Enter this plate")
+    }
+
+    others: List<Text> = [
+      "/challenges/lizard/plates/1/arrange",
+      "/challenges/{long_tail}/arrange",
+      "/challenges/{long_tail}/plates/1/arrange",
+      "/challenges/{snout}/plates/1/try/{long_tail}",
+      trying(long_tail, plate: 2),
+      trying(snout),
+    ]
+
+    for i, address in others + [trying(long_tail)] {
+      tab.visit(address)
+      expect tab.is_disabled("Start over")
+      put(tab, "Tail", "{i}", "50")
+    }
+
+    tab.click("Enter this plate")
+    expect tab.is_visible("You've entered plate 2.")
+    for i, address in others {
+      tab.visit(address)
+      expect spot_of(tab, "Tail") == (F64(i), 50.0)
+    }
+  })
+}
+
+test "a withdrawn plate can be tried, and the try follows a change to the figure" {
+  play(() => {
+    Club { ann, long_tail, .. } = new_club()
+    ann.send(Server.plates.set_withdrawn("lizard", 1, true))
+    tab = ann.open_tab(trying(long_tail))
+    reshape(ann, long_tail, lizard(tail: 2.5).sticks)
+    expect spots(tab, lizard()) == plate_spots() and score(tab) == 0.17261
+
+    // Once there's work to keep, a renamed flap keeps its spot.
+    is_begun = each(false, true)
+    if is_begun { pin(tab, "Tail") }
+    reshape(ann, long_tail, lizard(head: "Nose").sticks)
+    expect spot_of(tab, "Nose") == if is_begun { (100.0, 10.0) } else { (50.0, 10.0) }
+    expect named_flaps(tab) == ["A Nose"]
+  })
+}
+
+test "a try of someone else's plate credits it, even if the address names its own challenge" {
+  play(() => {
+    long_tail = new_club().long_tail
+    tab = joined("bo").open_tab("/")
+    for (id, source) in [(long_tail, "plate 1 of Lizard"), ("lizard", "plate 1")] {
+      tab.visit(trying(id))
+      expect tab.has_text(css("hgroup"), "Your plate will credit {source} by ann.")
+      put(tab, "Head", "100", "40")
+      tab.click("Enter this plate")
+      expect tab.texts(css(".credit")) == ["Started from {source} by ann"]
+    }
+
+    tab.click("Scoreboard")
+    expect tab.texts(css("tbody tr")) == ["ann 1 2 0 1", "bo 1 0 0 2"]
+  })
+}
