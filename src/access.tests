@@ -6,7 +6,7 @@ import ./account { joined, mailed_code, signed_in }
 import ./challenges { post_tadpole }
 import ./main { play }
 import ./people { invited }
-import ./plates { corners, entering }
+import ./plates { corners, entering, entering_try }
 import ./listing { Showing }
 import ./standings
 import ./folds
@@ -23,6 +23,7 @@ test "each route keeps users apart" with scenarios {
     :shared("/_calls/challenges/list"),
     :shared("/_calls/challenges/one"),
     :shared("/_calls/challenges/find"),
+    :shared("/_calls/challenges/related"),
     :shared("/_calls/standings/*"),
     :shared("/_calls/plates/enter"),
     :shared("/_calls/folds/list"),
@@ -99,6 +100,7 @@ test "a visitor can't read anything that the club shares" with scenarios {
       expect caller.post_call(Server.challenges.list(1)).status() == status
       expect caller.post_call(Server.challenges.one(id)).status() == status
       expect caller.post_call(Server.challenges.find(id)).status() == status
+      expect caller.post_call(Server.challenges.related(id, 1)).status() == status
       expect caller.post_call(Server.standings.page(id, :every_plate, 1)).status() == status
       expect caller.post_call(Server.standings.plate(id, 1)).status() == status
       expect caller.post_call(Server.folds.list(id, 1)).status() == status
@@ -134,6 +136,7 @@ fn set_up_users(name: Str) -> Customer {
 fn take_part(member: TestClient) {
   (_, id) = (post_tadpole(member), post_tadpole(member))
   number = member.send(entering(id, corners))
+  _ = member.send(entering_try(post_tadpole(member), corners, (id, number)))
   _ = member.send(entering(id, corners, from: number))
   _ = member.send(Server.plates.set_caption(id, number, Edit.of("", "Four corners")))
   member.send(Server.plates.set_withdrawn(id, number, false))

@@ -114,6 +114,27 @@ export mutation delete(user: User, edit db: State, id: Text, seen: Seen<Design>)
   db.challenges.remove(id)
 }
 
+// ## The figures that a plate can be tried on
+
+pub data RelatedChallenge { key id: Text, title: Text, author: Text, shared_count: Int }
+pub data RelatedPage { challenges: List<RelatedChallenge>, number: Size, page_count: Size }
+
+// The other challenges that share at least two flap names with this one, in the order of `list`.
+export query related(user: User, db: State, id: Text, wanted: Int) -> RelatedPage {
+  flaps = access.challenge(db, user, id).figure.flap_names()
+  var found = List<RelatedChallenge>()
+  for other_id in access.challenge_ids(db, user) {
+    other = access.challenge(db, user, other_id)
+    shared_count = other.figure.flap_names().count(flap => flaps.has(flap))
+    if other_id == id or shared_count < 2 { continue }
+    author = account.name_of(db, other.author_id)
+    found.push(RelatedChallenge { id: other_id, title: other.title, author, shared_count })
+  }
+
+  Page { number, page_count, from, to } = paging.find(wanted, found.size, page_size)
+  RelatedPage { challenges: found[from..to], number, page_count }
+}
+
 // ## The starting challenges
 
 export query may_load_starters(user: User, db: State) -> Bool {

@@ -32,6 +32,11 @@ test "every screen fits a phone" {
       "Challenges",
       "Stag beetle",
       "Plate 1",
+      "Try it on another figure",
+      "Lizard",
+      "Challenges",
+      "Stag beetle",
+      "Plate 1",
       "Start from this plate",
       "Stag beetle",
       "Post a variation",

@@ -55,6 +55,54 @@ fn plate_spots() -> List<(F64, F64)> { good_lizard.map(((x, y)) => (F64(x), F64(
 
 fn named_flaps(tab: BrowserTab) -> List<Text> { tab.texts(css(".unplaced .tip-name")) }
 
+fn offers(tab: BrowserTab) -> List<Text> { tab.texts(css(".list li")) }
+
+test "a plate, even a withdrawn one, offers the other figures that share two flaps or more" {
+  play(() => {
+    Club { ann, long_tail, .. } = new_club()
+    ann.send(Server.plates.set_withdrawn("lizard", 1, each(false, true)))
+    tab = ann.open_tab("/challenges/lizard/plates/1")
+    tab.click("Try it on another figure")
+    expect offers(tab) == [
+      "Snout Posted by ann Shares 5 flaps",
+      "Long tail Posted by ann Shares 6 flaps",
+      "Crane Posted by Admin Shares 2 flaps",
+      "Stag beetle Posted by Admin Shares 4 flaps",
+    ]
+
+    tab.click("Long tail")
+    expect tab.address() == trying(long_tail) and spots(tab, lizard()) == plate_spots()
+  })
+}
+
+test "a starfish has no other figure to try, and the offer isn't printed" {
+  play(() => {
+    tab = new_club().ann.open_tab("/challenges/starfish/arrange")
+    for link in ["Enter this plate", "Plate 1"] { tab.click(link) }
+    tab.set_printing(true)
+    expect not tab.is_visible("Try it on another figure")
+    tab.set_printing(false)
+    tab.click("Try it on another figure")
+    expect tab.is_visible("There's no other figure to try") and offers(tab).is_empty()
+  })
+}
+
+test "the figures come 24 to a page, and those whose names are only similar take no room" {
+  play(() => {
+    ann = new_club().ann
+    var near_miss = Starter.crane.figure()
+    near_miss.sticks[0].name = each("head", "Head ", "Body")
+    for i in 1..=23 {
+      _ = (post(ann, "Gecko {i}", lizard()), post(ann, "Heron {i}", near_miss))
+    }
+
+    tab = ann.open_tab("/challenges/lizard/plates/1/try")
+    expect tab.texts(css(".list a")) == List.filled_by(23, i => Text("Gecko {23 - i}")) + ["Snout"]
+    tab.click(css("nav button", text: "2"))
+    expect tab.texts(css(".list a")) == ["Long tail", "Crane", "Stag beetle"]
+  })
+}
+
 test "a plate is tried on a longer tail, tightened, and entered there" {
   play(() => {
     Club { ann, long_tail, .. } = new_club()

@@ -7,6 +7,7 @@ import ./account_screen
 import ./arrange_screen
 import ./challenge_screen
 import ./design_screens
+import ./figure_choice_screen
 import ./home_screen
 import ./people_screen
 import ./plate_screen

@@ -1,0 +1,1 @@
+.list div { min-width: 0; overflow-wrap: anywhere }
