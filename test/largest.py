@@ -1,5 +1,5 @@
 #!/usr/bin/env python3
-"""Sends the built server the largest figure and many plates, as raw JSON that no page has checked.
+"""Sends the built server the largest figure, many plates and variations, as raw JSON that no page has checked.
 
 It compares the standings with its own, which it works out in exact fractions.
 """
@@ -18,6 +18,7 @@ from fractions import Fraction
 URL = os.environ["URL"].rstrip("/")
 SIDE = 60_000
 PLATE_COUNT = 300
+VARIATION_COUNT = 480
 LENGTHS = [50 - i % 3 for i in range(40)]
 LOGIN = {"email": "admin@example.com", "password": "a-long-test-password"}
 
@@ -88,6 +89,24 @@ def check_standings(challenge):
     assert standing == sorted(scores, key=lambda number: (-scores[number], number))
 
 
+def check_tries(challenge, design):
+    """Takes a plate through a run of variations, each of which shares from 2 to 40 flaps with it."""
+    posted, source = {}, [challenge["id"], 1]
+    for i in range(VARIATION_COUNT):
+        shared, sticks = 2 + i % 39, design["figure"]["sticks"]
+        figure = {"sticks": sticks[:shared] + [{**it, "name": it["name"].lower()} for it in sticks[shared:]]}
+        variation = call("challenges/post", design={**design, "figure": figure})
+        entry = {"positions": random_positions(), "tried_from": source}
+        source = [variation, call("plates/enter", id=variation, seen=figure, entry=entry)]
+        posted[variation] = shared
+
+    pages = range(1, VARIATION_COUNT // 24 + 2)
+    listed = [it["id"] for n in pages for it in call("challenges/list", wanted=n)["challenges"]]
+    offered = [it for n in pages[:-1] for it in call("challenges/related", id=challenge["id"], wanted=n)["challenges"]]
+    assert [(it["id"], it["shared_count"]) for it in offered] == [(it, posted[it]) for it in listed if it in posted]
+    assert call("scoreboard/members")[0]["tally"]["plates"] == PLATE_COUNT + VARIATION_COUNT
+
+
 def main():
     random.seed(1)
     wait_for_server()
@@ -97,6 +116,7 @@ def main():
     challenge = {"id": call("challenges/post", design=design), "seen": design["figure"]}
     check_refusals(challenge, design)
     check_standings(challenge)
+    check_tries(challenge, design)
 
 
 settings = {"ADMIN_EMAIL": LOGIN["email"], "ADMIN_PASSWORD": LOGIN["password"]}
