@@ -70,7 +70,15 @@ pub fn Figure.tips(self) -> List<Int> {
 }
 
 // In the order of the tips.
-pub fn Figure.flap_names(self) -> List<Text> { @tips().map(tip => Text(@sticks[tip].name)) }
+pub fn Figure.flap_names(self) -> List<Text> {
+  claim result.size == @tips().size
+  claim every place, tip in @tips() { result[place] == @sticks[tip].name }
+  claim every later in 0..result.size {
+    every earlier in 0..later { result[earlier] != result[later] }
+  }
+
+  @tips().map(tip => Text(@sticks[tip].name))
+}
 
 // How far it is along the sticks from one joint to another, in hundredths.
 pub fn Figure.distance(self, a: Int, b: Int) -> Int {

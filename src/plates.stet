@@ -40,6 +40,11 @@ export mutation enter(
       and not saved.is_withdrawn
   }
 
+  // No plate that's already there changes, such as the one that this came from.
+  claim every key: PlateKey {
+    if (old db).plates.row(key) is some(was) { db.plates.row(key) == was }
+  }
+
   figure = access.challenge(db, user, id).figure
   seen.check_unchanged(
     figure,

@@ -39,7 +39,7 @@ pub data Plate {
   score: Score,
   entered_at: Moment,
   started_from: Int? = none,     // the plate that its maker says they borrowed
-  tried_from: PlateKey? = none,  // the same, if it's in another challenge
+  tried_from: PlateKey? = none,  // the one that they tried from another challenge
   matches: List<Int> = [],       // those that the server found it to be like
   caption: Remark = "",
   is_withdrawn: Bool = false,

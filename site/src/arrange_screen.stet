@@ -89,7 +89,10 @@ view Workbench(challenge: ShownChallenge, origin: Origin) {
           match origin {
             :afresh => ""
             :borrowed(plate) => " Your plate will credit plate {plate.number} by {plate.maker}."
-            :tried(home, plate) => " Your plate will credit plate {plate.number} of {home.design.title} by {plate.maker}."
+            :tried(home, plate) => {
+              title = home.design.title
+              " Your plate will credit plate {plate.number} of {title} by {plate.maker}."
+            }
           }
         </p>
       </hgroup>

@@ -42,7 +42,11 @@ view FigureChoiceScreen(
       </ul>
     }
     if @related.page_count > 1 {
-      <Pagination page={@related.number} page_count={@related.page_count} on.change={@page = value}/>
+      <Pagination
+        page={@related.number}
+        page_count={@related.page_count}
+        on.change={@page = value}
+      />
     }
   </main>
 }

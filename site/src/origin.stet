@@ -2,6 +2,7 @@
 // and which plate it credits.
 import ../../share/figure { Figure }
 import ../../share/paper { Point }
+import ../../share/scoring
 import ../../src/challenges { ShownChallenge }
 import ../../src/plates { Entry, Remark }
 import ../../src/standings { ShownPlate }
@@ -40,6 +41,18 @@ pub fn Origin.entry(self, positions: [Point], caption: Remark) -> Entry {
 
 // Puts each of `to`'s tips on the spot that its namesake has in an arrangement of `from`.
 fn carry_over(from: Figure, spots: [Point], to: Figure) -> List<Point> {
+  require scoring.fits(from, spots)
+  claim scoring.fits(to, result)
+  claim every place, flap in to.flap_names() {
+    every namesake, name in from.flap_names() {
+      if name == flap { result[place] == spots[namesake] }
+    }
+  }
+
+  claim every place, flap in to.flap_names() {
+    from.flap_names().has(flap) or result[place] == arranging.opening(to)[place]
+  }
+
   (known, flaps, fresh) = (from.flap_names(), to.flap_names(), arranging.opening(to))
   List.filled_by(flaps.size, place => {
     if known.find(flaps[place]) is some(namesake) { spots[namesake] } else { fresh[place] }
@@ -48,6 +61,11 @@ fn carry_over(from: Figure, spots: [Point], to: Figure) -> List<Point> {
 
 // The places of `to`'s tips that have no namesake in `from`.
 pub fn without_namesake(from: Figure, to: Figure) -> List<Int> {
+  claim every place: Int {
+    result.has(place)
+      == (to.flap_names().get(place) is some(flap) and not from.flap_names().has(flap))
+  }
+
   known = from.flap_names()
   var places = List<Int>()
   for place, flap in to.flap_names() {
@@ -55,4 +73,22 @@ pub fn without_namesake(from: Figure, to: Figure) -> List<Int> {
   }
 
   places
+}
+
+// The harm is that a try overwrites other unfinished work. An id never has a slash.
+pub proof fn a_try_has_its_own_work(
+  id: Str,
+  home: ShownChallenge,
+  plate: ShownPlate,
+  other_id: Str,
+  other: Origin,
+) {
+  require not id.has('/') and not home.id.has('/') and not other_id.has('/')
+  require if other is :tried(other_home, _) { not other_home.id.has('/') }
+  claim if Origin.tried(home, plate).work_name(id) == other.work_name(other_id) {
+    other_id == id
+      and other is :tried(other_home, other_plate)
+      and other_home.id == home.id
+      and other_plate.number == plate.number
+  }
 }

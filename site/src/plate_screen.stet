@@ -58,7 +58,9 @@ view PlateScreen(id: Text, number: Int) at "/challenges/{id}/plates/{number}" in
           <a class="button primary" href="/challenges/{id}/plates/{number}/arrange">
             "Start from this plate"
           </a>
-          <a class="button" href="/challenges/{id}/plates/{number}/try">"Try it on another figure"</a>
+          <a class="button" href="/challenges/{id}/plates/{number}/try">
+            "Try it on another figure"
+          </a>
           <a class="button" href="/challenges/{id}">"See the standings"</a>
           <button class="ghost" on.click={Window.print()}>
             <Icon name={icons.printer}/>"Print"
