@@ -4,6 +4,8 @@ A club scoreboard for origami designers. One member posts a model as a stick fig
 
 **Tighten** squeezes the slack out of an arrangement, by moving all its free tips together. It refines the layout that's there, and needn't find the best possible score: another layout may do better, and on a grid it may miss a better set of crossings. To keep a tip where it is, pick it and press **Pin**, or P. Red lines join the limiting pairs, and thin dashed ones the tight pairs, which are above the score by at most 0.5%.
 
+**Try it on another figure**, on a plate's page, carries its layout to another challenge that shares at least two flap names with it, such as a variation. Each tip starts on its namesake's spot, and a plate that's entered from there credits the one that was tried.
+
     ADMIN_EMAIL=you@example.com ADMIN_PASSWORD=… stet run --watch    # at http://127.0.0.1:8081
     stet prove && stet test --scripts
 
@@ -18,6 +20,7 @@ Sign in as that admin, and press **Load the starting challenges**. The server al
 - Names are compared ignoring case, spaces and invisible characters. Look-alike letters from other alphabets aren't caught, such as a Cyrillic А for the A of Ann. A name with a mark that sets the direction of text is refused. Members who already shared a name, or had such a mark, still do.
 - Staff can't take down a plate, a caption or a locked challenge. They can only disable its maker's account.
 - There's no limit on how much a member posts. A script can bury the real challenges under its own, or slow everyone's saves, since each entry is compared with all of its challenge's plates.
+- The list of figures to try goes through every challenge. With 5,000 of 40 flaps, that took 0.05 s.
 - When one flap is removed and another renamed, unfinished work may give the renamed one the wrong spot.
 
 ## What's proved
@@ -27,7 +30,7 @@ Sign in as that admin, and press **Load the starting challenges**. The server al
 - Only its author changes a challenge, and only they or staff delete it.
 - Nobody enters or alters another's plate, or records or removes another's test fold.
 - Plates are numbered and dated as they arrive. After that only a plate's caption and its withdrawal change, and it's never deleted.
-- A plate only credits earlier ones of its challenge.
+- A plate only credits earlier ones. They're of its own challenge, apart from one that it was tried from.
 - Nobody takes a name that's empty, is another member's, or has a direction mark. How names are compared and marks are found, which is src/spelling.stet's job, is only tested, and so is that a free name is accepted.
 
 **Scores** (share/figure.stet and share/scoring.stet):
@@ -42,14 +45,19 @@ Sign in as that admin, and press **Load the starting challenges**. The server al
 - `Guides.move`, which does every drag, arrow key and typed position, never moves a held tip, even as a twin.
 - Which tips are twins, that a free tip does move, and that the page passes these functions its pins and guides and shows their answers, are only tested.
 
+**Trying a plate on another figure** (site/src/origin.stet):
+- Each tip that has a namesake on the plate starts exactly on its spot. Any other starts where it would afresh, and the flaps that are listed for the screen to name are just those.
+- A try's unfinished work is kept under a name that no other work has, given that a challenge's id has no slash.
+- Which figures are offered, and that the page passes these functions the right plate and figure and uses their answers, are only tested.
+
 **Entries and credits** (src/plates.stet, src/likeness.stet, src/pairing.stet and src/credits.stet):
-- `enter` refuses an entry just when its challenge or its source is missing, the figure has changed, or it doesn't give each tip a spot of its own. Otherwise it saves the positions, the caption and the source that were sent.
+- `enter` refuses an entry just when its challenge or its source is missing, it says that it was tried from its own challenge, the figure has changed, or it doesn't give each tip a spot of its own. Otherwise it saves the positions, the caption and the source that were sent, and changes no other plate.
 - Two arrangements are found to be alike just when, with the sheet turned or flipped some way, their tips pair off one to one, each within 2% of the side from its partner, and any two as far apart along the figure as their partners. So no such turn, flip, swap or nudge hides a copy.
 - An entry is saved with the first plate that it's like, the closest and the best, even withdrawn ones.
 - So a copy credits the plate that it took, or a look-alike that scores higher, or that ties and came earlier. An exact repeat credits the first plate with that arrangement and that score.
 - A new plate is never said to match one that it's unlike. Plates that an earlier release saved keep the credits that it gave them.
-- A plate is sent to the page with a credit for every source that's saved, under its maker's name. Reworking one's own plate, however often, keeps its credits to other members. That it inherits no credit from its maker's unrelated plates is only tested.
-- That the page names the plate that a member started from is only tested.
+- A plate is sent to the page with a credit for every source that's saved, under its maker's name, and with its challenge's title if that's another. Reworking one's own plate or trying it on another figure, however often, keeps its credits to other members. That it inherits no credit from its maker's unrelated plates is only tested.
+- That the page names the plate that a member started from or tried is only tested.
 
 **Standings** (src/ranking.stet, src/listing.stet and src/standings.stet):
 - A plate is sent with its own maker, positions, score and place. Its place is one more than the number of standing plates that score higher, or that tie and came earlier. A withdrawn plate has none, and the leader is the one in first place.
@@ -72,7 +80,7 @@ slow/bunched.py checks that an entry takes under a second with 1,000 bunched pla
 Members share every challenge, plate and fold, so no table is private. Email addresses are for staff alone, and src/access.tests checks that changing one changes no reply to another member or a visitor.
 
 ## Stet's parts
-The page uses the look, data_table, undo, icons, avatar, dialog, toasts, tabs, menus, tooltips and shortcuts. It leaves out zoomable, since a drag on a drawing has to move a tip and a plate already fits the screen, and tree_view, since a figure is edited on its drawing. Tight pairs are a numbered list and not a data_table, since they have one column and one order. It doesn't use uploads: test folds have no photos, because this toolchain can't strip a photo's location.
+The page uses the look, data_table, undo, icons, avatar, dialog, toasts, tabs, menus, tooltips and shortcuts. It leaves out zoomable, since a drag on a drawing has to move a tip and a plate already fits the screen, and tree_view, since a figure is edited on its drawing. Tight pairs are a numbered list and not a data_table, since they have one column and one order. The figures to try a plate on are a list of links in one order too, with data_table's pagination. It doesn't use uploads: test folds have no photos, because this toolchain can't strip a photo's location.
 
 ## Putting it online
 Stet's pages are experimental.
