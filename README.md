@@ -75,7 +75,7 @@ The rest of the page, the scoreboard, who can read what, and that a valid challe
 
 That Tighten finds anything is only tested. On drawn figures, pins and guides, site/src/tightening.tests checks that it parts tips that share a spot, and that a second press moves nothing. Scenes check that a change made meanwhile wins. test/tightening.py times it in Chromium, where it took under 0.1 s on the starting challenges and under 0.4 s with 40 tips.
 
-slow/bunched.py checks that an entry takes under a second with 1,000 bunched plates of 40 tips. The slowest took 0.5 s. It runs for some minutes, so it isn't part of `stet test`.
+slow/bunched.py checks that an entry takes under a second with 1,000 bunched plates of 40 tips. The slowest took 0.5 s on one machine, and 0.95 s on another. It runs for some minutes, so it isn't part of `stet test`.
 
 Members share every challenge, plate and fold, so no table is private. Email addresses are for staff alone, and src/access.tests checks that changing one changes no reply to another member or a visitor.
 
