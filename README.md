@@ -24,14 +24,16 @@ Sign in as that admin, and press **Load the starting challenges**. The server al
 - When one flap is removed and another renamed, unfinished work may give the renamed one the wrong spot.
 
 ## What's proved
+The proofs cover what the server saves and sends, and some of the page's calculations. That the page gives those the right figure, plate, pins and guides, and shows each answer correctly, is only tested.
+
 **What's saved.** These hold for every change that the server can make, and are also checked as it's saved:
 - A plate's score is worked out from its positions.
 - Once a challenge has a plate, its figure never changes and it isn't deleted.
 - Only its author changes a challenge, and only they or staff delete it.
 - Nobody enters or alters another's plate, or records or removes another's test fold.
 - Plates are numbered and dated as they arrive. After that only a plate's caption and its withdrawal change, and it's never deleted.
-- A plate only credits earlier ones. They're of its own challenge, apart from one that it was tried from.
-- Nobody takes a name that's empty, is another member's, or has a direction mark. How names are compared and marks are found, which is src/spelling.stet's job, is only tested, and so is that a free name is accepted.
+- A plate's sources are all earlier plates. Only the one that it was tried from can be in another challenge.
+- Nobody takes a name that's empty, is another member's, or has a direction mark. Comparing names and finding the marks (src/spelling.stet) is only tested, and so is that a free name is accepted.
 
 **Scores** (share/figure.stet and share/scoring.stet):
 - The distance between two tips is the total length of the sticks between them. The span, by which a finished model is measured, is the longest such distance.
@@ -43,26 +45,28 @@ Sign in as that admin, and press **Load the starting challenges**. The server al
 **Tighten and pins** (site/src/tightening.stet and site/src/guides.stet):
 - Tighten's search isn't proved, so its answer is checked on every call, and nothing moves if that fails. The check is proved. An answer that passes scores strictly higher by the server's own code, has each tip on a spot of its own on the square, leaves every held tip where it was, and has every free tip obeying the guides.
 - `Guides.move`, which does every drag, arrow key and typed position, never moves a held tip, even as a twin.
-- Which tips are twins, that a free tip does move, and that the page passes these functions its pins and guides and shows their answers, are only tested.
+- Finding each tip's twin is only tested, and so is that a free tip does move.
 
 **Trying a plate on another figure** (site/src/origin.stet):
-- Each tip that has a namesake on the plate starts exactly on its spot. Any other starts where it would afresh, and the flaps that are listed for the screen to name are just those.
-- A try's unfinished work is kept under a name that no other work has, given that a challenge's id has no slash.
-- Which figures are offered, and that the page passes these functions the right plate and figure and uses their answers, are only tested.
+- Each tip that has a namesake on the plate starts exactly on its spot. The other tips start where they would afresh, and the screen is given just those to name.
+- That covers the starting spots alone. Once a tip has been moved or pinned, the unfinished work takes over. How that's kept, and how it follows a change to the figure, is only tested.
+- A try's unfinished work is stored under a name that no other work has. This assumes that no challenge's id has a slash.
+- Which figures are offered is only tested.
 
 **Entries and credits** (src/plates.stet, src/likeness.stet, src/pairing.stet and src/credits.stet):
-- `enter` refuses an entry just when its challenge or its source is missing, it says that it was tried from its own challenge, the figure has changed, or it doesn't give each tip a spot of its own. Otherwise it saves the positions, the caption and the source that were sent, and changes no other plate.
-- Two arrangements are found to be alike just when, with the sheet turned or flipped some way, their tips pair off one to one, each within 2% of the side from its partner, and any two as far apart along the figure as their partners. So no such turn, flip, swap or nudge hides a copy.
-- An entry is saved with the first plate that it's like, the closest and the best, even withdrawn ones.
-- So a copy credits the plate that it took, or a look-alike that scores higher, or that ties and came earlier. An exact repeat credits the first plate with that arrangement and that score.
+- An entry is refused just when its challenge or its source is missing, the figure has changed, a tip has no spot of its own, or it says that it was tried from its own challenge. Otherwise its positions, caption and source are saved as they were sent, and no other plate changes.
+- Two arrangements are alike just when their tips pair off one to one, with the sheet turned or flipped if need be. Each tip has to be within 2% of the side from its partner, and any two have to be as far apart along the figure as their partners are.
+- Of the plates in its own challenge that an entry is like, it credits the first, the closest and the best, even if they're withdrawn.
+- So a copy that's like its original credits it, or else a look-alike that scores higher, or ties and came earlier. An exact repeat credits the first plate with that arrangement and that score.
+- A copy of another challenge's plate, or one with a tip moved over 2%, isn't recognized. It credits its source only if the page names that, as it does after "Start from this plate" or a try. That the page does so is only tested.
 - A new plate is never said to match one that it's unlike. Plates that an earlier release saved keep the credits that it gave them.
-- A plate is sent to the page with a credit for every source that's saved, under its maker's name, and with its challenge's title if that's another. Reworking one's own plate or trying it on another figure, however often, keeps its credits to other members. That it inherits no credit from its maker's unrelated plates is only tested.
-- That the page names the plate that a member started from or tried is only tested.
+- A plate is sent to the page with a credit for each of its sources. The credit names the source's maker, and its challenge if that's a different one. A direction mark in that challenge's title can still garble it on the screen ([REVIEWS.md](REVIEWS.md)).
+- Reworking one's own plate, or trying it on another figure, keeps its credits to other members, however often that's done. That it inherits none from its maker's unrelated plates is only tested.
 
 **Standings** (src/ranking.stet, src/listing.stet and src/standings.stet):
 - A plate is sent with its own maker, positions, score and place. Its place is one more than the number of standing plates that score higher, or that tie and came earlier. A withdrawn plate has none, and the leader is the one in first place.
 - "All plates" has every standing plate, "Members' best" has each member's highest, and "Mine" has all of the reader's. Each is in order of place, with withdrawn plates last, and its pages skip and repeat nothing.
-- The proofs stop at the replies of `standings.page` and `standings.plate`, and at `standings.contest`. Putting that leader with its challenge is only tested.
+- That each challenge is sent with its own leader is only tested. So are the caption, the date and the number of test folds that are sent with a plate.
 - The first screen is sent at most 24 challenges. Which ones they are is only tested.
 
 The proofs take the store's word for its rows, and sign-in's for who is calling. Apart from working out a score, they don't rule out a panic, which would end one request. Of the rows that another release saved, only the scores are checked.
@@ -75,7 +79,7 @@ The rest of the page, the scoreboard, who can read what, and that a valid challe
 
 That Tighten finds anything is only tested. On drawn figures, pins and guides, site/src/tightening.tests checks that it parts tips that share a spot, and that a second press moves nothing. Scenes check that a change made meanwhile wins. test/tightening.py times it in Chromium, where it took under 0.1 s on the starting challenges and under 0.4 s with 40 tips.
 
-slow/bunched.py checks that an entry takes under a second with 1,000 bunched plates of 40 tips. The slowest took 0.5 s on one machine, and 0.95 s on another. It runs for some minutes, so it isn't part of `stet test`.
+slow/bunched.py checks that an entry takes under a second with 1,000 bunched plates of 40 tips. The slowest took 0.5 s on one machine, and 0.95 s on another. A bunch that it doesn't try has taken 1.2 s ([REVIEWS.md](REVIEWS.md)). The script runs for some minutes, so it isn't part of `stet test`.
 
 Members share every challenge, plate and fold, so no table is private. Email addresses are for staff alone, and src/access.tests checks that changing one changes no reply to another member or a visitor.
 
