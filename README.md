@@ -24,7 +24,7 @@ Sign in as that admin, and press **Load the starting challenges**. The server al
 - When one flap is removed and another renamed, unfinished work may give the renamed one the wrong spot.
 
 ## What's proved
-The proofs cover what the server saves and sends, and some of the page's calculations. That the page gives those the right figure, plate, pins and guides, and shows each answer correctly, is only tested.
+Each rule below is proved of the code that works it out. That the page gives that code the right figure, plate, pins and guides, and shows its answers correctly, is only tested.
 
 **What's saved.** These hold for every change that the server can make, and are also checked as it's saved:
 - A plate's score is worked out from its positions.
