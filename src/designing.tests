@@ -2,7 +2,7 @@
 import calls { Seen }
 import test_tabs { BrowserTab, css }
 import server/scenarios { becomes_true, TestClient, wait }
-import ../share/figure { Stick, tadpole }
+import ../share/figure { Figure, Stick, tadpole }
 import ./account { joined, signed_in }
 import ./challenges { longer_tail, post_tadpole }
 import ./main { play }
@@ -10,9 +10,17 @@ import ./plates { entering, kite }
 
 with scenarios, test_tabs
 
-fn set_field(tab: BrowserTab, field: Str, text: Str) {
+pub fn set_field(tab: BrowserTab, field: Str, text: Str) {
   tab.type(field, text)
   tab.press("enter")
+}
+
+// Posts the figure that's in the editor, and returns it as it was saved.
+pub fn posted(tab: BrowserTab, author: TestClient) -> Figure {
+  tab.type("Title", "Newt")
+  tab.click("Post it to the club")
+  id = tab.address().strip_prefix("/challenges/") else never
+  author.send(Server.challenges.one(id)).design.figure
 }
 
 test "a member draws a figure and posts it" {

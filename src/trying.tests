@@ -33,13 +33,19 @@ fn post(author: TestClient, title: Str, shape: Figure) -> Text {
   author.send(Server.challenges.post(Design { title, notes: "", figure: shape }))
 }
 
+// Loads the starting challenges, and has Ann enter plate 1 of the Lizard.
+pub fn ann_with_plate() -> TestClient {
+  ann = joined("ann")
+  signed_in("admin").send(Server.challenges.load_starters())
+  enter_lizard(ann, good_lizard)
+  ann
+}
+
 // Ann has plate 1 of the Lizard, and has posted two variations of it.
 data Club { ann: TestClient, long_tail: Text, snout: Text }
 
 fn new_club() -> Club {
-  ann = joined("ann")
-  signed_in("admin").send(Server.challenges.load_starters())
-  enter_lizard(ann, good_lizard)
+  ann = ann_with_plate()
   long_tail = post(ann, "Long tail", lizard(tail: 2))
   snout = post(ann, "Snout", lizard(head: "Snout"))
   Club { ann, long_tail, snout }
