@@ -34,6 +34,9 @@ Arranging:
 - When a plate is tried on another figure, each tip that has a namesake on the plate starts exactly on its spot.
 - Trying a plate on another figure changes neither that plate nor any other unfinished work.
 
+On the square and in the figure editor:
+- What's typed goes only to the joint or tip that it was typed for. Picking another keeps it, by mouse or by touch.
+
 Test folds:
 - A test fold is of a plate that exists, and only the member who folded it can record or remove it.
 

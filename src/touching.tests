@@ -42,6 +42,10 @@ test "what's typed for a tip is kept when another is tapped" {
     expect (across, down.round_to(2)) == (0.0, 11.96)
     expect tab.attribute("Move Arm 2", "aria-pressed") == "true" and not has_notice(tab)
     expect (tab.value("Across"), tab.value("Down")) == ("90", "41.02")
+
+    // The keys go to the tip that was tapped, as they do after a click.
+    tab.press("left")
+    expect tab.value("Across") == "89.5"
   })
 }
 

@@ -101,9 +101,9 @@ pub helper bench(name: Str, figure: Figure, start: List<Point>) {
     note_change()
   }
 
-  pub fn pick_up(pointer: Spot) {
+  pub fn pick_up(place: Int?, pointer: Spot) {
     put_down()
-    @picked = arranging.tip_at(figure, @positions, pointer).map(place => copy @flaps[place])
+    @picked = place.map(it => copy @flaps[it])
     tip = packing.spot(@positions[@selected else return])
     @drag = Drag { offset: Spot { x: tip.x - pointer.x, y: tip.y - pointer.y }, before: @placed }
   }

@@ -2,15 +2,24 @@
 import widgets/shortcuts
 import ../../share/figure { Figure }
 import ../../share/scoring
+import ./arranging
 import ./bench { bench }
 import ./guides { Guides }
 import ./packing
 import ./plate_drawing { Packing, TipMark }
+import ./pressing
 import ./sketch { Spot }
 
 pub view Board(figure: Figure, work: bench) {
   live limiting = scoring.limiting_pairs(figure, work.positions)
   live tight = scoring.tight_pairs(figure, work.positions)
+
+  // What's been typed may move the tips, so this first finds the one that the member aimed at.
+  fn pick_up(pointer: PointerEvent) {
+    place = arranging.tip_at(figure, work.positions, spot_of(pointer))
+    await pressing.finish_typing(pointer)
+    work.pick_up(place, spot_of(pointer))
+  }
 
   fn press(key: KeyEvent) {
     match key.key {
@@ -31,7 +40,7 @@ pub view Board(figure: Figure, work: bench) {
     role="group"
     aria-label="The square"
     tabindex="-1"
-    on.pointerdown={if event.button == 0 { work.pick_up(spot_of(event)) }}
+    on.pointerdown={if event.button == 0 { await pick_up(event) }}
     on.pointermove={work.drag_to(spot_of(event))}
     on.pointerup={work.put_down()}
     on.pointercancel={work.put_down()}

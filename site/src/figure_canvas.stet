@@ -2,6 +2,7 @@
 import ../../share/figure { center, Figure, Hundredths }
 import ./drafting { drafting }
 import ./figure_drawing { FigureParts }
+import ./pressing
 import ./shaping
 import ./sketch { Spot }
 
@@ -16,12 +17,18 @@ pub view FigureCanvas(figure: Figure, editor: drafting) {
   live frame = sketch.fit(figure, 74.0)
   live shown: Figure = @dragged else figure
 
-  fn press(pointer: Spot) {
+  fn joint_at(spot: Spot) -> Int? {
     joints = List.filled_by(figure.sticks.size + 1, i => i + center)
-    nearest = joints.min_by(joint => @frame.spot(figure, joint).distance_to(pointer)) else return
-    if @frame.spot(figure, nearest).distance_to(pointer) > reach { return }
-    editor.select(nearest)
-    @pressed_at = pointer
+    nearest = try joints.min_by(joint => @frame.spot(figure, joint).distance_to(spot))
+    if @frame.spot(figure, nearest).distance_to(spot) <= reach { nearest } else { none }
+  }
+
+  // What's been typed may move the joints, so this first finds the one that the member aimed at.
+  fn press(pointer: PointerEvent) {
+    joint = joint_at(spot_of(pointer))
+    await pressing.finish_typing(pointer)
+    editor.select(joint else return)
+    @pressed_at = spot_of(pointer)
   }
 
   fn drag_to(pointer: Spot) {
@@ -48,7 +55,8 @@ pub view FigureCanvas(figure: Figure, editor: drafting) {
     viewBox="0 0 100 100"
     role="group"
     aria-label="The stick figure"
-    on.pointerdown={if event.button == 0 { press(spot_of(event)) }}
+    tabindex="-1"
+    on.pointerdown={if event.button == 0 { await press(event) }}
     on.pointermove={drag_to(spot_of(event))}
     on.pointerup={release()}
     on.pointercancel={release()}
