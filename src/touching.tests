@@ -8,6 +8,7 @@ import ./arranging { arranging }
 import ./designing { posted }
 import ./main { play }
 import ./pinning { spot_of }
+import ./tightening { score }
 import ./trying { ann_with_plate }
 
 with scenarios, test_tabs
@@ -117,5 +118,44 @@ test "each tap picks the tip that was under it, and what's typed goes to that on
     tap_at(tab, ".board", (-4.0, -4.0))
     expect not has_notice(tab)
     for place, spot in expected { expect spot_of(tab, "Arm {place + 1}") == (spot[0], spot[1]) }
+  })
+}
+
+// ## Several fingers at once
+
+test "a second finger on the square picks nothing, moves nothing, and doesn't end the drag" {
+  play(() => {
+    (tab, board) = (ann_with_plate().open_tab("/challenges/lizard/plates/1/arrange"), css(".board"))
+    tab.finger_down(board, 0.0, 0.0)
+    tab.finger_down(board, 100.0, 100.0, finger: 2)
+    tab.finger_move(board, 3.0, 3.0)
+    tab.finger_move(board, 80.0, 80.0, finger: 2)
+    tab.finger_up(finger: 2)
+    tab.finger_move(board, 6.0, 6.0)
+    tab.finger_up()
+    expect spot_of(tab, "Tail") == (100.0, 100.0)
+    expect spot_of(tab, "Left foreleg") == (6.0, 6.0) and score(tab) == 0.22204
+
+    tab.click("Undo")
+    expect score(tab) == 0.24166 and tab.is_disabled("Undo")
+  })
+}
+
+test "a second finger in the editor leaves its stick alone" {
+  play(() => {
+    ann = ann_with_plate()
+    (tab, canvas) = (ann.open_tab("/challenges/lizard/variation"), css(".canvas"))
+    (head, tail) = (joint_spot(tab, 0), joint_spot(tab, 6))
+    tab.finger_down(canvas, head.0, head.1)
+    tab.finger_down(canvas, tail.0, tail.1, finger: 2)
+
+    // The center is at (50, 34), and a length of 1 is drawn 21 long.
+    tab.finger_move(canvas, 92.0, 34.0)
+    for finger in [2, 1] { tab.finger_up(finger) }
+
+    var expected = Starter.lizard.figure()
+    expected.sticks[0].length = 2
+    expected.sticks[0].heading = 90
+    expect posted(tab, ann) == expected
   })
 }
