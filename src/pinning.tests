@@ -15,8 +15,11 @@ pub fn pin(tab: BrowserTab, flap: Str) { tab.press_in("Move {flap}", "p") }
 pub fn pinned(tab: BrowserTab) -> Text { tab.texts(css(".handle:has(.pinned) .letter")).join("") }
 
 pub fn spot_of(tab: BrowserTab, flap: Str) -> (F64, F64) {
-  mark = css("[aria-label='Move {flap}'] .tip")
-  [x, y] = ["cx", "cy"].filter_map(name => tab.attribute(mark, name)?.to_float()) else never
+  middle_of(tab, "[aria-label='Move {flap}'] .tip")
+}
+
+pub fn middle_of(tab: BrowserTab, circle: Str) -> (F64, F64) {
+  [x, y] = ["cx", "cy"].filter_map(name => tab.attribute(css(circle), name)?.to_float()) else never
   (x, y)
 }
 

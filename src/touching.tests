@@ -7,7 +7,7 @@ import ./account { joined }
 import ./arranging { arranging }
 import ./designing { posted }
 import ./main { play }
-import ./pinning { spot_of }
+import ./pinning { middle_of, spot_of }
 import ./tightening { score }
 import ./trying { ann_with_plate }
 
@@ -51,9 +51,7 @@ test "what's typed for a tip is kept when another is tapped" {
 }
 
 fn joint_spot(tab: BrowserTab, joint: Int) -> (F64, F64) {
-  mark = css(".canvas > :nth-child({joint - center + 1} of .handle)")
-  [x, y] = ["cx", "cy"].filter_map(name => tab.attribute(mark, name)?.to_float()) else never
-  (x, y)
+  middle_of(tab, ".canvas > :nth-child({joint - center + 1} of .handle)")
 }
 
 fn tap_at(tab: BrowserTab, drawing: Str, spot: (F64, F64)) {
@@ -157,5 +155,70 @@ test "a second finger in the editor leaves its stick alone" {
     expected.sticks[0].length = 2
     expected.sticks[0].heading = 90
     expect posted(tab, ann) == expected
+  })
+}
+
+// A finger that's up lands, on one of the starfish's arms or in a bare corner. One that's down
+// slides or lifts.
+data Touch { finger: u8, aim: u8, lifts: Bool }
+
+test "whatever other fingers do, only the tip that's held moves, and it follows its own finger" (
+  is_editor: Bool,
+  touches: [Touch; 12],
+) {
+  set_time_limit(2m)
+  play(() => {
+    screen = if is_editor { "variation" } else { "arrange" }
+    tab = ann_with_plate().open_tab("/challenges/starfish/{screen}")
+    drawing = if is_editor { ".canvas" } else { ".board" }
+    picked = if is_editor { ".handle[aria-pressed=true]" } else { "[aria-pressed=true] .ring" }
+    (surface, tips) = (css(drawing), css("{drawing} .tip"))
+
+    var are_down = [false; 3], holder: Int? = none
+    for touch in touches {
+      (finger, aim) = (Int(touch.finger) % 3 + 1, Int(touch.aim))
+      before = tab.bounding_boxes(tips)
+      was_held = if holder is none { none } else { some(middle_of(tab, picked)) }
+      if not are_down[finger - 1] {
+        are_down[finger - 1] = true
+        is_on_tip = aim % 6 < 5
+        (x, y) = if not is_on_tip {
+          (0.5, 0.5)
+        } else if is_editor {
+          joint_spot(tab, aim % 6)
+        } else {
+          spot_of(tab, "Arm {aim % 6 + 1}")
+        }
+
+        tab.finger_down(surface, x, y, finger)
+        if holder is none and is_on_tip {
+          holder = finger
+          expect middle_of(tab, picked) == (x, y)
+        }
+      } else if touch.lifts {
+        are_down[finger - 1] = false
+        tab.finger_up(finger)
+
+        // The editor fits the figure to its drawing again.
+        if holder == finger {
+          holder = none
+          continue
+        }
+      } else {
+        (x, y) = (F64(30 + aim % 16 * 3), F64(30 + aim / 16 * 3))
+        tab.finger_move(surface, x, y, finger)
+        if holder == finger {
+          // A stick snaps to tenths and to five degrees.
+          at = middle_of(tab, picked)
+          expect (at.0 - x).hypot(at.1 - y) < if is_editor { 5.0 } else { 0.01 }
+          after = tab.bounding_boxes(tips)
+          expect after.filter(it => not before.has(it)).size <= 1
+          continue
+        }
+      }
+
+      expect tab.bounding_boxes(tips) == before
+      if was_held is some(spot) { expect middle_of(tab, picked) == spot }
+    }
   })
 }
