@@ -36,6 +36,7 @@ Arranging:
 
 On the square and in the figure editor:
 - What's typed goes only to the joint or tip that it was typed for. Picking another keeps it, by mouse or by touch.
+- A finger moves only what it picked up, with its twin. While it holds a tip or a joint, any other on the drawing picks nothing and moves nothing, and lifting that doesn't end the drag.
 
 Test folds:
 - A test fold is of a plate that exists, and only the member who folded it can record or remove it.
@@ -60,6 +61,7 @@ Test folds:
 - A pair is tight if its quotient is above the score by at most 0.5% of the score, compared exactly. So a limiting pair isn't one. Tight pairs get thin lines on the arranging screen and on a plate's own page, which also lists them, tightest first, with ties in the order of the tips.
 - If a challenge is deleted while someone draws a variation of it, or edits it, their editor stays open with their figure, title and notes, and they can post those as a new challenge. After a reload, "Continue here" brings back a variation, but of an edit only the text is kept.
 - Sticks named "Left …" and "Right …" are twins. The editor keeps them alike, and the mirror moves them together.
+- In the editor, a drag is dropped if the figure changes in some other way meanwhile, as by Undo or Remove.
 - The scoreboard counts plates that are standing. It counts every test fold, even of a withdrawn plate.
 - Challenges are listed newest first, 24 to a page.
 - The starting challenges belong to whoever loaded them. Loading them again adds only those that are missing.

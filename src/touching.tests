@@ -4,7 +4,7 @@ import server/scenarios
 import ../share/figure { center, Hundredths }
 import ../share/starters { Starter }
 import ./account { joined }
-import ./arranging { arranging }
+import ./arranging { arranging, borrowing }
 import ./designing { posted }
 import ./main { play }
 import ./pinning { middle_of, spot_of }
@@ -156,6 +156,53 @@ test "a second finger in the editor leaves its stick alone" {
     expected.sticks[0].heading = 90
     expect posted(tab, ann) == expected
   })
+}
+
+test "a finger whose stick is removed doesn't go on to drag another" {
+  play(() => {
+    ann = ann_with_plate()
+    tab = ann.open_tab("/challenges/lizard/variation")
+    (x, y) = joint_spot(tab, 6)
+    tab.finger_down(css(".canvas"), x, y)
+    tab.finger_move(css(".canvas"), 60.0, 80.0)
+    tab.press_in("Remove", "enter")
+    tab.finger_move(css(".canvas"), 70.0, 70.0)
+    tab.finger_up()
+    expect posted(tab, ann).sticks == Starter.lizard.figure().sticks[..6]
+  })
+}
+
+test "typing and then a drag are two steps to undo, with a finger or a mouse" {
+  play(() => {
+    ((bo, _, square), is_finger) = (borrowing(), each(true, false))
+    tab = bo.open_tab("/challenges/new")
+    tab.focus("Select Tail")
+    tab.type("Name", "Sting")
+    drag_across(tab, ".canvas", (50.0, 13.0), (87.0, 50.0), is_finger)
+    expect (tab.value("Name"), tab.value("Angle")) == ("Head", "90")
+    tab.click("Undo")
+    expect tab.value("Angle") == "0" and tab.is_visible("Select Sting")
+
+    square.focus("Move Tail")
+    square.type("Across", "40")
+    drag_across(square, ".board", (0.0, 0.0), (10.0, 20.0), is_finger)
+    expect spot_of(square, "Left arm") == (10.0, 20.0)
+    square.click("Undo")
+    expect spot_of(square, "Left arm") == (0.0, 0.0) and spot_of(square, "Tail") == (40.0, 100.0)
+  })
+}
+
+fn drag_across(tab: BrowserTab, drawing: Str, from: (F64, F64), to: (F64, F64), is_finger: Bool) {
+  if is_finger {
+    tab.finger_down(css(drawing), from.0, from.1)
+    tab.finger_move(css(drawing), to.0, to.1)
+    tab.finger_up()
+  } else {
+    tab.point_at(css(drawing), from.0, from.1)
+    tab.pointer_down()
+    tab.point_at(css(drawing), to.0, to.1)
+    tab.pointer_up()
+  }
 }
 
 // A finger that's up lands, on one of the starfish's arms or in a bare corner. One that's down

@@ -14,8 +14,9 @@ import ./tightening
 import ./undo_controls { Direction }
 import ./unfinished { KeptTip }
 
-// `offset` is how far the tip is from the pointer, so that it doesn't jump as it's picked up.
-data Drag { offset: Spot, before: List<KeptTip> }
+// A drag belongs to the finger or mouse that began it. `offset` is how far the tip is from that, so
+// that it doesn't jump as it's picked up.
+data Drag { pointer_id: Int, offset: Spot, before: List<KeptTip> }
 
 // What has come of pressing Tighten. It's `overtaken` if the member changed something meanwhile.
 pub type Progress = idle | working | overtaken | stuck | raised(before: Score, after: Score)
@@ -101,19 +102,26 @@ pub helper bench(name: Str, figure: Figure, start: List<Point>) {
     note_change()
   }
 
-  pub fn pick_up(place: Int?, pointer: Spot) {
-    put_down()
+  pub fn pick_up(pointer_id: Int, place: Int?, pointer: Spot) {
+    let_go(pointer_id)
+    if @drag is not none { return }
     @picked = place.map(it => copy @flaps[it])
     tip = packing.spot(@positions[@selected else return])
-    @drag = Drag { offset: Spot { x: tip.x - pointer.x, y: tip.y - pointer.y }, before: @placed }
+    offset = Spot { x: tip.x - pointer.x, y: tip.y - pointer.y }
+    @drag = Drag { pointer_id, offset, before: @placed }
   }
 
-  pub fn drag_to(pointer: Spot) {
-    offset = @drag?.offset else return
-    place_selected(Spot { x: pointer.x + offset.x, y: pointer.y + offset.y })
+  pub fn drag_to(pointer_id: Int, pointer: Spot) {
+    if @drag is some(drag) and drag.pointer_id == pointer_id {
+      place_selected(Spot { x: pointer.x + drag.offset.x, y: pointer.y + drag.offset.y })
+    }
   }
 
-  pub fn put_down() {
+  pub fn let_go(pointer_id: Int) {
+    if @drag?.pointer_id == pointer_id { put_down() }
+  }
+
+  fn put_down() {
     if @drag.take() is some(ended) { finish_step(ended.before) }
   }
 

@@ -18,7 +18,7 @@ pub view Board(figure: Figure, work: bench) {
   fn pick_up(pointer: PointerEvent) {
     place = arranging.tip_at(figure, work.positions, spot_of(pointer))
     await pressing.finish_typing(pointer)
-    work.pick_up(place, spot_of(pointer))
+    work.pick_up(pointer.id, place, spot_of(pointer))
   }
 
   fn press(key: KeyEvent) {
@@ -41,9 +41,9 @@ pub view Board(figure: Figure, work: bench) {
     aria-label="The square"
     tabindex="-1"
     on.pointerdown={if event.button == 0 { await pick_up(event) }}
-    on.pointermove={work.drag_to(spot_of(event))}
-    on.pointerup={work.put_down()}
-    on.pointercancel={work.put_down()}
+    on.pointermove={work.drag_to(event.id, spot_of(event))}
+    on.pointerup={work.let_go(event.id)}
+    on.pointercancel={work.let_go(event.id)}
     on.keydown={press(event)}
   >
     <Packing figure={figure} positions={work.positions} limiting={@limiting} tight={@tight}>

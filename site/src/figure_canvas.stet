@@ -1,21 +1,16 @@
 // The figure editor's drawing, in which a stick is swung and stretched by its end.
-import ../../share/figure { center, Figure, Hundredths }
+import ../../share/figure { center, Figure }
 import ./drafting { drafting }
 import ./figure_drawing { FigureParts }
 import ./pressing
-import ./shaping
 import ./sketch { Spot }
 
 const reach = 8.0  // how near a press has to be to pick a joint
-const slop = 1.5   // how far a press can slip and still be a click
 
 pub view FigureCanvas(figure: Figure, editor: drafting) {
-  var pressed_at: Spot? = none
-  var dragged: Figure? = none
-
   // This leaves out the drag that's under way, or the drawing would slide from under the pointer.
   live frame = sketch.fit(figure, 74.0)
-  live shown: Figure = @dragged else figure
+  live shown: Figure = editor.dragged else figure
 
   fn joint_at(spot: Spot) -> Int? {
     joints = List.filled_by(figure.sticks.size + 1, i => i + center)
@@ -27,27 +22,7 @@ pub view FigureCanvas(figure: Figure, editor: drafting) {
   fn press(pointer: PointerEvent) {
     joint = joint_at(spot_of(pointer))
     await pressing.finish_typing(pointer)
-    editor.select(joint else return)
-    @pressed_at = spot_of(pointer)
-  }
-
-  fn drag_to(pointer: Spot) {
-    start = @pressed_at else return
-    if @dragged is none and start.distance_to(pointer) < slop { return }
-    stick = figure.sticks.get(editor.selected) else return  // The center stays put.
-    base = @frame.spot(figure, stick.base)
-    tenths = (base.distance_to(pointer) * 10.0 / @frame.zoom).round().to_int_clamped(1, 500)
-    @dragged = shaping.reshaped(
-      figure,
-      editor.selected,
-      Hundredths.units(tenths * 10),
-      base.heading_to(pointer),
-    )
-  }
-
-  fn release() {
-    @pressed_at = none
-    if @dragged.take() is some(changed) { editor.change_to(changed) }
+    editor.pick_up(pointer.id, joint else return, spot_of(pointer))
   }
 
   <svg
@@ -57,9 +32,9 @@ pub view FigureCanvas(figure: Figure, editor: drafting) {
     aria-label="The stick figure"
     tabindex="-1"
     on.pointerdown={if event.button == 0 { await press(event) }}
-    on.pointermove={drag_to(spot_of(event))}
-    on.pointerup={release()}
-    on.pointercancel={release()}
+    on.pointermove={editor.drag_to(event.id, spot_of(event), @frame)}
+    on.pointerup={editor.let_go(event.id)}
+    on.pointercancel={editor.let_go(event.id)}
   >
     <FigureParts figure={@shown} frame={@frame} marked={[Int(editor.selected)]}/>
     for joint in center..@shown.sticks.size {
@@ -73,7 +48,7 @@ pub view FigureCanvas(figure: Figure, editor: drafting) {
         cx={spot.x}
         cy={spot.y}
         r={if @shown.is_tip(joint) { 4.4 } else { 2.8 }}
-        on.focus={if @pressed_at is none { editor.select(joint) }}
+        on.focus={editor.select(joint)}
       />
     }
   </svg>
