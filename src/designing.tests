@@ -4,6 +4,7 @@ import test_tabs { BrowserTab, css }
 import server/scenarios { becomes_true, TestClient, wait }
 import ../share/figure { Figure, Stick, tadpole }
 import ./account { joined, signed_in }
+import ./arranging { reshape }
 import ./challenges { longer_tail, post_tadpole }
 import ./main { play }
 import ./plates { entering, kite }
@@ -85,6 +86,64 @@ test "a change that would spoil the figure is explained" {
     tab.click("Remove")
     expect tab.is_visible("At least two sticks have to meet at the center.")
     expect tab.count(css(".tip")) == 2
+  })
+}
+
+// A stick's length and angle, as the editor shows them.
+fn shape_of(tab: BrowserTab, stick: Str) -> (Text, Text) {
+  tab.focus("Select {stick}")
+  (tab.value("Length"), tab.value("Angle"))
+}
+
+fn says_lengths_differ(tab: BrowserTab) -> Bool { tab.has_text(css(".card"), "lengths differ") }
+
+test "a stick that's renamed to be a twin takes the other's shape, in one step to undo" {
+  play(() => {
+    tab = joined("ann").open_tab("/challenges/new")
+    for _ in 0..2 { tab.click("Add a flap") }
+    tab.focus("Select Flap 1")
+    for (field, text) in [("Name", "Left claw"), ("Length", "3"), ("Angle", "280")] {
+      set_field(tab, field, text)
+    }
+
+    expect shape_of(tab, "Flap 2") == ("1.00", "270")
+    set_field(tab, "Name", "Right claw")
+    expect shape_of(tab, "Right claw") == ("3.00", "80") and not says_lengths_differ(tab)
+    tab.click("Undo")
+    expect shape_of(tab, "Flap 2") == ("1.00", "270")
+    tab.click("Redo")
+    expect shape_of(tab, "Right claw") == ("3.00", "80")
+
+    set_field(tab, "Angle", "110")
+    expect shape_of(tab, "Right claw") == ("3.00", "110")
+    expect shape_of(tab, "Left claw") == ("3.00", "250")
+  })
+}
+
+fn unequal_claws() -> List<Stick> {
+  [
+    Stick { name: "Left claw", length: 3, heading: 280 },
+    Stick { name: "Right claw", length: 1, heading: 90 },
+  ]
+}
+
+test "twins that were saved unequal stay so, and the editor says so, until a length is typed" {
+  play(() => {
+    ann = joined("ann")
+    id = post_tadpole(ann)
+    reshape(ann, id, unequal_claws())
+    tab = ann.open_tab("/challenges/{id}/edit")
+    tab.focus("Select Right claw")
+    set_field(tab, "Angle", "110")
+    expect shape_of(tab, "Left claw") == ("3.00", "250")
+    expect shape_of(tab, "Right claw") == ("1.00", "110") and says_lengths_differ(tab)
+
+    set_field(tab, "Name", "Right pincer")
+    expect shape_of(tab, "Left pincer") == ("3.00", "250")
+    expect shape_of(tab, "Right pincer") == ("1.00", "110") and says_lengths_differ(tab)
+
+    set_field(tab, "Length", "2")
+    expect tab.texts(css(".length")) == ["2", "2"] and not says_lengths_differ(tab)
   })
 }
 
