@@ -147,6 +147,71 @@ test "twins that were saved unequal stay so, and the editor says so, until a len
   })
 }
 
+data ShownStick { name: Text, length: Text, heading: Int }
+
+fn shown_sticks(tab: BrowserTab) -> List<ShownStick> {
+  List.filled_by(tab.count(css(".stick")), i => {
+    pick_stick(tab, i)
+    heading = tab.value("Angle").to_int() else never
+    ShownStick { name: tab.value("Name"), length: tab.value("Length"), heading }
+  })
+}
+
+fn pick_stick(tab: BrowserTab, stick: Int) {
+  tab.focus(css(".canvas > circle:nth-last-child({tab.count(css(".stick")) - stick})"))
+}
+
+fn are_twins(a: ShownStick, b: ShownStick) -> Bool {
+  (a_side, a_part) = a.name.cut(' ')
+  (b_side, b_part) = b.name.cut(' ')
+  a_part == b_part and [a_side, b_side].sorted() == ["Left", "Right"]
+}
+
+type Change = rename | lengthen | turn
+const stick_names = ["Left fin", "Right fin", "Left leg", "Right leg", "Left claw", "Horn"]
+
+test "no change in the editor leaves new twins unlike, and no angle changes a length" (
+  changes: [(u8, Change, u8); 6],
+) {
+  set_time_limit(2m)
+  play(() => {
+    ann = joined("ann")
+    id = post_tadpole(ann)
+    (fin, leg) = (Stick { name: "Left fin", length: 2 }, Stick { name: "Right leg", length: 4 })
+    reshape(ann, id, unequal_claws() + [fin, Stick { ..leg, heading: 160 }])
+    tab = ann.open_tab("/challenges/{id}/edit")
+    var before = shown_sticks(tab)
+    for (pick, change, amount) in changes {
+      picked = Int(pick) % before.size
+      pick_stick(tab, picked)
+      match change {
+        :rename => set_field(tab, "Name", stick_names[Int(amount) % stick_names.size])
+        :lengthen => set_field(tab, "Length", "{amount % 9 + 1}")
+        :turn => set_field(tab, "Angle", "{amount}")
+      }
+
+      is_warned = says_lengths_differ(tab)
+      after = shown_sticks(tab)
+      expect is_warned
+        == after.any(it => are_twins(it, after[picked]) and it.length != after[picked].length)
+      for i, stick in after {
+        if change is :turn or (change is :rename and i != picked) {
+          expect stick.length == before[i].length
+        }
+
+        twin = after.find_where(it => are_twins(it, stick)) else continue
+        is_new = not are_twins(before[i], before[twin])
+        if is_new or stick.length != before[i].length { expect stick.length == after[twin].length }
+        if is_new or stick.heading != before[i].heading {
+          expect (stick.heading + after[twin].heading) % 360 == 0
+        }
+      }
+
+      before = after
+    }
+  })
+}
+
 test "a figure that hasn't been posted outlasts a reload" {
   play(() => {
     tab = joined("ann").open_tab("/challenges/new")

@@ -46,6 +46,9 @@ pub fn without(figure: Figure, removed: Int) -> Figure? {
 
 // A twin is renamed to match, unless the new name has no side, which parts the two.
 pub fn renamed(figure: Figure, stick: Int, name: StickName) -> Figure? {
+  require 0 <= stick < figure.sticks.size
+  claim if result is some(after) { has_no_new_unlike_twins(figure, after) }
+
   var sticks: List<Stick> = figure.sticks
   sticks[stick].name = name
   if twin_of(figure, stick) is some(twin)
@@ -91,3 +94,26 @@ fn roomiest_heading(figure: Figure, joint: Int, from: Heading, to: Heading) -> H
 }
 
 fn angle_between(a: Int, b: Int) -> Int { min((a - b).floor_mod(360), (b - a).floor_mod(360)) }
+
+// ## What the claims mean
+
+// Any twins that aren't mirror images were twins already, and have the shapes that they had.
+spec fn has_no_new_unlike_twins(before: Figure, after: Figure) -> Bool {
+  after.sticks.size == before.sticks.size and every i, one in after.sticks {
+    every j, other in after.sticks {
+      if are_twins(one, other) and not are_mirror_images(one, other) {
+        are_twins(before.sticks[i], before.sticks[j]) and has_shape_of(one, before.sticks[i])
+      }
+    }
+  }
+}
+
+spec fn are_twins(one: Stick, other: Stick) -> Bool { twin_name(one.name) == some(Text(other.name)) }
+
+spec fn are_mirror_images(one: Stick, other: Stick) -> Bool {
+  one.length == other.length and (one.heading + other.heading) % 360 == 0
+}
+
+spec fn has_shape_of(one: Stick, other: Stick) -> Bool {
+  one.length == other.length and one.heading == other.heading
+}
