@@ -37,6 +37,7 @@ Arranging:
 On the square and in the figure editor:
 - What's typed goes only to the joint or tip that it was typed for. Picking another keeps it, by mouse or by touch.
 - A finger moves only what it picked up, with its twin. While it holds a tip or a joint, any other on the drawing picks nothing and moves nothing, and lifting that doesn't end the drag.
+- The editor keeps twins alike, and setting an angle never changes a length.
 
 Test folds:
 - A test fold is of a plate that exists, and only the member who folded it can record or remove it.
@@ -60,7 +61,8 @@ Test folds:
 - The same tips, pins and guides always tighten to the same result, and with no grid a second press gains under 0.1%. It takes under a second on the starting challenges, and under five with 40 tips. Anything that the member changes meanwhile, in any tab, wins over its result. That's a move, a pin, an undo or a guide, or a tip that's still in hand when it ends, but not picking a tip or typing a caption. It also stops if the figure changes or the member leaves the screen. The guides belong to one tab, and aren't kept.
 - A pair is tight if its quotient is above the score by at most 0.5% of the score, compared exactly. So a limiting pair isn't one. Tight pairs get thin lines on the arranging screen and on a plate's own page, which also lists them, tightest first, with ties in the order of the tips.
 - If a challenge is deleted while someone draws a variation of it, or edits it, their editor stays open with their figure, title and notes, and they can post those as a new challenge. After a reload, "Continue here" brings back a variation, but of an edit only the text is kept.
-- Sticks named "Left …" and "Right …" are twins. The editor keeps them alike, and the mirror moves them together.
+- Sticks named "Left …" and "Right …" are twins. The mirror moves them together. A stick that's renamed to be another's twin takes that one's length and mirrored angle, in the same step to undo. One that has a twin already takes it along, so that's refused if the twin's new name is taken.
+- Twins that were saved unequal stay so, even when they're renamed together, and the editor says that their lengths differ. Typing a length or dragging sets both.
 - In the editor, a drag is dropped if the figure changes in some other way meanwhile, as by Undo or Remove.
 - The scoreboard counts plates that are standing. It counts every test fold, even of a withdrawn plate.
 - Challenges are listed newest first, 24 to a page.

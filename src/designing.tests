@@ -147,13 +147,14 @@ test "twins that were saved unequal stay so, and the editor says so, until a len
   })
 }
 
-data ShownStick { name: Text, length: Text, heading: Int }
+data ShownStick { name: Text, length: F64, heading: Int }
 
 fn shown_sticks(tab: BrowserTab) -> List<ShownStick> {
   List.filled_by(tab.count(css(".stick")), i => {
     pick_stick(tab, i)
     heading = tab.value("Angle").to_int() else never
-    ShownStick { name: tab.value("Name"), length: tab.value("Length"), heading }
+    length = tab.value("Length").to_float() else never
+    ShownStick { name: tab.value("Name"), length, heading }
   })
 }
 

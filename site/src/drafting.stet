@@ -70,9 +70,11 @@ pub helper drafting(figure: Figure, on.change: Figure) {
     attempt(shaping.renamed(figure, @selected, name), "Each stick needs a name of its own.")
   }
 
-  pub fn reshape(length: Length, heading: Heading) {
-    change_to(shaping.reshaped(figure, @selected, length, heading))
+  pub fn set_length(length: Length) {
+    change_to(shaping.reshaped(figure, @selected, length, figure.sticks[@selected].heading))
   }
+
+  pub fn turn(heading: Heading) { change_to(shaping.turned(figure, @selected, heading)) }
 
   pub fn change_to(changed: Figure) {
     if changed == figure { return }

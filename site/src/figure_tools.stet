@@ -36,7 +36,13 @@ pub view SelectedJoint(figure: Figure, editor: drafting) {
       <StickFields stick={stick} editor={editor} key={editor.selected}/>
       if twins.twin_of(figure, editor.selected) is some(twin) {
         <p class="muted">
-          "{figure.sticks[twin].name} mirrors it. To part them, take the side out of this name."
+          {figure.sticks[twin].name}
+          if figure.sticks[twin].length == stick.length {
+            " mirrors it."
+          } else {
+            " is its twin, but their lengths differ. Type a length to set both."
+          }
+          " To part them, take the side out of this name."
         </p>
       }
     } else {
@@ -65,7 +71,7 @@ view StickFields(stick: Stick, editor: drafting) {
       <input
         inputmode="decimal"
         value={stick.length}
-        on.change={editor.reshape(value, stick.heading)}
+        on.change={editor.set_length(value)}
       />
     </label>
     <label>
@@ -73,7 +79,7 @@ view StickFields(stick: Stick, editor: drafting) {
       <input
         inputmode="numeric"
         value={stick.heading}
-        on.change={editor.reshape(stick.length, value)}
+        on.change={editor.turn(value)}
       />
     </label>
   </div>

@@ -44,29 +44,93 @@ pub fn without(figure: Figure, removed: Int) -> Figure? {
   }))
 }
 
-// A twin is renamed to match, unless the new name has no side, which parts the two.
+// A twin is renamed to match, unless the new name has no side, which parts the two. A stick that
+// gains a twin becomes its mirror image.
 pub fn renamed(figure: Figure, stick: Int, name: StickName) -> Figure? {
   require 0 <= stick < figure.sticks.size
-  claim if result is some(after) { has_no_new_unlike_twins(figure, after) }
+  claim if result is some(after) {
+    after.sticks[stick].name == name and has_no_new_unlike_twins(figure, after)
+  }
+
+  claim if result is some(after) {
+    every i, was in figure.sticks { i == stick or has_shape_of(after.sticks[i], was) }
+  }
 
   var sticks: List<Stick> = figure.sticks
   sticks[stick].name = name
-  if twin_of(figure, stick) is some(twin)
-      and StickName.of(twin_name(name) else "") is some(matching) {
-    sticks[twin].name = matching
+  if StickName.of(twin_name(name) else "") is some(matching) {
+    if twin_of(figure, stick) is some(twin) {
+      sticks[twin].name = matching
+    } else if sticks.find_where(it => it.name == matching) is some(twin) {
+      sticks[stick].length = sticks[twin].length
+      sticks[stick].heading = mirrored(sticks[twin].heading)
+    }
   }
 
-  checked(sticks)
+  prove every one in sticks {
+    every other in sticks { are_twins(one, other) == are_twins(other, one) }
+  }
+
+  prove every one in sticks { not are_twins(one, one) }
+  prove every i, one in figure.sticks {
+    every j, other in figure.sticks {
+      if one.name == other.name { i == j }
+    }
+  }
+
+  after = try checked(sticks)
+  prove every i, one in after.sticks {
+    every j, other in after.sticks {
+      if one.name == other.name { i == j }
+    }
+  }
+
+  prove if twin_of(figure, stick) is some(twin) {
+    twin != stick
+      and are_twins(figure.sticks[stick], figure.sticks[twin])
+      and are_twins(figure.sticks[twin], figure.sticks[stick])
+  }
+
+  prove every j, other in after.sticks {
+    if are_twins(after.sticks[stick], other) and not are_mirror_images(after.sticks[stick], other) {
+      twin_of(figure, stick) == j and has_shape_of(after.sticks[stick], figure.sticks[stick])
+    }
+  }
+
+  prove every j, other in after.sticks {
+    j == stick or other.name == figure.sticks[j].name or are_twins(other, after.sticks[stick])
+  }
+
+  after
 }
 
 // A twin becomes the stick's mirror image.
 pub fn reshaped(figure: Figure, stick: Int, length: Length, heading: Heading) -> Figure {
+  require 0 <= stick < figure.sticks.size
+  claim has_no_new_unlike_twins(figure, result)
+  claim result.sticks[stick].length == length and result.sticks[stick].heading == heading
+
   var sticks: List<Stick> = figure.sticks
   sticks[stick] = Stick { ..sticks[stick], length, heading }
   if twin_of(figure, stick) is some(twin) {
     sticks[twin] = Stick { ..sticks[twin], length, heading: mirrored(heading) }
   }
 
+  Figure { sticks }
+}
+
+// A twin swings the other way, and keeps its own length.
+pub fn turned(figure: Figure, stick: Int, heading: Heading) -> Figure {
+  require 0 <= stick < figure.sticks.size
+  claim result.sticks.size == figure.sticks.size and result.sticks[stick].heading == heading
+  claim every i, was in figure.sticks { result.sticks[i].length == was.length }
+  claim every other in result.sticks {
+    if are_twins(result.sticks[stick], other) { (heading + other.heading) % 360 == 0 }
+  }
+
+  var sticks: List<Stick> = figure.sticks
+  sticks[stick].heading = heading
+  if twin_of(figure, stick) is some(twin) { sticks[twin].heading = mirrored(heading) }
   Figure { sticks }
 }
 
@@ -108,7 +172,9 @@ spec fn has_no_new_unlike_twins(before: Figure, after: Figure) -> Bool {
   }
 }
 
-spec fn are_twins(one: Stick, other: Stick) -> Bool { twin_name(one.name) == some(Text(other.name)) }
+spec fn are_twins(one: Stick, other: Stick) -> Bool {
+  twin_name(one.name) == some(Text(other.name))
+}
 
 spec fn are_mirror_images(one: Stick, other: Stick) -> Bool {
   one.length == other.length and (one.heading + other.heading) % 360 == 0

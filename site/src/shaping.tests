@@ -41,3 +41,11 @@ test "twins change together, until a name parts them" {
   expect reshaped(renamed(tadpole(), 1, "Claw") else never, 1, 3, 0).sticks[2].length == 1.5
   expect renamed(tadpole(), 0, "tail") is none
 }
+
+test "a lone stick that changes sides isn't its own twin, and twins that swap keep their shapes" {
+  lone = renamed(tadpole(), 0, "Left horn") else never
+  swung = turned(lone, 0, 20)
+  expect renamed(swung, 0, "Right horn")?.sticks[0].heading == 20
+  expect renamed(tadpole(), 1, "Right arm")?.sticks[1..3].map(it => "{it.name} {it.heading}")
+    == ["Right arm 270", "Left arm 90"]
+}
