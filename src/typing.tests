@@ -29,3 +29,38 @@ test "on the diagonal, a number that's typed for a tip with no twin sets both of
     expect spot_of(tab, "Tail") == (50.0, 80.0)
   })
 }
+
+test "with any guides, a free tip goes to the number that's typed, or to the nearest grid line" (
+  typings: [(Bool, Bool, u8); 3],
+) {
+  set_time_limit(2m)
+  play(() => {
+    tab = ann_with_plate().open_tab("/challenges/lizard/plates/1/arrange")
+    for mirror in ["Diagonal mirror", "Book mirror", "No mirror"] {
+      tab.type("Mirror", mirror)
+      for (has_grid, is_across, amount) in typings {
+        tab.type("Grid", if has_grid { "8 × 8 grid" } else { "No grid" })
+        for (flap, has_twin) in [("Head", false), ("Left hind leg", true)] {
+          tab.focus("Move {flap}")
+          (field, typed) = (if is_across { "Across" } else { "Down" }, F64(amount % 101))
+
+          // Elsewhere, the number that a field already shows moves nothing.
+          sets_both = mirror == "Diagonal mirror" and not has_twin
+          if tab.value(field) == "{typed}" and not sets_both { continue }
+          set_field(tab, field, "{typed}")
+          (across, down) = spot_of(tab, flap)
+          if mirror == "Book mirror" and not has_twin {
+            expect across == 50.0
+            if is_across { continue }
+          }
+
+          wanted = if has_grid { (typed / 12.5).round() * 12.5 } else { typed }
+          expect (if is_across { across } else { down }) == wanted
+          if mirror == "Diagonal mirror" {
+            expect spot_of(tab, if has_twin { "Right hind leg" } else { flap }) == (down, across)
+          }
+        }
+      }
+    }
+  })
+}
