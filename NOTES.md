@@ -56,6 +56,7 @@ Test folds:
 - Any plate can be tried on another figure, even a withdrawn one. It's offered the other challenges that share at least two flap names with its figure, in the order of the list of challenges, 24 to a page. Names have to be exactly the same, and rivers don't count. A try stays open, and can be entered, if the figure then changes to share fewer.
 - In a try, a tip with no namesake starts where it does when its challenge is opened afresh, even if that spot is taken, and the screen names those flaps. There are no pins at first, and Start over goes back to the starting spots. Opening a try enters nothing and locks nothing.
 - Pinning and unpinning are steps to undo, and pins are part of the unfinished work. Start over clears them, even if no tip has moved. If the author changes the figure, a pin stays with its flap's name, and goes if that name has gone. A plate has no pins. A pinned tip has a square round it, and a twin that it holds has a dashed one.
+- With the diagonal mirror on, a number that's typed in either field of a free tip with no twin sets both, at the nearest crossing if a grid is on. If the field showed that number already, it takes Enter.
 - Tighten moves all free tips together, and shows the score before and after. It parts two tips that share a spot, unless both are held. If any two held tips share one, or the guides have too few spots for the tips, the score can't rise, so nothing moves. It's one step to undo, or none if nothing moved, and it enters nothing.
 - Tighten obeys the guides that are on. With a grid, every free tip ends on a crossing. With a mirror, free twins end as exact mirror images, and a free tip with no twin ends on the line. If it finds nothing higher it says so, and mentions any guides.
 - The same tips, pins and guides always tighten to the same result, and with no grid a second press gains under 0.1%. It takes under a second on the starting challenges, and under five with 40 tips. Anything that the member changes meanwhile, in any tab, wins over its result. That's a move, a pin, an undo or a guide, or a tip that's still in hand when it ends, but not picking a tip or typing a caption. It also stops if the figure changes or the member leaves the screen. The guides belong to one tab, and aren't kept.

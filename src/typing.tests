@@ -30,6 +30,18 @@ test "on the diagonal, a number that's typed for a tip with no twin sets both of
   })
 }
 
+test "on the diagonal, even the number that a field already shows sets the other" {
+  play(() => {
+    tab = ann_with_plate().open_tab("/challenges/lizard/plates/1/arrange")
+    tab.type("Mirror", "Diagonal mirror")
+    tab.focus("Move Head")
+    set_field(tab, "Down", "10")
+    expect spot_of(tab, "Head") == (10.0, 10.0)
+    tab.click("Undo")
+    expect spot_of(tab, "Head") == (100.0, 10.0) and tab.is_disabled("Undo")
+  })
+}
+
 test "with any guides, a free tip goes to the number that's typed, or to the nearest grid line" (
   typings: [(Bool, Bool, u8); 3],
 ) {

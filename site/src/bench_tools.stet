@@ -71,6 +71,7 @@ pub view SelectedTip(figure: Figure, work: bench) {
       spot = packing.spot(work.positions[place])
       is_pinned = work.pins.has(place)
       is_held = work.aids.holds(figure, work.pins, place)
+      sets_both = work.aids.keeps_on_diagonal(figure, place)
       <div class="row picked">
         <strong><TipName figure={figure} place={place}/></strong>
         if is_held {
@@ -88,14 +89,16 @@ pub view SelectedTip(figure: Figure, work: bench) {
         key={place}
         percent={spot.x}
         is_held={is_held}
-        on.change={work.move_to(Spot { ..spot, x: value })}
+        sets_both={sets_both}
+        on.change={work.move_to(Spot { x: value, y: if sets_both { value } else { spot.y } })}
       />
       <Percent
         label="Down"
         key={place}
         percent={spot.y}
         is_held={is_held}
-        on.change={work.move_to(Spot { ..spot, y: value })}
+        sets_both={sets_both}
+        on.change={work.move_to(Spot { x: if sets_both { value } else { spot.x }, y: value })}
       />
     } else {
       <span class="muted">
@@ -105,15 +108,20 @@ pub view SelectedTip(figure: Figure, work: bench) {
   </div>
 }
 
-view Percent(label: Str, percent: F64, is_held: Bool, on.change: F64) {
+// A browser reports no change if the number that's typed was there already. If it `sets_both`, that
+// still has to move the tip.
+view Percent(label: Str, percent: F64, is_held: Bool, sets_both: Bool, on.change: F64) {
+  live shown = percent.round_to(2)
+
   <span class="input percent">
     <span>{label}</span>
     <input
       aria-label={label}
       inputmode="decimal"
       readonly={is_held}
-      value={percent.round_to(2)}
+      value={@shown}
       on.change={on.change(value)}
+      on.keydown.enter={if sets_both and value.to_float() == @shown { on.change(percent) }}
     />
     <span>"%"</span>
   </span>

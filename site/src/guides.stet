@@ -78,11 +78,16 @@ pub fn Guides.is_obeyed(self, figure: Figure, positions: [Point], place: Int) ->
   @snap(tip) == tip and positions[partner] == @mirror.reflect(tip)
 }
 
+// Whether a tip has to be as far down as it is across.
+pub fn Guides.keeps_on_diagonal(self, figure: Figure, place: Int) -> Bool {
+  @mirror is :diagonal and twin_of(figure, place) is none
+}
+
 // How far an arrow key takes a tip. One that's held on the diagonal has to go both ways at once, or
 // it would get halfway to the grid's next crossing and snap back.
 pub fn Guides.step(self, figure: Figure, place: Int, arrow: Spot, is_fine: Bool) -> Spot {
   size = if @grid is some(count) { 100.0 / F64(count) } else if is_fine { 0.05 } else { 0.5 }
-  if @mirror is :diagonal and twin_of(figure, place) is none {
+  if @keeps_on_diagonal(figure, place) {
     return Spot { x: (arrow.x + arrow.y) * size, y: (arrow.x + arrow.y) * size }
   }
 
