@@ -249,6 +249,22 @@ test "a withdrawn plate can be tried, and the try follows a change to the figure
   })
 }
 
+fn says_usual_spot(tab: BrowserTab) -> Bool { tab.has_text(css("main"), "usual spot") }
+
+test "a renamed flap that keeps its spot isn't said to be in its usual one" {
+  play(() => {
+    Club { ann, long_tail, .. } = new_club()
+    tab = ann.open_tab(trying(long_tail))
+    put(tab, "Head", "90", "20")
+    reshape(ann, long_tail, lizard(head: "Nose", tail: 2).sticks)
+    expect spot_of(tab, "Nose") == (90.0, 20.0) and not says_usual_spot(tab)
+    expect named_flaps(tab) == ["A Nose"] and tab.has_text(css(".unplaced"), "isn't on the plate")
+
+    tab.click("Start over")
+    expect spot_of(tab, "Nose") == (50.0, 10.0) and says_usual_spot(tab)
+  })
+}
+
 test "a try of someone else's plate credits it, even if the address names its own challenge" {
   play(() => {
     long_tail = new_club().long_tail
