@@ -265,6 +265,36 @@ test "a renamed flap that keeps its spot isn't said to be in its usual one" {
   })
 }
 
+type TryStep = rename_head | rename_tail | move_head | pin_leg | start_over | undo
+
+test "a try says that flaps are in their usual spots just when they are" (steps: [TryStep; 5]) {
+  set_time_limit(2m)
+  play(() => {
+    Club { ann, snout, .. } = new_club()
+    tab = ann.open_tab(trying(snout))
+    var shape = lizard(head: "Snout")
+    for turn, step in steps {
+      match step {
+        :rename_head | :rename_tail => {
+          shape.sticks[if step is :rename_head { 0 } else { 6 }].name = "Horn {turn}"
+          reshape(ann, snout, shape.sticks)
+        }
+        :move_head => tab.press_in("Move {shape.sticks[0].name}", "down")
+        :pin_leg => pin(tab, "Left foreleg")
+        :start_over => if tab.is_enabled("Start over") { tab.click("Start over") }
+        :undo => if tab.is_enabled("Undo") { tab.click("Undo") }
+      }
+
+      (head, tail) = (shape.sticks[0].name, shape.sticks[6].name)
+      expect named_flaps(tab)
+        == if tail == "Tail" { ["A {head}"] } else { ["A {head}", "F {tail}"] }
+      expect says_usual_spot(tab)
+        == (spot_of(tab, head) == (50.0, 10.0)
+          and (tail == "Tail" or spot_of(tab, tail) == (50.0, 90.0)))
+    }
+  })
+}
+
 test "a try of someone else's plate credits it, even if the address names its own challenge" {
   play(() => {
     long_tail = new_club().long_tail
