@@ -4,6 +4,7 @@ import router
 import widgets/shortcuts
 import widgets/toasts
 import ../../share/figure { Figure }
+import ../../share/paper { Point }
 import ../../share/scoring { Score }
 import ../../src/challenges { ShownChallenge }
 import ../../src/plates { Remark }
@@ -114,22 +115,33 @@ view Workbench(challenge: ShownChallenge, origin: Origin) {
           </div>
           <button class="primary">"Enter this plate"</button>
         </form>
-        if origin is :tried(home, _) { <UnplacedFlaps from={home.design.figure} to={@figure}/> }
+        if origin is :tried(home, _) {
+          <UnplacedFlaps
+            from={home.design.figure}
+            to={@figure}
+            start={@start}
+            positions={@work.positions}
+          />
+        }
       </div>
     </div>
   </main>
 }
 
-view UnplacedFlaps(from: Figure, to: Figure) {
+view UnplacedFlaps(from: Figure, to: Figure, start: [Point], positions: [Point]) {
   live places = without_namesake(from, to)
+
+  // A flap may have been moved, or have kept its spot as it was renamed.
+  live are_at_start = @places.all(place => positions[place] == start[place])
 
   if not @places.is_empty() {
     <div class="unplaced">
       <p class="muted">
-        if @places.size == 1 {
-          "This flap isn't on the plate, so it starts in its usual spot:"
-        } else {
-          "These flaps aren't on the plate, so they start in their usual spots:"
+        match (@places.size, @are_at_start) {
+          (1, true) => "This flap isn't on the plate, so it starts in its usual spot:"
+          (1, false) => "This flap isn't on the plate:"
+          (_, true) => "These flaps aren't on the plate, so they start in their usual spots:"
+          (_, false) => "These flaps aren't on the plate:"
         }
       </p>
       <ul class="row">
