@@ -1,7 +1,7 @@
 # Notes
 
 ## Open questions
-- Should a plate that was tried from another figure credit the plate that it came from? The ticket for "Try it on another figure" doesn't say, and in its cases Ann only tries her own. SPEC.md says that a borrowed arrangement always credits its source, so for now it does, and the lender gets a point on the scoreboard. For that, a source can now be in another challenge, which these notes used to rule out. The other way to keep SPEC.md's rule is to let members enter only tries of plates that owe nothing to anyone else.
+None.
 
 ## Rules that must always hold
 Who may do what:
@@ -23,7 +23,7 @@ Plates:
 - A higher score stands ahead of a lower one, and a tie goes to the earlier entry.
 - Nobody can enter a plate under another's account, or alter someone else's. That goes for staff and admins too.
 - Once a plate is entered, its positions, score, number, date and credits never change, and it's never deleted.
-- A borrowed arrangement always credits its source, which is an earlier plate. That's one of the same challenge, unless it was tried on another figure, and then the credit names the source's challenge too.
+- A borrowed arrangement always credits its source, which is an earlier plate. That's one of the same challenge, unless it was tried on another figure, and then the credit names the source's challenge too. That counts on the scoreboard as any other does.
 - A new plate matches only plates that it's like, and no turn, flip, allowed swap or nudge hides a copy. Two arrangements are alike just when, with the sheet turned or flipped some way, their tips pair off one to one so that each is within 2% of the side from its partner, and any two are as far apart along the figure as their partners are.
 - The scoreboard counts exactly the credits to other members that standing plates show, inherited or not. A plate gives a member one point at most.
 - An entry takes under a second with 1,000 plates of 40 tips, even bunched ones.
@@ -54,7 +54,7 @@ Test folds:
 - A finished size is the figure's longest path from tip to tip, times the score, times the sheet's side. It ignores the paper's thickness. The chosen sheet is remembered on the device.
 - An unfinished arrangement is kept on the device until it's entered. There's one for each challenge, one for each plate that's borrowed, and one for each plate and challenge that it's tried on. Every tab shows the same one, and a move in one tab ends what the others can undo. If the author changes the figure, each tip keeps its spot by its flap's name, and a flap with a new name takes the spot of one that has gone. But until a tip has been moved or pinned, and after Start over, the tips go to the changed figure's starting spots.
 - Any plate can be tried on another figure, even a withdrawn one. It's offered the other challenges that share at least two flap names with its figure, in the order of the list of challenges, 24 to a page. Names have to be exactly the same, and rivers don't count. A try stays open, and can be entered, if the figure then changes to share fewer.
-- In a try, a tip with no namesake starts where it does when its challenge is opened afresh, even if that spot is taken, and the screen names those flaps. There are no pins at first, and Start over goes back to the starting spots. Opening a try enters nothing and locks nothing.
+- In a try, a tip with no namesake starts where it does when its challenge is opened afresh, even if that spot is taken, and the screen names those flaps. It says that they start in their usual spots only while they're all there. There are no pins at first, and Start over goes back to the starting spots. Opening a try enters nothing and locks nothing.
 - Pinning and unpinning are steps to undo, and pins are part of the unfinished work. Start over clears them, even if no tip has moved. If the author changes the figure, a pin stays with its flap's name, and goes if that name has gone. A plate has no pins. A pinned tip has a square round it, and a twin that it holds has a dashed one.
 - With the diagonal mirror on, a number that's typed in either field of a free tip with no twin sets both, at the nearest crossing if a grid is on. If the field showed that number already, it takes Enter.
 - Tighten moves all free tips together, and shows the score before and after. It parts two tips that share a spot, unless both are held. If any two held tips share one, or the guides have too few spots for the tips, the score can't rise, so nothing moves. It's one step to undo, or none if nothing moved, and it enters nothing.
