@@ -24,6 +24,7 @@ Plates:
 - Nobody can enter a plate under another's account, or alter someone else's. That goes for staff and admins too.
 - Once a plate is entered, its positions, score, number, date and credits never change, and it's never deleted.
 - A borrowed arrangement always credits its source, which is an earlier plate. That's one of the same challenge, unless it was tried on another figure, and then the credit names the source's challenge too. That counts on the scoreboard as any other does.
+- Nothing that a member writes can garble the credit on another's plate. No title, stick's name, caption or member's name turns round the words or numbers beside it, on screen or in print, even if it's already saved. Its own letters run as they were written.
 - A new plate matches only plates that it's like, and no turn, flip, allowed swap or nudge hides a copy. Two arrangements are alike just when, with the sheet turned or flipped some way, their tips pair off one to one so that each is within 2% of the side from its partner, and any two are as far apart along the figure as their partners are.
 - The scoreboard counts exactly the credits to other members that standing plates show, inherited or not. A plate gives a member one point at most.
 - An entry takes under a second with 1,000 plates of 40 tips, even bunched ones.

@@ -1,5 +1,5 @@
 // Scenes of a member trying a plate on another figure.
-import calls { Seen }
+import calls { Edit, Seen }
 import test_tabs { BrowserTab, css }
 import server/scenarios { TestClient, wait }
 import ../share/figure { Figure }
@@ -292,6 +292,27 @@ test "a try says that flaps are in their usual spots just when they are" (steps:
         == (spot_of(tab, head) == (50.0, 10.0)
           and (tail == "Tail" or spot_of(tab, tail) == (50.0, 90.0)))
     }
+  })
+}
+
+// test/directions.py checks which way the letters are drawn.
+test "a source's title can take a direction mark, which is kept apart from the rest of a credit" {
+  play(() => {
+    (ann, bo) = (ann_with_plate(), joined("bo"))
+    gecko = post(bo, "Gecko", lizard())
+    _ = ann.send(Server.plates.enter(gecko, Seen.of(lizard()), Entry {
+      positions: points(good_lizard),
+    }))
+
+    tab = joined("cy").open_tab("/challenges/{gecko}/plates/1/try/lizard")
+    put(tab, "Head", "90", "30")
+    tab.click("Enter this plate")
+
+    (was, title) = (bo.send(Server.challenges.one(gecko)).design, "Gecko by Bo \u{202E}")
+    _ = bo.send(Server.challenges.change(gecko, Edit.of(was, Design { ..was, title })))
+    tab.visit("/challenges/lizard{each("", "/plates/2")}")
+    expect tab.texts(css(".credit")) == ["Started from plate 1 of {title} by ann"]
+    expect tab.texts(css(".credit bdi")) == [title, "ann"]
   })
 }
 

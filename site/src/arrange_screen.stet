@@ -13,6 +13,7 @@ import ./bench { bench }
 import ./bench_tools { BenchToolbar, SelectedTip, TightenButton }
 import ./board { Board }
 import ./figure_drawing { TipName }
+import ./isolating { Isolated, isolated }
 import ./layout { ClubLayout }
 import ./origin { Origin, without_namesake }
 import ./sheet
@@ -72,7 +73,7 @@ view Workbench(challenge: ShownChallenge, origin: Origin) {
     router.push("/challenges/{challenge.id}")
   }
 
-  <title>"Arranging {challenge.design.title}"</title>
+  <title>"Arranging {isolated(challenge.design.title)}"</title>
   <main
     class="flow"
     on.keydown={if @keys.press(event, undo_controls.commands) is some(way) { @work.retrace(way) }}
@@ -89,10 +90,12 @@ view Workbench(challenge: ShownChallenge, origin: Origin) {
           "Drag the tips. The score rises when you part the two on the red line."
           match origin {
             :afresh => ""
-            :borrowed(plate) => " Your plate will credit plate {plate.number} by {plate.maker}."
+            :borrowed(plate) => {
+              " Your plate will credit plate {plate.number} by " <Isolated text={plate.maker}/> "."
+            }
             :tried(home, plate) => {
-              title = home.design.title
-              " Your plate will credit plate {plate.number} of {title} by {plate.maker}."
+              " Your plate will credit plate {plate.number} of "
+              <Isolated text={home.design.title}/> " by " <Isolated text={plate.maker}/> "."
             }
           }
         </p>

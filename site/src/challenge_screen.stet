@@ -10,6 +10,7 @@ import ../../src/challenges { ShownChallenge }
 import ../../src/listing { Showing }
 import ../../src/standings
 import ./figure_drawing { FigureDrawing, TipName }
+import ./isolating { Isolated, isolated }
 import ./layout { ClubLayout }
 import ./plate_card { PlateCard }
 import ./plate_drawing { BlankSquare }
@@ -35,7 +36,10 @@ view ChallengeScreen(
     <header>
       <hgroup>
         <h1>{@design.title}</h1>
-        <p>"Posted by {@challenge.author} on {locale.moment_date(@challenge.posted_at)}"</p>
+        <p>
+          "Posted by " <Isolated text={@challenge.author}/>
+          " on {locale.moment_date(@challenge.posted_at)}"
+        </p>
       </hgroup>
       <Actions challenge={@challenge}/>
     </header>
@@ -91,7 +95,7 @@ view Actions(challenge: ShownChallenge) {
     skip if running
 
     if await dialog.confirm(
-      "Delete {challenge.design.title}?",
+      "Delete {isolated(challenge.design.title)}?",
       accept: "Delete it",
       is_destructive: true,
     ) {

@@ -2,6 +2,7 @@
 import extra/data_table/pagination { Pagination }
 import ../../src/challenges
 import ../../src/standings
+import ./isolating { Isolated }
 import ./layout { ClubLayout }
 
 view FigureChoiceScreen(
@@ -19,8 +20,10 @@ view FigureChoiceScreen(
       <h1>"Try it on another figure"</h1>
       <p>
         "Each tip starts where the flap with its name is on "
-        <a href="/challenges/{id}/plates/{number}">"plate {number} of {@home.design.title}"</a>
-        " by {@plate.maker}."
+        <a href="/challenges/{id}/plates/{number}">
+          "plate {number} of " <Isolated text={@home.design.title}/>
+        </a>
+        " by " <Isolated text={@plate.maker}/> "."
       </p>
     </hgroup>
     if @related.challenges.is_empty() {
@@ -34,7 +37,7 @@ view FigureChoiceScreen(
           <li>
             <div>
               <a href="/challenges/{id}/plates/{number}/try/{other.id}">{other.title}</a>
-              <small>"Posted by {other.author}"</small>
+              <small>"Posted by " <Isolated text={other.author}/></small>
             </div>
             <span class="badge">"Shares {other.shared_count} flaps"</span>
           </li>

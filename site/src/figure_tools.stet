@@ -4,6 +4,7 @@ import widgets/menus
 import ../../share/figure { Figure, Stick }
 import ../../share/starters { Starter }
 import ./drafting { drafting }
+import ./isolating { Isolated }
 import ./twins
 import ./undo_controls { UndoButtons }
 
@@ -36,7 +37,7 @@ pub view SelectedJoint(figure: Figure, editor: drafting) {
       <StickFields stick={stick} editor={editor} key={editor.selected}/>
       if twins.twin_of(figure, editor.selected) is some(twin) {
         <p class="muted">
-          {figure.sticks[twin].name}
+          <Isolated text={figure.sticks[twin].name}/>
           if figure.sticks[twin].length == stick.length {
             " mirrors it."
           } else {

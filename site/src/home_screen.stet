@@ -2,6 +2,7 @@
 import extra/data_table/pagination { Pagination }
 import ../../src/challenges { ListedChallenge }
 import ./figure_drawing { FigureDrawing }
+import ./isolating { Isolated }
 import ./layout { ClubLayout }
 import ./plate_drawing { BlankSquare, PlateDrawing }
 import ./wording
@@ -55,11 +56,14 @@ view ChallengeCard(challenge: ListedChallenge) {
       }
     </div>
     <h2><a href="/challenges/{challenge.id}">{challenge.title}</a></h2>
-    <p class="muted">"{challenge.figure.tips().size} flaps · posted by {challenge.author}"</p>
+    <p class="muted">
+      "{challenge.figure.tips().size} flaps · posted by " <Isolated text={challenge.author}/>
+    </p>
     <p class="lead">
       if challenge.contest.leader is some(leader) {
         <span>
-          "{leader.maker} leads with " <span class="score">{wording.score(leader.score)}</span>
+          <Isolated text={leader.maker}/> " leads with "
+          <span class="score">{wording.score(leader.score)}</span>
         </span>
         <span class="badge">{challenge.contest.plate_count.with_noun("plate")}</span>
       } else {

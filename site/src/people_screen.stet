@@ -2,6 +2,7 @@
 import ../../src/account
 import ../../src/people { Person }
 import ../../src/roles { Role }
+import ./isolating { Isolated }
 import ./layout { Field, ClubLayout }
 
 view PeopleScreen() at "/people" in ClubLayout {
@@ -43,7 +44,7 @@ view PeopleScreen() at "/people" in ClubLayout {
 view PersonRow(person: Person, is_admin: Bool) {
   <li tabindex="-1">
     <div>
-      "{person.name} ({person.email})"
+      <Isolated text={person.name}/> " ({person.email})"
       <small>
         {person.role.name}
         if person.is_invited { ", invited" }

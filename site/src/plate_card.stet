@@ -3,6 +3,7 @@ import icons { Icon }
 import ../../share/figure { Figure }
 import ../../src/credits { Credit }
 import ../../src/standings { ShownPlate }
+import ./isolating { Isolated }
 import ./plate_drawing { PlateDrawing }
 import ./sheet
 import ./wording
@@ -59,12 +60,12 @@ pub view Credits(challenge_id: Str, given: [Credit]) {
       }
       if credit.elsewhere is some(other) {
         <a href="/challenges/{other.id}/plates/{credit.number}">
-          "plate {credit.number} of {other.title}"
+          "plate {credit.number} of " <Isolated text={other.title}/>
         </a>
       } else {
         <a href="/challenges/{challenge_id}/plates/{credit.number}">"plate {credit.number}"</a>
       }
-      " by {credit.maker}"
+      " by " <Isolated text={credit.maker}/>
     </p>
   }
 }

@@ -8,6 +8,7 @@ import ../../src/folds
 import ../../src/plates
 import ../../src/standings { ShownPlate }
 import ./flap_table { FlapTable }
+import ./isolating { Isolated, isolated }
 import ./layout { ClubLayout }
 import ./plate_card { Credits }
 import ./plate_drawing { PlateDrawing }
@@ -23,7 +24,7 @@ view PlateScreen(id: Text, number: Int) at "/challenges/{id}/plates/{number}" in
   live figure = @challenge.design.figure
   live tight = scoring.tight_pairs(@figure, @plate.positions)
 
-  <title>"{@challenge.design.title}, plate {number}"</title>
+  <title>"{isolated(@challenge.design.title)}, plate {number}"</title>
   <main class="flow">
     <div class="desk">
       <PlateDrawing
@@ -33,8 +34,13 @@ view PlateScreen(id: Text, number: Int) at "/challenges/{id}/plates/{number}" in
         tight={@tight}
       />
       <hgroup>
-        <h1><a href="/challenges/{id}">{@challenge.design.title}</a> ", plate {number}"</h1>
-        <p>"Entered by {@plate.maker} on {locale.date_time(@plate.entered_at)}"</p>
+        <h1>
+          <a href="/challenges/{id}"><Isolated text={@challenge.design.title}/></a>
+          ", plate {number}"
+        </h1>
+        <p>
+          "Entered by " <Isolated text={@plate.maker}/> " on {locale.date_time(@plate.entered_at)}"
+        </p>
         <Credits challenge_id={id} given={@plate.credits}/>
       </hgroup>
       <div class="stack">

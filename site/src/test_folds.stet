@@ -3,6 +3,7 @@ import avatar { Avatar }
 import locale
 import widgets/dialog
 import ../../src/folds { ShownFold }
+import ./isolating { Isolated }
 import ./layout { Field }
 import ./sheet
 
@@ -52,7 +53,7 @@ view FoldRow(fold: ShownFold, on.remove) {
   <li>
     <Avatar name={fold.folder}/>
     <div class="fold">
-      "{fold.folder}, from a {F64(fold.sheet)} cm sheet"
+      <Isolated text={fold.folder}/> ", from a {F64(fold.sheet)} cm sheet"
       <small>{locale.moment_date(fold.recorded_at)}</small>
       if not fold.note.is_blank() { <p class="caption">{fold.note}</p> }
     </div>
