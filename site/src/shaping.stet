@@ -58,47 +58,29 @@ pub fn renamed(figure: Figure, stick: Int, name: StickName) -> Figure? {
 
   var sticks: List<Stick> = figure.sticks
   sticks[stick].name = name
-  if StickName.of(twin_name(name) else "") is some(matching) {
-    if twin_of(figure, stick) is some(twin) {
-      sticks[twin].name = matching
-    } else if sticks.find_where(it => it.name == matching) is some(twin) {
-      sticks[stick].length = sticks[twin].length
-      sticks[stick].heading = mirrored(sticks[twin].heading)
-    }
-  }
-
-  prove every one in sticks {
-    every other in sticks { are_twins(one, other) == are_twins(other, one) }
-  }
-
-  prove every one in sticks { not are_twins(one, one) }
-  prove every i, one in figure.sticks {
-    every j, other in figure.sticks {
-      if one.name == other.name { i == j }
-    }
+  if twin_of(figure, stick) is some(twin)
+      and StickName.of(twin_name(name) else "") is some(matching) {
+    sticks[twin].name = matching
+  } else if twin_name(name) is some(wanted)
+      and sticks.find_where(it => it.name == wanted) is some(twin) {
+    sticks[stick].length = sticks[twin].length
+    sticks[stick].heading = mirrored(sticks[twin].heading)
   }
 
   after = try checked(sticks)
-  prove every i, one in after.sticks {
-    every j, other in after.sticks {
-      if one.name == other.name { i == j }
+  proof twins_pair_off(figure)
+  proof twins_pair_off(after)
+
+  // Any twins that this stick isn't one of were twins before, and are as they were.
+  spec own = after.sticks[stick]
+  prove every i, other in after.sticks {
+    i == stick or other.name == figure.sticks[i].name or are_twins(other, own)
+  }
+
+  prove every i, other in after.sticks {
+    if are_twins(own, other) and not are_mirror_images(own, other) {
+      twin_of(figure, stick) == i and has_shape_of(own, figure.sticks[stick])
     }
-  }
-
-  prove if twin_of(figure, stick) is some(twin) {
-    twin != stick
-      and are_twins(figure.sticks[stick], figure.sticks[twin])
-      and are_twins(figure.sticks[twin], figure.sticks[stick])
-  }
-
-  prove every j, other in after.sticks {
-    if are_twins(after.sticks[stick], other) and not are_mirror_images(after.sticks[stick], other) {
-      twin_of(figure, stick) == j and has_shape_of(after.sticks[stick], figure.sticks[stick])
-    }
-  }
-
-  prove every j, other in after.sticks {
-    j == stick or other.name == figure.sticks[j].name or are_twins(other, after.sticks[stick])
   }
 
   after
@@ -110,6 +92,7 @@ pub fn reshaped(figure: Figure, stick: Int, length: Length, heading: Heading) ->
   claim has_no_new_unlike_twins(figure, result)
   claim result.sticks[stick].length == length and result.sticks[stick].heading == heading
 
+  proof twins_pair_off(figure)
   var sticks: List<Stick> = figure.sticks
   sticks[stick] = Stick { ..sticks[stick], length, heading }
   if twin_of(figure, stick) is some(twin) {
@@ -158,6 +141,17 @@ fn roomiest_heading(figure: Figure, joint: Int, from: Heading, to: Heading) -> H
 }
 
 fn angle_between(a: Int, b: Int) -> Int { min((a - b).floor_mod(360), (b - a).floor_mod(360)) }
+
+// A stick has one twin at most, whose twin it is.
+proof fn twins_pair_off(figure: Figure) {
+  claim every i, one in figure.sticks {
+    every j, other in figure.sticks {
+      (one.name != other.name or i == j)
+        and are_twins(one, other) == are_twins(other, one)
+        and are_twins(one, other) == (twin_of(figure, i) == j)
+    }
+  }
+}
 
 // ## What the claims mean
 
