@@ -47,6 +47,11 @@ Each rule below is proved of the code that works it out. That the page gives tha
 - `Guides.move`, which does every drag, arrow key and typed position, never moves a held tip, even as a twin.
 - Finding each tip's twin is only tested, and so is that a free tip does move.
 
+**Twins in the editor** (site/src/shaping.stet):
+- Setting an angle gives the stick that angle and its twin the mirrored one, and changes no length.
+- Renaming a stick, typing its length or dragging it never leaves twins that aren't mirror images, unless they were twins already and their lengths and angles are unchanged. A rename changes no other stick's length or angle.
+- Which names are twins is only tested. So are adding a pair, that a rename is accepted, and the warning that lengths differ.
+
 **Trying a plate on another figure** (site/src/origin.stet):
 - Each tip that has a namesake on the plate starts exactly on its spot. The other tips start where they would afresh, and the screen is given just those to name.
 - That covers the starting spots alone. Once a tip has been moved or pinned, the unfinished work takes over. How that's kept, and how it follows a change to the figure, is only tested.
@@ -60,7 +65,7 @@ Each rule below is proved of the code that works it out. That the page gives tha
 - So a copy that's like its original credits it, or else a look-alike that scores higher, or ties and came earlier. An exact repeat credits the first plate with that arrangement and that score.
 - A copy of another challenge's plate, or one with a tip moved over 2%, isn't recognized. It credits its source only if the page names that, as it does after "Start from this plate" or a try. That the page does so is only tested.
 - A new plate is never said to match one that it's unlike. Plates that an earlier release saved keep the credits that it gave them.
-- A plate is sent to the page with a credit for each of its sources. The credit names the source's maker, and its challenge if that's a different one. A direction mark in that challenge's title can still garble it on the screen ([REVIEWS.md](REVIEWS.md)).
+- A plate is sent to the page with a credit for each of its sources. The credit names the source's maker, and its challenge if that's a different one. That it's drawn in the right order is only tested.
 - Reworking one's own plate, or trying it on another figure, keeps its credits to other members, however often that's done. That it inherits none from its maker's unrelated plates is only tested.
 
 **Standings** (src/ranking.stet, src/listing.stet and src/standings.stet):
@@ -76,6 +81,10 @@ That only staff can set someone else's name, and the limits on figures, position
 
 ## What's only tested
 The rest of the page, the scoreboard, who can read what, and that a valid challenge, caption or test fold is accepted and saved as it was sent. src/routes.tests compares the standings, credits and scoreboard with a plain list over random steps, and src/scoreboard.tests compares each member's points with the credits that plates show. Other tests have races, lost replies, crashes, screens that are out of date, unfinished work that's open in two tabs or whose figure is revised, and editors whose challenge is deleted.
+
+src/touching.tests runs drawn taps, typing and up to three fingers on the square and in the editor. That's Chromium's emulation of touch, and not a real phone.
+
+test/directions.py puts direction marks and right-to-left letters in titles, names, captions and notes, and measures where Chromium draws each letter, on screen and in print. No other browser is tried.
 
 That Tighten finds anything is only tested. On drawn figures, pins and guides, site/src/tightening.tests checks that it parts tips that share a spot, and that a second press moves nothing. Scenes check that a change made meanwhile wins. test/tightening.py times it in Chromium, where it took under 0.1 s on the starting challenges and under 0.4 s with 40 tips.
 
