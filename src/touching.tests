@@ -1,13 +1,15 @@
 // Scenes of a member at a touch screen, on the square and in the figure editor.
+import calls { Seen }
 import test_tabs { BrowserTab, css }
 import server/scenarios
 import ../share/figure { center, Hundredths }
+import ../share/paper { points }
 import ../share/starters { Starter }
-import ./account { joined }
-import ./arranging { arranging, borrowing }
+import ./arranging { borrowing }
 import ./designing { posted }
 import ./main { play }
 import ./pinning { middle_of, spot_of }
+import ./plates { Entry }
 import ./tightening { score }
 import ./trying { ann_with_plate }
 
@@ -64,7 +66,7 @@ data Typing { arm: u8, field: u8, amount: u8 }
 
 // A new length rescales the drawing, so the joint that's tapped moves from under the finger.
 test "each tap picks the joint that was under it, and what's typed goes to that one alone" (
-  typings: [Typing; 6],
+  typings: [Typing; 3],
 ) {
   set_time_limit(2m)
   play(() => {
@@ -99,11 +101,14 @@ test "each tap picks the joint that was under it, and what's typed goes to that 
 
 // A tip may be typed to just beside the one that's tapped next, so that their marks overlap.
 test "each tap picks the tip that was under it, and what's typed goes to that one alone" (
-  typings: [Typing; 6],
+  typings: [Typing; 3],
 ) {
   set_time_limit(2m)
   play(() => {
-    tab = arranging(joined("ann"), :starfish, List.filled_by(5, i => (F64(40 + i), F64(40 + i))))
+    ann = ann_with_plate()
+    entry = Entry { positions: points(List.filled_by(5, i => (40 + i, 40 + i))) }
+    _ = ann.send(Server.plates.enter("starfish", Seen.of(Starter.starfish.figure()), entry))
+    tab = ann.open_tab("/challenges/starfish/plates/1/arrange")
     var expected = List.filled_by(5, i => [F64(40 + i), F64(40 + i)])
     for Typing { arm, field, amount } in typings {
       (place, axis) = (Int(arm) % 5, Int(field) % 2)

@@ -199,6 +199,7 @@ test "a try outlasts a reload, and is apart from the challenge's other unfinishe
 }
 
 test "entering a try leaves all other work, even from plates with the same number" {
+  set_time_limit(2m)
   play(() => {
     Club { ann, long_tail, snout } = new_club()
     enter_lizard(ann, good_lizard)

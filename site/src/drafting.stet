@@ -1,7 +1,9 @@
 // The state of the figure editor. The figure itself belongs to the form that will save it.
 import extra/undo { History }
 import widgets/toasts
-import ../../share/figure { center, Figure, Heading, Hundredths, Joint, Length, max_sticks, StickName }
+import ../../share/figure {
+  center, Figure, Heading, Hundredths, Joint, Length, max_sticks, StickName,
+}
 import ./shaping
 import ./sketch { Frame, Spot }
 import ./undo_controls { Direction }

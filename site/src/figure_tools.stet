@@ -69,19 +69,11 @@ view StickFields(stick: Stick, editor: drafting) {
     </label>
     <label>
       "Length"
-      <input
-        inputmode="decimal"
-        value={stick.length}
-        on.change={editor.set_length(value)}
-      />
+      <input inputmode="decimal" value={stick.length} on.change={editor.set_length(value)}/>
     </label>
     <label>
       "Angle"
-      <input
-        inputmode="numeric"
-        value={stick.heading}
-        on.change={editor.turn(value)}
-      />
+      <input inputmode="numeric" value={stick.heading} on.change={editor.turn(value)}/>
     </label>
   </div>
 }
