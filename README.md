@@ -21,7 +21,11 @@ Sign in as that admin, and press **Load the starting challenges**. The server al
 - Staff can't take down a plate, a caption or a locked challenge. They can only disable its maker's account.
 - There's no limit on how much a member posts. A script can bury the real challenges under its own, or slow everyone's saves, since each entry is compared with all of its challenge's plates.
 - The list of figures to try goes through every challenge. With 5,000 of 40 flaps, that took 0.05 s.
+- A contrived entry against 1,000 bunched plates of 40 tips has taken 1.2 s, though an entry should take under a second.
+- Renaming a left twin to a name of 30 characters parts it from its twin, with no message.
+- A length with three decimals is refused, and posting then keeps the old length.
 - When one flap is removed and another renamed, unfinished work may give the renamed one the wrong spot.
+- After an author's later edit, unfinished work may move a renamed flap's tip, or give a new flap a spare spot in place of its namesake's.
 
 ## What's proved
 Each rule below is proved of the code that works it out. That the page gives that code the right figure, plate, pins and guides, and shows its answers correctly, is only tested.
@@ -88,7 +92,7 @@ test/directions.py puts direction marks and right-to-left letters in titles, nam
 
 That Tighten finds anything is only tested. On drawn figures, pins and guides, site/src/tightening.tests checks that it parts tips that share a spot, and that a second press moves nothing. Scenes check that a change made meanwhile wins. test/tightening.py times it in Chromium, where it took under 0.1 s on the starting challenges and under 0.4 s with 40 tips.
 
-slow/bunched.py checks that an entry takes under a second with 1,000 bunched plates of 40 tips. The slowest took 0.5 s on one machine, and 0.95 s on another. A bunch that it doesn't try has taken 1.2 s ([REVIEWS.md](REVIEWS.md)). The script runs for some minutes, so it isn't part of `stet test`.
+slow/bunched.py checks that an entry takes under a second with 1,000 bunched plates of 40 tips. The slowest took 0.5 s on one machine, and 0.95 s on another. It doesn't try the bunch that has taken 1.2 s. The script runs for some minutes, so it isn't part of `stet test`.
 
 Members share every challenge, plate and fold, so no table is private. Email addresses are for staff alone, and src/access.tests checks that changing one changes no reply to another member or a visitor.
 
