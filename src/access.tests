@@ -2,16 +2,18 @@ import calls { Edit }
 import server/access_test { Customer }
 import server/scenarios { Reply, TestClient, anonymous, as_user, checkpoint }
 import server/two_worlds
+import ../share/layouts { corners }
 import ./account { joined, mailed_code, signed_in }
-import ./challenges { post_tadpole }
+import ./challenges
+import ./club_helpers { entering, post_tadpole }
+import ./folds
+import ./listing { Showing }
 import ./main { play }
 import ./people { invited }
-import ./plates { corners, entering, entering_try }
-import ./listing { Showing }
-import ./standings
-import ./folds
+import ./plates
 import ./reset
 import ./scoreboard
+import ./standings
 
 // This fails if a user can see or change what's another's, or use what's only for staff. It finds
 // each export by itself. The list is of what the whole club is meant to share.
@@ -136,8 +138,8 @@ fn set_up_users(name: Str) -> Customer {
 fn take_part(member: TestClient) {
   (_, id) = (post_tadpole(member), post_tadpole(member))
   number = member.send(entering(id, corners))
-  _ = member.send(entering_try(post_tadpole(member), corners, (id, number)))
-  _ = member.send(entering(id, corners, from: number))
+  _ = member.send(entering(post_tadpole(member), corners, tried_from: (id, number)))
+  _ = member.send(entering(id, corners, started_from: number))
   _ = member.send(Server.plates.set_caption(id, number, Edit.of("", "Four corners")))
   member.send(Server.plates.set_withdrawn(id, number, false))
   member.send(Server.folds.record(id, number, 24, "Kami"))

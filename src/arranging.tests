@@ -1,14 +1,14 @@
 // Scenes of a member arranging tips on the page. The square's viewBox is in percent.
-import calls { Edit }
 import test_tabs { BrowserTab, css }
 import server/scenarios { TestClient, becomes_true, wait }
-import ../share/figure { Figure, Stick, tadpole }
-import ../share/paper { points }
+import ../share/figure { Stick, tadpole }
+import ../share/layouts { kite }
+import ../share/paper { in_percent, Point, points }
 import ../share/starters { Starter }
-import ./account { joined, signed_in }
-import ./challenges { Design, longer_tail, post_tadpole }
+import ./account { joined }
+import ./challenges
+import ./club_helpers { entering, load_starters, longer_tail, post_tadpole, reshape }
 import ./main { play }
-import ./plates { entering, kite }
 import ./standings
 
 with scenarios, test_tabs
@@ -141,17 +141,19 @@ pub fn put(tab: BrowserTab, flap: Str, across: Str, down: Str) {
 }
 
 // Opens a starting challenge, and types the positions of its first tips.
-pub fn arranging(member: TestClient, starter: Starter, spots: [(F64, F64)] = []) -> BrowserTab {
-  signed_in("admin").send(Server.challenges.load_starters())
+pub fn arranging(member: TestClient, starter: Starter, positions: [Point] = []) -> BrowserTab {
+  load_starters()
   (tab, shape) = (member.open_tab("/challenges/{starter.name}/arrange"), starter.figure())
-  for place, (across, down) in spots {
+  for place, (across, down) in in_percent(positions) {
     put(tab, shape.sticks[shape.tips()[place]].name, "{across}", "{down}")
   }
 
   tab
 }
 
-const crane: [(F64, F64)] = [(0, 0), (40, 0), (0, 100), (40.2, 100), (100, 50)]
+// Its right wing is at (40.2, 100).
+const crane =
+  points([(0, 0), (40, 0), (0, 100)]) + [Point { x: 24_120, y: 60_000 }] + points([(100, 50)])
 
 fn lines(tab: BrowserTab) -> (Int, Int) { (tab.count(css(".limit")), tab.count(css(".tight"))) }
 
@@ -262,7 +264,7 @@ test "a move that's made while an entry is on its way is kept" {
     tab.press_in("Move Left arm", "down")
     tab.set_network(:ok)
     wait(10s)
-    expect bo.send(Server.standings.plate(id, 2)).positions == points(kite)
+    expect bo.send(Server.standings.plate(id, 2)).positions == kite
     tab.visit("/challenges/{id}/plates/1/arrange")
     expect left_arm(tab) == ("0", "0.5")
   })
@@ -314,16 +316,6 @@ test "two tabs work on one arrangement, and each can only undo its own latest mo
 }
 
 // ## When the author changes the figure
-
-pub fn reshape(author: TestClient, id: Str, sticks: List<Stick>) {
-  was = author.send(Server.challenges.one(id)).design
-  _ = author.send(Server.challenges.change(id, Edit.of(was, Design {
-    ..was,
-    figure: Figure { sticks },
-  })))
-
-  wait(2s)
-}
 
 test "unfinished work outlasts a new flap, even one that takes another's place in the list" {
   play(() => {

@@ -1,22 +1,10 @@
 import test_tabs { css, open_tab }
 import server/scenarios { TestClient, anonymous, wait }
-import ../share/figure { tadpole }
 import ./account { join_by_form, joined, signed_in }
+import ./club_helpers { longer_tail, post_tadpole, tadpole_design }
 import ./main { play }
 
 with scenarios
-
-pub fn tadpole_design() -> Design { Design { title: "Tadpole", notes: "", figure: tadpole() } }
-
-pub fn post_tadpole(author: TestClient) -> Text {
-  author.send(Server.challenges.post(tadpole_design()))
-}
-
-pub fn longer_tail() -> Edit<Design> {
-  var changed = tadpole_design()
-  changed.figure.sticks[4].length = 3
-  Edit.of(tadpole_design(), changed)
-}
 
 test "a visitor has to join before they see the challenges" with test_tabs {
   play(() => {

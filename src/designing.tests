@@ -3,11 +3,11 @@ import calls { Seen }
 import test_tabs { BrowserTab, css }
 import server/scenarios { becomes_true, TestClient, wait }
 import ../share/figure { Figure, Stick, tadpole }
+import ../share/layouts { kite }
 import ./account { joined, signed_in }
-import ./arranging { reshape }
-import ./challenges { longer_tail, post_tadpole }
+import ./challenges
+import ./club_helpers { entering, longer_tail, post_tadpole, reshape }
 import ./main { play }
-import ./plates { entering, kite }
 
 with scenarios, test_tabs
 

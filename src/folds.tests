@@ -1,9 +1,9 @@
 import test_tabs { css }
 import server/scenarios
+import ../share/layouts { corners, kite }
 import ./account { joined }
-import ./challenges { post_tadpole }
+import ./club_helpers { entering, post_tadpole }
 import ./main { play }
-import ./plates { corners, entering, kite }
 
 with scenarios
 

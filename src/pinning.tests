@@ -3,8 +3,8 @@ import test_tabs { BrowserTab, css }
 import server/scenarios { wait }
 import ../share/figure { Stick, tadpole }
 import ./account { joined }
-import ./arranging { arranging, borrowing, drag, put, reshape }
-import ./challenges { post_tadpole }
+import ./arranging { arranging, borrowing, drag, put }
+import ./club_helpers { post_tadpole, reshape }
 import ./main { play }
 
 with scenarios, test_tabs

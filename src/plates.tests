@@ -1,37 +1,20 @@
-import calls { ExportCall }
 import tasks
 import test_tabs { css }
 import server/backend { fake_user }
 import server/saved_state
 import server/scenarios { anonymous, kill, start }
 import ../share/figure { figure_of, tadpole }
+import ../share/layouts { corners, good_lizard, kite }
 import ../share/paper { points }
 import ../share/starters { Starter }
 import ./account { joined, signed_in }
-import ./challenges { Design, longer_tail, post_tadpole, tadpole_design }
+import ./challenges { Design }
+import ./club_helpers { entering, load_starters, longer_tail, post_tadpole, tadpole_design }
 import ./credits { Credit }
 import ./main { play }
 import ./standings
 
 with scenarios
-
-// These place the tadpole's head, left arm, right arm and tail.
-pub const corners: [(Int, Int)] = [(0, 0), (0, 100), (100, 0), (100, 100)]  // 1 ÷ 4
-pub const kite: [(Int, Int)] = [(50, 0), (0, 0), (100, 0), (50, 100)]       // 0.5 ÷ 2.5
-
-pub fn entering(id: Str, percentages: [(Int, Int)], from: Int? = none) -> ExportCall<Int> {
-  Server.plates.enter(id, Seen.of(tadpole()), Entry {
-    positions: points(percentages),
-    started_from: from,
-  })
-}
-
-pub fn entering_try(id: Str, percentages: [(Int, Int)], from: PlateKey) -> ExportCall<Int> {
-  Server.plates.enter(id, Seen.of(tadpole()), Entry {
-    positions: points(percentages),
-    tried_from: from,
-  })
-}
 
 test "the server numbers each plate, and works out its score" {
   play(() => {
@@ -48,11 +31,15 @@ test "a faulty entry is explained, and doesn't lock the figure" {
   play(() => {
     ann = joined("ann")
     id = post_tadpole(ann)
-    for wrong_count in [entering(id, []), entering(id, kite[..3]), entering(id, kite + [(9, 9)])] {
+    for wrong_count in [
+      entering(id, []),
+      entering(id, kite[..3]),
+      entering(id, kite + points([(9, 9)])),
+    ] {
       expect ann.send(wrong_count) fails e and e.message == "Place each tip exactly once."
     }
 
-    expect ann.send(entering(id, [(0, 0), (5, 5), (5, 5), (9, 9)])) fails e
+    expect ann.send(entering(id, points([(0, 0), (5, 5), (5, 5), (9, 9)]))) fails e
       and e.message.contains("same spot")
     expect ann.send(entering("missing", kite)) fails e and e.kind is :not_found
     expect anonymous().send(entering(id, kite)) fails e and e.kind is :signed_out
@@ -125,9 +112,9 @@ test "a plate credits the one that it started from, however far it has moved" {
     (ann, bo) = (joined("ann"), joined("bo"))
     (id, other_id) = (post_tadpole(ann), post_tadpole(ann))
     _ = ann.send(entering(id, kite))
-    plate = bo.send(Server.standings.plate(id, bo.send(entering(id, corners, from: 1))))
+    plate = bo.send(Server.standings.plate(id, bo.send(entering(id, corners, started_from: 1))))
     expect plate.credits == [Credit { number: 1, maker: "ann", kind: :started_from }]
-    expect bo.send(entering(other_id, corners, from: 1)) fails e
+    expect bo.send(entering(other_id, corners, started_from: 1)) fails e
       and e.message.contains("isn't in this challenge")
   })
 }
@@ -138,14 +125,14 @@ test "a try has to be of a plate that's in another challenge" {
     (id, other_id) = (post_tadpole(ann), post_tadpole(ann))
     _ = ann.send(entering(id, kite))
     for faulty in [
-      entering_try(other_id, kite, (id, 2)),
-      entering_try(other_id, kite, ("missing", 1)),
-      entering_try(id, kite, (id, 1)),
+      entering(other_id, kite, tried_from: (id, 2)),
+      entering(other_id, kite, tried_from: ("missing", 1)),
+      entering(id, kite, tried_from: (id, 1)),
     ] {
       expect ann.send(faulty) fails e and e.message.contains("isn't in another challenge")
     }
 
-    expect ann.send(entering_try(other_id, kite, (id, 1))) == 1
+    expect ann.send(entering(other_id, kite, tried_from: (id, 1))) == 1
   })
 }
 
@@ -157,10 +144,10 @@ test "a try credits its plate, and no reworking or further try drops that" with 
     }) else never
 
     _ = ann.send(entering(frog, kite))
-    _ = bo.send(entering_try(toad, kite, (frog, 1)))
-    _ = bo.send(entering(toad, corners, from: 1))
-    _ = bo.send(entering_try(newt, corners, (toad, 2)))
-    _ = bo.send(entering_try(frog, corners, (newt, 1)))
+    _ = bo.send(entering(toad, kite, tried_from: (frog, 1)))
+    _ = bo.send(entering(toad, corners, started_from: 1))
+    _ = bo.send(entering(newt, corners, tried_from: (toad, 2)))
+    _ = bo.send(entering(frog, corners, tried_from: (newt, 1)))
 
     tab = ann.open_tab("/challenges/{toad}")
     expect tab.is_visible("Started from plate 1 of Frog by ann")
@@ -186,8 +173,9 @@ test "a copy is credited even if its maker names another source, or the original
     id = post_tadpole(ann)
     ann.send(Server.plates.set_withdrawn(id, ann.send(entering(id, corners)), true))
     _ = bo.send(entering(id, kite))
-    plate =
-      bo.send(Server.standings.plate(id, bo.send(entering(id, corners, from: each(none, some(2))))))
+    plate = bo.send(
+      Server.standings.plate(id, bo.send(entering(id, corners, started_from: each(none, some(2)))))
+    )
     expect plate.credits.has(Credit { number: 1, maker: "ann", kind: :matches })
   })
 }
@@ -196,14 +184,13 @@ test "a copy is credited even if its maker names another source, or the original
 test "a copy of the leader credits it, even if an earlier plate put other flaps on those spots" {
   play(() => {
     (ann, bo) = (joined("ann"), joined("bo"))
-    signed_in("admin").send(Server.challenges.load_starters())
+    load_starters()
     for (member, percentages) in [
       (copy bo, [(50, 0), (0, 0), (0, 80), (100, 0), (100, 80), (50, 100)]),
       (copy ann, [(50, 0), (0, 0), (100, 0), (0, 80), (100, 80), (50, 100)]),
       (copy bo, [(50, 0), (0, 0), (100, 0), (0, 79), (100, 79), (50, 100)]),
     ] {
-      entry = Entry { positions: points(percentages) }
-      _ = member.send(Server.plates.enter("lizard", Seen.of(Starter.lizard.figure()), entry))
+      _ = member.send(entering("lizard", points(percentages), Starter.lizard.figure()))
     }
 
     shown = ann.send(Server.standings.page("lizard", :every_plate, 1)).plates
@@ -212,9 +199,6 @@ test "a copy of the leader credits it, even if an earlier plate put other flaps 
     expect shown[0].credits.has(Credit { number: 2, maker: "ann", kind: :matches })
   })
 }
-
-// Head, forelegs, hind legs and tail.
-pub const good_lizard: [(Int, Int)] = [(100, 10), (0, 0), (50, 0), (45, 75), (0, 100), (100, 100)]
 
 // Enters these in a new challenge, and gives each plate's score and the plates that it credits.
 fn outcomes(figure: Figure, entries: [List<Point>]) -> List<(Text, List<Int>)> {
@@ -231,7 +215,7 @@ fn outcomes(figure: Figure, entries: [List<Point>]) -> List<(Text, List<Int>)> {
 test "a lizard's head can trade places with a foreleg, but not with a hind leg" {
   for_hind_leg = points([(45, 75), (0, 0), (50, 0), (100, 10), (0, 100), (100, 100)])
   for_foreleg_flipped = points([(100, 0), (0, 10), (50, 0), (55, 75), (100, 100), (0, 98)])
-  expect outcomes(Starter.lizard.figure(), [points(good_lizard), for_hind_leg, for_foreleg_flipped])
+  expect outcomes(Starter.lizard.figure(), [good_lizard, for_hind_leg, for_foreleg_flipped])
     == [("0.24166", []), ("0.16997", []), ("0.23846", [1])]
 }
 

@@ -4,12 +4,12 @@ import calls { Edit, Seen }
 import server/backend { fake_user }
 import server/saved_state
 import ../share/figure { tadpole }
-import ../share/paper { points }
-import ./challenges { tadpole_design }
+import ../share/layouts { corners, equal_to_kite, kite }
+import ../share/paper { Point, points }
+import ./club_helpers { tadpole_design }
 import ./listing { Showing }
-import ./plates { corners, Entry, kite }
+import ./plates { Entry }
 import ./scoreboard { Tally }
-import ./standings { equal_to_kite }
 import ./state { State }
 
 type Member = ann | bo | cy
@@ -25,12 +25,12 @@ table Layout     | score: Int | family: Int {
   equal_to_kite  | 2000       | 3
 }
 
-fn Layout.percentages(self) -> List<(Int, Int)> {
+fn Layout.positions(self) -> List<Point> {
   match self {
     :corners => corners
-    :nudged_corners => [(0, 0), (0, 100), (100, 0), (100, 99)]
+    :nudged_corners => points([(0, 0), (0, 100), (100, 0), (100, 99)])
     :kite => kite
-    :turned_kite => [(100, 50), (100, 0), (100, 100), (0, 50)]
+    :turned_kite => points([(100, 50), (100, 0), (100, 100), (0, 50)])
     :equal_to_kite => equal_to_kite
   }
 }
@@ -161,15 +161,15 @@ fn call_export(edit db: State, ids: [Text], at: Int, member: Member, action: Act
   var tx = saved_state.fake_tx(member.name, Clock.now())
   match action {
     :enter(layout) => {
-      entry = Entry { positions: points(layout.percentages()) }
+      entry = Entry { positions: layout.positions() }
       _ = plates.enter(user, edit db, edit tx, id, Seen.of(tadpole()), entry)
     }
     :borrow(number, layout) => {
-      entry = Entry { positions: points(layout.percentages()), started_from: number }
+      entry = Entry { positions: layout.positions(), started_from: number }
       _ = plates.enter(user, edit db, edit tx, id, Seen.of(tadpole()), entry)
     }
     :try_from_other(number, layout) => {
-      entry = Entry { positions: points(layout.percentages()), tried_from: (ids[1 - at], number) }
+      entry = Entry { positions: layout.positions(), tried_from: (ids[1 - at], number) }
       _ = plates.enter(user, edit db, edit tx, id, Seen.of(tadpole()), entry)
     }
     :set_withdrawn(number, is_withdrawn) =>

@@ -1,15 +1,15 @@
-import calls { Seen }
 import test_tabs { css }
 import server/backend { fake_user }
 import server/scenarios
+import ../share/layouts { corners, equal_to_kite, good_lizard, kite }
 import ../share/paper { points }
 import ../share/starters { Starter }
-import ./account { joined, signed_in }
-import ./challenges { post_tadpole }
+import ./account { joined }
+import ./club_helpers { entering, load_starters, post_tadpole }
 import ./folds
 import ./main { play }
-import ./plates { corners, entering, Entry, good_lizard, kite }
-import ./standings { equal_to_kite }
+import ./plates
+import ./standings
 import ./state { challenge_by, Plate, plate_by }
 
 test "the scoreboard adds up leads, credits, folds and plates" with scenarios, test_tabs {
@@ -21,8 +21,8 @@ test "the scoreboard adds up leads, credits, folds and plates" with scenarios, t
     // Ann borrows from herself, which doesn't count. Bo credits both of hers, which counts once.
     (first, second) = (post_tadpole(ann), post_tadpole(ann))
     _ = ann.send(entering(first, kite))
-    _ = ann.send(entering(first, equal_to_kite, from: 1))
-    _ = bo.send(entering(first, kite, from: 2))
+    _ = ann.send(entering(first, equal_to_kite, started_from: 1))
+    _ = bo.send(entering(first, kite, started_from: 2))
     _ = bo.send(entering(first, corners))
 
     // Ann's withdrawn plate doesn't lead, but Cy's fold of it still counts.
@@ -38,11 +38,11 @@ test "the scoreboard adds up leads, credits, folds and plates" with scenarios, t
 test "a lender keeps her point while a reworking of her plate stands" with scenarios, test_tabs {
   play(() => {
     (ann, bo) = (joined("ann"), joined("bo"))
-    signed_in("admin").send(Server.challenges.load_starters())
+    load_starters()
     for earlier, member in [copy ann, copy bo, copy bo] {
       (head, started_from) = (10 + 10 * earlier, if earlier > 0 { some(earlier) } else { none })
-      entry = Entry { positions: points([(100, head)] + good_lizard[1..]), started_from }
-      _ = member.send(Server.plates.enter("lizard", Seen.of(Starter.lizard.figure()), entry))
+      positions = points([(100, head)]) + good_lizard[1..]
+      _ = member.send(entering("lizard", positions, Starter.lizard.figure(), started_from))
     }
 
     tab = ann.open_tab("/scoreboard")

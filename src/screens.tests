@@ -1,13 +1,12 @@
 // What has to be true of every screen.
-import calls { Seen }
 import test_tabs { css }
 import server/scenarios { TestClient }
 import ../share/paper { Point }
 import ../share/starters { Starter }
 import ./account { signed_in }
 import ./challenges
+import ./club_helpers { entering }
 import ./main { play }
-import ./plates { Entry }
 
 with scenarios, test_tabs
 
@@ -16,8 +15,8 @@ fn busy_admin() -> TestClient {
   admin = signed_in("admin")
   admin.send(Server.challenges.load_starters())
   positions = List.filled_by(11, i => Point { x: i % 4 * 20_000, y: i / 4 * 30_000 })
-  entry = Entry { positions, caption: "w".repeat(280) }
-  _ = admin.send(Server.plates.enter("stag_beetle", Seen.of(Starter.stag_beetle.figure()), entry))
+  beetle = Starter.stag_beetle.figure()
+  _ = admin.send(entering("stag_beetle", positions, beetle, caption: "w".repeat(280)))
   admin
 }
 

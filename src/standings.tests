@@ -1,15 +1,15 @@
 import tasks
 import test_tabs { css }
 import server/scenarios { TestClient, becomes_true }
+import ../share/layouts { corners, equal_to_kite, kite }
+import ../share/paper { points }
 import ./account { joined }
-import ./challenges { post_tadpole }
+import ./challenges
+import ./club_helpers { entering, post_tadpole }
 import ./main { play }
-import ./plates { corners, entering, kite }
+import ./plates
 
 with scenarios
-
-// This ties with the kite, though by another pair: the tail is 0.8 from an arm, over a path of 4.
-pub const equal_to_kite: [(Int, Int)] = [(0, 0), (0, 100), (100, 0), (100, 80)]
 
 // Each plate's number and place.
 fn places(
@@ -97,7 +97,7 @@ test "the standings show each plate's place, score, margin and credit" with test
     id = post_tadpole(ann)
     _ = ann.send(entering(id, kite))
     _ = bo.send(entering(id, equal_to_kite))
-    _ = bo.send(entering(id, corners, from: 1))
+    _ = bo.send(entering(id, corners, started_from: 1))
     _ = ann.send(entering(id, corners))
 
     tab = ann.open_tab("/challenges/{id}")
@@ -140,9 +140,9 @@ test "reworking a borrowed plate again doesn't lose its credit" with test_tabs {
     (ann, bo) = (joined("ann"), joined("bo"))
     id = post_tadpole(ann)
     _ = ann.send(entering(id, kite))
-    _ = bo.send(entering(id, equal_to_kite, from: 1))
-    _ = bo.send(entering(id, [(0, 0), (0, 100), (100, 0), (100, 90)], from: 2))
-    tab = ann.open_tab("/challenges/{id}/plates/{bo.send(entering(id, corners, from: 3))}")
+    _ = bo.send(entering(id, equal_to_kite, started_from: 1))
+    _ = bo.send(entering(id, points([(0, 0), (0, 100), (100, 0), (100, 90)]), started_from: 2))
+    tab = ann.open_tab("/challenges/{id}/plates/{bo.send(entering(id, corners, started_from: 3))}")
     expect tab.texts(css(".credit"))
       == ["Started from plate 3 by bo", "Goes back to plate 1 by ann"]
   })

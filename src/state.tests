@@ -4,10 +4,10 @@
 import calls { Edit, Seen }
 import server/backend { fake_user }
 import ../share/figure { tadpole }
-import ../share/paper { points }
+import ../share/layouts { corners, good_lizard }
 import ../share/starters { Starter }
 import ./account
-import ./plates { good_lizard }
+import ./plates
 import ./standings
 
 pub fn challenge_by(author_id: Str) -> Challenge {
@@ -18,7 +18,7 @@ pub fn challenge_by(author_id: Str) -> Challenge {
 pub fn plate_by(maker_id: Str) -> Plate {
   Plate {
     maker_id,
-    positions: points([(0, 0), (0, 100), (100, 0), (100, 100)]),
+    positions: corners,
     score: Score { gap_squared: 60_000 * 60_000, path: 400 },
     entered_at: Moment.epoch(),
   }
@@ -212,9 +212,9 @@ test "names and credits that an earlier release saved stay, and namesakes go on 
   }
 
   // Cy swapped the head with a hind leg, which used to be a match.
-  var swapped = points(good_lizard)
+  var swapped = good_lizard
   swapped.swap(0, 3)
-  for earlier, (id, positions) in [("ann", points(good_lizard)), ("cy", swapped)] {
+  for earlier, (id, positions) in [("ann", good_lizard), ("cy", swapped)] {
     score = scoring.limiting_pair(lizard, positions).score
     matches: List<Int> = if earlier == 0 { [] } else { [1] }
     before.plates.insert(("lizard", earlier + 1), Plate {
@@ -228,7 +228,7 @@ test "names and credits that an earlier release saved stay, and namesakes go on 
   user = fake_user(each("ann", "other ann"))
   var db = copy before, tx = saved_state.fake_tx(user.id, Moment.epoch())
   expect account.rename(edit db, edit tx, Edit.of("Ann", "Ann")) == "Ann"
-  entry = plates.Entry { positions: points(good_lizard) }
+  entry = plates.Entry { positions: good_lizard }
   expect plates.enter(user, edit db, edit tx, "lizard", Seen.of(lizard), entry) == 3
   saved_state.run_rules(before, db, edit tx)
   expect tx.broken_rule is none

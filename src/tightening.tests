@@ -2,19 +2,18 @@
 import test_tabs { BrowserTab, css }
 import server/scenarios { becomes_true, wait }
 import ../share/figure { Stick, tadpole }
+import ../share/layouts { good_lizard, slack_starfish, tight_starfish }
+import ../share/paper { in_percent, points }
 import ../share/starters { Starter }
 import ./account { joined }
-import ./arranging { arranging, borrowing, drag, reshape }
-import ./challenges { post_tadpole }
+import ./arranging { arranging, borrowing, drag }
+import ./challenges
+import ./club_helpers { post_tadpole, reshape }
 import ./main { play }
 import ./pinning { pin, pinned, spot_of }
 import ./standings
 
 with scenarios, test_tabs
-
-const starfish: [(F64, F64)] = [(12.5, 12.5), (87.5, 12.5), (87.5, 87.5), (12.5, 87.5), (50, 50)]
-const tight_starfish: [(F64, F64)] = [(0, 0), (100, 0), (100, 100), (0, 100), (50, 50)]
-const lizard: [(F64, F64)] = [(100, 10), (0, 0), (50, 0), (45, 75), (0, 100), (100, 100)]
 
 const stuck = "Tighten found nothing higher, so nothing moved."
 
@@ -36,23 +35,25 @@ fn arms(tab: BrowserTab) -> List<(F64, F64)> { List.filled_by(5, i => spot_of(ta
 test "Tighten is one step to undo, or none if nothing moved, and enters nothing" {
   play(() => {
     ann = joined("ann")
-    (tab, has_grid) = (arranging(ann, :starfish, starfish), each(false, true))
+    (tab, has_grid) = (arranging(ann, :starfish, slack_starfish), each(false, true))
     if has_grid { tab.type("Grid", "8 × 8 grid") }
-    expect tighten(tab) == "Tightened from 0.26517 to 0.35355." and arms(tab) == tight_starfish
+    expect tighten(tab) == "Tightened from 0.26517 to 0.35355."
+      and arms(tab) == in_percent(tight_starfish)
     expect tighten(tab) == if has_grid { guided } else { stuck }
     tab.click("Undo")
-    expect arms(tab) == starfish and report(tab) == ""
+    expect arms(tab) == in_percent(slack_starfish) and report(tab) == ""
     tab.click("Redo")
-    expect arms(tab) == tight_starfish
+    expect arms(tab) == in_percent(tight_starfish)
     tab.reload()
-    expect arms(tab) == tight_starfish and not ann.send(Server.challenges.one("starfish")).is_locked
+    expect arms(tab) == in_percent(tight_starfish)
+      and not ann.send(Server.challenges.one("starfish")).is_locked
   })
 }
 
 test "Tighten works round a pinned tip, which stays pinned until Start over" {
   play(() => {
     ann = joined("ann")
-    tab = arranging(ann, :starfish, starfish[..4] + [(40.0, 50.0)])
+    tab = arranging(ann, :starfish, slack_starfish[..4] + points([(40, 50)]))
     pin(tab, "Arm 5")
     drag(tab, (40.0, 50.0), (50.0, 50.0))
     expect tighten(tab) == "Tightened from 0.23251 to 0.32016."
@@ -71,7 +72,7 @@ test "Tighten works round a pinned tip, which stays pinned until Start over" {
 test "a borrower tightens a plate without its pins, takes the lead and credits it" {
   play(() => {
     (ann, bo) = (joined("ann"), joined("bo"))
-    hers = arranging(ann, :lizard, lizard)
+    hers = arranging(ann, :lizard, good_lizard)
     pin(hers, "Tail")
     hers.click("Enter this plate")
     original = ann.send(Server.standings.plate("lizard", 1))
@@ -110,7 +111,7 @@ test "Tighten obeys the mirror, and the pins that it doubles" {
 
 test "Tighten parts two tips on one spot once one is free, so that the plate can be entered" {
   play(() => {
-    tab = arranging(joined("ann"), :starfish, [(50.0, 50.0)] + starfish[1..])
+    tab = arranging(joined("ann"), :starfish, points([(50, 50)]) + slack_starfish[1..])
     for flap in ["Arm 1", "Arm 5"] { pin(tab, flap) }
     expect tighten(tab) == stuck
     pin(tab, "Arm 1")

@@ -1,17 +1,15 @@
 // Scenes of a member at a touch screen, on the square and in the figure editor.
-import calls { Seen }
 import test_tabs { BrowserTab, css }
 import server/scenarios
 import ../share/figure { center, Hundredths }
 import ../share/paper { points }
 import ../share/starters { Starter }
 import ./arranging { borrowing }
+import ./club_helpers { ann_with_plate, entering }
 import ./designing { posted }
 import ./main { play }
 import ./pinning { middle_of, spot_of }
-import ./plates { Entry }
 import ./tightening { score }
-import ./trying { ann_with_plate }
 
 with scenarios, test_tabs
 
@@ -106,8 +104,8 @@ test "each tap picks the tip that was under it, and what's typed goes to that on
   set_time_limit(2m)
   play(() => {
     ann = ann_with_plate()
-    entry = Entry { positions: points(List.filled_by(5, i => (40 + i, 40 + i))) }
-    _ = ann.send(Server.plates.enter("starfish", Seen.of(Starter.starfish.figure()), entry))
+    positions = points(List.filled_by(5, i => (40 + i, 40 + i)))
+    _ = ann.send(entering("starfish", positions, Starter.starfish.figure()))
     tab = ann.open_tab("/challenges/starfish/plates/1/arrange")
     var expected = List.filled_by(5, i => [F64(40 + i), F64(40 + i)])
     for Typing { arm, field, amount } in typings {

@@ -1,16 +1,18 @@
 // Scenes of a member trying a plate on another figure.
-import calls { Edit, Seen }
+import calls { Edit }
 import test_tabs { BrowserTab, css }
-import server/scenarios { TestClient, wait }
+import server/scenarios { TestClient }
 import ../share/figure { Figure }
-import ../share/paper { points }
+import ../share/layouts { good_lizard }
+import ../share/paper { in_percent, points }
 import ../share/starters { Starter }
-import ./account { joined, signed_in }
-import ./arranging { put, reshape }
+import ./account { joined }
+import ./arranging { put }
 import ./challenges { Design }
+import ./club_helpers { ann_with_plate, entering, post_figure, reshape }
 import ./main { play }
 import ./pinning { pin, pinned, spot_of }
-import ./plates { Entry, good_lizard }
+import ./plates
 import ./standings
 import ./tightening { score, tighten }
 
@@ -23,31 +25,13 @@ fn lizard(head: Str = "Head", tail: figure.Length = 1.5) -> Figure {
   shape
 }
 
-fn enter_lizard(member: TestClient, percentages: [(Int, Int)]) {
-  entry = Entry { positions: points(percentages) }
-  _ = member.send(Server.plates.enter("lizard", Seen.of(lizard()), entry))
-}
-
-fn post(author: TestClient, title: Str, shape: Figure) -> Text {
-  wait(1s)
-  author.send(Server.challenges.post(Design { title, notes: "", figure: shape }))
-}
-
-// Loads the starting challenges, and has Ann enter plate 1 of the Lizard.
-pub fn ann_with_plate() -> TestClient {
-  ann = joined("ann")
-  signed_in("admin").send(Server.challenges.load_starters())
-  enter_lizard(ann, good_lizard)
-  ann
-}
-
 // Ann has plate 1 of the Lizard, and has posted two variations of it.
 data Club { ann: TestClient, long_tail: Text, snout: Text }
 
 fn new_club() -> Club {
   ann = ann_with_plate()
-  long_tail = post(ann, "Long tail", lizard(tail: 2))
-  snout = post(ann, "Snout", lizard(head: "Snout"))
+  long_tail = post_figure(ann, "Long tail", lizard(tail: 2))
+  snout = post_figure(ann, "Snout", lizard(head: "Snout"))
   Club { ann, long_tail, snout }
 }
 
@@ -57,7 +41,7 @@ fn spots(tab: BrowserTab, shape: Figure) -> List<(F64, F64)> {
   shape.flap_names().map(flap => spot_of(tab, flap))
 }
 
-fn plate_spots() -> List<(F64, F64)> { good_lizard.map(((x, y)) => (F64(x), F64(y))) }
+fn plate_spots() -> List<(F64, F64)> { in_percent(good_lizard) }
 
 fn named_flaps(tab: BrowserTab) -> List<Text> { tab.texts(css(".unplaced .tip-name")) }
 
@@ -99,7 +83,7 @@ test "the figures come 24 to a page, and those whose names are only similar take
     var near_miss = Starter.crane.figure()
     near_miss.sticks[0].name = each("head", "Head ", "Body")
     for i in 1..=23 {
-      _ = (post(ann, "Gecko {i}", lizard()), post(ann, "Heron {i}", near_miss))
+      _ = (post_figure(ann, "Gecko {i}", lizard()), post_figure(ann, "Heron {i}", near_miss))
     }
 
     tab = ann.open_tab("/challenges/lizard/plates/1/try")
@@ -138,7 +122,8 @@ test "a flap with no namesake is named, and starts where it would afresh, even o
     expect spots(tab, shape) == [(50.0, 10.0)] + plate_spots()[1..]
     expect named_flaps(tab) == ["A Snout"] and score(tab) == 0.05
 
-    enter_lizard(ann, good_lizard[..2] + [(50, 10)] + good_lizard[3..])
+    on_snout = good_lizard[..2] + points([(50, 10)]) + good_lizard[3..]
+    _ = ann.send(entering("lizard", on_snout, lizard()))
     tab.visit(trying(snout, plate: 2))
     expect score(tab) == 0.0
     tab.click("Enter this plate")
@@ -202,7 +187,7 @@ test "entering a try leaves all other work, even from plates with the same numbe
   set_time_limit(2m)
   play(() => {
     Club { ann, long_tail, snout } = new_club()
-    enter_lizard(ann, good_lizard)
+    _ = ann.send(entering("lizard", good_lizard, lizard()))
     tab = ann.open_tab("/")
     for id in [long_tail, snout] {
       tab.visit(trying(id))
@@ -300,10 +285,8 @@ test "a try says that flaps are in their usual spots just when they are" (steps:
 test "a source's title can take a direction mark, which is kept apart from the rest of a credit" {
   play(() => {
     (ann, bo) = (ann_with_plate(), joined("bo"))
-    gecko = post(bo, "Gecko", lizard())
-    _ = ann.send(Server.plates.enter(gecko, Seen.of(lizard()), Entry {
-      positions: points(good_lizard),
-    }))
+    gecko = post_figure(bo, "Gecko", lizard())
+    _ = ann.send(entering(gecko, good_lizard, lizard()))
 
     tab = joined("cy").open_tab("/challenges/{gecko}/plates/1/try/lizard")
     put(tab, "Head", "90", "30")

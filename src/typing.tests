@@ -1,11 +1,11 @@
 // Scenes of a member typing a tip's position with the guides on.
 import test_tabs
 import server/scenarios
+import ./club_helpers { ann_with_plate }
 import ./designing { set_field }
 import ./main { play }
 import ./pinning { spot_of }
 import ./tightening { score }
-import ./trying { ann_with_plate }
 
 with scenarios, test_tabs
 

@@ -1,4 +1,5 @@
 import ../../share/figure { center, figure_of, Length, Stick }
+import ../../share/layouts { good_lizard, slack_starfish, tight_starfish }
 import ../../share/paper { points, side }
 import ../../share/starters { Starter }
 import ./arranging
@@ -8,35 +9,26 @@ fn starfish() -> Figure { Starter.starfish.figure() }
 fn lizard() -> Figure { Starter.lizard.figure() }
 fn beetle() -> Figure { Starter.stag_beetle.figure() }
 
-const good_lizard: [(Int, Int)] = [(100, 10), (0, 0), (50, 0), (45, 75), (0, 100), (100, 100)]
-const corners: [(Int, Int)] = [(0, 0), (100, 0), (100, 100), (0, 100)]
-
 fn value(shape: Figure, positions: [Point]) -> F64 {
   scoring.limiting_pair(shape, positions).score.value()
 }
 
-// Four arms are an eighth of the side in from the corners.
-fn slack_starfish(fifth: (Int, Int)) -> List<Point> {
-  inset = points(corners).map(it => Point { x: it.x * 3 / 4 + 7_500, y: it.y * 3 / 4 + 7_500 })
-  inset + points([fifth])
-}
-
 test "tips that can only gain together go to the corners" {
-  start = slack_starfish((50, 50))
-  expect value(starfish(), start).to_fixed(5) == "0.26517"
+  expect value(starfish(), slack_starfish).to_fixed(5) == "0.26517"
   aids = Guides { grid: each(none, some(8)) }
-  expect tighten(starfish(), start, [], aids) == points(corners + [(50, 50)])
-  expect tighten(starfish(), points(corners + [(50, 50)]), [], aids) is none
+  expect tighten(starfish(), slack_starfish, [], aids) == tight_starfish
+  expect tighten(starfish(), tight_starfish, [], aids) is none
 }
 
 test "the others make room round a pinned tip" {
-  found = tighten(starfish(), slack_starfish((40, 50)), [4], Guides {}) else never
+  start = slack_starfish[..4] + points([(40, 50)])
+  found = tighten(starfish(), start, [4], Guides {}) else never
   expect 0.32 <= value(starfish(), found) <= 0.32016 and found[4..] == points([(40, 50)])
 }
 
 test "a good lizard gets better, though not on a coarse grid" {
-  expect tighten(lizard(), points(good_lizard), [], Guides { grid: 8 }) is none
-  expect value(lizard(), tighten(lizard(), points(good_lizard), [], Guides {}) else never) >= 0.249
+  expect tighten(lizard(), good_lizard, [], Guides { grid: 8 }) is none
+  expect value(lizard(), tighten(lizard(), good_lizard, [], Guides {}) else never) >= 0.249
 }
 
 test "with the book mirror, the beetle's twins end as mirror images" {
@@ -55,7 +47,7 @@ test "a pinned jaw holds the score down only while the mirror holds the other" {
 }
 
 test "two tips on one spot are parted, unless both are held" {
-  start = points([(50, 50)]) + slack_starfish((50, 50))[1..]
+  start = points([(50, 50)]) + slack_starfish[1..]
   expect tighten(starfish(), start, [0, 4], Guides {}) is none
   expect value(starfish(), tighten(starfish(), start, [4], Guides {}) else never) > 0.0
 }
