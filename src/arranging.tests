@@ -1,33 +1,17 @@
-// Scenes of a member arranging tips on the page. The square's viewBox is in percent.
+// Scenes of a member arranging tips on the page.
 import test_tabs { BrowserTab, css }
-import server/scenarios { TestClient, becomes_true, wait }
+import server/scenarios { becomes_true, wait }
 import ../share/figure { Stick, tadpole }
 import ../share/layouts { kite }
-import ../share/paper { in_percent, Point, points }
-import ../share/starters { Starter }
+import ../share/paper { Point, points }
 import ./account { joined }
 import ./challenges
-import ./club_helpers { entering, load_starters, longer_tail, post_tadpole, reshape }
+import ./club_helpers { longer_tail, post_tadpole, reshape }
 import ./main { play }
+import ./page_helpers { arranging, borrowing, drag, put }
 import ./standings
 
 with scenarios, test_tabs
-
-pub fn drag(tab: BrowserTab, from: (F64, F64), to: (F64, F64)) {
-  tab.point_at(css(".board"), from.0, from.1)
-  tab.pointer_down()
-  tab.point_at(css(".board"), to.0, to.1)
-  tab.pointer_up()
-}
-
-// Ann enters the kite, and Bo opens it to start from.
-pub fn borrowing() -> (TestClient, Text, BrowserTab) {
-  (ann, bo) = (joined("ann"), joined("bo"))
-  id = post_tadpole(ann)
-  _ = ann.send(entering(id, kite))
-  tab = bo.open_tab("/challenges/{id}/plates/1/arrange")
-  (bo, id, tab)
-}
 
 test "the score and its limiting pair follow a drag, and the server agrees" {
   play(() => {
@@ -130,25 +114,6 @@ test "a whole drag is one step to undo, and so is starting over" {
     tab.click("Redo")
     expect left_arm(tab) == ("10", "40")
   })
-}
-
-pub fn put(tab: BrowserTab, flap: Str, across: Str, down: Str) {
-  tab.focus("Move {flap}")
-  for (field, percent) in [("Across", across), ("Down", down)] {
-    tab.type(field, percent)
-    tab.press("enter")
-  }
-}
-
-// Opens a starting challenge, and types the positions of its first tips.
-pub fn arranging(member: TestClient, starter: Starter, positions: [Point] = []) -> BrowserTab {
-  load_starters()
-  (tab, shape) = (member.open_tab("/challenges/{starter.name}/arrange"), starter.figure())
-  for place, (across, down) in in_percent(positions) {
-    put(tab, shape.sticks[shape.tips()[place]].name, "{across}", "{down}")
-  }
-
-  tab
 }
 
 // Its right wing is at (40.2, 100).

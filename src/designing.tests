@@ -2,27 +2,15 @@
 import calls { Seen }
 import test_tabs { BrowserTab, css }
 import server/scenarios { becomes_true, TestClient, wait }
-import ../share/figure { Figure, Stick, tadpole }
+import ../share/figure { Stick, tadpole }
 import ../share/layouts { kite }
 import ./account { joined, signed_in }
 import ./challenges
 import ./club_helpers { entering, longer_tail, post_tadpole, reshape }
 import ./main { play }
+import ./page_helpers { begin_drag, set_field }
 
 with scenarios, test_tabs
-
-pub fn set_field(tab: BrowserTab, field: Str, text: Str) {
-  tab.type(field, text)
-  tab.press("enter")
-}
-
-// Posts the figure that's in the editor, and returns it as it was saved.
-pub fn posted(tab: BrowserTab, author: TestClient) -> Figure {
-  tab.type("Title", "Newt")
-  tab.click("Post it to the club")
-  id = tab.address().strip_prefix("/challenges/") else never
-  author.send(Server.challenges.one(id)).design.figure
-}
 
 test "a member draws a figure and posts it" {
   play(() => {
@@ -51,9 +39,7 @@ test "a drag swings and stretches a stick, and is undone in one step" {
     tab = joined("ann").open_tab("/challenges/new")
 
     // The center is in the middle, and a length of 1 is drawn 37 long.
-    tab.point_at(css(".canvas"), 50.0, 13.0)
-    tab.pointer_down()
-    tab.point_at(css(".canvas"), 70.0, 30.0)
+    begin_drag(tab, (50.0, 13.0), (70.0, 30.0), ".canvas")
     tab.point_at(css(".canvas"), 94.0, 50.0)
     tab.pointer_up()
     expect (tab.value("Name"), tab.value("Length"), tab.value("Angle")) == ("Head", "1.20", "90")

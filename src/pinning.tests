@@ -1,27 +1,13 @@
 // Scenes of a member pinning tips.
-import test_tabs { BrowserTab, css }
+import test_tabs { css }
 import server/scenarios { wait }
 import ../share/figure { Stick, tadpole }
 import ./account { joined }
-import ./arranging { arranging, borrowing, drag, put }
 import ./club_helpers { post_tadpole, reshape }
 import ./main { play }
+import ./page_helpers { arranging, borrowing, drag, pin, pinned, put, spot_of }
 
 with scenarios, test_tabs
-
-pub fn pin(tab: BrowserTab, flap: Str) { tab.press_in("Move {flap}", "p") }
-
-// The letters of the tips that are drawn as pinned.
-pub fn pinned(tab: BrowserTab) -> Text { tab.texts(css(".handle:has(.pinned) .letter")).join("") }
-
-pub fn spot_of(tab: BrowserTab, flap: Str) -> (F64, F64) {
-  middle_of(tab, "[aria-label='Move {flap}'] .tip")
-}
-
-pub fn middle_of(tab: BrowserTab, circle: Str) -> (F64, F64) {
-  [x, y] = ["cx", "cy"].filter_map(name => tab.attribute(css(circle), name)?.to_float()) else never
-  (x, y)
-}
 
 test "a pinned tip can be picked, but not dragged, nudged or typed over" {
   play(() => {

@@ -1,16 +1,17 @@
 // Scenes of a member pressing Tighten.
 import test_tabs { BrowserTab, css }
-import server/scenarios { becomes_true, wait }
+import server/scenarios { wait }
 import ../share/figure { Stick, tadpole }
 import ../share/layouts { good_lizard, slack_starfish, tight_starfish }
 import ../share/paper { in_percent, points }
 import ../share/starters { Starter }
 import ./account { joined }
-import ./arranging { arranging, borrowing, drag }
 import ./challenges
 import ./club_helpers { post_tadpole, reshape }
 import ./main { play }
-import ./pinning { pin, pinned, spot_of }
+import ./page_helpers {
+  arranging, borrowing, drag, pin, pinned, report, score, spot_of, spots, tighten,
+}
 import ./standings
 
 with scenarios, test_tabs
@@ -20,17 +21,7 @@ const stuck = "Tighten found nothing higher, so nothing moved."
 const guided =
   "The guides are on, and Tighten found nothing higher that obeys them, so nothing moved."
 
-fn report(tab: BrowserTab) -> Text { tab.texts(css(".tighten p")).join("") }
-
-pub fn tighten(tab: BrowserTab) -> Text {
-  tab.click("Tighten")
-  expect becomes_true(1s, () => report(tab) != "Tightening…")
-  report(tab)
-}
-
-pub fn score(tab: BrowserTab) -> F64 { tab.texts(css(".score"))[0].to_float() else never }
-
-fn arms(tab: BrowserTab) -> List<(F64, F64)> { List.filled_by(5, i => spot_of(tab, "Arm {i + 1}")) }
+fn arms(tab: BrowserTab) -> List<(F64, F64)> { spots(tab, Starter.starfish.figure()) }
 
 test "Tighten is one step to undo, or none if nothing moved, and enters nothing" {
   play(() => {
@@ -125,10 +116,6 @@ test "Tighten parts two tips on one spot once one is free, so that the plate can
 
 const overtaken = "Something changed meanwhile, so Tighten stopped."
 
-fn tadpole_spots(tab: BrowserTab) -> List<(F64, F64)> {
-  ["Head", "Left arm", "Right arm", "Tail"].map(flap => spot_of(tab, flap))
-}
-
 type Meanwhile = nudge | nudge_and_back | pin | undo | start_over | grid | mirror
 
 test "whatever the member changes meanwhile wins, in this tab or another" {
@@ -160,7 +147,7 @@ test "whatever the member changes meanwhile wins, in this tab or another" {
 
     expect report(tab) == overtaken
     for it in [tab, other] {
-      expect tadpole_spots(it) == [(50.0, 0.0), (0.0, 0.0), (100.0, 0.0), (50.0, tail)]
+      expect spots(it, tadpole()) == [(50.0, 0.0), (0.0, 0.0), (100.0, 0.0), (50.0, tail)]
       expect pinned(it) == if change is :pin { "D" } else { "" }
     }
   })
@@ -174,7 +161,7 @@ test "a move in another tab wins, even if this one hasn't heard of it" {
     tab.store(:unsent, "arrangement/{id}/1", moved, is_heard: false)
     wait(1s)
     expect report(tab) == overtaken
-    expect tadpole_spots(tab) == [(50.0, 0.0), (0.0, 0.0), (100.0, 0.0), (1.0, 2.0)]
+    expect spots(tab, tadpole()) == [(50.0, 0.0), (0.0, 0.0), (100.0, 0.0), (1.0, 2.0)]
   })
 }
 
@@ -187,7 +174,7 @@ test "a tip that's in the member's hand isn't taken out of it" {
     wait(1s)
     tab.point_at(css(".board"), 50.0, 90.0)
     tab.pointer_up()
-    expect tadpole_spots(tab) == [(50.0, 0.0), (0.0, 0.0), (100.0, 0.0), (50.0, 90.0)]
+    expect spots(tab, tadpole()) == [(50.0, 0.0), (0.0, 0.0), (100.0, 0.0), (50.0, 90.0)]
   })
 }
 
@@ -210,7 +197,7 @@ test "of two tabs that press it at once, one tightens and the other follows" {
     other = bo.open_tab("/challenges/{id}/plates/1/arrange")
     for it in [tab, other] { it.click("Tighten") }
     wait(1s)
-    expect tadpole_spots(tab) == tadpole_spots(other) and score(tab) > 0.2
+    expect spots(tab, tadpole()) == spots(other, tadpole()) and score(tab) > 0.2
     expect [tab, other].count(it => it.is_enabled("Undo")) == 1
   })
 }

@@ -4,12 +4,9 @@ import server/scenarios
 import ../share/figure { center, Hundredths }
 import ../share/paper { points }
 import ../share/starters { Starter }
-import ./arranging { borrowing }
 import ./club_helpers { ann_with_plate, entering }
-import ./designing { posted }
 import ./main { play }
-import ./pinning { middle_of, spot_of }
-import ./tightening { score }
+import ./page_helpers { borrowing, drag, joint_spot, middle_of, posted, score, spot_of }
 
 with scenarios, test_tabs
 
@@ -48,10 +45,6 @@ test "what's typed for a tip is kept when another is tapped" {
     tab.press("left")
     expect tab.value("Across") == "89.5"
   })
-}
-
-fn joint_spot(tab: BrowserTab, joint: Int) -> (F64, F64) {
-  middle_of(tab, ".canvas > :nth-child({joint - center + 1} of .handle)")
 }
 
 fn tap_at(tab: BrowserTab, drawing: Str, spot: (F64, F64)) {
@@ -181,31 +174,18 @@ test "typing and then a drag are two steps to undo, with a finger or a mouse" {
     tab = bo.open_tab("/challenges/new")
     tab.focus("Select Tail")
     tab.type("Name", "Sting")
-    drag_across(tab, ".canvas", (50.0, 13.0), (87.0, 50.0), is_finger)
+    drag(tab, (50.0, 13.0), (87.0, 50.0), ".canvas", is_finger)
     expect (tab.value("Name"), tab.value("Angle")) == ("Head", "90")
     tab.click("Undo")
     expect tab.value("Angle") == "0" and tab.is_visible("Select Sting")
 
     square.focus("Move Tail")
     square.type("Across", "40")
-    drag_across(square, ".board", (0.0, 0.0), (10.0, 20.0), is_finger)
+    drag(square, (0.0, 0.0), (10.0, 20.0), ".board", is_finger)
     expect spot_of(square, "Left arm") == (10.0, 20.0)
     square.click("Undo")
     expect spot_of(square, "Left arm") == (0.0, 0.0) and spot_of(square, "Tail") == (40.0, 100.0)
   })
-}
-
-fn drag_across(tab: BrowserTab, drawing: Str, from: (F64, F64), to: (F64, F64), is_finger: Bool) {
-  if is_finger {
-    tab.finger_down(css(drawing), from.0, from.1)
-    tab.finger_move(css(drawing), to.0, to.1)
-    tab.finger_up()
-  } else {
-    tab.point_at(css(drawing), from.0, from.1)
-    tab.pointer_down()
-    tab.point_at(css(drawing), to.0, to.1)
-    tab.pointer_up()
-  }
 }
 
 // A finger that's up lands, on one of the starfish's arms or in a bare corner. One that's down

@@ -7,14 +7,12 @@ import ../share/layouts { good_lizard }
 import ../share/paper { in_percent, points }
 import ../share/starters { Starter }
 import ./account { joined }
-import ./arranging { put }
 import ./challenges { Design }
 import ./club_helpers { ann_with_plate, entering, post_figure, reshape }
 import ./main { play }
-import ./pinning { pin, pinned, spot_of }
+import ./page_helpers { pin, pinned, put, score, spot_of, spots, tighten }
 import ./plates
 import ./standings
-import ./tightening { score, tighten }
 
 with scenarios, test_tabs
 
@@ -36,10 +34,6 @@ fn new_club() -> Club {
 }
 
 fn trying(id: Str, plate: Int = 1) -> Text { "/challenges/lizard/plates/{plate}/try/{id}" }
-
-fn spots(tab: BrowserTab, shape: Figure) -> List<(F64, F64)> {
-  shape.flap_names().map(flap => spot_of(tab, flap))
-}
 
 fn plate_spots() -> List<(F64, F64)> { in_percent(good_lizard) }
 

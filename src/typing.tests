@@ -2,10 +2,8 @@
 import test_tabs
 import server/scenarios
 import ./club_helpers { ann_with_plate }
-import ./designing { set_field }
 import ./main { play }
-import ./pinning { spot_of }
-import ./tightening { score }
+import ./page_helpers { score, set_field, spot_of }
 
 with scenarios, test_tabs
 
