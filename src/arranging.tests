@@ -6,9 +6,9 @@ import ../share/layouts { kite }
 import ../share/paper { Point, points }
 import ./account { joined }
 import ./challenges
-import ./club_helpers { longer_tail, post_tadpole, reshape }
+import ./club_helpers { ann_with_plate, longer_tail, post_tadpole, reshape }
 import ./main { play }
-import ./page_helpers { arranging, borrowing, drag, put }
+import ./page_helpers { arranging, begin_drag, borrowing, drag, end_drag, put, spot_of }
 import ./standings
 
 with scenarios, test_tabs
@@ -113,6 +113,18 @@ test "a whole drag is one step to undo, and so is starting over" {
     expect left_arm(tab) == ("0", "0") and tab.is_disabled("Undo")
     tab.click("Redo")
     expect left_arm(tab) == ("10", "40")
+  })
+}
+
+test "an undo in the middle of a drag puts the tip down, and then takes that step back" {
+  play(() => {
+    tab = ann_with_plate().open_tab("/challenges/lizard/plates/1/arrange")
+    begin_drag(tab, (0.0, 0.0), (6.0, 6.0))
+    tab.press("ctrl+z")
+    end_drag(tab, (20.0, 20.0))
+    expect spot_of(tab, "Left foreleg") == (0.0, 0.0)
+    tab.click("Redo")
+    expect spot_of(tab, "Left foreleg") == (6.0, 6.0)
   })
 }
 

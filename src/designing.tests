@@ -3,12 +3,13 @@ import calls { Seen }
 import test_tabs { BrowserTab, css }
 import server/scenarios { becomes_true, TestClient, wait }
 import ../share/figure { Stick, tadpole }
-import ../share/layouts { kite }
+import ../share/layouts { good_lizard, kite }
+import ../share/starters { Starter }
 import ./account { joined, signed_in }
 import ./challenges
-import ./club_helpers { entering, longer_tail, post_tadpole, reshape }
+import ./club_helpers { ann_with_plate, entering, longer_tail, post_figure, post_tadpole, reshape }
 import ./main { play }
-import ./page_helpers { begin_drag, set_field }
+import ./page_helpers { begin_drag, end_drag, joint_spot, set_field }
 
 with scenarios, test_tabs
 
@@ -40,8 +41,7 @@ test "a drag swings and stretches a stick, and is undone in one step" {
 
     // The center is in the middle, and a length of 1 is drawn 37 long.
     begin_drag(tab, (50.0, 13.0), (70.0, 30.0), ".canvas")
-    tab.point_at(css(".canvas"), 94.0, 50.0)
-    tab.pointer_up()
+    end_drag(tab, (94.0, 50.0), ".canvas")
     expect (tab.value("Name"), tab.value("Length"), tab.value("Angle")) == ("Head", "1.20", "90")
     tab.press("ctrl+z")
     expect (tab.value("Length"), tab.value("Angle")) == ("1.00", "0")
@@ -79,6 +79,22 @@ test "a change that would spoil the figure is explained" {
 fn shape_of(tab: BrowserTab, stick: Str) -> (Text, Text) {
   tab.focus("Select {stick}")
   (tab.value("Length"), tab.value("Angle"))
+}
+
+test "an undo in the middle of a drag drops it, and takes back the step before" {
+  play(() => {
+    tab = ann_with_plate().open_tab("/challenges/lizard/variation")
+    tab.focus("Select Tail")
+    set_field(tab, "Length", "2")
+    (x, y) = joint_spot(tab, 0)
+    begin_drag(tab, (x, y), (x + 10.0, y), ".canvas")
+    expect joint_spot(tab, 0) != (x, y)
+    tab.press("ctrl+z")
+    end_drag(tab, (x + 20.0, y), ".canvas")
+    expect shape_of(tab, "Head") == ("1.00", "0") and shape_of(tab, "Tail").0 == "1.50"
+    tab.click("Redo")
+    expect shape_of(tab, "Head") == ("1.00", "0") and shape_of(tab, "Tail").0 == "2.00"
+  })
 }
 
 fn says_lengths_differ(tab: BrowserTab) -> Bool { tab.has_text(css(".card"), "lengths differ") }
@@ -244,6 +260,23 @@ test "an author whose figure is locked as they edit it can post their changes as
     tab.click("Post them as a new challenge")
     expect tab.count(css(".key li")) == 6
     expect ann.send(Server.challenges.one(id)).design.figure == tadpole()
+  })
+}
+
+test "an author whose figure is locked as they edit it can discard that part, and save the rest" {
+  play(() => {
+    (ann, lizard) = (joined("ann"), Starter.lizard.figure())
+    id = post_figure(ann, "Newt", lizard)
+    tab = ann.open_tab("/challenges/{id}/edit")
+    tab.click("Add a pair")
+    tab.type("Title", "Crested newt")
+    _ = joined("bo").send(entering(id, good_lizard, lizard))
+    wait(2s)
+    expect tab.is_visible("A plate came in before your changes to the figure were saved.")
+    tab.click("Discard them")
+    tab.click("Save")
+    design = ann.send(Server.challenges.one(id)).design
+    expect design.title == "Crested newt" and design.figure == lizard
   })
 }
 

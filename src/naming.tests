@@ -179,6 +179,17 @@ test "a name is free again once its owner gives it up" {
   })
 }
 
+test "an invitation keeps its name from others, until it's deleted" with test_tabs {
+  play(() => {
+    (bo, admin) = (joined("Bo"), signed_in("admin"))
+    admin.send(Server.people.invite("Di", "di@example.com", :member))
+    expect rename(bo, "Di") fails e and e.message == taken
+    admin.open_tab("/people").click("Delete di@example.com")
+    rename(bo, "Di")
+    expect everyone() == ["Admin", "Di"]
+  })
+}
+
 test "each admin that the settings add has a name of their own" {
   play(() => {
     rename(joined("Bo"), "admin2")

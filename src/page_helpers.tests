@@ -41,6 +41,11 @@ pub fn begin_drag(tab: BrowserTab, from: (F64, F64), to: (F64, F64), drawing: St
   tab.point_at(css(drawing), to.0, to.1)
 }
 
+pub fn end_drag(tab: BrowserTab, at: (F64, F64), drawing: Str = ".board") {
+  tab.point_at(css(drawing), at.0, at.1)
+  tab.pointer_up()
+}
+
 pub fn middle_of(tab: BrowserTab, circle: Str) -> (F64, F64) {
   [x, y] = ["cx", "cy"].filter_map(name => tab.attribute(css(circle), name)?.to_float()) else never
   (x, y)

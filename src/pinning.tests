@@ -3,9 +3,11 @@ import test_tabs { css }
 import server/scenarios { wait }
 import ../share/figure { Stick, tadpole }
 import ./account { joined }
-import ./club_helpers { post_tadpole, reshape }
+import ./club_helpers { ann_with_plate, post_tadpole, reshape }
 import ./main { play }
-import ./page_helpers { arranging, borrowing, drag, pin, pinned, put, spot_of }
+import ./page_helpers {
+  arranging, begin_drag, borrowing, drag, end_drag, pin, pinned, put, spot_of,
+}
 
 with scenarios, test_tabs
 
@@ -67,6 +69,20 @@ test "pinning, unpinning and starting over are steps to undo, even if no tip has
     }
 
     expect pinned(tab) == "" and tab.is_disabled("Undo") and tab.is_disabled("Start over")
+  })
+}
+
+test "a pin in the middle of a drag puts the tip down, and is a second step to undo" {
+  play(() => {
+    tab = ann_with_plate().open_tab("/challenges/lizard/plates/1/arrange")
+    begin_drag(tab, (0.0, 0.0), (6.0, 6.0))
+    tab.press("p")
+    end_drag(tab, (20.0, 20.0))
+    expect spot_of(tab, "Left foreleg") == (6.0, 6.0) and pinned(tab) == "B"
+    tab.click("Undo")
+    expect spot_of(tab, "Left foreleg") == (6.0, 6.0) and pinned(tab) == ""
+    tab.click("Undo")
+    expect spot_of(tab, "Left foreleg") == (0.0, 0.0)
   })
 }
 

@@ -1,11 +1,12 @@
 import tasks
 import test_tabs { css }
 import server/scenarios { TestClient, becomes_true }
+import ../share/figure { center, figure_of }
 import ../share/layouts { corners, equal_to_kite, kite }
 import ../share/paper { points }
 import ./account { joined }
 import ./challenges
-import ./club_helpers { entering, post_tadpole }
+import ./club_helpers { entering, post_figure, post_tadpole }
 import ./main { play }
 import ./plates
 
@@ -132,6 +133,20 @@ test "finished sizes follow the chosen sheet, which is remembered" with test_tab
     tab.press("enter")
     tab.reload()
     expect tab.texts(css(".size")) == ["42.5 cm", "34.0 cm"]
+  })
+}
+
+test "a score under 0.01 is shown with two more places" with test_tabs {
+  play(() => {
+    (ann, worm) = (joined("ann"), figure_of([(center, 50), (center, 50)]))
+    id = post_figure(ann, "Worm", worm)
+    for tail in [(30, 40), (100, 0)] { _ = ann.send(entering(id, points([(0, 0), tail]), worm)) }
+    tab = ann.open_tab("/challenges/{id}")
+    tab.click("24 cm sheet")
+    expect tab.texts(css(".plate h3")) == ["Plate 2", "Plate 1"]
+    expect tab.texts(css(".plate .score")) == ["0.01000", "0.0050000"]
+    expect tab.texts(css(".size")) == ["24.0 cm", "12.0 cm"]
+    expect tab.texts(css(".margin")) == ["The one to beat", "50.0% smaller than the leader"]
   })
 }
 

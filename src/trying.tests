@@ -310,3 +310,27 @@ test "a try of someone else's plate credits it, even if the address names its ow
     expect tab.texts(css("tbody tr")) == ["ann 1 2 0 1", "bo 1 0 0 2"]
   })
 }
+
+test "a plate's credits come in order, whether its sources were tried, matched or inherited" {
+  play(() => {
+    (_, bo, cy) = (ann_with_plate(), joined("bo"), joined("cy"))
+    gecko = post_figure(bo, "Gecko", lizard())
+    for member in [bo, copy cy] { member.open_tab(trying(gecko)).click("Enter this plate") }
+    tab = cy.open_tab("/challenges/{gecko}/plates/2")
+    expect tab.texts(css(".credit"))
+      == ["Started from plate 1 of Lizard by ann", "Matches plate 1 by bo"]
+
+    tab.click("Start from this plate")
+    put(tab, "Head", "90", "30")
+    for link in ["Enter this plate", "Plate 3"] { tab.click(link) }
+    expect tab.texts(css(".credit")) == [
+      "Started from plate 2 by cy",
+      "Goes back to plate 1 of Lizard by ann",
+      "Goes back to plate 1 by bo",
+    ]
+
+    tab.click("Scoreboard")
+    expect tab.texts(css("th"))[2] == "Credited by others"
+    expect tab.texts(css("tbody tr")) == ["ann 1 3 0 1", "bo 1 2 0 1", "cy 0 0 0 2"]
+  })
+}

@@ -1,4 +1,4 @@
-// Scenes of a member typing a tip's position with the guides on.
+// Scenes of a member moving a tip by its fields and the arrow keys, with the guides on.
 import test_tabs
 import server/scenarios
 import ./club_helpers { ann_with_plate }
@@ -6,6 +6,27 @@ import ./main { play }
 import ./page_helpers { score, set_field, spot_of }
 
 with scenarios, test_tabs
+
+test "Shift makes a finer step unless a grid is on, and a number off the square stops at its edge" {
+  play(() => {
+    tab = ann_with_plate().open_tab("/challenges/lizard/plates/1/arrange")
+    tab.press_in("Move Head", "shift+down")
+    expect spot_of(tab, "Head") == (100.0, 10.05)
+    set_field(tab, "Down", "-5")
+    expect spot_of(tab, "Head") == (100.0, 0.0)
+
+    tab.type("Grid", "12 × 12 grid")
+    tab.press_in("Move Left hind leg", "shift+right")
+    expect spot_of(tab, "Left hind leg") == (50.0, 75.0)
+
+    tab.type("Grid", "No grid")
+    tab.type("Mirror", "Diagonal mirror")
+    tab.press_in("Move Tail", "left")
+    expect spot_of(tab, "Tail") == (99.5, 99.5)
+    set_field(tab, "Across", "120")
+    expect spot_of(tab, "Tail") == (100.0, 100.0)
+  })
+}
 
 test "on the diagonal, a number that's typed for a tip with no twin sets both of its fields" {
   play(() => {
