@@ -8,10 +8,8 @@ import subprocess
 import sys
 import tempfile
 import time
-import urllib.request
 
-URL = os.environ["URL"].rstrip("/")
-LOGIN = {"email": "admin@example.com", "password": "a-long-test-password"}
+from server import LOGIN, running
 
 CALL = """async (name, parameters) => {
   const headers = {"content-type": "application/json"}
@@ -24,7 +22,8 @@ CALL = """async (name, parameters) => {
 class Tab:
     """Speaks the DevTools protocol, which Chromium reads from file 3 and writes to file 4."""
 
-    def __init__(self, chromium):
+    def __init__(self, chromium, url):
+        self.url = url
         self.chromium, self.ids, self.session, self.unread = chromium, itertools.count(1), {}, b""
         target = self.send("Target.createTarget", url="about:blank")
         self.session = self.send("Target.attachToTarget", **target, flatten=True)
@@ -51,19 +50,9 @@ class Tab:
         return reply["result"].get("value")
 
     def visit(self, path):
-        self.send("Page.navigate", url=URL + path)
-        while self.run("() => [location.href, document.readyState]") != [URL + path, "complete"]:
+        self.send("Page.navigate", url=self.url + path)
+        while self.run("() => [location.href, document.readyState]") != [self.url + path, "complete"]:
             time.sleep(0.05)
-
-
-def wait_for_server():
-    direct = urllib.request.build_opener(urllib.request.ProxyHandler({}))
-    for _ in range(300):
-        try:
-            return direct.open(f"{URL}/healthz").close()
-        except OSError:
-            time.sleep(0.1)
-    raise AssertionError("the server didn't start")
 
 
 def run(main):
@@ -74,12 +63,10 @@ def run(main):
             reason.write("Chromium wasn't found")
         sys.exit()
 
-    settings = {"ADMIN_EMAIL": LOGIN["email"], "ADMIN_PASSWORD": LOGIN["password"]}
-    with tempfile.TemporaryDirectory() as data, tempfile.TemporaryDirectory(ignore_cleanup_errors=True) as profile:
+    with running() as server, tempfile.TemporaryDirectory(ignore_cleanup_errors=True) as profile:
         # Chromium has no sandbox when it's run by root, and it opens nothing here but this app.
         flags = ["--headless", "--remote-debugging-pipe", "--no-proxy-server", f"--user-data-dir={profile}"]
         flags += ["--no-sandbox"] if os.geteuid() == 0 else []
-        server = subprocess.Popen([os.environ["PROGRAM"]], env={**os.environ, **settings, "DATA": data})
         chromium = subprocess.Popen(
             ["sh", "-c", 'exec "$@" 3<&0 4>&1 >/dev/null 2>&1', "sh", binary, *flags],
             stdin=subprocess.PIPE,
@@ -88,13 +75,11 @@ def run(main):
         try:
             signal.signal(signal.SIGALRM, lambda *_: sys.exit("the page never answered"))
             signal.alarm(180)
-            tab = Tab(chromium)
-            wait_for_server()
+            tab = Tab(chromium, server.url)
             tab.visit("/")
             tab.run(CALL, "account/sign_in", LOGIN)
             tab.run(CALL, "challenges/load_starters", {})
             main(tab, server)
         finally:
-            for process in [chromium, server]:
-                process.terminate()
-                process.wait()
+            chromium.terminate()
+            chromium.wait()

@@ -3,57 +3,27 @@
 
 It compares the standings with its own, which it works out in exact fractions.
 """
-import http.cookiejar
 import itertools
-import json
-import os
 import random
-import subprocess
-import tempfile
-import time
 import urllib.error
-import urllib.request
 from fractions import Fraction
 
-URL = os.environ["URL"].rstrip("/")
+from server import running
+
 SIDE = 60_000
 PLATE_COUNT = 300
 VARIATION_COUNT = 480
 LENGTHS = [50 - i % 3 for i in range(40)]
-LOGIN = {"email": "admin@example.com", "password": "a-long-test-password"}
-
-browser = urllib.request.build_opener(
-    urllib.request.ProxyHandler({}), urllib.request.HTTPCookieProcessor(http.cookiejar.CookieJar())
-)
 
 
-def call(export, **arguments):
-    request = urllib.request.Request(
-        f"{URL}/_calls/{export}",
-        json.dumps(arguments).encode(),
-        {"content-type": "application/json", "origin": URL},
-    )
-    with browser.open(request, timeout=30) as reply:
-        return json.loads(reply.read() or "null")
-
-
-def expect_refusal(reason, export, **arguments):
+def expect_refusal(server, reason, export, **arguments):
     try:
-        call(export, **arguments)
+        server.call(export, **arguments)
     except urllib.error.HTTPError as refusal:
         body = refusal.read().decode()
         assert refusal.code < 500 and reason in body, body
     else:
         raise AssertionError(f"{export} should have said: {reason}")
-
-
-def wait_for_server():
-    for _ in range(300):
-        try:
-            return browser.open(f"{URL}/healthz").close()
-        except OSError:
-            time.sleep(0.1)
-    raise AssertionError("the server didn't start")
 
 
 def score_squared(positions):
@@ -67,63 +37,56 @@ def random_positions():
     return [{"x": random.randint(0, SIDE), "y": random.randint(0, SIDE)} for _ in LENGTHS]
 
 
-def check_refusals(challenge, design):
+def check_refusals(server, challenge, design):
     off_the_square = [{"x": SIDE + 1, "y": 0}] + random_positions()[1:]
-    expect_refusal("on the square", "plates/enter", **challenge, entry={"positions": off_the_square})
+    expect_refusal(server, "on the square", "plates/enter", **challenge, entry={"positions": off_the_square})
 
     looped = design["figure"]["sticks"][:2] + [{"name": "Loop", "length": 1, "base": 2}]
-    expect_refusal("earlier stick", "challenges/post", design={**design, "figure": {"sticks": looped}})
+    expect_refusal(server, "earlier stick", "challenges/post", design={**design, "figure": {"sticks": looped}})
 
 
-def check_standings(challenge):
+def check_standings(server, challenge):
     scores = {}
     for _ in range(PLATE_COUNT):
         positions = random_positions()
-        number = call("plates/enter", **challenge, entry={"positions": positions})
+        number = server.call("plates/enter", **challenge, entry={"positions": positions})
         scores[number] = score_squared(positions)
 
     standing = []
     for wanted in range(1, PLATE_COUNT // 12 + 1):
-        page = call("standings/page", id=challenge["id"], showing="every_plate", wanted=wanted)
+        page = server.call("standings/page", id=challenge["id"], showing="every_plate", wanted=wanted)
         standing += [plate["number"] for plate in page["plates"]]
     assert standing == sorted(scores, key=lambda number: (-scores[number], number))
 
 
-def check_tries(challenge, design):
+def check_tries(server, challenge, design):
     """Takes a plate through a run of variations, each of which shares from 2 to 40 flaps with it."""
     posted, source = {}, [challenge["id"], 1]
     for i in range(VARIATION_COUNT):
         shared, sticks = 2 + i % 39, design["figure"]["sticks"]
         figure = {"sticks": sticks[:shared] + [{**it, "name": it["name"].lower()} for it in sticks[shared:]]}
-        variation = call("challenges/post", design={**design, "figure": figure})
+        variation = server.call("challenges/post", design={**design, "figure": figure})
         entry = {"positions": random_positions(), "tried_from": source}
-        source = [variation, call("plates/enter", id=variation, seen=figure, entry=entry)]
+        source = [variation, server.call("plates/enter", id=variation, seen=figure, entry=entry)]
         posted[variation] = shared
 
     pages = range(1, VARIATION_COUNT // 24 + 2)
-    listed = [it["id"] for n in pages for it in call("challenges/list", wanted=n)["challenges"]]
-    offered = [it for n in pages[:-1] for it in call("challenges/related", id=challenge["id"], wanted=n)["challenges"]]
+    listed = [it["id"] for n in pages for it in server.call("challenges/list", wanted=n)["challenges"]]
+    related = [server.call("challenges/related", id=challenge["id"], wanted=n) for n in pages[:-1]]
+    offered = [it for page in related for it in page["challenges"]]
     assert [(it["id"], it["shared_count"]) for it in offered] == [(it, posted[it]) for it in listed if it in posted]
-    assert call("scoreboard/members")[0]["tally"]["plates"] == PLATE_COUNT + VARIATION_COUNT
+    assert server.call("scoreboard/members")[0]["tally"]["plates"] == PLATE_COUNT + VARIATION_COUNT
 
 
-def main():
+def main(server):
     random.seed(1)
-    wait_for_server()
-    call("account/sign_in", **LOGIN)
     sticks = [{"name": f"Leg {i}", "length": length} for i, length in enumerate(LENGTHS)]
     design = {"title": "Sea urchin", "notes": "", "figure": {"sticks": sticks}}
-    challenge = {"id": call("challenges/post", design=design), "seen": design["figure"]}
-    check_refusals(challenge, design)
-    check_standings(challenge)
-    check_tries(challenge, design)
+    challenge = {"id": server.call("challenges/post", design=design), "seen": design["figure"]}
+    check_refusals(server, challenge, design)
+    check_standings(server, challenge)
+    check_tries(server, challenge, design)
 
 
-settings = {"ADMIN_EMAIL": LOGIN["email"], "ADMIN_PASSWORD": LOGIN["password"]}
-with tempfile.TemporaryDirectory() as data:
-    server = subprocess.Popen([os.environ["PROGRAM"]], env={**os.environ, **settings, "DATA": data})
-    try:
-        main()
-    finally:
-        server.terminate()
-        server.wait()
+with running() as server:
+    main(server)

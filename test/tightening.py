@@ -58,7 +58,7 @@ def main(tab, server):
     assert any(target["type"] == "worker" for target in tab.send("Target.getTargets")["targetInfos"])
     tab.visit("/challenges/lizard/arrange")
     tab.send("Network.clearBrowserCache")
-    server.kill()
+    server.process.kill()
     report, seconds = tab.run(PRESS, "", "off")
     assert report.startswith("Tightened from") and seconds < 1, (report, seconds)
 
