@@ -5,6 +5,7 @@ import ../share/figure { Figure }
 import ../share/paper { Point }
 import ../share/scoring { Score }
 import ./access
+import ./matching
 import ./state { Plate, PlateKey, State }
 
 pub type Remark = state.Remark
@@ -66,7 +67,7 @@ export mutation enter(
     entered_at: tx.now,
     started_from: entry.started_from,
     tried_from: entry.tried_from,
-    matches: db.plates_like(id, entry.positions, score),
+    matches: matching.plates_like(db, id, entry.positions, score),
     caption: entry.caption,
   }
 

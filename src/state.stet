@@ -6,9 +6,9 @@ import server/store
 import ../share/figure { Figure }
 import ../share/paper { Point, SheetSize }
 import ../share/scoring { Score }
-import ./likeness
-import ./spelling
+import ./matching
 import ./roles { Role }
+import ./spelling
 
 // A form shows the message that follows each `where`.
 pub type UserName = Text
@@ -117,35 +117,6 @@ pub fn State.plates_of(self, challenge_id: Str) -> List<Numbered> {
   })
 }
 
-pub fn State.plates_like(self, challenge_id: Str, positions: [Point], score: Score) -> List<Int> {
-  claim @are_matches(result, challenge_id, positions)
-  claim @loses_no_credit(result, challenge_id, positions, score)
-
-  challenge = @challenges.get(challenge_id) else return []
-  var earlier = List<likeness.Earlier>()
-  entered = @plates_of(challenge_id)
-  for done, it in entered {
-    invariant earlier.size == done
-    invariant every i in 0..done {
-      earlier[i].number == entered[i].number
-        and earlier[i].positions == entered[i].plate.positions
-        and earlier[i].score == entered[i].plate.score
-    }
-
-    earlier.push(likeness.Earlier {
-      number: it.number,
-      positions: it.plate.positions,
-      score: it.plate.score,
-    })
-  }
-
-  numbers = likeness.matches(challenge.figure, earlier, positions, score)
-  proof matches_hold_for_rows(
-    self, challenge_id, challenge.figure, earlier, positions, score, numbers,
-  )
-  numbers
-}
-
 pub const database = saved_state.Database<State>.new()
 
 // Users sign in with an email address that they've shown is theirs. Their session is in a cookie.
@@ -248,7 +219,7 @@ pub State is saved_state.Stored {
       "a new plate credits the earlier ones that it's like",
       plates.all_changes(before.plates, ((id, _), was, now) => {
         (none, some(plate)) = (was, now) else return true
-        plate.matches == before.plates_like(id, plate.positions, plate.score)
+        plate.matches == matching.plates_like(before, id, plate.positions, plate.score)
       }),
     )
     proved require kept_matches
@@ -257,8 +228,8 @@ pub State is saved_state.Stored {
     if not tx.skips_proof {
       proved require every key: PlateKey {
         if before.plates.row(key) is none and plates.row(key) is some(plate) {
-          before.are_matches(plate.matches, key.0, plate.positions)
-            and before.loses_no_credit(plate.matches, key.0, plate.positions, plate.score)
+          matching.are_matches(before, plate.matches, key.0, plate.positions)
+            and matching.loses_no_credit(before, plate.matches, key.0, plate.positions, plate.score)
         }
       }
     }
@@ -315,46 +286,6 @@ pub State is saved_state.Stored {
 
 pub proof fn a_new_state_has_every_source() { claim State {}.has_every_source() }
 
-// `likeness.matches` speaks of places in a list. This says the same of the saved plates.
-proof fn matches_hold_for_rows(
-  db: State,
-  id: Str,
-  figure: Figure,
-  earlier: [likeness.Earlier],
-  positions: [Point],
-  score: Score,
-  numbers: [Int],
-) {
-  require db.challenges.row(id)?.figure == figure and db.is_each_plate(id, earlier)
-  require likeness.are_all_like(numbers, figure, earlier, positions)
-  require every i in 0..earlier.size {
-    likeness.stand_for(numbers, i, figure, earlier, positions, score)
-  }
-
-  claim db.are_matches(numbers, id, positions)
-  claim db.loses_no_credit(numbers, id, positions, score)
-
-  prove every it in earlier {
-    every limit: likeness.Stray {
-      db.is_within(limit, id, it.number, positions)
-        == likeness.is_within(limit, figure, it.positions, positions)
-    }
-  }
-
-  prove every it in earlier {
-    db.is_repeated(id, it.number, positions, score)
-      == likeness.repeats(figure, it, positions, score)
-  }
-
-  prove every it in earlier {
-    if db.is_repeated(id, it.number, positions, score) {
-      any number in numbers {
-        number <= it.number and db.is_repeated(id, number, positions, score)
-      }
-    }
-  }
-}
-
 // ## What the claims mean
 
 pub spec fn Plate.credits(self, number: Int) -> Bool {
@@ -391,86 +322,4 @@ spec fn State.are_saved(self, challenge_id: Str, listed: [Numbered]) -> Bool {
   every it in listed {
     identical(@plates.row((challenge_id, it.number)), some(it.plate))
   }
-}
-
-// These are all of a challenge's plates, as they're saved and in the order of entry.
-spec fn State.is_each_plate(self, id: Str, listed: [likeness.Earlier]) -> Bool {
-  (every it in listed {
-    @plates.row((id, it.number)) is some(plate)
-      and plate.positions == it.positions
-      and plate.score == it.score
-  })
-    and (every number: Int {
-      if @plates.row((id, number)) is not none {
-        any it in listed { it.number == number }
-      }
-    })
-    and every b in 0..listed.size {
-      every a in 0..b { listed[a].number < listed[b].number }
-    }
-}
-
-// Each of these is a plate that the arrangement is like. And whichever plate it's like, even a
-// withdrawn one, they include one that came no later, and one that's at least as close.
-pub spec fn State.are_matches(self, numbers: [Int], id: Str, positions: [Point]) -> Bool {
-  opaque
-
-  (every number in numbers { @is_within(likeness.furthest_allowed, id, number, positions) })
-    and every number: Int {
-      every limit: likeness.Stray {
-        if @is_within(limit, id, number, positions) {
-          numbers.size > 0
-            and numbers[0] <= number
-            and any closest in numbers { @is_within(limit, id, closest, positions) }
-        }
-      }
-    }
-}
-
-// The harm is that a copy is credited to a mere look-alike, in place of the plate that it took.
-// So whichever plate it's like, it credits one that outranks that, or that plate itself. And if it
-// repeats a plate's spots and score exactly, it credits the first that had them.
-pub spec fn State.loses_no_credit(
-  self,
-  numbers: [Int],
-  id: Str,
-  positions: [Point],
-  score: Score,
-) -> Bool {
-  opaque
-
-  every source: Int {
-    (if @is_within(likeness.furthest_allowed, id, source, positions) {
-      any number in numbers { @is_not_behind(id, number, source) }
-    })
-      and if @is_repeated(id, source, positions, score) {
-        any number in numbers {
-          number <= source and @is_repeated(id, number, positions, score)
-        }
-      }
-  }
-}
-
-spec fn State.is_not_behind(self, id: Str, number: Int, other: Int) -> Bool {
-  @plates.row((id, number)) is some(a)
-    and @plates.row((id, other)) is some(b)
-    and (b.score.is_below(a.score) or (a.score.ties(b.score) and number <= other))
-}
-
-spec fn State.is_repeated(self, id: Str, number: Int, positions: [Point], score: Score) -> Bool {
-  @is_within(0, id, number, positions)
-    and @plates.row((id, number)) is some(plate)
-    and plate.score.ties(score)
-}
-
-spec fn State.is_within(
-  self,
-  limit: likeness.Stray,
-  id: Str,
-  number: Int,
-  positions: [Point],
-) -> Bool {
-  @challenges.row(id) is some(challenge)
-    and @plates.row((id, number)) is some(plate)
-    and likeness.is_within(limit, challenge.figure, plate.positions, positions)
 }
