@@ -16,7 +16,7 @@ pub fn of(db: State, user: User, id: Str, plate: Plate) -> List<Credit> {
   claim if succeeds { are_shown(result, db, id, plate) }
   claim if db.has_every_source() and db.has_sources_of(id, plate) { succeeds }
 
-  direct = plate.source_keys(id)
+  (direct, named) = (plate.sources(id), plate.named_sources(id))
   var credits = List<Credit>(), to_visit = copy direct, found = Set.of(direct), next = 0
   while next < to_visit.size {
     invariant 0 <= next <= to_visit.size
@@ -47,7 +47,7 @@ pub fn of(db: State, user: User, id: Str, plate: Plate) -> List<Credit> {
     next += 1
     source = access.plate(db, user, key.0, key.1)
     if source.maker_id == plate.maker_id {
-      further_back = source.source_keys(key.0).filter(it => not found.has(it))
+      further_back = source.sources(key.0).filter(it => not found.has(it))
       for done, further in further_back {
         invariant every it: PlateKey {
           found.has(it) == (to_visit.has(it) or further_back[..done].has(it))
@@ -63,7 +63,7 @@ pub fn of(db: State, user: User, id: Str, plate: Plate) -> List<Credit> {
     credits.push(Credit {
       number: key.1,
       maker: account.name_of(db, source.maker_id),
-      kind: kind_of(id, plate, key),
+      kind: kind_of(key, direct, named),
       elsewhere: if key.0 == id { none } else { other_challenge(db, user, key.0) },
     })
   }
@@ -80,11 +80,8 @@ pub fn of(db: State, user: User, id: Str, plate: Plate) -> List<Credit> {
   credits
 }
 
-fn kind_of(id: Str, plate: Plate, source: PlateKey) -> CreditKind {
-  if plate.tried_from == source { return :started_from }
-  if source.0 != id { return :inherited }
-  if plate.started_from == source.1 { return :started_from }
-  if plate.matches.has(source.1) { :matches } else { :inherited }
+fn kind_of(source: PlateKey, direct: [PlateKey], named: [PlateKey]) -> CreditKind {
+  if named.has(source) { :started_from } else if direct.has(source) { :matches } else { :inherited }
 }
 
 fn other_challenge(db: State, user: User, id: Str) -> OtherChallenge {
@@ -104,7 +101,7 @@ pub spec fn are_shown(credits: [Credit], db: State, id: Str, plate: Plate) -> Bo
 
   (every credit in credits { is_true(credit, db, id, plate) })
     and (every source: PlateKey {
-      if plate.draws_on(id, source) {
+      if plate.has_source(id, source) {
         any credit in credits { credit.source(id) == source }
       }
     })
@@ -126,7 +123,7 @@ spec fn is_true(credit: Credit, db: State, id: Str, plate: Plate) -> Bool {
     and db.plates.row(key) is some(source)
     and credit.maker == (db.names.row(source.maker_id) else "")
     and (credit.kind is :started_from) == is_named
-    and (credit.kind is :inherited) != plate.draws_on(id, key)
+    and (credit.kind is :inherited) != plate.has_source(id, key)
     and if credit.elsewhere is some(other) {
       other.id != id and db.challenges.row(other.id)?.title == other.title
     }
@@ -134,23 +131,23 @@ spec fn is_true(credit: Credit, db: State, id: Str, plate: Plate) -> Bool {
 
 // The plate credits it, or another by the same maker does.
 spec fn is_used(db: State, id: Str, plate: Plate, key: PlateKey) -> Bool {
-  plate.draws_on(id, key) or any own: PlateKey { passes_on(db, plate, own, key) }
+  plate.has_source(id, key) or any own: PlateKey { passes_on(db, plate, own, key) }
 }
 
 // A maker's own earlier plates are only shown if this one credits them itself.
 spec fn is_due(db: State, id: Str, plate: Plate, key: PlateKey) -> Bool {
-  plate.draws_on(id, key) or db.plates.row(key)?.maker_id != plate.maker_id
+  plate.has_source(id, key) or db.plates.row(key)?.maker_id != plate.maker_id
 }
 
 // It leads back from the plate, from one source to the next, through its maker's own plates.
 spec fn is_chain(chain: [PlateKey], db: State, id: Str, plate: Plate) -> Bool {
   chain.size > 0
-    and plate.draws_on(id, chain[0])
+    and plate.has_source(id, chain[0])
     and every i in 1..chain.size { passes_on(db, plate, chain[i - 1], chain[i]) }
 }
 
 spec fn passes_on(db: State, plate: Plate, own: PlateKey, source: PlateKey) -> Bool {
-  db.plates.row(own) is some(it) and it.maker_id == plate.maker_id and it.draws_on(own.0, source)
+  db.plates.row(own) is some(it) and it.maker_id == plate.maker_id and it.has_source(own.0, source)
 }
 
 proof fn stays_among(chain: [PlateKey], visited: [PlateKey], db: State, id: Str, plate: Plate) {

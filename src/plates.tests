@@ -209,7 +209,9 @@ fn outcomes(figure: Figure, entries: [List<Point>]) -> List<(Text, List<Int>)> {
     _ = enter(user, edit db, edit tx, id, Seen.of(figure), Entry { positions })
   }
 
-  db.plates_of(id).map(it => (it.plate.score.value().to_fixed(5), it.plate.sources()))
+  db.plates_of(id).map(it => {
+    (it.plate.score.value().to_fixed(5), it.plate.sources(id).map(source => source.1))
+  })
 }
 
 test "a lizard's head can trade places with a foreleg, but not with a hind leg" {

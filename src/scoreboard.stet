@@ -26,7 +26,7 @@ export query members(user: User, db: State) -> List<Member> {
     for entry in entered {
       lineages[(id, entry.number)] = Lineage {
         maker_id: entry.plate.maker_id,
-        sources: entry.plate.source_keys(id),
+        sources: entry.plate.sources(id),
         is_withdrawn: entry.plate.is_withdrawn,
       }
     }

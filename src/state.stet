@@ -33,6 +33,7 @@ pub type Remark = Text where it.char_count() <= 280, "Keep that to 280 character
 pub type PlateKey = (Text, Int)
 
 // An entry in a challenge. The score is saved so that the standings needn't work it out again.
+// Its sources are saved in three fields, which other code reads through `sources`.
 pub data Plate {
   maker_id: Text,
   positions: List<Point>,
@@ -45,21 +46,20 @@ pub data Plate {
   is_withdrawn: Bool = false,
 }
 
-// The number of each plate that this one credits in its own challenge.
-pub fn Plate.sources(self) -> List<Int> {
-  claim every number: Int { result.has(number) == @credits(number) }
+// Every plate that this one credits, in the order that they're shown. `id` is its own challenge's.
+pub fn Plate.sources(self, id: Str) -> List<PlateKey> {
+  claim every key: PlateKey { result.has(key) == @has_source(id, key) }
 
-  source = @started_from else return @matches
-  [source] + @matches.filter(number => number != source)
+  named = @named_sources(id)
+  named + @matches.map(number => (Text(id), number)).filter(key => not named.has(key))
 }
 
-// Every plate that this one credits, given its own challenge's id.
-pub fn Plate.source_keys(self, id: Str) -> List<PlateKey> {
-  claim every key: PlateKey { result.has(key) == @draws_on(id, key) }
-
-  nearby = @sources().map(number => (Text(id), number))
-  source = @tried_from else return nearby
-  [source] + nearby
+// Those of its sources that its maker named, by borrowing or trying them. It matches the rest.
+pub fn Plate.named_sources(self, id: Str) -> List<PlateKey> {
+  var named = List<PlateKey>()
+  if @tried_from is some(key) { named.push(key) }
+  if @started_from is some(number) { named.push((id, number)) }
+  named
 }
 
 pub data Numbered { number: Int, plate: Plate }
@@ -234,15 +234,6 @@ pub State is saved_state.Stored {
       }
     }
 
-    kept_sources = tx.keeps_rule(
-      "a new plate can only credit earlier ones of its challenge",
-      plates.all_changes(before.plates, ((id, _), was, now) => {
-        (none, some(plate)) = (was, now) else return true
-        plate.sources().all(source => before.plates.has((id, source)))
-      }),
-    )
-    proved require kept_sources
-
     kept_tries = tx.keeps_rule(
       "a new plate can only be tried from an earlier one of another challenge",
       plates.all_changes(before.plates, ((id, _), was, now) => {
@@ -252,6 +243,15 @@ pub State is saved_state.Stored {
       }),
     )
     proved require kept_tries
+
+    kept_sources = tx.keeps_rule(
+      "a new plate can only credit earlier ones",
+      plates.all_changes(before.plates, ((id, _), was, now) => {
+        (none, some(plate)) = (was, now) else return true
+        plate.sources(id).all(source => before.plates.has(source))
+      }),
+    )
+    proved require kept_sources
 
     // A credit to a plate that isn't there would stop the standings from loading.
     if not tx.skips_proof {
@@ -288,18 +288,14 @@ pub proof fn a_new_state_has_every_source() { claim State {}.has_every_source() 
 
 // ## What the claims mean
 
-pub spec fn Plate.credits(self, number: Int) -> Bool {
-  @started_from == number or @matches.has(number)
-}
-
-// It credits that plate, which may be in its own challenge or in another.
-pub spec fn Plate.draws_on(self, id: Str, source: PlateKey) -> Bool {
-  @tried_from == source or (source.0 == id and @credits(source.1))
+pub spec fn Plate.has_source(self, id: Str, source: PlateKey) -> Bool {
+  @tried_from == source
+    or (source.0 == id and (@started_from == source.1 or @matches.has(source.1)))
 }
 
 pub spec fn State.has_sources_of(self, id: Str, plate: Plate) -> Bool {
   every source: PlateKey {
-    if plate.draws_on(id, source) { @plates.row(source) is not none }
+    if plate.has_source(id, source) { @plates.row(source) is not none }
   }
 }
 

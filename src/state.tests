@@ -176,7 +176,7 @@ test "a new plate credits the earlier ones that it's like, and no others" {
 }
 
 test "a new plate can't start from itself, a later one, or another challenge's" {
-  rule = "a new plate can only credit earlier ones of its challenge"
+  rule = "a new plate can only credit earlier ones"
   early = Plate { ..plate_by("cy"), matches: [1], started_from: each(2, 3) }
   expect broken_rule("cy", db => db.plates.put(("locked", 2), early)) == rule
   stray = Plate { ..plate_by("cy"), started_from: 1 }
