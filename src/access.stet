@@ -1,11 +1,23 @@
 // Who may do what. Queries and mutations get their rows from these functions, and don't test the
 // user themselves. Every member may see every row, so to read one it's enough to have a `User`.
 import calls
-import server/backend { User }
+import server/backend { Staff, User }
+import server/members { Member }
 import ./roles { Role }
 import ./state { Challenge, Fold, Numbered, Plate, State }
 
+// ## Accounts
+
 pub fn is_staff(user: User) -> Bool { user.role >= Role.staff.rank() }
+pub fn is_admin(user: User) -> Bool { user.role >= Role.admin.rank() }
+
+pub fn check_may_give_roles(staff: Staff) { roles.check_at_least(staff.role, :admin) }
+
+// Staff can change the accounts of a lower rank, and admins can also change each other's.
+pub fn may_change_account(staff: Staff, member: Member) -> Bool {
+  member.role < staff.role
+    or (member.role == staff.role and is_admin(User.of_staff(staff)) and member.id != staff.id)
+}
 
 // ## Challenges
 

@@ -3,8 +3,8 @@ import calls { Edit }
 import error
 import server/backend { Password, Session, Tx, User }
 import ../share/joining { anyone_may_join }
+import ./access
 import ./account_mail
-import ./roles { Role }
 import ./spelling
 import ./state { database, State }
 
@@ -49,8 +49,8 @@ export mutation rename(edit db: State, edit tx: Tx, change: Edit<UserName>) -> U
   name
 }
 
-export query is_staff(user: User) -> Bool { user.role >= Role.staff.rank() }
-export query is_admin(user: User) -> Bool { user.role >= Role.admin.rank() }
+export query is_staff(user: User) -> Bool { access.is_staff(user) }
+export query is_admin(user: User) -> Bool { access.is_admin(user) }
 
 // The page calls this twice: the first call mails a code, and the second brings it. Without that, a
 // stranger could take someone's address, and be given their records by staff who go by it. The
