@@ -20,7 +20,7 @@ test "the score and its limiting pair follow a drag, and the server agrees" {
     expect tab.is_visible("1 other pair is just as tight.")
     expect tab.texts(css(".verdict")) == ["Ties with the leader, who came first"]
 
-    // The first is held by the side of its circle, and the second is dragged off the paper.
+    // The first is picked up by the side of its circle, and the second is dragged off the paper.
     drag(tab, (10.0, 10.0), (10.0, 30.0))
     drag(tab, (100.0, 0.0), (104.0, 40.0))
 

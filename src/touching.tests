@@ -192,7 +192,7 @@ test "typing and then a drag are two steps to undo, with a finger or a mouse" {
 // slides or lifts.
 data Touch { finger: u8, aim: u8, lifts: Bool }
 
-test "whatever other fingers do, only the tip that's held moves, and it follows its own finger" (
+test "whatever other fingers do, only the tip in hand moves, and it follows its own finger" (
   is_editor: Bool,
   touches: [Touch; 12],
 ) {
@@ -204,11 +204,11 @@ test "whatever other fingers do, only the tip that's held moves, and it follows 
     picked = if is_editor { ".handle[aria-pressed=true]" } else { "[aria-pressed=true] .ring" }
     (surface, tips) = (css(drawing), css("{drawing} .tip"))
 
-    var are_down = [false; 3], holder: Int? = none
+    var are_down = [false; 3], owner: Int? = none
     for touch in touches {
       (finger, aim) = (Int(touch.finger) % 3 + 1, Int(touch.aim))
       before = tab.bounding_boxes(tips)
-      was_held = if holder is none { none } else { some(middle_of(tab, picked)) }
+      in_hand = if owner is none { none } else { some(middle_of(tab, picked)) }
       if not are_down[finger - 1] {
         are_down[finger - 1] = true
         is_on_tip = aim % 6 < 5
@@ -221,8 +221,8 @@ test "whatever other fingers do, only the tip that's held moves, and it follows 
         }
 
         tab.finger_down(surface, x, y, finger)
-        if holder is none and is_on_tip {
-          holder = finger
+        if owner is none and is_on_tip {
+          owner = finger
           expect middle_of(tab, picked) == (x, y)
         }
       } else if touch.lifts {
@@ -230,14 +230,14 @@ test "whatever other fingers do, only the tip that's held moves, and it follows 
         tab.finger_up(finger)
 
         // The editor fits the figure to its drawing again.
-        if holder == finger {
-          holder = none
+        if owner == finger {
+          owner = none
           continue
         }
       } else {
         (x, y) = (F64(30 + aim % 16 * 3), F64(30 + aim / 16 * 3))
         tab.finger_move(surface, x, y, finger)
-        if holder == finger {
+        if owner == finger {
           // A stick snaps to tenths and to five degrees.
           at = middle_of(tab, picked)
           expect (at.0 - x).hypot(at.1 - y) < if is_editor { 5.0 } else { 0.01 }
@@ -248,7 +248,7 @@ test "whatever other fingers do, only the tip that's held moves, and it follows 
       }
 
       expect tab.bounding_boxes(tips) == before
-      if was_held is some(spot) { expect middle_of(tab, picked) == spot }
+      if in_hand is some(spot) { expect middle_of(tab, picked) == spot }
     }
   })
 }

@@ -32,7 +32,7 @@ pub helper bench(name: Str, figure: Figure, start: List<Point>) {
   // The figure can change at any time, so these go by the flaps' names, and not by their places.
   var placed: List<KeptTip> = @kept.value
   var picked: Text? = none
-  pub var aids = Guides {}
+  pub var guides = Guides {}
   pub var history = History<List<KeptTip>>.new()
   var drag: Drag? = none
   pub var progress = Progress.idle
@@ -64,7 +64,7 @@ pub helper bench(name: Str, figure: Figure, start: List<Point>) {
   task run_tighten {
     run while @progress is :working
 
-    (shape, from, pinned, chosen) = (copy figure, copy @positions, copy @pins, @aids)
+    (shape, from, pinned, chosen) = (copy figure, copy @positions, copy @pins, @guides)
     saved = copy @kept.value
 
     // The worker's script may not have loaded, as when the device is offline.
@@ -97,8 +97,8 @@ pub helper bench(name: Str, figure: Figure, start: List<Point>) {
     if @drag is none { @picked = @flaps[place] }
   }
 
-  pub fn set_aids(chosen: Guides) {
-    @aids = chosen
+  pub fn set_guides(chosen: Guides) {
+    @guides = chosen
     note_change()
   }
 
@@ -128,7 +128,7 @@ pub helper bench(name: Str, figure: Figure, start: List<Point>) {
   pub fn nudge(right: F64, down: F64, is_fine: Bool) {
     place = @selected else return
     tip = packing.spot(@positions[place])
-    step = @aids.step(figure, place, Spot { x: right, y: down }, is_fine)
+    step = @guides.step(figure, place, Spot { x: right, y: down }, is_fine)
     move_to(Spot { x: tip.x + step.x, y: tip.y + step.y })
   }
 
@@ -182,7 +182,7 @@ pub helper bench(name: Str, figure: Figure, start: List<Point>) {
   fn place_selected(spot: Spot) {
     place = @selected else return
     var moved = copy @positions
-    @aids.move(figure, @pins, edit moved, place, arranging.nearest_point(spot))
+    @guides.move(figure, @pins, edit moved, place, arranging.nearest_point(spot))
     if moved != @positions { @placed = unfinished.keep(figure, moved, @pins) }
   }
 

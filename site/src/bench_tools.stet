@@ -3,9 +3,10 @@ import icons { Icon }
 import ../../share/figure { Figure }
 import ./bench { bench }
 import ./figure_drawing { TipName }
-import ./guides { Guides, Mirror }
+import ./guides { grid_sizes, Guides, Mirror }
 import ./packing
 import ./sketch { Spot }
+import ./twins
 import ./undo_controls { UndoButtons }
 import ./wording
 
@@ -18,18 +19,18 @@ pub view BenchToolbar(figure: Figure, work: bench) {
     />
     <select
       aria-label="Grid"
-      value={work.aids.grid}
-      on.change={work.set_aids(Guides { ..work.aids, grid: value })}
+      value={work.guides.grid}
+      on.change={work.set_guides(Guides { ..work.guides, grid: value })}
     >
       <option value="">"No grid"</option>
-      for size in guides.grid_sizes { <option value="{size}">"{size} × {size} grid"</option> }
+      for size in grid_sizes { <option value="{size}">"{size} × {size} grid"</option> }
     </select>
     // The author may remove the last twins while a mirror is on.
-    if guides.has_twins(figure) or work.aids.mirror is not :off {
+    if twins.has_twin_flaps(figure) or work.guides.mirror is not :off {
       <select
         aria-label="Mirror"
-        value={work.aids.mirror}
-        on.change={work.set_aids(Guides { ..work.aids, mirror: value })}
+        value={work.guides.mirror}
+        on.change={work.set_guides(Guides { ..work.guides, mirror: value })}
       >
         for mirror in Mirror.all { <option value={mirror.name}>{mirror.label}</option> }
       </select>
@@ -56,7 +57,7 @@ pub view TightenButton(work: bench) {
         :idle => ""
         :working => "Tightening…"
         :overtaken => "Something changed meanwhile, so Tighten stopped."
-        :stuck if work.aids == Guides {} => "Tighten found nothing higher, so nothing moved."
+        :stuck if work.guides == Guides {} => "Tighten found nothing higher, so nothing moved."
         :stuck => "The guides are on, and Tighten found nothing higher that obeys them, so nothing moved."
         :raised(before, after) => "{wording.gain(before, after)}"
       }
@@ -70,8 +71,8 @@ pub view SelectedTip(figure: Figure, work: bench) {
     if work.selected is some(place) {
       spot = packing.spot(work.positions[place])
       is_pinned = work.pins.has(place)
-      is_held = work.aids.holds(figure, work.pins, place)
-      sets_both = work.aids.keeps_on_diagonal(figure, place)
+      is_held = work.guides.holds(figure, work.pins, place)
+      sets_both = work.guides.keeps_on_diagonal(figure, place)
       <div class="row picked">
         <strong><TipName figure={figure} place={place}/></strong>
         if is_held {

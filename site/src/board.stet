@@ -47,7 +47,7 @@ pub view Board(figure: Figure, work: bench) {
     on.keydown={press(event)}
   >
     <Packing figure={figure} positions={work.positions} limiting={@limiting} tight={@tight}>
-      <GuideLines aids={work.aids}/>
+      <GuideLines guides={work.guides}/>
     </Packing>
     for place, stick in figure.tips() key figure.sticks[stick].name {
       spot = packing.spot(work.positions[place])
@@ -61,7 +61,7 @@ pub view Board(figure: Figure, work: bench) {
         aria-description={if work.pins.has(place) { "Pinned" }}
         on.focus={work.select(place)}
       >
-        if work.aids.holds(figure, work.pins, place) {
+        if work.guides.holds(figure, work.pins, place) {
           <rect
             class="held"
             class.pinned={work.pins.has(place)}
@@ -78,15 +78,15 @@ pub view Board(figure: Figure, work: bench) {
   </svg>
 }
 
-view GuideLines(aids: Guides) {
-  if aids.grid is some(size) {
+view GuideLines(guides: Guides) {
+  if guides.grid is some(size) {
     for i in 1..size {
       at = F64(i) * 100.0 / F64(size)
       <path class="grid" d="M{at} 0V100M0 {at}H100"/>
     }
   }
-  if aids.mirror is :book { <path class="mirror" d="M50 -4V104"/> }
-  if aids.mirror is :diagonal { <path class="mirror" d="M-3 -3 103 103"/> }
+  if guides.mirror is :book { <path class="mirror" d="M50 -4V104"/> }
+  if guides.mirror is :diagonal { <path class="mirror" d="M-3 -3 103 103"/> }
 }
 
 // This undoes the viewBox's scale and margin.

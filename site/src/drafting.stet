@@ -36,14 +36,14 @@ pub helper drafting(figure: Figure, on.change: Figure) {
   }
 
   pub fn drag_to(pointer_id: Int, pointer: Spot, frame: Frame) {
-    held = @drag else return
-    if held.pointer_id != pointer_id { return }
-    if held.reshaped is none and held.pressed_at.distance_to(pointer) < slop { return }
+    begun = @drag else return
+    if begun.pointer_id != pointer_id { return }
+    if begun.reshaped is none and begun.pressed_at.distance_to(pointer) < slop { return }
     stick = figure.sticks.get(@selected) else return  // The center stays put.
     base = frame.spot(figure, stick.base)
     tenths = (base.distance_to(pointer) * 10.0 / frame.zoom).round().to_int_clamped(1, 500)
     (length, heading) = (Hundredths.units(tenths * 10), base.heading_to(pointer))
-    @drag = Drag { ..held, reshaped: shaping.reshaped(figure, @selected, length, heading) }
+    @drag = Drag { ..begun, reshaped: shaping.reshaped(figure, @selected, length, heading) }
   }
 
   pub fn let_go(pointer_id: Int) {

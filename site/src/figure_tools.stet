@@ -35,7 +35,7 @@ pub view SelectedJoint(figure: Figure, editor: drafting) {
         if figure.is_tip(editor.selected) { "This flap" } else { "This river" }
       </h2>
       <StickFields stick={stick} editor={editor} key={editor.selected}/>
-      if twins.twin_of(figure, editor.selected) is some(twin) {
+      if twins.twin_joint(figure, editor.selected) is some(twin) {
         <p class="muted">
           <Isolated text={figure.sticks[twin].name}/>
           if figure.sticks[twin].length == stick.length {

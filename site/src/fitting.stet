@@ -2,19 +2,19 @@
 import ../../share/figure { Figure, max_sticks }
 import ../../share/paper { gap_squared, Point }
 import ../../share/scoring
-import ./guides { Guides, Mover }
+import ./guides { Guides, halfway, Mover }
 
 // Gives each free tip the nearest spot that obeys the guides and that no other tip has. Returns
 // none if there aren't enough, as on the mirror line of a coarse grid.
-pub fn onto_guides(positions: [Point], aids: Guides, movers: [Mover]) -> List<Point>? {
+pub fn onto_guides(positions: [Point], guides: Guides, movers: [Mover]) -> List<Point>? {
   var fitted: List<Point> = positions
   for done, mover in movers {
-    image = aids.mirror.reflect(positions[mover.twin else mover.place])
-    wanted = guides.halfway(positions[mover.place], image)
+    image = guides.mirror.reflect(positions[mover.twin else mover.place])
+    wanted = halfway(positions[mover.place], image)
     settled = List
       .filled_by(positions.size, place => place)
       .filter(place => not movers[done + 1..].any(later => later.places().has(place)))
-    if not find_spot(edit fitted, aids, mover, wanted, settled) { return none }
+    if not find_spot(edit fitted, guides, mover, wanted, settled) { return none }
   }
 
   fitted
@@ -23,14 +23,14 @@ pub fn onto_guides(positions: [Point], aids: Guides, movers: [Mover]) -> List<Po
 // The last reach covers the whole of any grid. With no grid, it has more spots than there are tips.
 fn find_spot(
   edit fitted: [Point],
-  aids: Guides,
+  guides: Guides,
   mover: Mover,
   wanted: Point,
   settled: [Int],
 ) -> Bool {
   for reach in [1, max_sticks] {
-    for spot in aids.crossings_near(wanted, reach) {
-      aids.put(mover, edit fitted, spot)
+    for spot in guides.crossings_near(wanted, reach) {
+      guides.put(mover, edit fitted, spot)
       is_alone = mover.places()
         .all(own => settled.all(other => other == own or fitted[other] != fitted[own]))
       if is_alone { return true }
@@ -46,12 +46,12 @@ const patience = 150
 // Rounding to a grid loses much of a score. This hops tips between the crossings near them, to win
 // it back. Each sweep moves the tips that are too close to another. A pair that stays so counts for
 // more each time, until its tips push their neighbors aside.
-pub fn hop(figure: Figure, start: [Point], aids: Guides, movers: [Mover]) -> List<Point> {
-  choices = movers.map(mover => aids.crossings_near(start[mover.place], 2))
+pub fn hop(figure: Figure, start: [Point], guides: Guides, movers: [Mover]) -> List<Point> {
+  choices = movers.map(mover => guides.crossings_near(start[mover.place], 2))
   var best: List<Point> = start, positions: List<Point> = start
   var needs = Needs(figure, best), sweeps = 0
   while sweeps < patience {
-    for i, mover in movers { needs.hop(aids, mover, edit positions, choices[i]) }
+    for i, mover in movers { needs.hop(guides, mover, edit positions, choices[i]) }
     sweeps += 1
     if not needs.stress_unmet(positions) {
       (best, needs, sweeps) = (positions, Needs(figure, positions), 0)
@@ -66,14 +66,14 @@ pub fn put_back(
   figure: Figure,
   edit positions: [Point],
   before: [Point],
-  aids: Guides,
+  guides: Guides,
   movers: [Mover],
 ) {
   needs = Needs(figure, positions)
   for mover in movers {
     moved_to = positions[mover.place]
-    aids.put(mover, edit positions, before[mover.place])
-    if needs.crowding(mover, positions) > 0 { aids.put(mover, edit positions, moved_to) }
+    guides.put(mover, edit positions, before[mover.place])
+    if needs.crowding(mover, positions) > 0 { guides.put(mover, edit positions, moved_to) }
   }
 }
 
@@ -108,16 +108,16 @@ fn Needs.crowding(self, mover: Mover, positions: [Point]) -> Int {
   total
 }
 
-fn Needs.hop(self, aids: Guides, mover: Mover, edit positions: [Point], choices: [Point]) {
+fn Needs.hop(self, guides: Guides, mover: Mover, edit positions: [Point], choices: [Point]) {
   var least = @crowding(mover, positions), chosen = positions[mover.place]
   for spot in choices {
     if least == 0 { break }
-    aids.put(mover, edit positions, spot)
+    guides.put(mover, edit positions, spot)
     crowding = @crowding(mover, positions)
     if crowding < least { (least, chosen) = (crowding, spot) }
   }
 
-  aids.put(mover, edit positions, chosen)
+  guides.put(mover, edit positions, chosen)
 }
 
 // Adds weight to each pair that's too close, and returns false if there are none.

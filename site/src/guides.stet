@@ -2,7 +2,7 @@
 import ../../share/figure { Figure }
 import ../../share/paper { Coordinate, Point, side }
 import ./sketch { Spot }
-import ./twins
+import ./twins { twin_place }
 
 pub table Mirror | label: Str {
   off            | "No mirror"
@@ -18,7 +18,7 @@ pub data Guides { grid: Int? = none, mirror: Mirror = :off }
 // Whether a tip has to stay where it is. `pins` has the places of the tips that are pinned.
 pub fn Guides.holds(self, figure: Figure, pins: [Int], place: Int) -> Bool {
   pins.has(place)
-    or (@mirror is not :off and twin_of(figure, place) is some(twin) and pins.has(twin))
+    or (@mirror is not :off and twin_place(figure, place) is some(twin) and pins.has(twin))
 }
 
 // Moves a free tip as near to `target` as the guides allow. With a mirror its twin follows it, and
@@ -47,7 +47,7 @@ pub fn Mover.places(self) -> List<Int> {
 }
 
 fn Guides.mover(self, figure: Figure, place: Int) -> Mover {
-  Mover { place, twin: if @mirror is :off { none } else { twin_of(figure, place) } }
+  Mover { place, twin: if @mirror is :off { none } else { twin_place(figure, place) } }
 }
 
 // Of two twins that move together, this lists only the first.
@@ -80,10 +80,10 @@ pub fn Guides.is_obeyed(self, figure: Figure, positions: [Point], place: Int) ->
 
 // Whether a tip has to be as far down as it is across.
 pub fn Guides.keeps_on_diagonal(self, figure: Figure, place: Int) -> Bool {
-  @mirror is :diagonal and twin_of(figure, place) is none
+  @mirror is :diagonal and twin_place(figure, place) is none
 }
 
-// How far an arrow key takes a tip. One that's held on the diagonal has to go both ways at once, or
+// How far an arrow key takes a tip. One that's kept on the diagonal has to go both ways at once, or
 // it would get halfway to the grid's next crossing and snap back.
 pub fn Guides.step(self, figure: Figure, place: Int, arrow: Spot, is_fine: Bool) -> Spot {
   size = if @grid is some(count) { 100.0 / F64(count) } else if is_fine { 0.05 } else { 0.5 }
@@ -126,21 +126,11 @@ pub fn Mirror.reflect(self, point: Point) -> Point {
   }
 }
 
-// The place in an arrangement of a tip's twin.
-fn twin_of(figure: Figure, place: Int) -> Int? {
-  tips = figure.tips()
-  tips.find(try twins.twin_of(figure, tips[place]))
-}
-
-pub fn has_twins(figure: Figure) -> Bool {
-  figure.tips().size.any_below(place => twin_of(figure, place) is not none)
-}
-
 // ## What the claims mean
 
 pub spec fn Guides.is_held(self, figure: Figure, pins: [Int], place: Int) -> Bool {
   any pin in pins {
-    pin == place or (@mirror != :off and twin_of(figure, place) == pin)
+    pin == place or (@mirror != :off and twin_place(figure, place) == pin)
   }
 }
 
@@ -152,7 +142,7 @@ pub spec fn Guides.is_on_grid(self, tip: Point) -> Bool {
 
 // A tip that has no twin is its own mirror image, and so is on the line.
 pub spec fn Guides.is_mirrored(self, figure: Figure, positions: [Point], place: Int) -> Bool {
-  (tip, image) = (positions[place], positions[twin_of(figure, place) else place])
+  (tip, image) = (positions[place], positions[twin_place(figure, place) else place])
   match @mirror {
     :off => true
     :book => tip.x + image.x == side and tip.y == image.y

@@ -1,7 +1,7 @@
 // The changes that the figure editor makes. One that would spoil the figure returns none.
 import unicode
 import ../../share/figure { center, Figure, Heading, Joint, Length, Stick, StickName, Sticks }
-import ./twins { twin_name, twin_of }
+import ./twins { twin_name, twin_joint }
 
 // What a new challenge begins with.
 pub fn simplest() -> Figure {
@@ -18,7 +18,7 @@ pub fn with_flap(figure: Figure, base: Joint) -> Figure? {
 
 // If the joint has a twin, as an elbow does, each of them gets one of the pair.
 pub fn with_pair(figure: Figure, base: Joint) -> Figure? {
-  other = twin_of(figure, base) else base
+  other = twin_joint(figure, base) else base
   is_left = base != center and figure.sticks[base].name.starts_with("Left ")
   (left, right) = if is_left { (base, other) } else { (other, base) }
   heading = roomiest_heading(figure, right, from: 20, to: 160)
@@ -58,7 +58,7 @@ pub fn renamed(figure: Figure, stick: Int, name: StickName) -> Figure? {
 
   var sticks: List<Stick> = figure.sticks
   sticks[stick].name = name
-  if twin_of(figure, stick) is some(twin)
+  if twin_joint(figure, stick) is some(twin)
       and StickName.of(twin_name(name) else "") is some(matching) {
     sticks[twin].name = matching
   } else if twin_name(name) is some(wanted)
@@ -79,7 +79,7 @@ pub fn renamed(figure: Figure, stick: Int, name: StickName) -> Figure? {
 
   prove every i, other in after.sticks {
     if are_twins(own, other) and not are_mirror_images(own, other) {
-      twin_of(figure, stick) == i and has_shape_of(own, figure.sticks[stick])
+      twin_joint(figure, stick) == i and has_shape_of(own, figure.sticks[stick])
     }
   }
 
@@ -95,7 +95,7 @@ pub fn reshaped(figure: Figure, stick: Int, length: Length, heading: Heading) ->
   proof twins_pair_off(figure)
   var sticks: List<Stick> = figure.sticks
   sticks[stick] = Stick { ..sticks[stick], length, heading }
-  if twin_of(figure, stick) is some(twin) {
+  if twin_joint(figure, stick) is some(twin) {
     sticks[twin] = Stick { ..sticks[twin], length, heading: mirrored(heading) }
   }
 
@@ -113,7 +113,7 @@ pub fn turned(figure: Figure, stick: Int, heading: Heading) -> Figure {
 
   var sticks: List<Stick> = figure.sticks
   sticks[stick].heading = heading
-  if twin_of(figure, stick) is some(twin) { sticks[twin].heading = mirrored(heading) }
+  if twin_joint(figure, stick) is some(twin) { sticks[twin].heading = mirrored(heading) }
   Figure { sticks }
 }
 
@@ -148,7 +148,7 @@ proof fn twins_pair_off(figure: Figure) {
     every j, other in figure.sticks {
       (one.name != other.name or i == j)
         and are_twins(one, other) == are_twins(other, one)
-        and are_twins(one, other) == (twin_of(figure, i) == j)
+        and are_twins(one, other) == (twin_joint(figure, i) == j)
     }
   }
 }

@@ -8,7 +8,7 @@ import ./guides { Guides, Mover }
 import ./spreading
 
 // Returns none if it finds nothing that obeys the guides and scores higher.
-pub fn tighten(figure: Figure, positions: [Point], pins: [Int], aids: Guides) -> List<Point>? {
+pub fn tighten(figure: Figure, positions: [Point], pins: [Int], guides: Guides) -> List<Point>? {
   require scoring.fits(figure, positions)
   claim if result is some(tighter) {
     scoring.fits(figure, tighter)
@@ -18,10 +18,10 @@ pub fn tighten(figure: Figure, positions: [Point], pins: [Int], aids: Guides) ->
 
   claim if result is some(tighter) {
     every place in 0..positions.size {
-      if aids.is_held(figure, pins, place) {
+      if guides.is_held(figure, pins, place) {
         tighter[place] == positions[place]
       } else {
-        aids.is_on_grid(tighter[place]) and aids.is_mirrored(figure, tighter, place)
+        guides.is_on_grid(tighter[place]) and guides.is_mirrored(figure, tighter, place)
       }
     }
   }
@@ -29,12 +29,12 @@ pub fn tighten(figure: Figure, positions: [Point], pins: [Int], aids: Guides) ->
   // The harm would be a result that the server won't take.
   claim if result is some(tighter) { scoring.are_all_apart(tighter) }
 
-  found = try search(figure, positions, aids, aids.movers(figure, pins))
+  found = try search(figure, positions, guides, guides.movers(figure, pins))
   is_allowed = found.size == positions.size and found.size.all_below(place => {
-    if aids.holds(figure, pins, place) {
+    if guides.holds(figure, pins, place) {
       found[place] == positions[place]
     } else {
-      aids.is_obeyed(figure, found, place)
+      guides.is_obeyed(figure, found, place)
     }
   })
 
@@ -48,20 +48,20 @@ pub fn tighten(figure: Figure, positions: [Point], pins: [Int], aids: Guides) ->
 }
 
 // It goes on until a round gains nothing. A second press would only repeat that round.
-fn search(figure: Figure, positions: [Point], aids: Guides, movers: [Mover]) -> List<Point>? {
-  var best = try fitting.onto_guides(positions, aids, movers)
+fn search(figure: Figure, positions: [Point], guides: Guides, movers: [Mover]) -> List<Point>? {
+  var best = try fitting.onto_guides(positions, guides, movers)
   loop {
-    spread = spreading.spread(figure, best, aids.mirror, movers)
-    var next = try fitting.onto_guides(spread, aids, movers)
-    if aids.grid is not none {
-      next = fitting.hop(figure, next, aids, movers)
+    spread = spreading.spread(figure, best, guides.mirror, movers)
+    var next = try fitting.onto_guides(spread, guides, movers)
+    if guides.grid is not none {
+      next = fitting.hop(figure, next, guides, movers)
 
       // What's best on a grid may be nowhere near what's best off it.
-      if not beats(figure, next, best) { next = fitting.hop(figure, best, aids, movers) }
+      if not beats(figure, next, best) { next = fitting.hop(figure, best, guides, movers) }
     }
 
     if not beats(figure, next, best) { return best }
-    fitting.put_back(figure, edit next, best, aids, movers)
+    fitting.put_back(figure, edit next, best, guides, movers)
     best = next
   }
 }

@@ -3,7 +3,7 @@ import ../../share/layouts { good_lizard, slack_starfish, tight_starfish }
 import ../../share/paper { points, side }
 import ../../share/starters { Starter }
 import ./arranging
-import ./guides { Mirror }
+import ./guides { grid_sizes, Mirror }
 
 fn starfish() -> Figure { Starter.starfish.figure() }
 fn lizard() -> Figure { Starter.lizard.figure() }
@@ -15,9 +15,9 @@ fn value(shape: Figure, positions: [Point]) -> F64 {
 
 test "tips that can only gain together go to the corners" {
   expect value(starfish(), slack_starfish).to_fixed(5) == "0.26517"
-  aids = Guides { grid: each(none, some(8)) }
-  expect tighten(starfish(), slack_starfish, [], aids) == tight_starfish
-  expect tighten(starfish(), tight_starfish, [], aids) is none
+  guides = Guides { grid: each(none, some(8)) }
+  expect tighten(starfish(), slack_starfish, [], guides) == tight_starfish
+  expect tighten(starfish(), tight_starfish, [], guides) is none
 }
 
 test "the others make room round a pinned tip" {
@@ -97,9 +97,9 @@ test "forty tips on one spot each get a crossing of the coarsest grid" {
 }
 
 test "nothing moves if the mirror line has too few crossings" {
-  aids = Guides { grid: 8, mirror: each(:book, :diagonal) }
-  expect tighten(urchin(9), points(List.filled(9, (13, 0))), [], aids) is not none
-  expect tighten(urchin(10), points(List.filled(10, (13, 0))), [], aids) is none
+  guides = Guides { grid: 8, mirror: each(:book, :diagonal) }
+  expect tighten(urchin(9), points(List.filled(9, (13, 0))), [], guides) is not none
+  expect tighten(urchin(10), points(List.filled(10, (13, 0))), [], guides) is none
 }
 
 // ## Drawn figures
@@ -125,15 +125,15 @@ fn drawn(flaps: [Flap]) -> (Figure, List<Point>, List<Int>) {
 }
 
 // This goes by the ticket's words, and uses none of the guides' code.
-fn expect_the_rules(flaps: [Flap], aids: Guides) {
+fn expect_the_rules(flaps: [Flap], guides: Guides) {
   (shape, start, pins) = drawn(flaps)
   tips = shape.tips()
   twins = tips.map(tip => if tip % 3 == 2 { none } else { tips.find(tip + 1 - tip % 3 * 2) })
   held = List.filled_by(tips.size, place => {
-    pins.has(place) or (aids.mirror != :off and twins[place] is some(twin) and pins.has(twin))
+    pins.has(place) or (guides.mirror != :off and twins[place] is some(twin) and pins.has(twin))
   })
 
-  result = tighten(shape, start, pins, aids)
+  result = tighten(shape, start, pins, guides)
   ended = result else start
   for b in 0..tips.size {
     for a in 0..b {
@@ -147,17 +147,17 @@ fn expect_the_rules(flaps: [Flap], aids: Guides) {
   expect value(shape, ended) > 0.0
   if result is none { return }
   expect value(shape, ended) > value(shape, start)
-  expect tighten(shape, ended, pins, aids) is none
+  expect tighten(shape, ended, pins, guides) is none
   for place, tip in ended {
     if held[place] {
       expect tip == start[place]
       continue
     }
 
-    if aids.grid is some(size) { expect tip.x * size % side == 0 and tip.y * size % side == 0 }
+    if guides.grid is some(size) { expect tip.x * size % side == 0 and tip.y * size % side == 0 }
     other = ended[twins[place] else place]
-    if aids.mirror is :book { expect tip.y == other.y and tip.x + other.x == side }
-    if aids.mirror is :diagonal { expect tip.x == other.y and tip.y == other.x }
+    if guides.mirror is :book { expect tip.y == other.y and tip.x + other.x == side }
+    if guides.mirror is :diagonal { expect tip.x == other.y and tip.y == other.x }
   }
 }
 
@@ -169,7 +169,7 @@ test "any tips are parted, obey the guides, and gain nothing from a second press
 ) {
   expect_the_rules(flaps[..[2, 3, 4, 5, 7, 9][count]], Guides {
     mirror,
-    grid: guides.grid_sizes.get(grid),
+    grid: grid_sizes.get(grid),
   })
 }
 

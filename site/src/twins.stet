@@ -7,8 +7,19 @@ pub fn twin_name(name: Str) -> Text? {
   "Left {try name.strip_prefix("Right ")}"
 }
 
-pub fn twin_of(figure: Figure, joint: Int) -> Int? {
+// A joint is numbered by the stick that ends at it, which may be a flap or a river.
+pub fn twin_joint(figure: Figure, joint: Int) -> Int? {
   stick = try figure.sticks.get(joint)
   name = try twin_name(stick.name)
   figure.sticks.find_where(other => other.name == name)
+}
+
+// The same for a tip, by its place in an arrangement. A flap whose twin is a river has none.
+pub fn twin_place(figure: Figure, place: Int) -> Int? {
+  tips = figure.tips()
+  tips.find(try twin_joint(figure, tips[place]))
+}
+
+pub fn has_twin_flaps(figure: Figure) -> Bool {
+  figure.tips().size.any_below(place => twin_place(figure, place) is not none)
 }
