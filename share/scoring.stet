@@ -29,6 +29,18 @@ pub data Pair { first: Int, second: Int, score: Score }
 
 pub fn fits(figure: Figure, positions: [Point]) -> Bool { positions.size == figure.tips().size }
 
+// An arrangement's score, which is the smallest of its pairs' quotients.
+pub fn score_of(figure: Figure, positions: [Point]) -> Score {
+  require fits(figure, positions)
+  claim any pair: Pair {
+    is_measured(pair, figure, positions) and pair.score == result
+  }
+
+  claim all_have_room(result, figure, positions)
+
+  limiting_pair(figure, positions).score
+}
+
 // The pair with the lowest score, which is the arrangement's.
 pub fn limiting_pair(figure: Figure, positions: [Point]) -> Pair {
   require fits(figure, positions)
@@ -98,14 +110,14 @@ pub fn tight_pairs(figure: Figure, positions: [Point]) -> List<Pair> {
   claim every pair: Pair {
     result.has(pair)
       == (is_measured(pair, figure, positions)
-        and is_just_above(pair.score, limiting_pair(figure, positions).score))
+        and is_just_above(pair.score, score_of(figure, positions)))
   }
 
   claim every b in 0..result.size {
     every a in 0..b { is_listed_before(result[a], result[b]) }
   }
 
-  lowest = limiting_pair(figure, positions).score
+  lowest = score_of(figure, positions)
   var tight = pairs(figure, positions).filter(pair => pair.score.is_tight_at(lowest))
   proof can_be_sorted(tight)
   tight.sort_with(is_tighter)

@@ -14,7 +14,7 @@ test "every pair that ties for the lowest is limiting" {
 }
 
 test "two tips on one spot score nothing" {
-  expect limiting_pair(tadpole(), points([(0, 0), (9, 9), (9, 9), (100, 0)])).score.value() == 0.0
+  expect score_of(tadpole(), points([(0, 0), (9, 9), (9, 9), (100, 0)])).value() == 0.0
 }
 
 test "equal fractions tie, and the least difference counts" {
@@ -37,7 +37,7 @@ test "the score is the smallest quotient" (growths: List<(u8, Length)>, spots: [
     }
   }
 
-  expect limiting_pair(shape, spots[..tips.size]).score.value().is_near(smallest, 1e-12)
+  expect score_of(shape, spots[..tips.size]).value().is_near(smallest, 1e-12)
 }
 
 type Quarter = Int where 0 <= it <= 4

@@ -9,10 +9,10 @@ fn matches_of(figure: Figure, earlier: [List<Point>], entered: [Point]) -> List<
   plates = List.filled_by(earlier.size, i => Earlier {
     number: i + 1,
     positions: earlier[i],
-    score: scoring.limiting_pair(figure, earlier[i]).score,
+    score: scoring.score_of(figure, earlier[i]),
   })
 
-  matches(figure, plates, entered, scoring.limiting_pair(figure, entered).score)
+  matches(figure, plates, entered, scoring.score_of(figure, entered))
 }
 
 fn credits(earlier: [[(Int, Int)]], entered: [(Int, Int)]) -> List<Int> {
@@ -133,15 +133,11 @@ fn least_move(pairings: [List<Int>], original: [Point], entered: [Point]) -> Int
 }
 
 fn plain_matches(figure: Figure, earlier: [List<Point>], entered: [Point]) -> List<Int> {
-  (pairings, own_score) = (every_pairing(figure), scoring.limiting_pair(figure, entered).score)
+  (pairings, own_score) = (every_pairing(figure), scoring.score_of(figure, entered))
   alike = List
     .filled_by(
       earlier.size,
-      i => (
-        i + 1,
-        least_move(pairings, earlier[i], entered),
-        scoring.limiting_pair(figure, earlier[i]).score,
-      ),
+      i => (i + 1, least_move(pairings, earlier[i], entered), scoring.score_of(figure, earlier[i])),
     )
     .filter(((_, moved, _)) => moved <= 1_200 * 1_200)
 

@@ -59,7 +59,7 @@ export mutation enter(
     fail calls.invalid("The plate that this was tried from isn't in another challenge.")
   }
 
-  score = score_of(figure, entry.positions)
+  score = checked_score(figure, entry.positions)
   plate = Plate {
     maker_id: tx.user_id,
     positions: entry.positions,
@@ -76,7 +76,8 @@ export mutation enter(
   number
 }
 
-fn score_of(figure: Figure, positions: [Point]) -> Score {
+// Refuses positions that don't give each tip a spot of its own.
+fn checked_score(figure: Figure, positions: [Point]) -> Score {
   claim succeeds == places_each_tip(figure, positions)
 
   if not scoring.fits(figure, positions) { fail calls.invalid("Place each tip exactly once.") }

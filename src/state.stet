@@ -277,7 +277,7 @@ pub State is saved_state.Stored {
         if was?.positions == plate.positions and was?.score == plate.score { return true }
         after.challenges.get(id) is some(challenge)
           and scoring.fits(challenge.figure, plate.positions)
-          and plate.score == scoring.limiting_pair(challenge.figure, plate.positions).score
+          and plate.score == scoring.score_of(challenge.figure, plate.positions)
       }),
     )
     proved require kept_scores

@@ -215,7 +215,7 @@ test "names and credits that an earlier release saved stay, and namesakes go on 
   var swapped = good_lizard
   swapped.swap(0, 3)
   for earlier, (id, positions) in [("ann", good_lizard), ("cy", swapped)] {
-    score = scoring.limiting_pair(lizard, positions).score
+    score = scoring.score_of(lizard, positions)
     matches: List<Int> = if earlier == 0 { [] } else { [1] }
     before.plates.insert(("lizard", earlier + 1), Plate {
       ..plate_by(id),

@@ -101,10 +101,7 @@ view Workbench(challenge: ShownChallenge, origin: Origin) {
         </p>
       </hgroup>
       <div class="stack">
-        <Readout
-          challenge={challenge}
-          score={scoring.limiting_pair(@figure, @work.positions).score}
-        />
+        <Readout challenge={challenge} score={scoring.score_of(@figure, @work.positions)}/>
         <Working figure={@figure} positions={@work.positions}/>
         <SelectedTip figure={@figure} work={@work}/>
         <form class="row" on.submit={enter(form)}>

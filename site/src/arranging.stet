@@ -23,7 +23,7 @@ const least_reach = 7.0
 
 // The place of the nearest tip whose circle is under a spot.
 pub fn tip_at(figure: Figure, positions: [Point], spot: Spot) -> Int? {
-  score = scoring.limiting_pair(figure, positions).score
+  score = scoring.score_of(figure, positions)
   var found: Int? = none, nearest = F64.infinity()
   for place, flap in packing.circles(figure, positions, score).filter(it => not it.is_river) {
     away = flap.middle.distance_to(spot)

@@ -87,7 +87,7 @@ pub helper bench(name: Str, figure: Figure, start: List<Point>) {
     if not is_saved { return catch_up() }
 
     @history.record(replace(edit @placed, after))
-    @progress = :raised(score_of(shape, from), score_of(shape, tighter))
+    @progress = :raised(scoring.score_of(shape, from), scoring.score_of(shape, tighter))
   }
 
   pub fn tighten() { @progress = :working }
@@ -192,8 +192,4 @@ pub helper bench(name: Str, figure: Figure, start: List<Point>) {
     @kept.set(@placed)
     note_change()
   }
-}
-
-fn score_of(figure: Figure, positions: [Point]) -> Score {
-  scoring.limiting_pair(figure, positions).score
 }

@@ -84,7 +84,7 @@ data Need { gap_squared: Int, weight: Int = 1 }
 type Needs { rows: List<List<Need>> }
 
 fn Needs.new(figure: Figure, to_beat: [Point]) -> Needs {
-  score = scoring.limiting_pair(figure, to_beat).score
+  score = scoring.score_of(figure, to_beat)
   var rows = List.filled(to_beat.size, List.filled(to_beat.size, Need { gap_squared: -1 }))
   for pair in scoring.pairs(figure, to_beat) {
     path = pair.score.path

@@ -3,7 +3,7 @@ import ../../share/paper { points }
 
 test "a radius is the score times the length, and a river goes round its flaps" {
   positions = points([(0, 0), (0, 100), (100, 0), (100, 100)])
-  drawn = circles(tadpole(), positions, scoring.limiting_pair(tadpole(), positions).score)
+  drawn = circles(tadpole(), positions, scoring.score_of(tadpole(), positions))
   expect drawn.map(it => it.radius) == [25.0, 37.5, 37.5, 62.5, 12.5]
   expect drawn.filter(it => it.is_river).map(it => it.middle) == [Spot { x: 100.0, y: 100.0 }]
 }
@@ -11,7 +11,7 @@ test "a radius is the score times the length, and a river goes round its flaps" 
 test "no two flaps are given the same paper" (growths: List<(u8, Length)>, spots: [Point; 40]) {
   shape = grown(growths)
   positions = spots[..shape.tips().size]
-  score = scoring.limiting_pair(shape, positions).score
+  score = scoring.score_of(shape, positions)
   flaps = circles(shape, positions, score).filter(it => not it.is_river)
   expect flaps.size == positions.size
   for i, a in flaps {

@@ -12,8 +12,7 @@ pub fn tighten(figure: Figure, positions: [Point], pins: [Int], guides: Guides) 
   require scoring.fits(figure, positions)
   claim if result is some(tighter) {
     scoring.fits(figure, tighter)
-      and scoring.limiting_pair(figure, positions).score
-        .is_below(scoring.limiting_pair(figure, tighter).score)
+      and scoring.score_of(figure, positions).is_below(scoring.score_of(figure, tighter))
   }
 
   claim if result is some(tighter) {
@@ -67,6 +66,5 @@ fn search(figure: Figure, positions: [Point], guides: Guides, movers: [Mover]) -
 }
 
 fn beats(figure: Figure, positions: [Point], other: [Point]) -> Bool {
-  scoring.limiting_pair(figure, other).score
-    .is_below(scoring.limiting_pair(figure, positions).score)
+  scoring.score_of(figure, other).is_below(scoring.score_of(figure, positions))
 }

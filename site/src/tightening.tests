@@ -9,9 +9,7 @@ fn starfish() -> Figure { Starter.starfish.figure() }
 fn lizard() -> Figure { Starter.lizard.figure() }
 fn beetle() -> Figure { Starter.stag_beetle.figure() }
 
-fn value(shape: Figure, positions: [Point]) -> F64 {
-  scoring.limiting_pair(shape, positions).score.value()
-}
+fn value(shape: Figure, positions: [Point]) -> F64 { scoring.score_of(shape, positions).value() }
 
 test "tips that can only gain together go to the corners" {
   expect value(starfish(), slack_starfish).to_fixed(5) == "0.26517"
