@@ -6,10 +6,9 @@ import extra/undo { History }
 import ../../share/figure { Figure }
 import ../../share/paper { Point }
 import ../../share/scoring { Score }
-import ./arranging
 import ./guides { Guides }
-import ./packing
 import ./sketch { Spot }
+import ./square
 import ./tightening
 import ./undo_controls { Direction }
 import ./unfinished { KeptTip }
@@ -106,7 +105,7 @@ pub helper bench(name: Str, figure: Figure, start: List<Point>) {
     let_go(pointer_id)
     if @drag is not none { return }
     @picked = place.map(it => copy @flaps[it])
-    tip = packing.spot(@positions[@selected else return])
+    tip = square.spot(@positions[@selected else return])
     offset = Spot { x: tip.x - pointer.x, y: tip.y - pointer.y }
     @drag = Drag { pointer_id, offset, before: @placed }
   }
@@ -127,7 +126,7 @@ pub helper bench(name: Str, figure: Figure, start: List<Point>) {
 
   pub fn nudge(right: F64, down: F64, is_fine: Bool) {
     place = @selected else return
-    tip = packing.spot(@positions[place])
+    tip = square.spot(@positions[place])
     step = @guides.step(figure, place, Spot { x: right, y: down }, is_fine)
     move_to(Spot { x: tip.x + step.x, y: tip.y + step.y })
   }
@@ -182,7 +181,7 @@ pub helper bench(name: Str, figure: Figure, start: List<Point>) {
   fn place_selected(spot: Spot) {
     place = @selected else return
     var moved = copy @positions
-    @guides.move(figure, @pins, edit moved, place, arranging.nearest_point(spot))
+    @guides.move(figure, @pins, edit moved, place, square.nearest_point(spot))
     if moved != @positions { @placed = unfinished.keep(figure, moved, @pins) }
   }
 

@@ -4,8 +4,8 @@ import ../../share/figure { Figure }
 import ./bench { bench }
 import ./figure_drawing { TipName }
 import ./guides { grid_sizes, Guides, Mirror }
-import ./packing
 import ./sketch { Spot }
+import ./square
 import ./twins
 import ./undo_controls { UndoButtons }
 import ./wording
@@ -69,7 +69,7 @@ pub view TightenButton(work: bench) {
 pub view SelectedTip(figure: Figure, work: bench) {
   <div class="row selected">
     if work.selected is some(place) {
-      spot = packing.spot(work.positions[place])
+      spot = square.spot(work.positions[place])
       is_pinned = work.pins.has(place)
       is_held = work.guides.holds(figure, work.pins, place)
       sets_both = work.guides.keeps_on_diagonal(figure, place)

@@ -2,13 +2,13 @@
 import widgets/shortcuts
 import ../../share/figure { Figure }
 import ../../share/scoring
-import ./arranging
 import ./bench { bench }
 import ./guides { Guides }
 import ./packing
 import ./plate_drawing { Packing, TipMark }
 import ./pressing
 import ./sketch { Spot }
+import ./square
 
 pub view Board(figure: Figure, work: bench) {
   live limiting = scoring.limiting_pairs(figure, work.positions)
@@ -16,7 +16,7 @@ pub view Board(figure: Figure, work: bench) {
 
   // What's been typed may move the tips, so this first finds the one that the member aimed at.
   fn pick_up(pointer: PointerEvent) {
-    place = arranging.tip_at(figure, work.positions, spot_of(pointer))
+    place = packing.tip_at(figure, work.positions, spot_of(pointer))
     await pressing.finish_typing(pointer)
     work.pick_up(pointer.id, place, spot_of(pointer))
   }
@@ -50,7 +50,7 @@ pub view Board(figure: Figure, work: bench) {
       <GuideLines guides={work.guides}/>
     </Packing>
     for place, stick in figure.tips() key figure.sticks[stick].name {
-      spot = packing.spot(work.positions[place])
+      spot = square.spot(work.positions[place])
       <g
         class="handle"
         class.limiting={@limiting.any(pair => place == pair.first or place == pair.second)}

@@ -4,8 +4,8 @@ import extra/data_table
 import ../../share/figure { Figure, max_sticks }
 import ../../src/standings { ShownPlate }
 import ./figure_drawing { TipName }
-import ./packing
 import ./sheet
+import ./square
 
 // The measurements are in sides of the sheet.
 data Flap { place: Int, name: Text, across: F64, down: F64, length: F64 }
@@ -14,7 +14,7 @@ Flap is fields.Fields
 fn flaps_of(figure: Figure, plate: ShownPlate) -> List<Flap> {
   tips = figure.tips()
   List.filled_by(tips.size, place => {
-    spot = packing.spot(plate.positions[place])
+    spot = square.spot(plate.positions[place])
     stick = figure.sticks[tips[place]]
     length = plate.score.value() * F64(stick.length)
     Flap { place, name: stick.name, across: spot.x / 100.0, down: spot.y / 100.0, length }

@@ -6,7 +6,7 @@ import ../../share/scoring
 import ../../src/challenges { ShownChallenge }
 import ../../src/plates { Entry, Remark }
 import ../../src/standings { ShownPlate }
-import ./arranging
+import ./square
 
 // A borrowed plate is of the challenge that's being arranged, and a tried one is of `home`.
 pub type Origin =
@@ -16,7 +16,7 @@ pub type Origin =
 
 pub fn Origin.start(self, figure: Figure) -> List<Point> {
   match self {
-    :afresh => arranging.opening(figure)
+    :afresh => square.opening(figure)
     :borrowed(plate) => plate.positions
     :tried(home, plate) => carry_over(home.design.figure, plate.positions, figure)
   }
@@ -50,10 +50,10 @@ fn carry_over(from: Figure, spots: [Point], to: Figure) -> List<Point> {
   }
 
   claim every place, flap in to.flap_names() {
-    from.flap_names().has(flap) or result[place] == arranging.opening(to)[place]
+    from.flap_names().has(flap) or result[place] == square.opening(to)[place]
   }
 
-  (known, flaps, fresh) = (from.flap_names(), to.flap_names(), arranging.opening(to))
+  (known, flaps, fresh) = (from.flap_names(), to.flap_names(), square.opening(to))
   List.filled_by(flaps.size, place => {
     if known.find(flaps[place]) is some(namesake) { spots[namesake] } else { fresh[place] }
   })

@@ -4,6 +4,7 @@ import ../../share/paper { Point }
 import ../../share/scoring { Pair }
 import ./packing
 import ./sketch
+import ./square
 
 // The margin leaves room for the tips that are on an edge.
 pub view PlateDrawing(figure: Figure, positions: [Point], label: Str, tight: [Pair] = []) {
@@ -53,21 +54,21 @@ pub view Packing(
   <rect class="edge" width="100" height="100"/>
   children()
   for i, pair in tight key i {
-    (from, to) = (packing.spot(positions[pair.first]), packing.spot(positions[pair.second]))
+    (from, to) = (square.spot(positions[pair.first]), square.spot(positions[pair.second]))
 
     // Many lie along an edge or a guide, which would fill the gaps between the dashes.
     <line class="clearing" x1={from.x} y1={from.y} x2={to.x} y2={to.y}/>
     <line class="tight" x1={from.x} y1={from.y} x2={to.x} y2={to.y}/>
   }
   for i, pair in limiting key i {
-    (from, to) = (packing.spot(positions[pair.first]), packing.spot(positions[pair.second]))
+    (from, to) = (square.spot(positions[pair.first]), square.spot(positions[pair.second]))
     <line class="limit" x1={from.x} y1={from.y} x2={to.x} y2={to.y}/>
   }
 }
 
 pub view TipMark(figure: Figure, place: Int, point: Point) {
   live stick = figure.tips()[place]
-  live spot = packing.spot(point)
+  live spot = square.spot(point)
 
   <circle class="tip tone-{sketch.tone(figure, @stick)}" cx={@spot.x} cy={@spot.y} r="2.9">
     <title>{figure.sticks[@stick].name}</title>

@@ -2,8 +2,8 @@ import ../../share/figure { center, figure_of, Length, Stick }
 import ../../share/layouts { good_lizard, slack_starfish, tight_starfish }
 import ../../share/paper { points, side }
 import ../../share/starters { Starter }
-import ./arranging
 import ./guides { grid_sizes, Mirror }
+import ./square
 
 fn starfish() -> Figure { Starter.starfish.figure() }
 fn lizard() -> Figure { Starter.lizard.figure() }
@@ -30,7 +30,7 @@ test "a good lizard gets better, though not on a coarse grid" {
 }
 
 test "with the book mirror, the beetle's twins end as mirror images" {
-  found = tighten(beetle(), arranging.opening(beetle()), [], Guides { mirror: :book }) else never
+  found = tighten(beetle(), square.opening(beetle()), [], Guides { mirror: :book }) else never
   expect value(beetle(), found) >= 0.1 and found[10].x == side / 2
   for left in 0..10 by 2 {
     expect found[left].y == found[left + 1].y and found[left].x + found[left + 1].x == side
@@ -38,7 +38,7 @@ test "with the book mirror, the beetle's twins end as mirror images" {
 }
 
 test "a pinned jaw holds the score down only while the mirror holds the other" {
-  start = arranging.opening(beetle())
+  start = square.opening(beetle())
   expect tighten(beetle(), start, [0], Guides { mirror: :book }) is none
   found = tighten(beetle(), start, [0], Guides {}) else never
   expect value(beetle(), found) > value(beetle(), start) and found[0] == start[0]
@@ -57,7 +57,7 @@ test "tips that are exactly in line slip past each other" {
 }
 
 test "it refines the layout that's there, though another scores higher" {
-  pentagon = arranging.opening(starfish())
+  pentagon = square.opening(starfish())
   found = tighten(starfish(), pentagon, [], Guides {}) else never
   expect value(starfish(), found).to_fixed(5) == "0.32355"
   for place, tip in found {
@@ -73,7 +73,7 @@ test "a tip that's in nobody's way stays where it was put" {
 
 test "on a grid, no tip is left that could gain by going to the next crossing" {
   (shape, size) = (each(lizard(), beetle(), Starter.scorpion.figure()), each(8, 12, 32))
-  found = tighten(shape, arranging.opening(shape), [], Guides { grid: size }) else never
+  found = tighten(shape, square.opening(shape), [], Guides { grid: size }) else never
   for place, tip in found {
     for i in 0..9 {
       var moved = copy found

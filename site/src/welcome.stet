@@ -1,10 +1,10 @@
 // What a visitor sees: the idea of the club in three pictures, and the way in.
 import ../../share/paper { Point, side }
 import ../../share/starters { Starter }
-import ./arranging
 import ./figure_drawing { FigureDrawing }
 import ./plate_drawing { PlateDrawing }
 import ./sign_in { SignInForm }
+import ./square
 
 const bird_base = [
   Point { x: 0, y: 0 },
@@ -26,11 +26,7 @@ pub view Welcome() {
       <ol>
         <li><FigureDrawing figure={@crane}/><p>"Post it as a stick figure."</p></li>
         <li>
-          <PlateDrawing
-            figure={@crane}
-            positions={arranging.opening(@crane)}
-            label="Small circles"
-          />
+          <PlateDrawing figure={@crane} positions={square.opening(@crane)} label="Small circles"/>
           <p>"Members drag its tips around a square."</p>
         </li>
         <li>
