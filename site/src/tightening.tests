@@ -122,7 +122,7 @@ fn drawn(flaps: [Flap]) -> (Figure, List<Point>, List<Int>) {
   (shape, positions, places.filter(place => flaps[tips[place]].is_pinned == (true, true)))
 }
 
-// This goes by the ticket's words, and uses none of the guides' code.
+// This goes by Tighten's rules in NOTES.md, and uses none of the guides' code.
 fn expect_the_rules(flaps: [Flap], guides: Guides) {
   (shape, start, pins) = drawn(flaps)
   tips = shape.tips()
