@@ -9,6 +9,7 @@ import ../../share/scoring { Score }
 import ./guides { Guides }
 import ./sketch { Spot }
 import ./square
+import ./steering { Axis, Steer }
 import ./tightening
 import ./undo_controls { Direction }
 import ./unfinished { KeptTip }
@@ -124,14 +125,10 @@ pub helper bench(name: Str, figure: Figure, start: List<Point>) {
     if @drag.take() is some(ended) { finish_step(ended.before) }
   }
 
-  pub fn nudge(right: F64, down: F64, is_fine: Bool) {
+  pub fn steer(axis: Axis, how: Steer) {
     place = @selected else return
     tip = square.spot(@positions[place])
-    step = @guides.step(figure, place, Spot { x: right, y: down }, is_fine)
-    move_to(Spot { x: tip.x + step.x, y: tip.y + step.y })
-  }
-
-  pub fn move_to(spot: Spot) {
+    spot = steering.aim(@guides, figure, place, tip, axis, how) else return
     before = copy @placed
     place_selected(spot)
     finish_step(before)

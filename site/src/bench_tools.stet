@@ -4,8 +4,8 @@ import ../../share/figure { Figure }
 import ./bench { bench }
 import ./figure_drawing { TipName }
 import ./guides { grid_sizes, Guides, Mirror }
-import ./sketch { Spot }
 import ./square
+import ./steering { Axis, Steer }
 import ./twins
 import ./undo_controls { UndoButtons }
 import ./wording
@@ -72,7 +72,6 @@ pub view SelectedTip(figure: Figure, work: bench) {
       spot = square.spot(work.positions[place])
       is_pinned = work.pins.has(place)
       is_held = work.guides.holds(figure, work.pins, place)
-      sets_both = work.guides.keeps_on_diagonal(figure, place)
       <div class="row picked">
         <strong><TipName figure={figure} place={place}/></strong>
         if is_held {
@@ -85,22 +84,15 @@ pub view SelectedTip(figure: Figure, work: bench) {
           if is_pinned { "Unpin" } else { "Pin" }
         </button>
       </div>
-      <Percent
-        label="Across"
-        key={place}
-        percent={spot.x}
-        is_held={is_held}
-        sets_both={sets_both}
-        on.change={work.move_to(Spot { x: value, y: if sets_both { value } else { spot.y } })}
-      />
-      <Percent
-        label="Down"
-        key={place}
-        percent={spot.y}
-        is_held={is_held}
-        sets_both={sets_both}
-        on.change={work.move_to(Spot { x: if sets_both { value } else { spot.x }, y: value })}
-      />
+      for axis in Axis.all {
+        <Percent
+          label={axis.label}
+          key={place}
+          percent={axis.of(spot)}
+          is_held={is_held}
+          on.steer={work.steer(axis, value)}
+        />
+      }
     } else {
       <span class="muted">
         "Pick a tip to type its position, or nudge it with the arrow keys. Shift makes the steps finer, and P pins it."
@@ -109,9 +101,8 @@ pub view SelectedTip(figure: Figure, work: bench) {
   </div>
 }
 
-// A browser reports no change if the number that's typed was there already. If it `sets_both`, that
-// still has to move the tip.
-view Percent(label: Str, percent: F64, is_held: Bool, sets_both: Bool, on.change: F64) {
+// A browser reports no change if the number that's typed was there already, so that takes Enter.
+view Percent(label: Str, percent: F64, is_held: Bool, on.steer: Steer) {
   live shown = percent.round_to(2)
 
   <span class="input percent">
@@ -121,8 +112,8 @@ view Percent(label: Str, percent: F64, is_held: Bool, sets_both: Bool, on.change
       inputmode="decimal"
       readonly={is_held}
       value={@shown}
-      on.change={on.change(value)}
-      on.keydown.enter={if sets_both and value.to_float() == @shown { on.change(percent) }}
+      on.change={on.steer(:typed(value))}
+      on.keydown.enter={if value.to_float() == @shown { on.steer(:retyped(percent)) }}
     />
     <span>"%"</span>
   </span>

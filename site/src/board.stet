@@ -23,10 +23,10 @@ pub view Board(figure: Figure, work: bench) {
 
   fn press(key: KeyEvent) {
     match key.key {
-      "ArrowLeft" => work.nudge(-1.0, 0.0, is_fine: key.shift)
-      "ArrowRight" => work.nudge(1.0, 0.0, is_fine: key.shift)
-      "ArrowUp" => work.nudge(0.0, -1.0, is_fine: key.shift)
-      "ArrowDown" => work.nudge(0.0, 1.0, is_fine: key.shift)
+      "ArrowLeft" => work.steer(:across, :nudged(-1.0, is_fine: key.shift))
+      "ArrowRight" => work.steer(:across, :nudged(1.0, is_fine: key.shift))
+      "ArrowUp" => work.steer(:down, :nudged(-1.0, is_fine: key.shift))
+      "ArrowDown" => work.steer(:down, :nudged(1.0, is_fine: key.shift))
       _ if shortcuts.keys_of(key) == "p" and not key.repeat => work.toggle_pin()
       else => return
     }

@@ -1,7 +1,6 @@
 // A grid and a mirror line, which help a member to place tips exactly.
 import ../../share/figure { Figure }
 import ../../share/paper { Coordinate, Point, side }
-import ./sketch { Spot }
 import ./twins { twin_place }
 
 pub table Mirror | label: Str {
@@ -76,22 +75,6 @@ pub fn Guides.is_obeyed(self, figure: Figure, positions: [Point], place: Int) ->
 
   (tip, partner) = (positions[place], @mover(figure, place).twin else place)
   @snap(tip) == tip and positions[partner] == @mirror.reflect(tip)
-}
-
-// Whether a tip has to be as far down as it is across.
-pub fn Guides.keeps_on_diagonal(self, figure: Figure, place: Int) -> Bool {
-  @mirror is :diagonal and twin_place(figure, place) is none
-}
-
-// How far an arrow key takes a tip. One that's kept on the diagonal has to go both ways at once, or
-// it would get halfway to the grid's next crossing and snap back.
-pub fn Guides.step(self, figure: Figure, place: Int, arrow: Spot, is_fine: Bool) -> Spot {
-  size = if @grid is some(count) { 100.0 / F64(count) } else if is_fine { 0.05 } else { 0.5 }
-  if @keeps_on_diagonal(figure, place) {
-    return Spot { x: (arrow.x + arrow.y) * size, y: (arrow.x + arrow.y) * size }
-  }
-
-  Spot { x: arrow.x * size, y: arrow.y * size }
 }
 
 // The crossings that are up to `reach` lines from a point's own, nearest first. With no grid, every
