@@ -6,6 +6,7 @@ import extra/undo { History }
 import ../../share/figure { Figure }
 import ../../share/paper { Point }
 import ../../share/scoring { Score }
+import ./grip { Grip }
 import ./guides { Guides }
 import ./sketch { Spot }
 import ./square
@@ -14,9 +15,8 @@ import ./tightening
 import ./undo_controls { Direction }
 import ./unfinished { KeptTip }
 
-// A drag belongs to the finger or mouse that began it. `offset` is how far the tip is from that, so
-// that it doesn't jump as it's picked up.
-data Drag { pointer_id: Int, offset: Spot, before: List<KeptTip> }
+// `offset` is how far the tip is from the pointer, so that it doesn't jump as it's picked up.
+data Drag { offset: Spot, before: List<KeptTip> }
 
 // What has come of pressing Tighten. It's `overtaken` if the member changed something meanwhile.
 pub type Progress = idle | working | overtaken | stuck | raised(before: Score, after: Score)
@@ -34,7 +34,7 @@ pub helper bench(name: Str, figure: Figure, start: List<Point>) {
   var picked: Text? = none
   pub var guides = Guides {}
   pub var history = History<List<KeptTip>>.new()
-  var drag: Drag? = none
+  var grip = Grip<Drag>()
   pub var progress = Progress.idle
 
   live flaps = figure.flap_names()
@@ -71,7 +71,7 @@ pub helper bench(name: Str, figure: Figure, start: List<Point>) {
     found = await worker.run(() => tightening.tighten(shape, from, pinned, chosen))
       else tightening.tighten(shape, from, pinned, chosen)
 
-    if @drag is not none or figure != shape { return note_change() }
+    if @grip.drag() is not none or figure != shape { return note_change() }
     tighter = found else {
       @progress = :stuck
       return
@@ -94,7 +94,7 @@ pub helper bench(name: Str, figure: Figure, start: List<Point>) {
 
   // A press also focuses whichever mark is on top, which mustn't replace the tip that it picked up.
   pub fn select(place: Int) {
-    if @drag is none { @picked = @flaps[place] }
+    if @grip.drag() is none { @picked = @flaps[place] }
   }
 
   pub fn set_guides(chosen: Guides) {
@@ -103,26 +103,25 @@ pub helper bench(name: Str, figure: Figure, start: List<Point>) {
   }
 
   pub fn pick_up(pointer_id: Int, place: Int?, pointer: Spot) {
-    let_go(pointer_id)
-    if @drag is not none { return }
+    if not @grip.is_open_to(pointer_id) { return }
+    put_down()
     @picked = place.map(it => copy @flaps[it])
     tip = square.spot(@positions[@selected else return])
     offset = Spot { x: tip.x - pointer.x, y: tip.y - pointer.y }
-    @drag = Drag { pointer_id, offset, before: @placed }
+    @grip.set(pointer_id, Drag { offset, before: @placed })
   }
 
   pub fn drag_to(pointer_id: Int, pointer: Spot) {
-    if @drag is some(drag) and drag.pointer_id == pointer_id {
-      place_selected(Spot { x: pointer.x + drag.offset.x, y: pointer.y + drag.offset.y })
-    }
+    offset = @grip.drag_of(pointer_id)?.offset else return
+    place_selected(Spot { x: pointer.x + offset.x, y: pointer.y + offset.y })
   }
 
   pub fn let_go(pointer_id: Int) {
-    if @drag?.pointer_id == pointer_id { put_down() }
+    if @grip.release(pointer_id) is some(drag) { finish_step(drag.before) }
   }
 
   fn put_down() {
-    if @drag.take() is some(ended) { finish_step(ended.before) }
+    if @grip.end() is some(drag) { finish_step(drag.before) }
   }
 
   pub fn steer(axis: Axis, how: Steer) {
@@ -165,7 +164,7 @@ pub helper bench(name: Str, figure: Figure, start: List<Point>) {
   // positions, or undoing back to them, would erase that work.
   fn catch_up() {
     @placed = @kept.value
-    @drag = none
+    @grip.end()
     @history.clear()
     note_change()
   }
