@@ -1,13 +1,11 @@
-// The state of an arrangement that's being worked on. That can take weeks, so each move is kept on
-// the device, under `name`, until the plate is entered.
-import storage
+// What a member does to an arrangement: picking, moving and pinning its tips, and tightening it.
 import worker
-import extra/undo { History }
 import ../../share/figure { Figure }
 import ../../share/paper { Point }
 import ../../share/scoring { Score }
 import ./grip { Grip }
 import ./guides { Guides }
+import ./kept_work { kept_work }
 import ./sketch { Spot }
 import ./square
 import ./steering { Axis, Steer }
@@ -22,36 +20,26 @@ data Drag { offset: Spot, before: List<KeptTip> }
 pub type Progress = idle | working | overtaken | stuck | raised(before: Score, after: Score)
 
 pub helper bench(name: Str, figure: Figure, start: List<Point>) {
-  live kept = storage.slot(
-    "arrangement/{name}",
-    List<KeptTip>(),
-    area: :unsent,
-    on.outside_change: catch_up(),
-  )
+  live kept = kept_work(name, on.change: note_change(), on.outside_change: @grip.end())
 
-  // The figure can change at any time, so these go by the flaps' names, and not by their places.
-  var placed: List<KeptTip> = @kept.value
+  // The figure can change at any time, so this goes by the flap's name, and not by its place.
   var picked: Text? = none
   pub var guides = Guides {}
-  pub var history = History<List<KeptTip>>.new()
   var grip = Grip<Drag>()
   pub var progress = Progress.idle
 
   live flaps = figure.flap_names()
-  pub live positions = unfinished.resume(figure, @placed, start)
+  pub live positions = unfinished.resume(figure, @kept.tips, start)
   pub live selected: Int? = @flaps.find_where(flap => flap == @picked)
-  pub live pins = unfinished.pins(figure, @placed)
+  pub live pins = unfinished.pins(figure, @kept.tips)
   pub live has_changed = @positions != start or not @pins.is_empty()
+  pub live can_undo = @kept.history.can_undo()
+  pub live can_redo = @kept.history.can_redo()
 
-  // Otherwise a pin whose flap has gone would come back on a later flap with the same name.
   task drop_lost_pins {
     restart on @flaps
 
-    left = @placed.map(tip => KeptTip { ..tip, is_pinned: tip.is_pinned and @flaps.has(tip.flap) })
-    if left != @placed {
-      @placed = left
-      @kept.set(@placed)
-    }
+    @kept.amend(unfinished.without_lost_pins(@flaps, @kept.tips))
   }
 
   task follow_figure {
@@ -65,7 +53,7 @@ pub helper bench(name: Str, figure: Figure, start: List<Point>) {
     run while @progress is :working
 
     (shape, from, pinned, chosen) = (copy figure, copy @positions, copy @pins, @guides)
-    saved = copy @kept.value
+    saved = copy @kept.saved
 
     // The worker's script may not have loaded, as when the device is offline.
     found = await worker.run(() => tightening.tighten(shape, from, pinned, chosen))
@@ -77,17 +65,9 @@ pub helper bench(name: Str, figure: Figure, start: List<Point>) {
       return
     }
 
-    // This tab may not have heard yet of another's latest move.
-    after = unfinished.keep(shape, tighter, pinned)
-    is_saved = @kept.change(latest => {
-      if latest == saved { latest = copy after }
-      latest == after
-    })
-
-    if not is_saved { return catch_up() }
-
-    @history.record(replace(edit @placed, after))
-    @progress = :raised(scoring.score_of(shape, from), scoring.score_of(shape, tighter))
+    if @kept.try_step_to(unfinished.keep(shape, tighter, pinned), saved) {
+      @progress = :raised(scoring.score_of(shape, from), scoring.score_of(shape, tighter))
+    }
   }
 
   pub fn tighten() { @progress = :working }
@@ -108,65 +88,47 @@ pub helper bench(name: Str, figure: Figure, start: List<Point>) {
     @picked = place.map(it => copy @flaps[it])
     tip = square.spot(@positions[@selected else return])
     offset = Spot { x: tip.x - pointer.x, y: tip.y - pointer.y }
-    @grip.set(pointer_id, Drag { offset, before: @placed })
+    @grip.set(pointer_id, Drag { offset, before: @kept.tips })
   }
 
   pub fn drag_to(pointer_id: Int, pointer: Spot) {
     offset = @grip.drag_of(pointer_id)?.offset else return
-    place_selected(Spot { x: pointer.x + offset.x, y: pointer.y + offset.y })
+    @kept.show(moved_to(Spot { x: pointer.x + offset.x, y: pointer.y + offset.y }))
   }
 
   pub fn let_go(pointer_id: Int) {
-    if @grip.release(pointer_id) is some(drag) { finish_step(drag.before) }
+    if @grip.release(pointer_id) is some(drag) { @kept.finish_step(drag.before) }
   }
 
   fn put_down() {
-    if @grip.end() is some(drag) { finish_step(drag.before) }
+    if @grip.end() is some(drag) { @kept.finish_step(drag.before) }
   }
 
   pub fn steer(axis: Axis, how: Steer) {
     place = @selected else return
     tip = square.spot(@positions[place])
     spot = steering.aim(@guides, figure, place, tip, axis, how) else return
-    before = copy @placed
-    place_selected(spot)
-    finish_step(before)
+    @kept.step_to(moved_to(spot))
   }
 
   pub fn toggle_pin() {
     place = @selected else return
     put_down()
     pinned = if @pins.has(place) { @pins.filter(pin => pin != place) } else { @pins + [place] }
-    finish_step(replace(edit @placed, unfinished.keep(figure, @positions, pinned)))
+    @kept.step_to(unfinished.keep(figure, @positions, pinned))
   }
 
-  pub fn start_over() { finish_step(replace(edit @placed, [])) }
+  pub fn start_over() { @kept.step_to([]) }
 
   pub fn retrace(direction: Direction) {
     put_down()
-    is_step = if direction is :undo {
-      @history.undo(edit @placed)
-    } else {
-      @history.redo(edit @placed)
-    }
-
-    if is_step { note_change() }
-    @kept.set(@placed)
+    @kept.retrace(direction)
   }
 
   // Any move or pin that was made while the entry was on its way is still unfinished work.
   pub fn forget(entered: [Point], pinned: [Int]) {
     @progress = :idle
-    if @positions == entered and @pins == pinned { @kept.set([]) }
-  }
-
-  // Another tab has moved a tip, or the browser has recovered from a crash. Going on from the old
-  // positions, or undoing back to them, would erase that work.
-  fn catch_up() {
-    @placed = @kept.value
-    @grip.end()
-    @history.clear()
-    note_change()
+    if @positions == entered and @pins == pinned { @kept.forget() }
   }
 
   // A change wins over a tightening that's under way, and outdates the report of the last one.
@@ -174,17 +136,11 @@ pub helper bench(name: Str, figure: Figure, start: List<Point>) {
     @progress = if @progress is :working | :overtaken { :overtaken } else { :idle }
   }
 
-  fn place_selected(spot: Spot) {
-    place = @selected else return
+  // The work as it would be with the selected tip as near to a spot as it may go.
+  fn moved_to(spot: Spot) -> List<KeptTip> {
+    place = @selected else return @kept.tips
     var moved = copy @positions
     @guides.move(figure, @pins, edit moved, place, square.nearest_point(spot))
-    if moved != @positions { @placed = unfinished.keep(figure, moved, @pins) }
-  }
-
-  fn finish_step(before: List<KeptTip>) {
-    if before == @placed { return }
-    @history.record(before)
-    @kept.set(@placed)
-    note_change()
+    if moved == @positions { @kept.tips } else { unfinished.keep(figure, moved, @pins) }
   }
 }

@@ -12,11 +12,7 @@ import ./wording
 
 pub view BenchToolbar(figure: Figure, work: bench) {
   <div class="row toolbar">
-    <UndoButtons
-      can_undo={work.history.can_undo()}
-      can_redo={work.history.can_redo()}
-      on.step={work.retrace(value)}
-    />
+    <UndoButtons can_undo={work.can_undo} can_redo={work.can_redo} on.step={work.retrace(value)}/>
     <select
       aria-label="Grid"
       value={work.guides.grid}

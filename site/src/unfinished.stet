@@ -40,3 +40,8 @@ pub fn pins(figure: Figure, kept: [KeptTip]) -> List<Int> {
 
   places
 }
+
+// Otherwise a pin whose flap has gone would come back on a later flap with the same name.
+pub fn without_lost_pins(flaps: [Text], kept: [KeptTip]) -> List<KeptTip> {
+  kept.map(tip => KeptTip { ..tip, is_pinned: tip.is_pinned and flaps.has(tip.flap) })
+}
