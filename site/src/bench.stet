@@ -1,32 +1,27 @@
-// What a member does to an arrangement: picking, moving and pinning its tips, and tightening it.
-import worker
+// What a member does to an arrangement: picking, moving and pinning its tips. Each change goes to
+// kept_work.stet, and tightener.stet runs Tighten.
 import ../../share/figure { Figure }
 import ../../share/paper { Point }
-import ../../share/scoring { Score }
 import ./grip { Grip }
 import ./guides { Guides }
 import ./kept_work { kept_work }
 import ./sketch { Spot }
 import ./square
 import ./steering { Axis, Steer }
-import ./tightening
+import ./tightener { tightener }
 import ./undo_controls { Direction }
 import ./unfinished { KeptTip }
 
 // `offset` is how far the tip is from the pointer, so that it doesn't jump as it's picked up.
 data Drag { offset: Spot, before: List<KeptTip> }
 
-// What has come of pressing Tighten. It's `overtaken` if the member changed something meanwhile.
-pub type Progress = idle | working | overtaken | stuck | raised(before: Score, after: Score)
-
 pub helper bench(name: Str, figure: Figure, start: List<Point>) {
-  live kept = kept_work(name, on.change: note_change(), on.outside_change: @grip.end())
+  live kept = kept_work(name, on.change: @tightening.note_change(), on.outside_change: @grip.end())
 
   // The figure can change at any time, so this goes by the flap's name, and not by its place.
   var picked: Text? = none
   pub var guides = Guides {}
   var grip = Grip<Drag>()
-  pub var progress = Progress.idle
 
   live flaps = figure.flap_names()
   pub live positions = unfinished.resume(figure, @kept.tips, start)
@@ -36,50 +31,26 @@ pub helper bench(name: Str, figure: Figure, start: List<Point>) {
   pub live can_undo = @kept.history.can_undo()
   pub live can_redo = @kept.history.can_redo()
 
+  live is_dragging = @grip.drag() is not none
+  live tightening = tightener(@kept, figure, @positions, @pins, @guides, @is_dragging)
+  pub live progress = @tightening.progress
+
   task drop_lost_pins {
     restart on @flaps
 
     @kept.amend(unfinished.without_lost_pins(@flaps, @kept.tips))
   }
 
-  task follow_figure {
-    restart on figure
-
-    note_change()
-  }
-
-  // This is a task so that it ends at any change, and when the member leaves the screen.
-  task run_tighten {
-    run while @progress is :working
-
-    (shape, from, pinned, chosen) = (copy figure, copy @positions, copy @pins, @guides)
-    saved = copy @kept.saved
-
-    // The worker's script may not have loaded, as when the device is offline.
-    found = await worker.run(() => tightening.tighten(shape, from, pinned, chosen))
-      else tightening.tighten(shape, from, pinned, chosen)
-
-    if @grip.drag() is not none or figure != shape { return note_change() }
-    tighter = found else {
-      @progress = :stuck
-      return
-    }
-
-    if @kept.try_step_to(unfinished.keep(shape, tighter, pinned), saved) {
-      @progress = :raised(scoring.score_of(shape, from), scoring.score_of(shape, tighter))
-    }
-  }
-
-  pub fn tighten() { @progress = :working }
+  pub fn tighten() { @tightening.start() }
 
   // A press also focuses whichever mark is on top, which mustn't replace the tip that it picked up.
   pub fn select(place: Int) {
-    if @grip.drag() is none { @picked = @flaps[place] }
+    if not @is_dragging { @picked = @flaps[place] }
   }
 
   pub fn set_guides(chosen: Guides) {
     @guides = chosen
-    note_change()
+    @tightening.note_change()
   }
 
   pub fn pick_up(pointer_id: Int, place: Int?, pointer: Spot) {
@@ -127,13 +98,8 @@ pub helper bench(name: Str, figure: Figure, start: List<Point>) {
 
   // Any move or pin that was made while the entry was on its way is still unfinished work.
   pub fn forget(entered: [Point], pinned: [Int]) {
-    @progress = :idle
+    @tightening.stop()
     if @positions == entered and @pins == pinned { @kept.forget() }
-  }
-
-  // A change wins over a tightening that's under way, and outdates the report of the last one.
-  fn note_change() {
-    @progress = if @progress is :working | :overtaken { :overtaken } else { :idle }
   }
 
   // The work as it would be with the selected tip as near to a spot as it may go.
