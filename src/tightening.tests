@@ -165,6 +165,20 @@ test "a move in another tab wins, even if this one hasn't heard of it" {
   })
 }
 
+test "Tighten doesn't overwrite another tab's move, even after a save of its own has failed" {
+  play(() => {
+    (_, id, tab) = borrowing()
+    tab.set_storage_full(true)
+    tab.press_in("Move Tail", "up")
+    tab.set_storage_full(false)
+    tab.click("Tighten")
+    moved = `[{"x":600,"y":1200,"flap":"Tail"}]`
+    tab.store(:unsent, "arrangement/{id}/1", moved, is_heard: false)
+    wait(1s)
+    expect tab.stored(:unsent, "arrangement/{id}/1") == moved
+  })
+}
+
 test "a tip that's in the member's hand isn't taken out of it" {
   play(() => {
     (_, _, tab) = borrowing()

@@ -1,12 +1,14 @@
 // One piece of unfinished work, and its steps to undo. An arrangement can take weeks, so it's kept
-// on the device under `name`, where every tab follows it.
+// on the device under `name`, where every tab follows it. Nothing else writes it.
+//
+// To change it, call `step_to`, which shows the change, makes it a step to undo, saves it and
+// reports it. A drag does the same in two parts, with `show` and `finish_step`.
 import storage
 import extra/undo { History }
 import ./undo_controls { Direction }
 import ./unfinished { KeptTip }
 
-// `on.change` hears of each change that's kept, by any tab. If it's another's, `on.outside_change`
-// hears first.
+// `on.change` hears of each change, in any tab. If it's in another, `on.outside_change` hears first.
 pub helper kept_work(name: Str, on.change, on.outside_change) {
   live slot = storage.slot(
     "arrangement/{name}",
@@ -32,13 +34,22 @@ pub helper kept_work(name: Str, on.change, on.outside_change) {
 
   pub fn step_to(after: List<KeptTip>) { finish_step(replace(edit @tips, after)) }
 
-  // For a step that was worked out when `was_saved` was saved. Returns false, and takes no step, if
-  // another tab has made a different change since.
+  // For a step that took time to work out. It's only saved over `was_saved`, since this tab may not
+  // have heard yet of another's latest move. Returns false if that move won.
   pub fn try_step_to(after: List<KeptTip>, was_saved: List<KeptTip>) -> Bool {
-    // `change` is given the newest value, even if this tab hasn't heard of it yet.
-    is_current = @slot.change(newest => newest == was_saved or newest == after)
-    if is_current { step_to(after) } else { catch_up() }
-    is_current
+    is_saved = @slot.change(newest => {
+      if newest == was_saved { newest = copy after }
+      newest == after
+    })
+
+    if is_saved {
+      @history.record(replace(edit @tips, after))
+      on.change()
+    } else {
+      catch_up()
+    }
+
+    is_saved
   }
 
   // For a change that isn't the member's, and so is no step to undo.
@@ -54,7 +65,7 @@ pub helper kept_work(name: Str, on.change, on.outside_change) {
   // The tips stay on the screen, which the member is about to leave.
   pub fn forget() { @slot.set([]) }
 
-  // Every change in this tab ends here.
+  // Saves what's on the screen, in place of whatever is there.
   fn keep(is_change: Bool = true) {
     @slot.set(@tips)
     if is_change { on.change() }
