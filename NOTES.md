@@ -12,7 +12,7 @@ Who may do what:
 Names and other writing:
 - Nobody can take a name that's empty, or that another member has, even if both ask at once. Names are compared ignoring case, spaces and invisible characters. Someone who is joining learns that a name is taken only once their address is confirmed, and can then choose another.
 - Nobody can take a name with a mark that sets the direction of text, from U+202A to U+202E or U+2066 to U+2069, and they're told why.
-- No title, stick's name, caption or member's name turns round the words or numbers beside it, on screen or in print, so nobody can garble the credit on another's plate. Its own letters run as they were written.
+- No title, stick's name, caption or member's name turns round the words or numbers beside it, on screen or in print, even if it's already saved. So nobody can garble the credit on another's plate. Its own letters run as they were written.
 
 Plates:
 - Every score is the server's own working from the plate's positions: the smallest, over every pair of tips, of their distance on the paper divided by their distance along the stick figure.
@@ -53,14 +53,14 @@ Plates:
 - A plate's maker can change its caption, withdraw it and put it back. A withdrawn plate leaves the standings, but can still be opened, borrowed, tried and folded, and keeps the figure locked.
 - A member has one test fold of each plate at most.
 - The scoreboard counts plates that are standing. It counts every test fold, even of a withdrawn plate.
-- The closest plate to an entry is the one whose furthest tip has moved least, under its best pairing. Of equally close ones, it's one with the entry's own score. Two members can reach one arrangement by themselves, so the page says "matches", and never "copied".
+- The closest plate to an entry is the one whose furthest tip has moved least, under its best pairing. Of equally close ones, one with the entry's own score is preferred. Two members can reach one arrangement by themselves, so the page says "matches", and never "copied".
 - A finished size is the figure's longest path from tip to tip, times the score, times the sheet's side. It ignores the paper's thickness. The chosen sheet is remembered on the device.
 - Tight pairs are drawn on the arranging screen and on a plate's own page, which also lists them.
 
 Unfinished work:
 - An unfinished arrangement is kept on the device, with its pins, until it's entered. There's one for each challenge, one for each plate that's borrowed, and one for each plate and challenge that it's tried on. Every tab shows the same one, and a move in one tab ends what the others can undo.
 - If the author changes the figure, each tip keeps its spot and its pin by its flap's name. A flap with a new name takes the spot of one that has gone, but not its pin. Until a tip has been moved or pinned, and after Start over, the tips go to the changed figure's starting spots.
-- Pinning and unpinning are steps to undo. Start over puts the tips on their starting spots and clears the pins, even if no tip has moved. A plate has no pins. A pinned tip has a square round it, and a twin that it holds has a dashed one.
+- Pinning and unpinning are steps to undo. Start over puts the tips on their starting spots and clears the pins, even if no tip has moved. A plate has no pins, so work that starts from one has none at first. A pinned tip has a square round it, and a twin that it holds has a dashed one.
 - On the square, Undo, Redo or a pin in the middle of a drag first puts the tip down where it is, as a step to undo.
 
 Guides and Tighten:

@@ -1,13 +1,15 @@
 import tasks
-import test_tabs { css }
+import test_tabs { css, open_tab }
 import server/scenarios { TestClient, becomes_true }
 import ../share/figure { center, figure_of }
-import ../share/layouts { corners, equal_to_kite, kite }
-import ../share/paper { points }
-import ./account { joined }
+import ../share/layouts { corners, equal_to_kite, good_lizard, kite }
+import ../share/paper { in_percent, points }
+import ../share/starters { Starter }
+import ./account { joined, sign_in_by_form }
 import ./challenges
 import ./club_helpers { entering, post_figure, post_tadpole }
 import ./main { play }
+import ./page_helpers { put, score }
 import ./plates
 
 with scenarios
@@ -77,6 +79,22 @@ test "each page goes on from the one before, and any page number gets a page" {
 }
 
 // ## Through the page
+
+test "README.md's example leads from signing in to a first plate in the standings" with test_tabs {
+  play(() => {
+    tab = open_tab("/")
+    sign_in_by_form(tab, "admin", "a-password")
+    for link in ["Load the starting challenges", "Lizard", "Arrange the tips"] { tab.click(link) }
+    for place, (across, down) in in_percent(good_lizard) {
+      put(tab, Starter.lizard.figure().flap_names()[place], "{across}", "{down}")
+    }
+
+    expect score(tab) == 0.24166
+    tab.click("Enter this plate")
+    expect tab.texts(css(".plate header")) == ["1st Plate 1 Admin Yours"]
+    expect tab.texts(css(".plate dd")) == ["0.24166", "20.3 cm"]
+  })
+}
 
 test "the first screen follows who leads each challenge" with test_tabs {
   play(() => {
