@@ -8,7 +8,8 @@ import extra/undo { History }
 import ./undo_controls { Direction }
 import ./unfinished { KeptTip }
 
-// `on.change` hears of each change, in any tab. If it's in another, `on.outside_change` hears first.
+// `on.change` hears of each change, in any tab. If it's in another, `on.outside_change` hears
+// first.
 pub helper kept_work(name: Str, on.change, on.outside_change) {
   live slot = storage.slot(
     "arrangement/{name}",
